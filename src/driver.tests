@@ -1,0 +1,23 @@
+// Runs the editor with no terminal, for the tests of the screen and the keys.
+import extra/term_ui as ui
+import extra/tui { Frame }
+import ./app { App }
+import ./plan { Plan }
+import ./view
+
+pub data Driver { app: App, session: ui.Session }
+
+pub fn Driver.new(plan: Plan, size: (Int, Int) = (80, 24)) -> Driver {
+  Driver { app: App.new(plan), session: ui.Session.new(size) }
+}
+
+pub fn Driver.frame(edit self) -> Frame {
+  @session.render((edit provider) => with ui.View = edit provider { view.show(edit @app) })
+}
+
+// Types the keys, with ←, →, ↑ and ↓ for the arrows, and returns the text on the screen.
+pub fn Driver.press(edit self, keys: Str) -> Text {
+  across = keys.replace("←", "\x1b[D").replace("→", "\x1b[C")
+  @session.send_keys(across.replace("↑", "\x1b[A").replace("↓", "\x1b[B"), uses_alt: false)
+  @frame().text()
+}

@@ -1,0 +1,25 @@
+// The squares of a floor plan. Each is half a meter on a side.
+
+pub const squares_per_meter = 2
+pub const max_side = 100
+
+pub type Side = Int where 1 <= it <= max_side
+pub type Coordinate = Int where 0 <= it < max_side
+
+// x counts from the left, and y from the top.
+pub data Square { x: Coordinate, y: Coordinate }
+
+pub data Room { width: Side, height: Side }
+
+pub fn Room.has(self, square: Square) -> Bool { square.x < @width and square.y < @height }
+
+pub fn Room.nearest_square(self, x: Int, y: Int) -> Square {
+  Square { x: x.clamp(0, @width - 1), y: y.clamp(0, @height - 1) }
+}
+
+// Writes a length in squares as meters.
+pub fn meters(squares: Size) -> Text {
+  "{squares / squares_per_meter}.{squares % squares_per_meter * 10 / squares_per_meter}"
+}
+
+expect meters(7) == "3.5" and meters(0) == "0.0"
