@@ -13,6 +13,25 @@ pub data Room { width: Side, height: Side }
 
 pub fn Room.has(self, square: Square) -> Bool { square.x < @width and square.y < @height }
 
+pub fn Room.area(self) -> Size { @width * @height }
+
+// A square's position in a list that goes row by row.
+pub fn Room.index_of(self, square: Square) -> Size {
+  require @has(square)
+
+  square.y * @width + square.x
+}
+
+pub fn Room.neighbors(self, square: Square) -> List<Square> {
+  Square { x, y } = square
+  var found = List<Square>()
+  if x > 0 { found.push(Square { x: x - 1, y }) }
+  if x + 1 < @width { found.push(Square { x: x + 1, y }) }
+  if y > 0 { found.push(Square { x, y: y - 1 }) }
+  if y + 1 < @height { found.push(Square { x, y: y + 1 }) }
+  found
+}
+
 pub fn Room.nearest_square(self, x: Int, y: Int) -> Square {
   Square { x: x.clamp(0, @width - 1), y: y.clamp(0, @height - 1) }
 }

@@ -1,10 +1,41 @@
 // What the planner has drawn.
 import ./grid { Room, Square }
+import ./radiation { Barrier, Percent, Pipe }
+import ./runs { Run }
 
-// Everyone comes in and leaves by the door.
-pub data Plan { room: Room, door: Square }
+pub type Minutes = Int where 0 <= it <= 24 * 60
+pub type Name = Text where not it.is_blank(), "can't be blank"
+
+pub data Shield {
+  run: Run,
+  passes_percent: Percent,
+  install_minutes: Minutes,
+  removal_minutes: Minutes,
+}
+
+pub fn Shield.barrier(self) -> Barrier { Barrier { run: @run, passes_percent: @passes_percent } }
+
+// A turn is only there to steer the route.
+pub type Purpose = work(Minutes) | wait(Minutes) | turn
+
+pub data Stop { square: Square, purpose: Purpose }
+pub data Worker { name: Name, stops: List<Stop> = [] }
+
+pub data Plan {
+  room: Room,
+  // Everyone comes in and leaves by the door.
+  door: Square,
+  walls: List<Run> = [],
+  pipes: List<Pipe> = [],
+  // In the order that they're installed.
+  shields: List<Shield> = [],
+  workers: List<Worker> = [],
+}
 
 // This room fits a terminal of 80 by 24.
 pub fn Plan.empty() -> Plan {
   Plan { room: Room { width: 22, height: 12 }, door: Square { x: 0, y: 11 } }
 }
+
+// Shields are numbered from 1 on the screen.
+pub fn shield_label(index: Size) -> Text { "S{index + 1}" }
