@@ -1,0 +1,61 @@
+import ./plan { Stop }
+import ./shapes { at, line }
+
+fn job_of(plan: Plan) -> Job { Job.of(plan, Floor.of(plan)) }
+
+fn timings(activities: [Activity]) -> List<(Task, Int)> {
+  activities.map(activity => (activity.task, Int(activity.seconds)))
+}
+
+fn ana_plan() -> Plan {
+  stops: List<Stop> = [
+    Stop { square: at(4, 11), purpose: :work(10) },
+    Stop { square: at(4, 8), purpose: :turn },
+    Stop { square: at(0, 8), purpose: :wait(2) },
+  ]
+  Plan { ..Plan.empty(), workers: [Worker { name: "Ana", stops }, Worker { name: "Ben" }] }
+}
+
+const screen = Shield {
+  run: line(6, 9, 6, 11),
+  passes_percent: 50,
+  install_minutes: 4,
+  removal_minutes: 3,
+}
+
+test "a route goes from the door, by each stop, and back to the door" {
+  job = job_of(ana_plan())
+  expect timings(job.routes[0]) == [
+    (:walk_to(0), 4),
+    (:work(0), 600),
+    (:walk_to(1), 3),
+    (:walk_to(2), 4),
+    (:wait(2), 120),
+    (:walk_out, 3),
+  ]
+  expect job.routes[0][1].squares == [at(4, 11)]
+  expect job.routes[1].is_empty()
+}
+
+test "a shield takes one trip to install and another to remove" {
+  fitting = job_of(Plan { ..Plan.empty(), shields: [screen] }).fittings[0]
+  expect timings(fitting.installation)
+    == [(:walk_to_shield(0), 7), (:install(0), 240), (:walk_out, 7)]
+  expect timings(fitting.removal) == [(:walk_to_shield(0), 7), (:remove(0), 180), (:walk_out, 7)]
+  expect fitting.removal[1].squares == [at(6, 9), at(6, 10), at(6, 11)]
+}
+
+test "a stop or a shield that's walled off is named" {
+  expect job_of(Plan { ..ana_plan(), walls: [line(0, 9, 21, 9)] }) fails Unreachable {
+    place: "Ana's stop 2",
+  }
+
+  walled = Plan { ..ana_plan(), walls: [line(5, 0, 5, 11)], shields: [screen] }
+  expect job_of(walled) fails Unreachable { place: "shield S1" }
+}
+
+test "it finds whose route goes through a run" {
+  job = job_of(ana_plan())
+  expect job.worker_crossing(line(2, 0, 2, 8)) == 0
+  expect job.worker_crossing(line(2, 0, 2, 7)) is none
+}
