@@ -80,6 +80,8 @@ fn staying(task: Task, squares: [Square], minutes: Minutes) -> Activity {
   Activity { task, squares, seconds: minutes * 60 }
 }
 
+pub fn Job.barriers(self) -> List<Barrier> { @fittings.map(fitting => fitting.barrier) }
+
 // Returns the first worker whose route goes through this run.
 pub fn Job.worker_crossing(self, run: Run) -> Size? {
   @routes.find_where(
