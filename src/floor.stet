@@ -5,9 +5,9 @@ import ./plan { Plan }
 // A thing in a plan, by its position in the plan's list.
 pub type Fixture = door | wall(Size) | pipe(Size) | shield(Size)
 
-pub table LayoutProblem | message: LogLine {
-  outside_room          | "something would be outside the room"
-  overlap               | "two things would be on one square"
+pub table LayoutProblem | message: Str {
+  outside_room          | "something is outside the room"
+  overlap               | "two things are on one square"
 }
 
 pub type Floor { room: Room, fixtures: List<Fixture?> }

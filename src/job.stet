@@ -82,6 +82,14 @@ fn staying(task: Task, squares: [Square], minutes: Minutes) -> Activity {
 
 pub fn Job.barriers(self) -> List<Barrier> { @fittings.map(fitting => fitting.barrier) }
 
+pub fn Job.without_shield(self, shield: Size) -> Job {
+  require shield < @fittings.size
+
+  var fittings = @fittings
+  fittings.remove(shield)
+  Job { sources: @sources, routes: @routes, fittings }
+}
+
 // Returns the first worker whose route goes through this run.
 pub fn Job.worker_crossing(self, run: Run) -> Size? {
   @routes.find_where(

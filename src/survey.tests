@@ -1,0 +1,145 @@
+import ./corridor { corridor, shield_at }
+import ./grid { Room }
+import ./plan { Minutes, Purpose, Shield, Stop, Worker }
+import ./radiation { Percent, Pipe, Strength }
+import ./runs { Run }
+import ./shapes { at, line }
+
+test "a shield pays for a long job, and not for a short one" {
+  short = Survey.of(corridor(10, [shield_at(2, 10)]))
+  expect short.verdicts == [Verdict { saves: 135.6, costs: 185.8, outcome: :not_worth_it }]
+  expect short.unshielded_total == 150.8
+
+  long = Survey.of(corridor(20, [shield_at(2, 10)]))
+  expect long.verdicts == [Verdict { saves: 270.6, costs: 185.8, outcome: :recommended }]
+}
+
+test "removal alone can tip the balance" {
+  expect Survey.of(corridor(10, [shield_at(2, 10, 2, 0)])).verdicts[0].outcome is :recommended
+  expect Survey.of(corridor(10, [shield_at(2, 10, 0, 2)])).verdicts[0].outcome is :recommended
+  expect Survey.of(corridor(10, [shield_at(2, 10, 2, 2)])).verdicts[0].outcome is :not_worth_it
+}
+
+test "a tie isn't recommended" {
+  verdict = Survey.of(Plan { ..corridor(10, [shield_at(2, 10)]), pipes: [] }).verdicts[0]
+  expect verdict == Verdict { saves: 0, costs: 0, outcome: :not_worth_it }
+}
+
+test "a shield behind the worker saves nothing" {
+  verdict = Survey.of(corridor(600, [shield_at(8, 0)])).verdicts[0]
+  expect verdict.saves == 0 and verdict.outcome is :not_worth_it
+}
+
+test "a shield that stands on a route isn't recommended, whatever it saves" {
+  verdict = Survey.of(corridor(600, [shield_at(5, 0, 0, 0)])).verdicts[0]
+  expect verdict.outcome == :in_the_way(0)
+}
+
+test "a second shield gets no credit for what the first one stops" {
+  verdicts = Survey.of(corridor(600, [shield_at(1, 0), shield_at(2, 50)])).verdicts
+  expect verdicts[0].outcome is :recommended
+  expect verdicts[1] == Verdict { saves: 0, costs: 0, outcome: :not_worth_it }
+}
+
+// Random plans, in a room that's small enough for things to shade each other.
+type Small = Int where 0 <= it < 8
+type Spot = (Small, Small)
+
+type Addition =
+  | wall(Spot, Spot)
+  | pipe(Spot, Spot, Strength)
+  | shield(Spot, Spot, Percent, Small, Small)
+  | stop(Bool, Spot, Purpose)
+
+fn run_of(start: Spot, end: Spot) -> Run { line(start.0, start.1, end.0, end.1) }
+
+// Leaves out each addition that can't be made, as the editor would.
+fn survey_of(additions: [Addition]) -> Survey {
+  var survey = Survey.of(Plan {
+    room: Room { width: 8, height: 8 },
+    door: at(0, 7),
+    pipes: [Pipe { run: line(7, 0, 7, 1), strength: 500 }],
+    workers: [
+      Worker { name: "Ana", stops: [Stop { square: at(2, 3), purpose: :work(90) }] },
+      Worker { name: "Ben" },
+    ],
+  })
+
+  for addition in additions.first_items(16) {
+    var plan = copy survey.plan
+    match addition {
+      :wall(start, end) => plan.walls.push(run_of(start, end))
+      :pipe(start, end, strength) => plan.pipes.push(Pipe { run: run_of(start, end), strength })
+      :shield(start, end, passes_percent, install_minutes, removal_minutes) => plan.shields.push(
+        Shield { run: run_of(start, end), passes_percent, install_minutes, removal_minutes }
+      )
+      :stop(is_ana, (x, y), purpose) =>
+        plan.workers[if is_ana { 0 } else { 1 }].stops.push(Stop { square: at(x, y), purpose })
+    }
+
+    survey = Survey.of(plan) catch _ { continue }
+  }
+
+  survey
+}
+
+test "deleting a shield changes the crew's dose by just what its verdict said" (
+  additions: List<Addition>,
+) {
+  survey = survey_of(additions)
+  expect survey.verdicts.size == survey.plan.shields.size
+  for i, verdict in survey.verdicts {
+    var plan = copy survey.plan
+    plan.shields.remove(i)
+    rise = Survey.of(plan).tally.total - survey.tally.total
+    expect rise == verdict.saves - verdict.costs
+    expect verdict.saves >= 0 and verdict.costs >= 0
+    if verdict.outcome is not :in_the_way(_) {
+      expect (verdict.outcome is :recommended) == (rise > 0)
+    }
+
+    if survey.plan.shields[i].passes_percent == 100 { expect verdict.saves == 0 }
+  }
+
+  expect survey.unshielded_total == Survey.of(Plan { ..survey.plan, shields: [] }).tally.total
+}
+
+// The µSv/h at a square, in floats and straight from the plan.
+fn model_rate(plan: Plan, here: grid.Square) -> F64 {
+  var total = 0.0
+  for pipe in plan.pipes {
+    for source in pipe.run.squares() {
+      distance = F64(here.x - source.x).hypot(F64(here.y - source.y)) * 0.5
+      var rate = F64(pipe.strength) / (distance * distance)
+      for shield in plan.shields {
+        if shield.run.lies_between(source, here) { rate *= F64(shield.passes_percent) / 100.0 }
+      }
+
+      total += rate
+    }
+  }
+
+  total
+}
+
+test "each stop is listed, at its rate times its minutes, and never less" (
+  additions: List<Addition>,
+) {
+  survey = survey_of(additions)
+  source_count = survey.job.sources.size
+  for w, worker in survey.plan.workers {
+    for i, stop in worker.stops {
+      steps = survey.tally.workers[w].steps
+      expect steps.count(step => step.task == :walk_to(i)) == 1
+      (:work(minutes) | :wait(minutes)) = stop.purpose else continue
+      listed = steps.filter(step => step.task == :work(i) or step.task == :wait(i))
+      expect listed.size == 1
+
+      // Each source is rounded up by under 1 nSv/h, and again at each shield.
+      hours = F64(minutes) / 60.0
+      rounding = 0.1 + hours * 0.001 * F64(source_count * (1 + survey.plan.shields.size))
+      excess = F64(listed[0].dose.units) / 10.0 - model_rate(survey.plan, stop.square) * hours
+      expect -0.000001 <= excess <= rounding
+    }
+  }
+}
