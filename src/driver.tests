@@ -3,12 +3,13 @@ import extra/term_ui as ui
 import extra/tui { Frame }
 import ./app { App }
 import ./plan { Plan }
+import ./survey { Survey }
 import ./view
 
 pub data Driver { app: App, session: ui.Session }
 
 pub fn Driver.new(plan: Plan, size: (Int, Int) = (80, 24)) -> Driver {
-  Driver { app: App.new(plan), session: ui.Session.new(size) }
+  Driver { app: App.new(Survey.of(plan)), session: ui.Session.new(size) }
 }
 
 pub fn Driver.frame(edit self) -> Frame {

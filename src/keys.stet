@@ -12,5 +12,6 @@ pub fn handle(edit app: App) {
     if ui.is_pressed(key, mods: :shift) { app.move_cursor(right * long_stride, down * long_stride) }
   }
 
+  if ui.is_pressed(:char('v')) { app.toggle_shielded_shading() }
   if ui.is_pressed(:char('q')) { ui.quit() }
 }

@@ -7,7 +7,8 @@ import screen_io { ScreenIo }
 import terminal
 import extra/term_ui as ui
 import ./app { App }
-import ./plan { Plan }
+import ./example
+import ./survey { Survey }
 import ./view
 
 // Plans a maintenance job to keep the crew's radiation dose low.
@@ -31,7 +32,8 @@ fn run_on_screen(edit app: App) -> ui.Ending {
 
 fn main() -> u8 {
   _ = cli.read<Options>("lowdose") catch e { return cli.report(e) }
-  var app = App.new(Plan.empty())
+  survey = Survey.of(example.pump_room()) catch _ { panic("the example can be carried out") }
+  var app = App.new(survey)
   ending = run_on_screen(edit app) catch e {
     return io.report(1, "lowdose: can't use the terminal: {e}")
   }

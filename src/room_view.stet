@@ -1,22 +1,41 @@
 // Draws the room from above.
-import extra/tui { Frame, Style }
+import extra/tui { Color, Frame, Style }
 import ./app { App }
+import ./floor { Fixture }
 import ./grid { Square }
+import ./plan { Plan, shield_label }
+import ./radiation { Rate, nano_per_micro }
 
 // Two columns of a terminal are about as wide as one row is high.
 const columns_per_square = 2
 
+// A band starts at `from` µSv/h. Its texture is drawn in its own background color, so it only shows
+// on a terminal that has no colors.
+table Band  | from: Int | label: Str | color: u8 | texture: Str {
+  lowest    | 0         | "0"        | 17        | "  "
+  very_low  | 10        | "10"       | 24        | " ."
+  low       | 30        | "30"       | 29        | ".."
+  medium    | 100       | "100"      | 100       | "::"
+  high      | 300       | "300"      | 136       | "░░"
+  very_high | 1000      | "1k"       | 166       | "▒▒"
+  highest   | 3000      | "3k"       | 160       | "▓▓"
+}
+
+const white = Color.numbered(231)
+const black = Color.numbered(16)
+const cursor_style = Style { color: white, background: black, bold: true, reverse: true }
+
+data Tile { glyph: Text, style: Style, is_background: Bool = false }
+
 pub fn draw(edit frame: Frame, app: App) {
-  room = app.plan.room
+  room = app.plan().room
   across = frame.columns / columns_per_square
   left = first_visible(app.cursor.x, across, room.width)
   top = first_visible(app.cursor.y, frame.rows, room.height)
   for y in top..min(top + frame.rows, room.height) {
     for x in left..min(left + across, room.width) {
-      square = Square { x, y }
-      glyph = if square == app.plan.door { "Dr" } else { "· " }
-      style = Style { reverse: square == app.cursor }
-      frame.put((x - left) * columns_per_square, y - top, glyph, style)
+      tile = tile_at(app, Square { x, y })
+      frame.put((x - left) * columns_per_square, y - top, tile.glyph, tile.style)
     }
   }
 }
@@ -26,4 +45,64 @@ fn first_visible(cursor: Size, visible: Size, total: Size) -> Size {
   claim if visible > 0 and cursor < total { result <= cursor < result + visible }
 
   (cursor - visible / 2).clamp(0, max(total - visible, 0))
+}
+
+fn tile_at(app: App, square: Square) -> Tile {
+  tile = if app.survey.floor.at(square) is some(fixture) {
+    fixture_tile(app.plan(), fixture, square)
+  } else {
+    band_of(app.shading.at(square)).tile()
+  }
+
+  if square != app.cursor { return tile }
+  Tile { glyph: if tile.is_background { "[]" } else { tile.glyph }, style: cursor_style }
+}
+
+fn fixture_tile(plan: Plan, fixture: Fixture, square: Square) -> Tile {
+  match fixture {
+    :door => Tile { glyph: "Dr", style: Style { color: black, background: :numbered(120) } }
+    :wall(_) => Tile { glyph: "██", style: Style { color: :numbered(245) }, is_background: true }
+    :pipe(i) => Tile {
+      glyph: if plan.pipes[i].run.is_across() { "══" } else { "││" },
+      style: Style { color: white, background: :numbered(163), bold: true },
+    }
+    :shield(i) => Tile {
+      glyph: if square == plan.shields[i].run.middle() { fit_tag(shield_label(i)) } else { "##" },
+      style: Style { color: black, background: :numbered(117) },
+    }
+  }
+}
+
+// Fits a letter and a number, such as S3, into a square. S12 becomes 12, and S123 becomes S+.
+fn fit_tag(tag: Str) -> Text {
+  match tag.size {
+    0..=2 => tag
+    3 => tag[1..]
+    else => "{tag[..1]}+"
+  }
+}
+
+expect fit_tag("S3") == "S3" and fit_tag("S12") == "12" and fit_tag("S123") == "S+"
+
+fn band_of(rate: Rate) -> Band {
+  Band.all.last_where(band => rate >= band.from * nano_per_micro)
+    else panic("the lowest band starts at 0")
+}
+
+expect band_of(0) is :lowest and band_of(99_999) is :low and band_of(100_000) is :medium
+
+fn Band.tile(self) -> Tile {
+  color = Color.numbered(@color)
+  Tile { glyph: @texture, style: Style { color, background: color }, is_background: true }
+}
+
+pub fn legend() -> List<tui.Run> {
+  var runs: List<tui.Run> = [tui.Run { text: " µSv/h " }]
+  for band in Band.all {
+    tile = band.tile()
+    runs.push(tui.Run { text: tile.glyph, style: tile.style })
+    runs.push(tui.Run { text: "{band.label} " })
+  }
+
+  runs
 }

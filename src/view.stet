@@ -4,14 +4,21 @@ import ./app { App }
 import ./grid { meters }
 import ./keys
 import ./room_view
+import ./wording
 
 // This runs several times for each key, so the state changes only in a handler.
 pub fn show(edit app: App) {
-  room = app.plan.room
-  ui.panel("Room {meters(room.width)} × {meters(room.height)} m", height: :fill, () => {
+  room_panel(app)
+  ui.label(wording.cursor_line(app))
+  keys.handle(edit app)
+}
+
+fn room_panel(app: App) {
+  room = app.plan().room
+  note = if app.shades_without_shields { ", shaded with no shields" } else { "" }
+  ui.panel("Room {meters(room.width)} × {meters(room.height)} m{note}", height: :fill, () => {
     ui.canvas((edit frame) => room_view.draw(edit frame, app))
   })
 
-  ui.label("{meters(app.cursor.x)}, {meters(app.cursor.y)} m")
-  keys.handle(edit app)
+  ui.styled_text(room_view.legend(), wraps: false)
 }

@@ -1,3 +1,4 @@
+import ./corridor { corridor, shield_at }
 import ./driver { Driver }
 import ./grid { Room, Square }
 import ./plan { Plan }
@@ -15,4 +16,21 @@ test "a large room scrolls with the cursor" {
   var driver = Driver.new(Plan { ..Plan.empty(), room, door: Square { x: 99, y: 99 } })
   expect driver.press("").contains("Dr")
   expect not driver.press("←".repeat(60)).contains("Dr")
+}
+
+test "the room is shaded by dose rate, with the shields or without" {
+  var driver = Driver.new(corridor(10, [shield_at(2, 10)]))
+  shielded = driver.press("←←")
+  expect shielded.contains("══▓▓S1::[]..Dr .") and shielded.contains("2.0, 0.0 m · 90.0 µSv/h")
+
+  bare = driver.press("v")
+  expect bare.contains("══▓▓S1▒▒[]░░Dr::") and bare.contains("2.0, 0.0 m · 900.0 µSv/h")
+  expect bare.contains("shaded with no shields")
+  expect driver.press("v") == shielded
+}
+
+test "the line below the room says what the cursor is on" {
+  var driver = Driver.new(corridor(10, [shield_at(2, 10)]))
+  expect driver.press("←←←←").contains("S1 passes 10%, 2 min to install, 1 to remove")
+  expect driver.press("←←").contains("Pipe, each square 3,600 µSv/h at 1 m")
 }
