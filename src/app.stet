@@ -1,6 +1,8 @@
 // The state of the editor, and what the user can do to it. There are no ports here.
+import ./doses { Sheet }
 import ./grid { Square }
-import ./plan { Plan }
+import ./job { Activity }
+import ./plan { Plan, Stop }
 import ./shading { Shading }
 import ./survey { Survey }
 
@@ -9,18 +11,81 @@ pub data App {
   survey: Frozen<Survey>,
   shading: Frozen<Shading>,
   cursor: Square,
+  // The selected row of the crew's list, which has the workers and then the fitter.
+  person: Size = 0,
+  // The selected row of that person's steps, or 0 if they have none.
+  step: Size = 0,
   shades_without_shields: Bool = false,
 }
 
 pub fn App.new(survey: Survey) -> App {
   shading = Shading.of(survey.plan.room, survey.job.sources, survey.job.barriers())
-  App { survey: Frozen.of(survey), shading: Frozen.of(shading), cursor: survey.plan.door }
+  var app = App { survey: Frozen.of(survey), shading: Frozen.of(shading), cursor: survey.plan.door }
+  app.select_person(0)
+  app
 }
 
 pub fn App.plan(self) -> read Plan { @survey.plan }
 
 pub fn App.move_cursor(edit self, right: Int, down: Int) {
   @cursor = @plan().room.nearest_square(@cursor.x + right, @cursor.y + down)
+}
+
+pub fn App.person_count(self) -> Size { @plan().workers.size + 1 }
+
+pub fn App.is_fitter(self, person: Size) -> Bool { person == @plan().workers.size }
+
+pub fn App.name_of(self, person: Size) -> Text {
+  if @is_fitter(person) { "Fitter" } else { @plan().workers[person].name }
+}
+
+pub fn App.sheet_of(self, person: Size) -> read Sheet {
+  if @is_fitter(person) { @survey.tally.fitter } else { @survey.tally.workers[person] }
+}
+
+// The selected person's stops.
+pub fn App.stops(self) -> [Stop] {
+  if @is_fitter(@person) { [] } else { @plan().workers[@person].stops }
+}
+
+// What the selected person does, with one activity for each of their steps.
+pub fn App.activities(self) -> List<Activity> {
+  job = @survey.job
+  if not @is_fitter(@person) { return job.routes[@person] }
+  job.fittings.flat_map(fitting => fitting.installation)
+    + job.fittings.reversed().flat_map(fitting => fitting.removal)
+}
+
+pub fn App.shield_at_cursor(self) -> Size? {
+  if @survey.floor.at(@cursor) is some(:shield(i)) { i } else { none }
+}
+
+pub fn App.select_person(edit self, person: Size) {
+  @person = person
+  @step = max(@sheet_of(person).steps.size - 1, 0)
+}
+
+pub fn App.cycle_person(edit self, offset: Int) {
+  @select_person((@person + offset).floor_mod(@person_count()))
+}
+
+// The cursor goes to where the step ends.
+pub fn App.cycle_step(edit self, offset: Int) {
+  steps = @sheet_of(@person).steps
+  if steps.is_empty() { return }
+  @step = (@step + offset).floor_mod(steps.size)
+  @cursor = match steps[@step].task {
+    :walk_to(i) | :work(i) | :wait(i) => @stops()[i].square
+    :walk_to_shield(i) | :install(i) | :remove(i) => @plan().shields[i].run.middle()
+    :walk_out => @plan().door
+  }
+}
+
+pub fn App.go_to_next_shield(edit self) {
+  shields = @plan().shields
+  if shields.is_empty() { return }
+  next = if @shield_at_cursor() is some(i) { (i + 1) % shields.size } else { 0 }
+  @cursor = shields[next].run.middle()
 }
 
 pub fn App.toggle_shielded_shading(edit self) {

@@ -16,6 +16,9 @@ pub fn Driver.frame(edit self) -> Frame {
   @session.render((edit provider) => with ui.View = edit provider { view.show(edit @app) })
 }
 
+// Returns the screen with each run of spaces as one, so that a test needn't know the columns.
+pub fn Driver.words_after(edit self, keys: Str) -> Text { @press(keys).words().list().join(" ") }
+
 // Types the keys, with ←, →, ↑ and ↓ for the arrows, and returns the text on the screen.
 pub fn Driver.press(edit self, keys: Str) -> Text {
   across = keys.replace("←", "\x1b[D").replace("→", "\x1b[C")

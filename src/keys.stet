@@ -12,6 +12,11 @@ pub fn handle(edit app: App) {
     if ui.is_pressed(key, mods: :shift) { app.move_cursor(right * long_stride, down * long_stride) }
   }
 
+  if ui.is_pressed(:tab) { app.cycle_person(1) }
+  if ui.is_pressed(:tab, mods: :shift) { app.cycle_person(-1) }
+  if ui.is_pressed(:char(']')) { app.cycle_step(1) }
+  if ui.is_pressed(:char('[')) { app.cycle_step(-1) }
+  if ui.is_pressed(:char('g')) { app.go_to_next_shield() }
   if ui.is_pressed(:char('v')) { app.toggle_shielded_shading() }
   if ui.is_pressed(:char('q')) { ui.quit() }
 }

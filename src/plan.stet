@@ -18,6 +18,13 @@ pub fn Shield.barrier(self) -> Barrier { Barrier { run: @run, passes_percent: @p
 // A turn is only there to steer the route.
 pub type Purpose = work(Minutes) | wait(Minutes) | turn
 
+// These are also the keys that add them. A is for a waiting area.
+pub table Purpose.letter(self) -> Str {
+  :work(_) => "W"
+  :wait(_) => "A"
+  :turn    => "T"
+}
+
 pub data Stop { square: Square, purpose: Purpose }
 pub data Worker { name: Name, stops: List<Stop> = [] }
 
@@ -35,6 +42,11 @@ pub data Plan {
 // This room fits a terminal of 80 by 24.
 pub fn Plan.empty() -> Plan {
   Plan { room: Room { width: 22, height: 12 }, door: Square { x: 0, y: 11 } }
+}
+
+// Stops are numbered from 1 along their route, after a letter for their purpose.
+pub fn stop_label(stops: [Stop], index: Size) -> Text {
+  "{stops[index].purpose.letter()}{index + 1}"
 }
 
 // Shields are numbered from 1 on the screen.

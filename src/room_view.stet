@@ -3,7 +3,7 @@ import extra/tui { Color, Frame, Style }
 import ./app { App }
 import ./floor { Fixture }
 import ./grid { Square }
-import ./plan { Plan, shield_label }
+import ./plan { Plan, Purpose, shield_label, stop_label }
 import ./radiation { Rate, nano_per_micro }
 
 // Two columns of a terminal are about as wide as one row is high.
@@ -27,31 +27,77 @@ const cursor_style = Style { color: white, background: black, bold: true, revers
 
 data Tile { glyph: Text, style: Style, is_background: Bool = false }
 
+type Mark = path | selected_path | other_stop(Purpose) | stop(Size)
+
 pub fn draw(edit frame: Frame, app: App) {
   room = app.plan().room
   across = frame.columns / columns_per_square
   left = first_visible(app.cursor.x, across, room.width)
   top = first_visible(app.cursor.y, frame.rows, room.height)
+  marks = route_marks(app)
   for y in top..min(top + frame.rows, room.height) {
     for x in left..min(left + across, room.width) {
-      tile = tile_at(app, Square { x, y })
+      tile = tile_at(app, marks, Square { x, y })
       frame.put((x - left) * columns_per_square, y - top, tile.glyph, tile.style)
     }
   }
 }
 
-// Scrolls a room that doesn't fit, so that the cursor stays near the middle.
-fn first_visible(cursor: Size, visible: Size, total: Size) -> Size {
+// Scrolls a room or a list that doesn't fit, so that the cursor stays near the middle.
+pub fn first_visible(cursor: Size, visible: Size, total: Size) -> Size {
   claim if visible > 0 and cursor < total { result <= cursor < result + visible }
 
   (cursor - visible / 2).clamp(0, max(total - visible, 0))
 }
 
-fn tile_at(app: App, square: Square) -> Tile {
+// Marks the selected person's walks and everyone's stops. A later mark covers an earlier one.
+fn route_marks(app: App) -> Map<Square, Mark> {
+  var marks = Map<Square, Mark>()
+  activities = app.activities()
+  for activity in activities {
+    for square in activity.squares { marks[square] = :path }
+  }
+
+  if activities.get(app.step) is some(selected) {
+    for square in selected.squares { marks[square] = :selected_path }
+  }
+
+  for worker in app.plan().workers {
+    for stop in worker.stops { marks[stop.square] = :other_stop(stop.purpose) }
+  }
+
+  for i, stop in app.stops() { marks[stop.square] = :stop(i) }
+  marks
+}
+
+fn mark_tile(app: App, mark: Mark, shade: Color) -> Tile {
+  style = Style { color: white, background: shade }
+  match mark {
+    :path => Tile { glyph: "• ", style, is_background: true }
+    :selected_path => Tile {
+      glyph: "••",
+      style: Style { ..style, bold: true },
+      is_background: true,
+    }
+    :other_stop(purpose) => Tile {
+      glyph: "{purpose.letter().lower_ascii()} ",
+      style: Style { color: white, background: :numbered(238) },
+    }
+    :stop(i) => Tile {
+      glyph: fit_tag(stop_label(app.stops(), i)),
+      style: Style { color: black, background: :numbered(229), bold: true },
+    }
+  }
+}
+
+fn tile_at(app: App, marks: Map<Square, Mark>, square: Square) -> Tile {
+  shade = band_of(app.shading.at(square)).tile()
   tile = if app.survey.floor.at(square) is some(fixture) {
     fixture_tile(app.plan(), fixture, square)
+  } else if marks.get(square) is some(mark) {
+    mark_tile(app, mark, shade.style.background)
   } else {
-    band_of(app.shading.at(square)).tile()
+    shade
   }
 
   if square != app.cursor { return tile }

@@ -3,12 +3,26 @@ import extra/term_ui as ui
 import ./app { App }
 import ./grid { meters }
 import ./keys
+import ./panels
 import ./room_view
 import ./wording
 
+const side_columns = 34
+
 // This runs several times for each key, so the state changes only in a handler.
 pub fn show(edit app: App) {
-  room_panel(app)
+  ui.with_size((_, rows) => ui.row(height: :fill, () => {
+    ui.column(width: :fill, () => {
+      room_panel(app)
+      panels.shields(app, max(rows / 7, 1))
+    })
+
+    ui.column(width: :fixed(side_columns), () => {
+      panels.crew(app, max(rows / 4, 1))
+      panels.steps(app)
+    })
+  }))
+
   ui.label(wording.cursor_line(app))
   keys.handle(edit app)
 }

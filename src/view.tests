@@ -21,10 +21,10 @@ test "a large room scrolls with the cursor" {
 test "the room is shaded by dose rate, with the shields or without" {
   var driver = Driver.new(corridor(10, [shield_at(2, 10)]))
   shielded = driver.press("←←")
-  expect shielded.contains("══▓▓S1::[]..Dr .") and shielded.contains("2.0, 0.0 m · 90.0 µSv/h")
+  expect shielded.contains("══▓▓S1::W1••Dr .") and shielded.contains("2.0, 0.0 m · 90.0 µSv/h")
 
   bare = driver.press("v")
-  expect bare.contains("══▓▓S1▒▒[]░░Dr::") and bare.contains("2.0, 0.0 m · 900.0 µSv/h")
+  expect bare.contains("══▓▓S1▒▒W1••Dr::") and bare.contains("2.0, 0.0 m · 900.0 µSv/h")
   expect bare.contains("shaded with no shields")
   expect driver.press("v") == shielded
 }

@@ -1,9 +1,33 @@
 // How the screen words numbers and the things in a plan.
 import ./app { App }
+import ./doses { Dose, Step }
 import ./floor { Fixture }
 import ./grid { meters }
-import ./plan { Plan, shield_label }
+import ./job { Task }
+import ./plan { Plan, Purpose, shield_label, stop_label }
 import ./radiation { Rate, nano_per_micro }
+
+pub fn dose_text(dose: Dose) -> Text { dose.text().with_commas() }
+
+pub fn time_text(step: Step) -> Text {
+  match step.task {
+    :work(_) | :wait(_) | :install(_) | :remove(_) => "{step.seconds / 60} min"
+    :walk_to(_) | :walk_to_shield(_) | :walk_out => "{step.seconds} s  "
+  }
+}
+
+// Words one of the selected person's tasks.
+pub fn task_text(app: App, task: Task) -> Text {
+  match task {
+    :walk_to(i) => "Walk to {stop_label(app.stops(), i)}"
+    :work(i) => "Work at {stop_label(app.stops(), i)}"
+    :wait(i) => "Wait at {stop_label(app.stops(), i)}"
+    :walk_to_shield(i) => "Walk to {shield_label(i)}"
+    :install(i) => "Install {shield_label(i)}"
+    :remove(i) => "Remove {shield_label(i)}"
+    :walk_out => "Walk out"
+  }
+}
 
 // This rounds up to a tenth, as doses are.
 fn rate_text(rate: Rate) -> Text {
@@ -21,7 +45,21 @@ pub fn cursor_line(app: App) -> Text {
     rate_text(app.shading.at(cursor)),
   ]
   if app.survey.floor.at(cursor) is some(fixture) { parts.push(fixture_text(app.plan(), fixture)) }
+  for worker in app.plan().workers {
+    for stop in worker.stops {
+      if stop.square == cursor { parts.push("{worker.name} {purpose_text(stop.purpose)}") }
+    }
+  }
+
   parts.join(" · ")
+}
+
+fn purpose_text(purpose: Purpose) -> Text {
+  match purpose {
+    :work(minutes) => "works {minutes} min"
+    :wait(minutes) => "waits {minutes} min"
+    :turn => "turns"
+  }
 }
 
 fn fixture_text(plan: Plan, fixture: Fixture) -> Text {
