@@ -1,14 +1,26 @@
 // The state of the editor, and what the user can do to it. There are no ports here.
+part editing
+
+import unicode
 import ./doses { Sheet }
+import ./fields { Field }
+import ./floor { Fixture }
 import ./grid { Square }
-import ./job { Activity }
+import ./job { Activity, Task }
 import ./plan { Plan, Stop }
 import ./shading { Shading }
 import ./survey { Survey }
 
 // The large parts are frozen, because the state is copied at each key.
 pub data App {
+  // What's on the screen, including a change that's still being made.
   survey: Frozen<Survey>,
+  // The same without that change.
+  settled: Frozen<Survey>,
+  past: List<Frozen<Plan>> = [],
+  future: List<Frozen<Plan>> = [],
+  mode: Mode = :browsing,
+  notice: Text = "",
   shading: Frozen<Shading>,
   cursor: Square,
   // The selected row of the crew's list, which has the workers and then the fitter.
@@ -20,7 +32,8 @@ pub data App {
 
 pub fn App.new(survey: Survey) -> App {
   shading = Shading.of(survey.plan.room, survey.job.sources, survey.job.barriers())
-  var app = App { survey: Frozen.of(survey), shading: Frozen.of(shading), cursor: survey.plan.door }
+  settled = Frozen.of(survey)
+  var app = App { survey: settled, settled, shading: Frozen.of(shading), cursor: survey.plan.door }
   app.select_person(0)
   app
 }
@@ -55,6 +68,8 @@ pub fn App.activities(self) -> List<Activity> {
   job.fittings.flat_map(fitting => fitting.installation)
     + job.fittings.reversed().flat_map(fitting => fitting.removal)
 }
+
+fn App.selected_task(self) -> Task? { @sheet_of(@person).steps.get(@step)?.task }
 
 pub fn App.shield_at_cursor(self) -> Size? {
   if @survey.floor.at(@cursor) is some(:shield(i)) { i } else { none }

@@ -6,17 +6,63 @@ import ./app { App }
 const arrows: [(Key, Int, Int); 4] = [(:left, -1, 0), (:right, 1, 0), (:up, 0, -1), (:down, 0, 1)]
 const long_stride = 5
 
-pub fn handle(edit app: App) {
-  for (key, right, down) in arrows {
-    if ui.is_pressed(key) { app.move_cursor(right, down) }
-    if ui.is_pressed(key, mods: :shift) { app.move_cursor(right * long_stride, down * long_stride) }
-  }
+pub table Command | key: Char | help: Str {
+  edit_values     | 'e'       | "edit values"
+  resize_room     | 'r'       | "room size"
+  undo            | 'u'       | "undo"
+  redo            | 'U'       | "redo"
+  earlier_step    | '['       | "earlier step"
+  later_step      | ']'       | "later step"
+  next_shield     | 'g'       | "go to the next shield"
+  toggle_shading  | 'v'       | "shade with no shields"
+  quit            | 'q'       | "quit"
+}
 
-  if ui.is_pressed(:tab) { app.cycle_person(1) }
-  if ui.is_pressed(:tab, mods: :shift) { app.cycle_person(-1) }
-  if ui.is_pressed(:char(']')) { app.cycle_step(1) }
-  if ui.is_pressed(:char('[')) { app.cycle_step(-1) }
-  if ui.is_pressed(:char('g')) { app.go_to_next_shield() }
-  if ui.is_pressed(:char('v')) { app.toggle_shielded_shading() }
-  if ui.is_pressed(:char('q')) { ui.quit() }
+claim every a: Command, b: Command { a == b or a.key != b.key }
+
+pub fn handle(edit app: App) {
+  match app.mode {
+    :browsing => browse(edit app)
+    :asking(_) => if ui.is_pressed(:escape) { app.cancel() }
+  }
+}
+
+fn browse(edit app: App) {
+  steer(edit app)
+  if is_pressed(edit app, :tab) { app.cycle_person(1) }
+  if is_pressed(edit app, :tab, :shift) { app.cycle_person(-1) }
+  if is_pressed(edit app, :enter) { app.edit_values() }
+  for command in Command.all {
+    if is_pressed(edit app, :char(command.key)) { perform(edit app, command) }
+  }
+}
+
+fn perform(edit app: App, command: Command) {
+  match command {
+    :edit_values => app.edit_values()
+    :resize_room => app.resize_room()
+    :undo => app.undo()
+    :redo => app.redo()
+    :earlier_step => app.cycle_step(-1)
+    :later_step => app.cycle_step(1)
+    :next_shield => app.go_to_next_shield()
+    :toggle_shading => app.toggle_shielded_shading()
+    :quit => ui.quit()
+  }
+}
+
+fn steer(edit app: App) {
+  for (key, right, down) in arrows {
+    if is_pressed(edit app, key) { app.move_cursor(right, down) }
+    if is_pressed(edit app, key, :shift) {
+      app.move_cursor(right * long_stride, down * long_stride)
+    }
+  }
+}
+
+// A notice lasts until the next key that does something.
+fn is_pressed(edit app: App, key: Key, mods: tui.Mods = :plain) -> Bool {
+  if not ui.is_pressed(key, mods: mods) { return false }
+  app.notice.clear()
+  true
 }

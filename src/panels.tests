@@ -50,7 +50,7 @@ test "a long list scrolls, and its total says that there's more" {
   var plan = corridor(1, [])
   plan.workers[0].stops = List.filled(20, Stop { square: at(4, 0), purpose: :work(1) })
   var driver = Driver.new(plan)
-  expect driver.words_after("").contains("Total (26 more) 300.8")
+  expect driver.words_after("").contains("Total (28 more) 300.8")
   expect not driver.press("").contains("Work at W1 ")
   expect driver.press("]").contains("Work at W1 ")
 }

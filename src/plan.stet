@@ -3,7 +3,9 @@ import ./grid { Room, Square }
 import ./radiation { Barrier, Percent, Pipe }
 import ./runs { Run }
 
-pub type Minutes = Int where 0 <= it <= 24 * 60
+pub const max_minutes = 24 * 60
+
+pub type Minutes = Int where 0 <= it <= max_minutes
 pub type Name = Text where not it.is_blank(), "can't be blank"
 
 pub data Shield {

@@ -2,8 +2,10 @@
 import ./grid { Square, squares_per_meter }
 import ./runs { Run }
 
+pub const max_strength = 100_000
+
 // The µSv/h that one square of a pipe gives at 1 m.
-pub type Strength = Int where 1 <= it <= 100_000
+pub type Strength = Int where 1 <= it <= max_strength
 pub type Percent = Int where 0 <= it <= 100
 
 // In nSv/h, which is fine enough that rounding up hardly shows.

@@ -1,6 +1,7 @@
 // The layout of the screen.
 import extra/term_ui as ui
-import ./app { App }
+import extra/tui { Style }
+import ./app { App, Form }
 import ./grid { meters }
 import ./keys
 import ./panels
@@ -23,8 +24,42 @@ pub fn show(edit app: App) {
     })
   }))
 
-  ui.label(wording.cursor_line(app))
+  status_line(app)
+  match app.mode {
+    :browsing => hints("e edit  r room size  u undo  Tab person  [ ] step", "q quit")
+    :asking(_) => question(edit app)
+  }
+
   keys.handle(edit app)
+}
+
+fn status_line(app: App) {
+  if app.notice.is_empty() { return ui.label(wording.cursor_line(app)) }
+  ui.label(app.notice, style: Style { color: :red, bold: true })
+}
+
+fn hints(first: Str, second: Str) {
+  for line in [first, second] { ui.label(line, style: Style { dim: true }) }
+}
+
+fn question(edit app: App) {
+  :asking(form) = copy app.mode else return
+  field = form.fields[0]
+  var typed = form.typed, is_answered = false
+  ui.row(gap: 1, () => {
+    ui.label("{field.question(app.plan())} [{field.value(app.plan())}]:", style: Style {
+      bold: true,
+    })
+
+    is_answered = ui.text_input("answer", edit typed)
+  })
+
+  ui.label("Enter accepts, or keeps the value in brackets. Esc cancels.", style: Style {
+    dim: true,
+  })
+
+  app.mode = :asking(Form { ..form, typed })
+  if is_answered { app.answer() }
 }
 
 fn room_panel(app: App) {

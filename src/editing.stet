@@ -1,0 +1,131 @@
+// Changes to the plan. A change is shown as it's made, and is settled by the last Enter. Until
+// then, Esc takes all of it back.
+part of app
+
+pub type Mode = browsing | asking(Form)
+
+// The questions that are left, and what's been typed for the first.
+pub data Form { fields: List<Field>, typed: Text = "" } where not fields.is_empty()
+
+// Shows a changed plan. If it can't be carried out, this says why and returns false.
+fn App.propose(edit self, plan: Plan) -> Bool {
+  survey = Survey.of(plan) catch e {
+    @notice = "Not possible: {e.reason}."
+    return false
+  }
+
+  @display(Frozen.of(survey))
+  true
+}
+
+fn App.display(edit self, survey: Frozen<Survey>) {
+  @survey = survey
+  @person = min(@person, @person_count() - 1)
+  @step = min(@step, max(@sheet_of(@person).steps.size - 1, 0))
+  @cursor = @plan().room.nearest_square(@cursor.x, @cursor.y)
+  @notice.clear()
+  @refresh_shading()
+}
+
+// Asks these questions, and settles the change when there are none left.
+fn App.ask(edit self, fields: [Field]) {
+  if fields.is_empty() { @settle() } else { @mode = :asking(Form { fields }) }
+}
+
+fn App.settle(edit self) {
+  @mode = :browsing
+  if @plan() == @settled.plan { return }
+  @past.push(Frozen.of(@settled.plan))
+  @future.clear()
+  @settled = @survey
+}
+
+pub fn App.cancel(edit self) {
+  @mode = :browsing
+  @display(@settled)
+}
+
+// An empty answer keeps the value that's there.
+pub fn App.answer(edit self) {
+  :asking(form) = copy @mode else return
+  answer = unicode.trim(form.typed)
+  if not answer.is_empty() {
+    @mode = :asking(Form { fields: form.fields })
+    var plan = copy @plan()
+    form.fields[0].set(edit plan, answer) catch e {
+      @notice = "That has to be {e.expected}."
+      return
+    }
+
+    if not @propose(plan) { return }
+  }
+
+  @notice.clear()
+  @ask(form.fields[1..])
+}
+
+pub fn App.undo(edit self) {
+  plan = @past.pop() else return @notice.add("There's nothing to undo.")
+  @future.push(Frozen.of(@settled.plan))
+  @restore(plan)
+}
+
+pub fn App.redo(edit self) {
+  plan = @future.pop() else return @notice.add("There's nothing to redo.")
+  @past.push(Frozen.of(@settled.plan))
+  @restore(plan)
+}
+
+fn App.restore(edit self, plan: Plan) {
+  @settled = Frozen.of(Survey.of(plan) catch _ { panic("a plan that was settled is possible") })
+  @display(@settled)
+}
+
+pub fn App.resize_room(edit self) { @ask([:room_width, :room_height]) }
+
+pub type Target = fixture(Fixture) | stop(worker: Size, index: Size)
+
+// Returns what's drawn on top at the cursor. Of several visits to one square, it prefers that of
+// the selected step.
+fn App.target(self) -> Target? {
+  stops = @stops()
+  if @selected_task() is some(:walk_to(i) | :work(i) | :wait(i)) and stops[i].square == @cursor {
+    return :stop(@person, i)
+  }
+
+  if stops.find_last_where(stop => stop.square == @cursor) is some(i) { return :stop(@person, i) }
+  if @survey.floor.at(@cursor) is some(fixture) { return :fixture(fixture) }
+  for person, worker in reverse @plan().workers {
+    if worker.stops.find_last_where(stop => stop.square == @cursor) is some(i) {
+      return :stop(person, i)
+    }
+  }
+
+  none
+}
+
+fn App.fields_of(self, target: Target) -> List<Field> {
+  match target {
+    :fixture(:door | :wall(_)) => []
+    :fixture(:pipe(i)) => [:strength(i)]
+    :fixture(:shield(i)) => [:passes(i), :install_time(i), :removal_time(i)]
+    :stop(worker, i) if @plan().workers[worker].stops[i].purpose is :turn => []
+    :stop(worker, i) => [:stop_time(worker, i)]
+  }
+}
+
+// Whoever owns a stop is selected, so that it's plain whose route is being changed.
+fn App.pick_target(edit self) -> Target? {
+  target = @target()
+  if target is some(:stop(worker, _)) and worker != @person { @select_person(worker) }
+  target
+}
+
+pub fn App.edit_values(edit self) {
+  fields = if @pick_target() is some(target) { @fields_of(target) } else { [] }
+  if fields.is_empty() {
+    return @notice.add("Put the cursor on a pipe, a shield, a work spot or a waiting area.")
+  }
+
+  @ask(fields)
+}
