@@ -3,6 +3,7 @@ part editing
 
 import unicode
 import ./doses { Sheet }
+import ./drags { Drag, Material }
 import ./fields { Field }
 import ./floor { Fixture }
 import ./grid { Square }
@@ -42,6 +43,7 @@ pub fn App.plan(self) -> read Plan { @survey.plan }
 
 pub fn App.move_cursor(edit self, right: Int, down: Int) {
   @cursor = @plan().room.nearest_square(@cursor.x + right, @cursor.y + down)
+  @follow_cursor()
 }
 
 pub fn App.person_count(self) -> Size { @plan().workers.size + 1 }

@@ -2,7 +2,7 @@
 // then, Esc takes all of it back.
 part of app
 
-pub type Mode = browsing | asking(Form)
+pub type Mode = browsing | dragging(Drag, is_possible: Bool) | asking(Form)
 
 // The questions that are left, and what's been typed for the first.
 pub data Form { fields: List<Field>, typed: Text = "" } where not fields.is_empty()
@@ -23,7 +23,6 @@ fn App.display(edit self, survey: Frozen<Survey>) {
   @person = min(@person, @person_count() - 1)
   @step = min(@step, max(@sheet_of(@person).steps.size - 1, 0))
   @cursor = @plan().room.nearest_square(@cursor.x, @cursor.y)
-  @notice.clear()
   @refresh_shading()
 }
 
@@ -42,6 +41,7 @@ fn App.settle(edit self) {
 
 pub fn App.cancel(edit self) {
   @mode = :browsing
+  @notice.clear()
   @display(@settled)
 }
 
@@ -79,6 +79,34 @@ pub fn App.redo(edit self) {
 fn App.restore(edit self, plan: Plan) {
   @settled = Frozen.of(Survey.of(plan) catch _ { panic("a plan that was settled is possible") })
   @display(@settled)
+}
+
+pub fn App.start_drawing(edit self, material: Material) {
+  @start_drag(Drag { start: @cursor, material })
+}
+
+fn App.start_drag(edit self, drag: Drag) {
+  @mode = :dragging(drag, false)
+  @follow_cursor()
+}
+
+fn App.follow_cursor(edit self) {
+  :dragging(drag, _) = @mode else return
+  is_possible = @propose(drag.applied(@settled.plan, @cursor))
+
+  // Otherwise the doses on the screen would be those of where the cursor was before.
+  if not is_possible { @display(@settled) }
+  @mode = :dragging(drag, is_possible)
+}
+
+pub fn App.finish_drag(edit self) {
+  :dragging(drag, true) = @mode else return
+  plan = @plan()
+  @ask(match drag.material {
+    :wall => []
+    :pipe => @fields_of(:fixture(:pipe(plan.pipes.size - 1)))
+    :shield => @fields_of(:fixture(:shield(plan.shields.size - 1)))
+  })
 }
 
 pub fn App.resize_room(edit self) { @ask([:room_width, :room_height]) }

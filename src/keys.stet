@@ -7,6 +7,9 @@ const arrows: [(Key, Int, Int); 4] = [(:left, -1, 0), (:right, 1, 0), (:up, 0, -
 const long_stride = 5
 
 pub table Command | key: Char | help: Str {
+  draw_wall       | 'b'       | "build a wall"
+  draw_pipe       | 'p'       | "hot pipe"
+  draw_shield     | 's'       | "shield"
   edit_values     | 'e'       | "edit values"
   resize_room     | 'r'       | "room size"
   undo            | 'u'       | "undo"
@@ -23,6 +26,11 @@ claim every a: Command, b: Command { a == b or a.key != b.key }
 pub fn handle(edit app: App) {
   match app.mode {
     :browsing => browse(edit app)
+    :dragging(_, _) => {
+      steer(edit app)
+      if ui.is_pressed(:enter) { app.finish_drag() }
+      if ui.is_pressed(:escape) { app.cancel() }
+    }
     :asking(_) => if ui.is_pressed(:escape) { app.cancel() }
   }
 }
@@ -39,6 +47,9 @@ fn browse(edit app: App) {
 
 fn perform(edit app: App, command: Command) {
   match command {
+    :draw_wall => app.start_drawing(:wall)
+    :draw_pipe => app.start_drawing(:pipe)
+    :draw_shield => app.start_drawing(:shield)
     :edit_values => app.edit_values()
     :resize_room => app.resize_room()
     :undo => app.undo()

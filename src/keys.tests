@@ -1,5 +1,7 @@
 import ./corridor { corridor, shield_at }
 import ./driver { Driver }
+import ./plan { Plan, Shield }
+import ./shapes { line }
 
 fn shielded_corridor() -> Driver { Driver.new(corridor(10, [shield_at(2, 10)])) }
 
@@ -46,4 +48,39 @@ test "the room can't shrink past what's in it" {
   expect driver.press("→→→r3\r").contains("Not possible: something is outside the room.")
   expect driver.press("3.5\r2\r").contains("Room 3.5 × 2.0 m")
   expect driver.app.cursor.x == 6
+}
+
+test "a wall, a pipe and a shield are drawn from end to end" {
+  var driver = Driver.new(Plan.empty())
+  _ = driver.press("↑b→→\r↑↑p↑↑↑\r750\r→→s↓↓\r40\r6\r3\r")
+  plan = driver.app.plan()
+  expect plan.walls == [line(0, 10, 2, 10)]
+  expect plan.pipes.map(pipe => (pipe.run, pipe.strength)) == [(line(2, 5, 2, 8), 750)]
+  expect plan.shields == [
+    Shield { run: line(4, 5, 4, 7), passes_percent: 40, install_minutes: 6, removal_minutes: 3 },
+  ]
+  expect driver.app.past.size == 3
+}
+
+test "a shield is judged while it's being drawn, and Esc takes it away" {
+  var driver = Driver.new(corridor(600, []))
+  expect driver.press("←←←←s").contains("recommended")
+  expect not driver.press("\x1b").contains("S1")
+  expect driver.app.plan() == corridor(600, [])
+}
+
+test "a run can't be placed over something else" {
+  var driver = Driver.new(corridor(10, []))
+  screen = driver.press("←←←←s←←\r")
+  expect screen.contains("XXXXXX") and screen.contains("two things are on one square")
+  expect driver.app.plan() == corridor(10, [])
+
+  _ = driver.press("→\r\r\r\r")
+  expect driver.app.plan().shields.map(shield => shield.run) == [line(1, 0, 2, 0)]
+}
+
+test "a wall can't cut a route" {
+  var driver = Driver.new(corridor(10, []))
+  expect driver.press("←b\r").contains("there's no way to walk to Ana's stop 1")
+  expect driver.app.plan() == corridor(10, [])
 }

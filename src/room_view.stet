@@ -27,7 +27,7 @@ const cursor_style = Style { color: white, background: black, bold: true, revers
 
 data Tile { glyph: Text, style: Style, is_background: Bool = false }
 
-type Mark = path | selected_path | other_stop(Purpose) | stop(Size)
+type Mark = path | selected_path | other_stop(Purpose) | stop(Size) | refused
 
 pub fn draw(edit frame: Frame, app: App) {
   room = app.plan().room
@@ -67,6 +67,10 @@ fn route_marks(app: App) -> Map<Square, Mark> {
   }
 
   for i, stop in app.stops() { marks[stop.square] = :stop(i) }
+  if app.mode is :dragging(drag, false) {
+    for square in drag.outline(app.cursor) { marks[square] = :refused }
+  }
+
   marks
 }
 
@@ -79,6 +83,7 @@ fn mark_tile(app: App, mark: Mark, shade: Color) -> Tile {
       style: Style { ..style, bold: true },
       is_background: true,
     }
+    :refused => Tile { glyph: "XX", style: Style { color: :numbered(196), background: white } }
     :other_stop(purpose) => Tile {
       glyph: "{purpose.letter().lower_ascii()} ",
       style: Style { color: white, background: :numbered(238) },
@@ -92,9 +97,11 @@ fn mark_tile(app: App, mark: Mark, shade: Color) -> Tile {
 
 fn tile_at(app: App, marks: Map<Square, Mark>, square: Square) -> Tile {
   shade = band_of(app.shading.at(square)).tile()
-  tile = if app.survey.floor.at(square) is some(fixture) {
+  top_mark = marks.get(square)
+  tile = if app.survey.floor.at(square) is some(fixture)
+      and top_mark is not some(:stop(_) | :refused) {
     fixture_tile(app.plan(), fixture, square)
-  } else if marks.get(square) is some(mark) {
+  } else if top_mark is some(mark) {
     mark_tile(app, mark, shade.style.background)
   } else {
     shade

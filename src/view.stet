@@ -26,7 +26,10 @@ pub fn show(edit app: App) {
 
   status_line(app)
   match app.mode {
-    :browsing => hints("e edit  r room size  u undo  Tab person  [ ] step", "q quit")
+    :browsing =>
+      hints("b wall  p pipe  s shield  e edit  r room size  u undo  Tab person  [ ] step", "q quit")
+    :dragging(drag, _) =>
+      hints("Move to the other end of the {drag.material.name}.", "Enter places it. Esc cancels.")
     :asking(_) => question(edit app)
   }
 
