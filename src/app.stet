@@ -8,7 +8,7 @@ import ./fields { Field }
 import ./floor { Fixture }
 import ./grid { Square }
 import ./job { Activity, Task }
-import ./plan { Plan, Stop }
+import ./plan { Plan, Purpose, Stop, Worker }
 import ./shading { Shading }
 import ./survey { Survey }
 

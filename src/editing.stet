@@ -157,3 +157,51 @@ pub fn App.edit_values(edit self) {
 
   @ask(fields)
 }
+
+pub fn App.add_worker(edit self) {
+  var plan = copy @plan()
+  worker = plan.workers.size
+  plan.workers.push(Worker { name: "Worker {worker + 1}" })
+  if not @propose(plan) { return }
+  @select_person(worker)
+  @ask([:worker_name(worker)])
+}
+
+// The fitter's route follows from the shields, so only a worker's can be changed.
+fn App.worker_to_change(edit self) -> Size? {
+  if not @is_fitter(@person) { return @person }
+  @notice = "Select a worker with Tab, or add one with n."
+  none
+}
+
+pub fn App.rename_worker(edit self) {
+  if @worker_to_change() is some(worker) { @ask([:worker_name(worker)]) }
+}
+
+pub fn App.remove_worker(edit self) {
+  worker = @worker_to_change() else return
+  var plan = copy @plan()
+  plan.workers.remove(worker)
+  if not @propose(plan) { return }
+  @select_person(max(worker - 1, 0))
+  @settle()
+}
+
+// The new stop goes in the middle of the selected walk, or after the selected stay. The walk that
+// leaves it is then selected, so that stops can be added one after another.
+pub fn App.add_stop(edit self, purpose: Purpose) {
+  worker = @worker_to_change() else return
+  index = match @selected_task() {
+    some(:walk_to(i)) => i
+    some(:work(i) | :wait(i)) => i + 1
+    else => @stops().size
+  }
+
+  var plan = copy @plan()
+  plan.workers[worker].stops.insert(index, Stop { square: @cursor, purpose })
+  if not @propose(plan) { return }
+  @step = @sheet_of(worker).steps
+      .find_where(step => step.task == :walk_to(index + 1) or step.task is :walk_out)
+    else panic("a route ends by walking out")
+  @ask(@fields_of(:stop(worker, index)))
+}

@@ -5,20 +5,27 @@ import ./app { App }
 
 const arrows: [(Key, Int, Int); 4] = [(:left, -1, 0), (:right, 1, 0), (:up, 0, -1), (:down, 0, 1)]
 const long_stride = 5
+const suggested_minutes = 10
 
-pub table Command | key: Char | help: Str {
-  draw_wall       | 'b'       | "build a wall"
-  draw_pipe       | 'p'       | "hot pipe"
-  draw_shield     | 's'       | "shield"
-  edit_values     | 'e'       | "edit values"
-  resize_room     | 'r'       | "room size"
-  undo            | 'u'       | "undo"
-  redo            | 'U'       | "redo"
-  earlier_step    | '['       | "earlier step"
-  later_step      | ']'       | "later step"
-  next_shield     | 'g'       | "go to the next shield"
-  toggle_shading  | 'v'       | "shade with no shields"
-  quit            | 'q'       | "quit"
+pub table Command  | key: Char | help: Str {
+  draw_wall        | 'b'       | "build a wall"
+  draw_pipe        | 'p'       | "hot pipe"
+  draw_shield      | 's'       | "shield"
+  add_worker       | 'n'       | "new worker"
+  add_work_spot    | 'w'       | "work spot"
+  add_waiting_area | 'a'       | "waiting area"
+  add_turn         | 't'       | "turn in a route"
+  rename_worker    | 'N'       | "rename the worker"
+  remove_worker    | 'X'       | "delete the worker"
+  edit_values      | 'e'       | "edit values"
+  resize_room      | 'r'       | "room size"
+  undo             | 'u'       | "undo"
+  redo             | 'U'       | "redo"
+  earlier_step     | '['       | "earlier step"
+  later_step       | ']'       | "later step"
+  next_shield      | 'g'       | "go to the next shield"
+  toggle_shading   | 'v'       | "shade with no shields"
+  quit             | 'q'       | "quit"
 }
 
 claim every a: Command, b: Command { a == b or a.key != b.key }
@@ -50,6 +57,12 @@ fn perform(edit app: App, command: Command) {
     :draw_wall => app.start_drawing(:wall)
     :draw_pipe => app.start_drawing(:pipe)
     :draw_shield => app.start_drawing(:shield)
+    :add_worker => app.add_worker()
+    :add_work_spot => app.add_stop(:work(suggested_minutes))
+    :add_waiting_area => app.add_stop(:wait(suggested_minutes))
+    :add_turn => app.add_stop(:turn)
+    :rename_worker => app.rename_worker()
+    :remove_worker => app.remove_worker()
     :edit_values => app.edit_values()
     :resize_room => app.resize_room()
     :undo => app.undo()

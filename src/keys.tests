@@ -84,3 +84,46 @@ test "a wall can't cut a route" {
   expect driver.press("←b\r").contains("there's no way to walk to Ana's stop 1")
   expect driver.app.plan() == corridor(10, [])
 }
+
+fn Driver.route(self) -> List<(Int, Int, Text)> {
+  @app.stops().map(stop => (Int(stop.square.x), Int(stop.square.y), "{stop.purpose.letter()}"))
+}
+
+test "a new worker's route is drawn stop by stop" {
+  var driver = Driver.new(Plan.empty())
+  screen = driver.words_after("nZoë\r→→a5\r↑↑t→→w25\r")
+  expect driver.route() == [(2, 11, "A"), (2, 9, "T"), (4, 9, "W")]
+  for line in [
+    "Zoë's steps", "Wait at A1 5 min", "Walk to T2 2 s", "Work at W3 25 min", "Walk out 6 s",
+  ] {
+    expect screen.contains(line)
+  }
+}
+
+test "a stop goes into the selected walk, or after the selected stay" {
+  var driver = Driver.new(corridor(10, []))
+  _ = driver.press("]→a\r→t")
+  expect driver.route() == [(5, 0, "A"), (6, 0, "T"), (4, 0, "W")]
+  _ = driver.press("[[←←←w\r")
+  expect driver.route() == [(5, 0, "A"), (2, 0, "W"), (6, 0, "T"), (4, 0, "W")]
+}
+
+test "a stop needs a worker, and somewhere to stand" {
+  var driver = Driver.new(corridor(10, []))
+  expect driver.press("←←←←←←w").contains("there's no way to walk to Ana's stop 2")
+  expect driver.press("→\t{each("w", "N", "X")}").contains("Select a worker with Tab")
+  expect driver.app.plan() == corridor(10, []) and driver.app.mode is :browsing
+}
+
+test "a worker is renamed and deleted, and undo brings them back" {
+  var driver = Driver.new(corridor(10, []))
+  expect driver.press("NAnita\r").contains("Anita's steps")
+  expect not driver.press("X").contains("Anita")
+  expect driver.words_after("u").contains("Anita 150.8")
+}
+
+test "turns take a route around a shield that's in its way" {
+  var driver = Driver.new(Plan.empty())
+  expect driver.press("nAna\r→→→→w\r←←s\r\r\r\r").contains("in Ana's way")
+  expect not driver.press("[[←←←←↑t→→→→t]]→→→→↑t←←←←t").contains("in Ana's way")
+}
