@@ -3,9 +3,9 @@ part editing
 
 import unicode
 import ./doses { Sheet }
-import ./drags { Drag, Material }
+import ./drags { Drag, Material, Motion }
 import ./fields { Field }
-import ./floor { Fixture }
+import ./floor { Fixture, LayoutProblem }
 import ./grid { Square }
 import ./job { Activity, Task }
 import ./plan { Plan, Purpose, Stop, Worker }

@@ -9,13 +9,14 @@ pub data Form { fields: List<Field>, typed: Text = "" } where not fields.is_empt
 
 // Shows a changed plan. If it can't be carried out, this says why and returns false.
 fn App.propose(edit self, plan: Plan) -> Bool {
-  survey = Survey.of(plan) catch e {
-    @notice = "Not possible: {e.reason}."
-    return false
-  }
-
+  survey = Survey.of(plan) catch e { return @refuse(e.reason) }
   @display(Frozen.of(survey))
   true
+}
+
+fn App.refuse(edit self, reason: Str) -> Bool {
+  @notice = "Not possible: {reason}."
+  false
 }
 
 fn App.display(edit self, survey: Frozen<Survey>) {
@@ -81,18 +82,27 @@ fn App.restore(edit self, plan: Plan) {
   @display(@settled)
 }
 
-pub fn App.start_drawing(edit self, material: Material) {
-  @start_drag(Drag { start: @cursor, material })
+pub fn App.start_drawing(edit self, material: Material) { @start_drag(:draw(material)) }
+
+pub fn App.start_moving(edit self) {
+  match @pick_target() {
+    some(:fixture(fixture)) => @start_drag(:move(fixture))
+    some(:stop(_, _)) => @start_drag(:move_stops)
+    none => @notice = "There's nothing here to move."
+  }
 }
 
-fn App.start_drag(edit self, drag: Drag) {
-  @mode = :dragging(drag, false)
+fn App.start_drag(edit self, motion: Motion) {
+  @mode = :dragging(Drag { start: @cursor, motion }, false)
   @follow_cursor()
 }
 
 fn App.follow_cursor(edit self) {
   :dragging(drag, _) = @mode else return
-  is_possible = @propose(drag.applied(@settled.plan, @cursor))
+  is_possible = match drag.applied(@settled.plan, @cursor) {
+    some(plan) => @propose(plan)
+    none => @refuse(LayoutProblem.outside_room.message)
+  }
 
   // Otherwise the doses on the screen would be those of where the cursor was before.
   if not is_possible { @display(@settled) }
@@ -102,10 +112,10 @@ fn App.follow_cursor(edit self) {
 pub fn App.finish_drag(edit self) {
   :dragging(drag, true) = @mode else return
   plan = @plan()
-  @ask(match drag.material {
-    :wall => []
-    :pipe => @fields_of(:fixture(:pipe(plan.pipes.size - 1)))
-    :shield => @fields_of(:fixture(:shield(plan.shields.size - 1)))
+  @ask(match drag.motion {
+    :draw(:wall) | :move(_) | :move_stops => []
+    :draw(:pipe) => @fields_of(:fixture(:pipe(plan.pipes.size - 1)))
+    :draw(:shield) => @fields_of(:fixture(:shield(plan.shields.size - 1)))
   })
 }
 
@@ -156,6 +166,20 @@ pub fn App.edit_values(edit self) {
   }
 
   @ask(fields)
+}
+
+pub fn App.delete(edit self) {
+  var plan = copy @plan()
+  match @pick_target() {
+    some(:fixture(:wall(i))) => plan.walls.remove(i)
+    some(:fixture(:pipe(i))) => plan.pipes.remove(i)
+    some(:fixture(:shield(i))) => plan.shields.remove(i)
+    some(:stop(worker, i)) => plan.workers[worker].stops.remove(i)
+    some(:fixture(:door)) => return @notice.add("The door can be moved, but not deleted.")
+    none => return @notice.add("There's nothing here to delete.")
+  }
+
+  if @propose(plan) { @settle() }
 }
 
 pub fn App.add_worker(edit self) {

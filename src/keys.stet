@@ -17,6 +17,8 @@ pub table Command  | key: Char | help: Str {
   add_turn         | 't'       | "turn in a route"
   rename_worker    | 'N'       | "rename the worker"
   remove_worker    | 'X'       | "delete the worker"
+  move             | 'm'       | "move"
+  delete           | 'x'       | "delete"
   edit_values      | 'e'       | "edit values"
   resize_room      | 'r'       | "room size"
   undo             | 'u'       | "undo"
@@ -63,6 +65,8 @@ fn perform(edit app: App, command: Command) {
     :add_turn => app.add_stop(:turn)
     :rename_worker => app.rename_worker()
     :remove_worker => app.remove_worker()
+    :move => app.start_moving()
+    :delete => app.delete()
     :edit_values => app.edit_values()
     :resize_room => app.resize_room()
     :undo => app.undo()

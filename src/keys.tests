@@ -1,7 +1,10 @@
 import ./corridor { corridor, shield_at }
 import ./driver { Driver }
+import ./example
 import ./plan { Plan, Shield }
-import ./shapes { line }
+import ./radiation
+import ./shapes { at, line }
+import ./survey
 
 fn shielded_corridor() -> Driver { Driver.new(corridor(10, [shield_at(2, 10)])) }
 
@@ -126,4 +129,77 @@ test "turns take a route around a shield that's in its way" {
   var driver = Driver.new(Plan.empty())
   expect driver.press("nAna\r→→→→w\r←←s\r\r\r\r").contains("in Ana's way")
   expect not driver.press("[[←←←←↑t→→→→t]]→→→→↑t←←←←t").contains("in Ana's way")
+}
+
+test "a shield can be carried past something, but not dropped on it" {
+  var driver = shielded_corridor()
+  expect driver.press("gm←←\r").contains("two things are on one square")
+  expect driver.press("→→→→→→\r").contains("two things are on one square")
+  expect driver.words_after("→→\r").contains("S1 saves 0.0")
+  expect driver.app.settled.plan == corridor(10, [shield_at(8, 10)])
+}
+
+test "a run can't be moved off either edge of the room" {
+  var driver = Driver.new(example.pump_room())
+  expect driver.press("gm{each("↑", "↓").repeat(9)}\r").contains("outside the room")
+  _ = driver.press("\x1b")
+  expect driver.app.plan() == example.pump_room()
+}
+
+test "a work spot moves for everyone who uses it" {
+  var driver = Driver.new(example.pump_room())
+  _ = driver.press("]m→\r")
+  workers = driver.app.plan().workers
+  expect workers[0].stops.map(stop => stop.square) == [at(14, 5), at(9, 3)]
+  expect workers[1].stops.map(stop => stop.square) == [at(16, 9), at(14, 5)]
+}
+
+test "the door and a pipe can be moved" {
+  var driver = Driver.new(corridor(10, []))
+  _ = driver.press("m→\r←←←←←←←m→\r")
+  expect driver.app.plan().door == at(7, 0) and driver.app.plan().pipes[0].run == line(1, 0, 1, 0)
+}
+
+test "everything but the door can be deleted" {
+  var driver = shielded_corridor()
+  expect driver.press("x").contains("moved, but not deleted")
+  expect driver.press("←x").contains("nothing here to delete")
+  _ = driver.press("←x←←x←b\rx←x")
+  plan = driver.app.plan()
+  expect plan.workers[0].stops.is_empty() and plan.shields.is_empty()
+  expect plan.walls.is_empty() and plan.pipes.is_empty() and driver.app.past.size == 5
+}
+
+test "deleting a shared stop takes it from one worker only" {
+  var driver = Driver.new(example.pump_room())
+  _ = driver.press("]x")
+  expect driver.app.plan().workers.map(worker => Int(worker.stops.size)) == [1, 2]
+  expect driver.press("x").contains("Ben's steps")
+}
+
+const other_keys = [
+  "←", "→", "↑", "↓", "→→→", "↑↑↑", "\r", "\r", "\r", "\r\r\r\r", "\t", "\x1b", "3\r", "40\r",
+]
+
+test "whatever is pressed, the doses are those of the plan, and undo leads back" (
+  choices: List<u8>,
+) {
+  var driver = Driver.new(example.pump_room())
+  commands = Command.all.filter(command => command is not :quit).map(command => "{command.key}")
+  presses = commands + other_keys.map(key => "{key}") + other_keys.map(key => "{key}")
+  for choice in choices.first_items(60) {
+    _ = driver.press(presses[choice % presses.size])
+    app = driver.app
+    expect app.survey.tally.total == survey.Survey.of(app.plan()).tally.total
+    expect app.activities().map(activity => activity.task)
+      == app.sheet_of(app.person).steps.map(step => step.task)
+    barriers = if app.shades_without_shields { [] } else { app.survey.job.barriers() }
+    expect app.shading.at(app.cursor)
+      == radiation.rate_at(app.cursor, app.survey.job.sources, barriers)
+    if app.mode is :browsing { expect app.plan() == app.settled.plan }
+  }
+
+  _ = driver.press("\x1b")
+  _ = driver.press("u".repeat(driver.app.past.size))
+  expect driver.app.plan() == example.pump_room()
 }

@@ -2,6 +2,7 @@
 import extra/term_ui as ui
 import extra/tui { Style }
 import ./app { App, Form }
+import ./drags { Motion }
 import ./grid { meters }
 import ./keys
 import ./panels
@@ -26,10 +27,11 @@ pub fn show(edit app: App) {
 
   status_line(app)
   match app.mode {
-    :browsing =>
-      hints("b wall  p pipe  s shield  e edit  r room size  u undo  Tab person  [ ] step", "q quit")
-    :dragging(drag, _) =>
-      hints("Move to the other end of the {drag.material.name}.", "Enter places it. Esc cancels.")
+    :browsing => hints(
+      "b wall  p pipe  s shield  n new worker  w work spot  a waiting area  t turn",
+      "m move  x delete  e edit  u undo  Tab person  [ ] step  q quit",
+    )
+    :dragging(drag, _) => hints(drag_hint(drag.motion), "Enter places it. Esc cancels.")
     :asking(_) => question(edit app)
   }
 
@@ -43,6 +45,13 @@ fn status_line(app: App) {
 
 fn hints(first: Str, second: Str) {
   for line in [first, second] { ui.label(line, style: Style { dim: true }) }
+}
+
+fn drag_hint(motion: Motion) -> Text {
+  match motion {
+    :draw(material) => "Move to the other end of the {material.name}."
+    :move(_) | :move_stops => "Move it with the arrows, and watch the doses."
+  }
 }
 
 fn question(edit app: App) {
