@@ -2,7 +2,7 @@
 // then, Esc takes all of it back.
 part of app
 
-pub type Mode = browsing | dragging(Drag, is_possible: Bool) | asking(Form)
+pub type Mode = browsing | dragging(Drag, is_possible: Bool) | asking(Form) | reading_help
 
 // The questions that are left, and what's been typed for the first.
 pub data Form { fields: List<Field>, typed: Text = "" } where not fields.is_empty()

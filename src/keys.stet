@@ -27,6 +27,7 @@ pub table Command  | key: Char | help: Str {
   later_step       | ']'       | "later step"
   next_shield      | 'g'       | "go to the next shield"
   toggle_shading   | 'v'       | "shade with no shields"
+  show_help        | '?'       | "this help"
   quit             | 'q'       | "quit"
 }
 
@@ -40,7 +41,15 @@ pub fn handle(edit app: App) {
       if ui.is_pressed(:enter) { app.finish_drag() }
       if ui.is_pressed(:escape) { app.cancel() }
     }
+    :reading_help => {}
     :asking(_) => if ui.is_pressed(:escape) { app.cancel() }
+  }
+}
+
+// While a dialog is open, only the keys that are handled inside it count.
+pub fn handle_in_help(edit app: App) {
+  for key in [Key.escape, :enter, :char('?'), :char('q')] {
+    if ui.is_pressed(key) { app.mode = :browsing }
   }
 }
 
@@ -75,6 +84,7 @@ fn perform(edit app: App, command: Command) {
     :later_step => app.cycle_step(1)
     :next_shield => app.go_to_next_shield()
     :toggle_shading => app.toggle_shielded_shading()
+    :show_help => app.mode = :reading_help
     :quit => ui.quit()
   }
 }

@@ -203,3 +203,13 @@ test "whatever is pressed, the doses are those of the plan, and undo leads back"
   _ = driver.press("u".repeat(driver.app.past.size))
   expect driver.app.plan() == example.pump_room()
 }
+
+test "the help lists every key, and closes without changing anything" {
+  var driver = shielded_corridor()
+  before = driver.press("")
+  page = driver.words_after("?")
+  expect Command.all.all(command => page.contains("{command.key} {command.help}"))
+  expect page.contains("real work")
+  _ = driver.press("X{each("\x1b", "q", "?")}")
+  expect driver.press("") == before and not driver.session.has_quit()
+}

@@ -4,6 +4,7 @@ import extra/tui { Style }
 import ./app { App, Form }
 import ./drags { Motion }
 import ./grid { meters }
+import ./help
 import ./keys
 import ./panels
 import ./room_view
@@ -29,10 +30,19 @@ pub fn show(edit app: App) {
   match app.mode {
     :browsing => hints(
       "b wall  p pipe  s shield  n new worker  w work spot  a waiting area  t turn",
-      "m move  x delete  e edit  u undo  Tab person  [ ] step  q quit",
+      "m move  x delete  e edit  u undo  Tab person  [ ] step  ? help  q quit",
     )
     :dragging(drag, _) => hints(drag_hint(drag.motion), "Enter places it. Esc cancels.")
     :asking(_) => question(edit app)
+    :reading_help => ui.dialog(
+      "help",
+      "Low Dose Work Plan (Esc closes this)",
+      width: :fixed(80),
+      () => {
+        help.page()
+        keys.handle_in_help(edit app)
+      },
+    )
   }
 
   keys.handle(edit app)
