@@ -1,27 +1,62 @@
-// lowdose
+// lowdose [FILE]
 //
-// Runs the editor on the terminal until the user quits.
+// Runs the editor on the terminal, and keeps the plan in FILE as it changes.
 import cli
 import io
 import screen_io { ScreenIo }
 import terminal
 import extra/term_ui as ui
+import extra/tui { Style }
 import ./app { App }
 import ./example
+import ./plan_file { PlanFile }
 import ./survey { Survey }
 import ./view
 
-// Plans a maintenance job to keep the crew's radiation dose low.
-data Options is cli.Cli {}
+// Plans a maintenance job to keep the crew's radiation dose low. Each change is saved in FILE. With
+// no FILE, it opens an example to practice on, which isn't saved.
+data Options { file: cli.File? }
+
+Options is cli.Cli { file as "FILE" }
 
 // How long the program has to finish after a signal such as SIGTERM.
 const time_to_stop = 5s
+const save_interval = 250ms
+
+data State { app: App, file: PlanFile?, save_problem: Text? = none }
+
+fn open(options: Options) -> State {
+  if options.file is some(named) {
+    (file, survey) = plan_file.open(named.path())
+    return State { app: App.new(survey), file }
+  }
+
+  survey = Survey.of(example.pump_room()) catch _ { panic("the example is possible") }
+  State { app: App.new(survey), file: none }
+}
+
+// After a failure, editing goes on and the save is tried again.
+fn autosave(edit state: State) {
+  edit file = state.file else return
+  plan = state.app.settled.plan
+  if not file.holds(plan) and ui.every("save", save_interval) {
+    state.save_problem = none
+    file.save(plan) catch e { state.save_problem = "Not saved: {e.message}" }
+  }
+
+  if state.save_problem is some(problem) {
+    ui.label(problem, style: Style { color: :red, bold: true })
+  }
+}
 
 // Takes over the terminal, runs the view until it ends, and then puts the terminal back.
-fn run_on_screen(edit app: App) -> ui.Ending {
+fn run_on_screen(edit state: State) -> ui.Ending {
+  // There's no use for the mouse or for Alt, and a key just after Esc mustn't swallow it.
+  options = ui.Options { uses_mouse: false, uses_alt: false }
   (ending, received) = terminal.full_screen(time_to_stop, screen => with ScreenIo = screen.io() {
-    ui.run(edit app, (edit draft, edit provider) => with ui.View = edit provider {
-      view.show(edit draft)
+    ui.run(edit state, options, (edit draft, edit provider) => with ui.View = edit provider {
+      view.show(edit draft.app, is_practice: draft.file is none)
+      autosave(edit draft)
     })
   })
 
@@ -30,17 +65,25 @@ fn run_on_screen(edit app: App) -> ui.Ending {
   ending
 }
 
+table exit_code_of(ending: ui.Ending) -> u8 {
+  :quit        => 0
+  :interrupted => 130  // as a shell reports Ctrl-C
+}
+
 fn main() -> u8 {
-  _ = cli.read<Options>("lowdose") catch e { return cli.report(e) }
-  survey = Survey.of(example.pump_room()) catch _ { panic("the example can be carried out") }
-  var app = App.new(survey)
-  ending = run_on_screen(edit app) catch e {
-    return io.report(1, "lowdose: can't use the terminal: {e}")
+  options = cli.read<Options>("lowdose") catch e { return cli.report(e) }
+  var state = open(options) catch e { return io.report(1, "lowdose: {e.message}") }
+  exit_code = exit_code_of(run_on_screen(edit state)) catch e {
+    io.report(1, "lowdose: can't use the terminal: {e}")
   }
 
-  // Save the user's work however it ended, but act on what they chose only after a quit.
-  match ending {
-    :quit => 0
-    :interrupted => 130  // as a shell reports Ctrl-C
+  // The work is kept however the editor ended.
+  if edit state.file is some(file) {
+    file.save(state.app.settled.plan) catch e {
+      Console.print(plan_file.encode(state.app.settled.plan))
+      return io.report(1, "lowdose: can't save the plan, so it's printed above: {e.message}")
+    }
   }
+
+  exit_code
 }

@@ -1,9 +1,13 @@
 // These tests run the real main on a fake terminal. Time is simulated, so waiting takes no time.
+import json
 import sockets { FakeSignals }
-import system { FakeEnv, FakeLog, FakeStdin, FakeStdout }
+import system { FakeDisk, FakeEnv, FakeLog, FakeStdin, FakeStdout }
+import tasks
 import unix { FakeTerminal }
+import ./plan { Plan }
 
-with Env = FakeEnv.new(),
+with Env = FakeEnv { vars: Map(), arguments: ["plan.json"] },
+  Fs, Disk, FileInfo, FileControl = FakeDisk.new(),
   Log = FakeLog.new(),
   Signals = FakeSignals.new(),
   Stdin = FakeStdin { input: [], stays_open: true },
@@ -34,4 +38,77 @@ test "the terminal is put back after SIGTERM" {
 test "it says so if there's no terminal" {
   Terminal.attached = false
   expect main() == 1 and Log.lines.any(line => line.contains("can't use the terminal"))
+}
+
+fn saved_plan() -> Plan { plan_file.open("plan.json").1.plan }
+
+fn saved_names() -> List<Text> { saved_plan().workers.map(worker => "{worker.name}") }
+
+fn write_plan(text: Str) { Fs.files["plan.json"] = copy text.bytes }
+
+test "with no file, the example opens and nothing is written" {
+  run_as_written()
+  Env.arguments = []
+  Stdin.after(1s, "nCy\rq")
+  expect main() == 0 and Stdout.out.contains("example, not saved") and Fs.files.is_empty()
+}
+
+test "a plan is saved, and the next run carries on with it" {
+  run_as_written()
+  write_plan(plan_file.encode(example.pump_room()))
+  expect saved_plan() == example.pump_room()
+  Stdin.after(1s, "nCy\rq")
+  expect main() == 0
+  Stdin.after(1s, "nDi\rq")
+  expect main() == 0 and saved_names() == ["Ana", "Ben", "Cy", "Di"]
+}
+
+test "after SIGTERM, what was settled is saved, and what was half done isn't" {
+  run_as_written()
+  Stdin.after(1s, "nCy\rnD")
+  Signals.after(1100ms, :term)
+  _ = main()
+  expect saved_names() == ["Cy"]
+}
+
+test "a plan that can't be saved is printed at the end" {
+  run_as_written()
+  Fs.free_bytes = 0
+  Stdin.after(1s, "nCy\r")
+  Stdin.after(2s, "q")
+  expect main() == 1
+  expect Stdout.out.contains("Not saved") and Stdout.out.contains(`"name": "Cy"`)
+}
+
+test "a file that's damaged or impossible is refused, and left alone" {
+  run_as_written()
+  good = json.encode(example.pump_room())
+  (part, damaged, reason) = each(
+    (`{"room"`, `shopping`, "doesn't hold a plan"),
+    (`"walls"`, `"doors"`, "isn't known to this version"),
+    (`"passes_percent":15`, `"passes_percent":101`, "passes_percent"),
+    (`{"work":75}`, `{"work":-1}`, "purpose"),
+    (`"last":{"x":20,"y":5}`, `"last":{"x":21,"y":5}`, "must go straight"),
+    (`"width":22`, `"width":20`, "outside the room"),
+    (`{"x":16,"y":9}`, `{"x":22,"y":9}`, "outside the room"),
+    (`{"x":16,"y":9}`, `{"x":4,"y":9}`, "Ben's stop 1"),
+  )
+  text = good.replace(part, damaged)
+  write_plan(text)
+  expect main() == 1 and Log.lines.any(line => line.contains(reason))
+  expect Fs.files["plan.json"] == text
+}
+
+test "of two editors that save at once, one is refused, and the other's plan is whole" {
+  run_as_written()
+  files = [plan_file.open("plan.json").0, plan_file.open("plan.json").0]
+  plans = [example.pump_room(), Plan { ..example.pump_room(), shields: [] }]
+  were_saved = tasks.map([0, 1], i => {
+    var file = copy files[i]
+    file.save(plans[i]) catch _ { return false }
+    true
+  })
+
+  expect were_saved[0] != were_saved[1]
+  expect saved_plan() == plans[if were_saved[0] { 0 } else { 1 }]
 }

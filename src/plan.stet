@@ -1,4 +1,5 @@
 // What the planner has drawn.
+import json { Json }
 import ./grid { Room, Square }
 import ./radiation { Barrier, Percent, Pipe }
 import ./runs { Run }
@@ -6,7 +7,7 @@ import ./runs { Run }
 pub const max_minutes = 24 * 60
 
 pub type Minutes = Int where 0 <= it <= max_minutes
-pub type Name = Text where not it.is_blank(), "can't be blank"
+pub type Name = Text where not it.is_empty(), "can't be empty"
 
 pub data Shield {
   run: Run,
@@ -40,6 +41,8 @@ pub data Plan {
   shields: List<Shield> = [],
   workers: List<Worker> = [],
 }
+
+pub Plan is Json { is_saved = true }
 
 // This room fits a terminal of 80 by 24.
 pub fn Plan.empty() -> Plan {

@@ -13,10 +13,10 @@ import ./wording
 const side_columns = 34
 
 // This runs several times for each key, so the state changes only in a handler.
-pub fn show(edit app: App) {
+pub fn show(edit app: App, is_practice: Bool = false) {
   ui.with_size((_, rows) => ui.row(height: :fill, () => {
     ui.column(width: :fill, () => {
-      room_panel(app)
+      room_panel(app, is_practice)
       panels.shields(app, max(rows / 7, 1))
     })
 
@@ -84,9 +84,16 @@ fn question(edit app: App) {
   if is_answered { app.answer() }
 }
 
-fn room_panel(app: App) {
+fn room_panel(app: App, is_practice: Bool) {
   room = app.plan().room
-  note = if app.shades_without_shields { ", shaded with no shields" } else { "" }
+  note = if app.shades_without_shields {
+    ", shaded with no shields"
+  } else if is_practice {
+    ", example, not saved"
+  } else {
+    ""
+  }
+
   ui.panel("Room {meters(room.width)} × {meters(room.height)} m{note}", height: :fill, () => {
     ui.canvas((edit frame) => room_view.draw(edit frame, app))
   })
