@@ -1,5 +1,5 @@
 // Whether each shield is worth installing.
-import ./doses { Dose, Tally }
+import ./doses { Dose, Step, Tally }
 import ./job { Job }
 
 pub type Outcome = recommended | not_worth_it | in_the_way(worker: Size)
@@ -9,26 +9,24 @@ pub type Outcome = recommended | not_worth_it | in_the_way(worker: Size)
 pub data Verdict { saves: Dose, costs: Dose, outcome: Outcome }
 
 // Compares the job with the same job less this one shield.
-pub fn judge(job: Job, shield: Size) -> Verdict {
-  require shield < job.fittings.size
+pub fn judge(job: Job, tally: Tally, shield: Size) -> Verdict {
+  require shield < job.barriers.size
 
-  fall = Tally.of(job.without_shield(shield)).total - Tally.of(job).total
-  costs = fitting_dose(job, shield)
-  outcome: Outcome = if job.worker_crossing(job.fittings[shield].barrier.run) is some(worker) {
+  saves = tally.sheets.sum(
+    sheet => sheet.steps.sum(step => step.saved_by(shield, job.sources, job.barriers))
+  )
+  costs = tally.sheets.sum(sheet => sheet.steps.sum(step => cost_of(step, shield)))
+  outcome: Outcome = if job.worker_crossing(job.barriers[shield].run) is some(worker) {
     :in_the_way(worker)
-  } else if fall > 0 {
+  } else if saves > costs {
     :recommended
   } else {
     :not_worth_it
   }
 
-  Verdict { saves: fall + costs, costs, outcome }
+  Verdict { saves, costs, outcome }
 }
 
-fn fitting_dose(job: Job, shield: Size) -> Dose {
-  fitting = job.fittings[shield]
-  barriers = job.barriers()
-  (fitting.installation + fitting.removal).sum(
-    activity => doses.dose_of(activity, job.sources, barriers[..shield])
-  )
+fn cost_of(step: Step, shield: Size) -> Dose {
+  if step.activity.for_shield == some(shield) { step.dose } else { 0 }
 }

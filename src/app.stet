@@ -7,7 +7,7 @@ import ./drags { Drag, Material, Motion }
 import ./fields { Field }
 import ./floor { Fixture, LayoutProblem }
 import ./grid { Square }
-import ./job { Activity, Task }
+import ./job { Task }
 import ./plan { Plan, Purpose, Stop, Worker }
 import ./shading { Shading }
 import ./survey { Survey }
@@ -32,7 +32,7 @@ pub data App {
 }
 
 pub fn App.new(survey: Survey) -> App {
-  shading = Shading.of(survey.plan.room, survey.job.sources, survey.job.barriers())
+  shading = Shading.of(survey.plan.room, survey.job.sources, survey.job.barriers)
   settled = Frozen.of(survey)
   var app = App { survey: settled, settled, shading: Frozen.of(shading), cursor: survey.plan.door }
   app.select_person(0)
@@ -54,24 +54,14 @@ pub fn App.name_of(self, person: Size) -> Text {
   if @is_fitter(person) { "Fitter" } else { @plan().workers[person].name }
 }
 
-pub fn App.sheet_of(self, person: Size) -> read Sheet {
-  if @is_fitter(person) { @survey.tally.fitter } else { @survey.tally.workers[person] }
-}
+pub fn App.sheet_of(self, person: Size) -> read Sheet { @survey.tally.sheets[person] }
 
 // The selected person's stops.
 pub fn App.stops(self) -> [Stop] {
   if @is_fitter(@person) { [] } else { @plan().workers[@person].stops }
 }
 
-// What the selected person does, with one activity for each of their steps.
-pub fn App.activities(self) -> List<Activity> {
-  job = @survey.job
-  if not @is_fitter(@person) { return job.routes[@person] }
-  job.fittings.flat_map(fitting => fitting.installation)
-    + job.fittings.reversed().flat_map(fitting => fitting.removal)
-}
-
-fn App.selected_task(self) -> Task? { @sheet_of(@person).steps.get(@step)?.task }
+fn App.selected_task(self) -> Task? { @sheet_of(@person).steps.get(@step)?.activity.task }
 
 pub fn App.shield_at_cursor(self) -> Size? {
   if @survey.floor.at(@cursor) is some(:shield(i)) { i } else { none }
@@ -91,7 +81,7 @@ pub fn App.cycle_step(edit self, offset: Int) {
   steps = @sheet_of(@person).steps
   if steps.is_empty() { return }
   @step = (@step + offset).floor_mod(steps.size)
-  @cursor = match steps[@step].task {
+  @cursor = match steps[@step].activity.task {
     :walk_to(i) | :work(i) | :wait(i) => @stops()[i].square
     :walk_to_shield(i) | :install(i) | :remove(i) => @plan().shields[i].run.middle()
     :walk_out => @plan().door
@@ -112,7 +102,7 @@ pub fn App.toggle_shielded_shading(edit self) {
 
 fn App.refresh_shading(edit self) {
   (room, sources) = (@plan().room, @survey.job.sources)
-  barriers = if @shades_without_shields { [] } else { @survey.job.barriers() }
+  barriers = if @shades_without_shields { [] } else { @survey.job.barriers }
   if not @shading.is_of(room, sources, barriers) {
     @shading = Frozen.of(Shading.of(room, sources, barriers))
   }

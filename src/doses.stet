@@ -1,6 +1,6 @@
 // The dose of each step of a job, and the totals.
-import ./job { Activity, Job, Task }
-import ./radiation { Barrier, Source, nano_per_micro, rate_at }
+import ./job { Activity, Job }
+import ./radiation { Barrier, Source, nano_per_micro, rate_at, rate_stopped }
 
 // In µSv. A step is rounded once, to what the screen shows, so the listed steps add up exactly.
 pub type Dose = Decimal(1)
@@ -8,53 +8,57 @@ pub type Dose = Decimal(1)
 const seconds_per_hour = 3600
 const nano_per_dose_unit = nano_per_micro / 10
 
-pub data Step { task: Task, seconds: Size, dose: Dose }
+// `rates` is the sum of the dose rates on the activity's squares.
+pub data Step { activity: Activity, rates: Int, dose: Dose }
 
-// One person's steps.
-pub type Sheet { pub readonly steps: List<Step> = [], pub readonly total: Dose = 0 }
-  // A person's total is exactly the sum of their listed steps.
-  claim @total == @steps.sum(step => step.dose)
-
-fn Sheet.add(edit self, activities: [Activity], sources: [Source], barriers: [Barrier]) {
-  for activity in activities {
-    dose = dose_of(activity, sources, barriers)
-    @steps.push(Step { task: activity.task, seconds: activity.seconds, dose })
-    @total += dose
-  }
+fn Step.of(activity: Activity, sources: [Source], barriers: [Barrier]) -> Step {
+  standing = barriers[..activity.shields_up]
+  rates = activity.squares.sum(square => rate_at(square, sources, standing))
+  Step { activity, rates, dose: dose_of(activity, rates) }
 }
 
 // This rounds up, so that a dose is never understated.
-pub fn dose_of(activity: Activity, sources: [Source], barriers: [Barrier]) -> Dose {
+fn dose_of(activity: Activity, rates: Int) -> Dose {
   // A walk to where one already stands has no squares.
   if activity.squares.is_empty() { return 0 }
 
-  rates: Int = activity.squares.sum(square => rate_at(square, sources, barriers))
   divisor = activity.squares.size * seconds_per_hour * nano_per_dose_unit
   Dose.units((rates * activity.seconds).ceil_div(divisor))
 }
 
-// The whole crew's doses.
-pub type Tally {
-  pub readonly workers: List<Sheet>,
-  pub readonly fitter: Sheet,
-  pub readonly total: Dose,
+// Returns how much higher this step's dose would be without one shield. Starting from `rates` is
+// much quicker than working the step out again for each shield.
+pub fn Step.saved_by(self, shield: Size, sources: [Source], barriers: [Barrier]) -> Dose {
+  if shield >= @activity.shields_up { return 0 }
+  standing = barriers[..@activity.shields_up]
+  stopped = @activity.squares.sum(square => rate_stopped(square, sources, standing, shield))
+  dose_of(@activity, @rates + stopped) - @dose
 }
-  // The crew's total is exactly the sum of everyone's, and that includes the fitter's.
-  claim @total == @workers.sum(sheet => sheet.total) + @fitter.total
 
-// The shields go up in order before the work, and come down in reverse order after it. So on each
-// trip the fitter has only the earlier shields.
+// One person's steps.
+pub type Sheet { pub readonly steps: List<Step>, pub readonly total: Dose }
+  // A person's total is exactly the sum of their listed steps.
+  claim @total == @steps.sum(step => step.dose)
+
+fn Sheet.of(route: [Activity], sources: [Source], barriers: [Barrier]) -> Sheet {
+  steps = route.map(activity => Step.of(activity, sources, barriers))
+  Sheet { steps, total: steps.sum(step => step.dose) }
+}
+
+// The whole crew's doses, with a sheet for each worker and then one for the fitter.
+pub type Tally { pub readonly sheets: List<Sheet>, pub readonly total: Dose }
+  // The crew's total is exactly the sum of everyone's.
+  claim @total == @sheets.sum(sheet => sheet.total)
+
 pub fn Tally.of(job: Job) -> Tally {
-  barriers = job.barriers()
-  workers = job.routes.map(route => {
-    var sheet = Sheet {}
-    sheet.add(route, job.sources, barriers)
-    sheet
-  })
+  var sheets = job.routes.map(route => Sheet.of(route, job.sources, job.barriers))
+  sheets.push(Sheet.of(job.fitter_route, job.sources, job.barriers))
+  Tally { sheets, total: sheets.sum(sheet => sheet.total) }
+}
 
-  var fitter = Sheet {}
-  for i, fitting in job.fittings { fitter.add(fitting.installation, job.sources, barriers[..i]) }
-  for i, fitting in reverse job.fittings { fitter.add(fitting.removal, job.sources, barriers[..i]) }
-
-  Tally { workers, fitter, total: workers.sum(sheet => sheet.total) + fitter.total }
+// The crew's dose if there were no shields, and so nothing for the fitter to do.
+pub fn unshielded_total(job: Job) -> Dose {
+  job.routes.sum(route => route.sum(activity => {
+    Step.of(Activity { ..activity, shields_up: 0 }, job.sources, []).dose
+  }))
 }

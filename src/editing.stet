@@ -224,8 +224,8 @@ pub fn App.add_stop(edit self, purpose: Purpose) {
   var plan = copy @plan()
   plan.workers[worker].stops.insert(index, Stop { square: @cursor, purpose })
   if not @propose(plan) { return }
-  @step = @sheet_of(worker).steps
-      .find_where(step => step.task == :walk_to(index + 1) or step.task is :walk_out)
-    else panic("a route ends by walking out")
+  @step = @sheet_of(worker).steps.find_where(
+    step => step.activity.task == :walk_to(index + 1) or step.activity.task is :walk_out
+  ) else panic("a route ends by walking out")
   @ask(@fields_of(:stop(worker, index)))
 }

@@ -1,7 +1,7 @@
 // Turns a plan into where each person is, and for how long.
 import ./floor { Floor }
 import ./grid { Square }
-import ./plan { Minutes, Plan, Shield, Worker, shield_label }
+import ./plan { Minutes, Plan, Worker, shield_label }
 import ./radiation { Barrier, Source, sources_of }
 import ./runs { Run }
 
@@ -19,21 +19,44 @@ pub type Task =
   | walk_out
 
 // The time is spread evenly over the squares.
-pub data Activity { task: Task, squares: List<Square>, seconds: Size }
+pub data Activity {
+  task: Task,
+  squares: List<Square>,
+  seconds: Size,
+  // How many of the shields, from the first, are standing meanwhile.
+  shields_up: Size = 0,
+  // The shield that this is only done for, if it's part of an installation or a removal.
+  for_shield: Size? = none,
+}
 
-// A shield, and the fitter's two trips for it.
-pub data Fitting { barrier: Barrier, installation: List<Activity>, removal: List<Activity> }
-
-// There's a route for each of the plan's workers, and a fitting for each of its shields.
-pub data Job { sources: List<Source>, routes: List<List<Activity>>, fittings: List<Fitting> }
+// There's a barrier for each of the plan's shields, and a route for each of its workers.
+pub data Job {
+  sources: List<Source>,
+  barriers: List<Barrier>,
+  routes: List<List<Activity>>,
+  fitter_route: List<Activity>,
+}
 
 pub data Unreachable { place: Text }
 
+// The shields go up in order before the work, and come down in reverse order after it.
 pub fn Job.of(plan: Plan, floor: Floor) -> Job {
-  var job = Job { sources: sources_of(plan.pipes), routes: [], fittings: [] }
-  for worker in plan.workers { job.routes.push(route_of(worker, plan.door, floor)) }
-  for i, shield in plan.shields { job.fittings.push(fitting_of(shield, i, plan.door, floor)) }
-  job
+  var routes = List<List<Activity>>(), fitter_route = List<Activity>()
+  for worker in plan.workers {
+    route = route_of(worker, plan.door, floor)
+    routes.push(route.map(activity => Activity { ..activity, shields_up: plan.shields.size }))
+  }
+
+  for i, shield in plan.shields {
+    fitter_route.append(fitter_trip(plan, floor, i, :install(i), shield.install_minutes))
+  }
+
+  for i, shield in reverse plan.shields {
+    fitter_route.append(fitter_trip(plan, floor, i, :remove(i), shield.removal_minutes))
+  }
+
+  barriers = plan.shields.map(shield => shield.barrier())
+  Job { sources: sources_of(plan.pipes), barriers, routes, fitter_route }
 }
 
 fn route_of(worker: Worker, door: Square, floor: Floor) -> List<Activity> {
@@ -55,17 +78,24 @@ fn route_of(worker: Worker, door: Square, floor: Floor) -> List<Activity> {
   route
 }
 
-// The fitter walks to the middle of the shield, and works along its whole length.
-fn fitting_of(shield: Shield, index: Size, door: Square, floor: Floor) -> Fitting {
-  middle = shield.run.middle()
-  path = floor.walk(door, middle) else fail Unreachable { place: "shield {shield_label(index)}" }
-  (way_in, way_out) = (walking(:walk_to_shield(index), path), walk_out(middle, door, floor))
-  squares = shield.run.squares()
-  Fitting {
-    barrier: shield.barrier(),
-    installation: [way_in, staying(:install(index), squares, shield.install_minutes), way_out],
-    removal: [way_in, staying(:remove(index), squares, shield.removal_minutes), way_out],
-  }
+// The fitter walks to the middle of the shield, works along its whole length and walks out. Only
+// the earlier shields protect them.
+fn fitter_trip(
+  plan: Plan,
+  floor: Floor,
+  shield: Size,
+  task: Task,
+  minutes: Minutes,
+) -> List<Activity> {
+  run = plan.shields[shield].run
+  path = floor.walk(plan.door, run.middle())
+    else fail Unreachable { place: "shield {shield_label(shield)}" }
+  trip = [
+    walking(:walk_to_shield(shield), path),
+    staying(task, run.squares(), minutes),
+    walk_out(run.middle(), plan.door, floor),
+  ]
+  trip.map(activity => Activity { ..activity, shields_up: shield, for_shield: shield })
 }
 
 fn walk_out(here: Square, door: Square, floor: Floor) -> Activity {
@@ -78,16 +108,6 @@ fn walking(task: Task, path: [Square]) -> Activity {
 
 fn staying(task: Task, squares: [Square], minutes: Minutes) -> Activity {
   Activity { task, squares, seconds: minutes * 60 }
-}
-
-pub fn Job.barriers(self) -> List<Barrier> { @fittings.map(fitting => fitting.barrier) }
-
-pub fn Job.without_shield(self, shield: Size) -> Job {
-  require shield < @fittings.size
-
-  var fittings = @fittings
-  fittings.remove(shield)
-  Job { sources: @sources, routes: @routes, fittings }
 }
 
 // Returns the first worker whose route goes through this run.

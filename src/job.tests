@@ -1,4 +1,4 @@
-import ./plan { Stop }
+import ./plan { Shield, Stop }
 import ./shapes { at, line }
 
 fn job_of(plan: Plan) -> Job { Job.of(plan, Floor.of(plan)) }
@@ -38,11 +38,11 @@ test "a route goes from the door, by each stop, and back to the door" {
 }
 
 test "a shield takes one trip to install and another to remove" {
-  fitting = job_of(Plan { ..Plan.empty(), shields: [screen] }).fittings[0]
-  expect timings(fitting.installation)
-    == [(:walk_to_shield(0), 7), (:install(0), 240), (:walk_out, 7)]
-  expect timings(fitting.removal) == [(:walk_to_shield(0), 7), (:remove(0), 180), (:walk_out, 7)]
-  expect fitting.removal[1].squares == [at(6, 9), at(6, 10), at(6, 11)]
+  route = job_of(Plan { ..Plan.empty(), shields: [screen] }).fitter_route
+  expect timings(route[..3]) == [(:walk_to_shield(0), 7), (:install(0), 240), (:walk_out, 7)]
+  expect timings(route[3..]) == [(:walk_to_shield(0), 7), (:remove(0), 180), (:walk_out, 7)]
+  expect route[4].squares == [at(6, 9), at(6, 10), at(6, 11)]
+  expect route.all(activity => activity.for_shield == 0 and activity.shields_up == 0)
 }
 
 test "a stop or a shield that's walled off is named" {

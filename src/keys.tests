@@ -191,9 +191,8 @@ test "whatever is pressed, the doses are those of the plan, and undo leads back"
     _ = driver.press(presses[choice % presses.size])
     app = driver.app
     expect app.survey.tally.total == survey.Survey.of(app.plan()).tally.total
-    expect app.activities().map(activity => activity.task)
-      == app.sheet_of(app.person).steps.map(step => step.task)
-    barriers = if app.shades_without_shields { [] } else { app.survey.job.barriers() }
+    expect app.step == 0 or app.step < app.sheet_of(app.person).steps.size
+    barriers = if app.shades_without_shields { [] } else { app.survey.job.barriers }
     expect app.shading.at(app.cursor)
       == radiation.rate_at(app.cursor, app.survey.job.sources, barriers)
     if app.mode is :browsing { expect app.plan() == app.settled.plan }

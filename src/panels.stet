@@ -23,7 +23,8 @@ pub fn crew(app: App, max_lines: Size) {
 pub fn steps(app: App) {
   sheet = app.sheet_of(app.person)
   lines = sheet.steps.map(step => Line {
-    left: wording.task_text(app, step.task).pad_end(11) + wording.time_text(step).pad_start(8),
+    left: wording.task_text(app, step.activity.task).pad_end(11)
+      + wording.time_text(step.activity).pad_start(8),
     right: dose_text(step.dose),
   })
 

@@ -30,6 +30,20 @@ pub fn rate_at(square: Square, sources: [Source], barriers: [Barrier]) -> Rate {
   sources.sum(source => source.rate_through(barriers, square))
 }
 
+// Returns how much higher the rate would be without one of the barriers.
+pub fn rate_stopped(square: Square, sources: [Source], barriers: [Barrier], index: Size) -> Int {
+  require index < barriers.size
+
+  run = barriers[index].run
+  var others = copy barriers
+  others.remove(index)
+  sources.sum(source => if run.lies_between(source.square, square) {
+    source.rate_through(others, square) - source.rate_through(barriers, square)
+  } else {
+    0
+  })
+}
+
 fn Source.rate_through(self, barriers: [Barrier], square: Square) -> Rate {
   var rate = @bare_rate(square)
   for barrier in barriers {

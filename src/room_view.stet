@@ -53,13 +53,13 @@ pub fn first_visible(cursor: Size, visible: Size, total: Size) -> Size {
 // Marks the selected person's walks and everyone's stops. A later mark covers an earlier one.
 fn route_marks(app: App) -> Map<Square, Mark> {
   var marks = Map<Square, Mark>()
-  activities = app.activities()
-  for activity in activities {
-    for square in activity.squares { marks[square] = :path }
+  steps = app.sheet_of(app.person).steps
+  for step in steps {
+    for square in step.activity.squares { marks[square] = :path }
   }
 
-  if activities.get(app.step) is some(selected) {
-    for square in selected.squares { marks[square] = :selected_path }
+  if steps.get(app.step) is some(selected) {
+    for square in selected.activity.squares { marks[square] = :selected_path }
   }
 
   for worker in app.plan().workers {

@@ -42,6 +42,9 @@ pub fn Run.squares(self) -> List<Square> {
 // Returns whether the line from the center of `source` to the center of `target` goes in at one
 // side of this run and out at another. Just touching a corner doesn't count.
 pub fn Run.lies_between(self, source: Square, target: Square) -> Bool {
+  // Most runs are nowhere near the line, and this rules them out quickly.
+  if max(source.x, target.x) < @first.x or min(source.x, target.x) > @last.x { return false }
+  if max(source.y, target.y) < @first.y or min(source.y, target.y) > @last.y { return false }
   if @has(source) or @has(target) { return false }
 
   // Follow the line in ticks that are so short that it crosses each edge of a square on a whole

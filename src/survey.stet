@@ -24,12 +24,13 @@ pub fn Survey.of(plan: Plan) -> Survey {
     fail Impossible { reason: "there's no way to walk to {e.place}" }
   }
 
+  tally = Tally.of(job)
   Survey {
     plan,
     floor,
     job,
-    tally: Tally.of(job),
-    verdicts: List.filled_by(job.fittings.size, shield => judge(job, shield)),
-    unshielded_total: Tally.of(Job { ..job, fittings: [] }).total,
+    tally,
+    verdicts: List.filled_by(job.barriers.size, shield => judge(job, tally, shield)),
+    unshielded_total: doses.unshielded_total(job),
   }
 }

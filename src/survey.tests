@@ -129,10 +129,11 @@ test "each stop is listed, at its rate times its minutes, and never less" (
   source_count = survey.job.sources.size
   for w, worker in survey.plan.workers {
     for i, stop in worker.stops {
-      steps = survey.tally.workers[w].steps
-      expect steps.count(step => step.task == :walk_to(i)) == 1
+      steps = survey.tally.sheets[w].steps
+      expect steps.count(step => step.activity.task == :walk_to(i)) == 1
       (:work(minutes) | :wait(minutes)) = stop.purpose else continue
-      listed = steps.filter(step => step.task == :work(i) or step.task == :wait(i))
+      listed =
+        steps.filter(step => step.activity.task == :work(i) or step.activity.task == :wait(i))
       expect listed.size == 1
 
       // Each source is rounded up by under 1 nSv/h, and again at each shield.

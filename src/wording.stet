@@ -1,18 +1,18 @@
 // How the screen words numbers and the things in a plan.
 import ./app { App }
-import ./doses { Dose, Step }
+import ./doses { Dose }
 import ./floor { Fixture }
 import ./grid { meters }
-import ./job { Task }
+import ./job { Activity, Task }
 import ./plan { Plan, Purpose, shield_label, stop_label }
 import ./radiation { Rate, nano_per_micro }
 
 pub fn dose_text(dose: Dose) -> Text { dose.text().with_commas() }
 
-pub fn time_text(step: Step) -> Text {
-  match step.task {
-    :work(_) | :wait(_) | :install(_) | :remove(_) => "{step.seconds / 60} min"
-    :walk_to(_) | :walk_to_shield(_) | :walk_out => "{step.seconds} s  "
+pub fn time_text(activity: Activity) -> Text {
+  match activity.task {
+    :work(_) | :wait(_) | :install(_) | :remove(_) => "{activity.seconds / 60} min"
+    :walk_to(_) | :walk_to_shield(_) | :walk_out => "{activity.seconds} s  "
   }
 }
 
