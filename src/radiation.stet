@@ -27,12 +27,25 @@ pub fn sources_of(pipes: [Pipe]) -> List<Source> {
 }
 
 pub fn rate_at(square: Square, sources: [Source], barriers: [Barrier]) -> Rate {
+  claim result == stated_rate(square, sources, barriers)
+
   sources.sum(source => source.rate_through(barriers, square))
 }
 
 // Returns how much higher the rate would be without one of the barriers.
 pub fn rate_stopped(square: Square, sources: [Source], barriers: [Barrier], index: Size) -> Int {
   require index < barriers.size
+
+  claim result
+    == stated_rate(square, sources, barriers.without(index))
+      - stated_rate(square, sources, barriers)
+
+  prove every source in sources {
+    barriers[index].run.lies_between(source.square, square)
+      or passed(source, square, barriers) == passed(source, square, barriers.without(index))
+  } by {
+    passes_no_more(source, square, barriers, index)
+  }
 
   run = barriers[index].run
   var others = copy barriers
@@ -45,8 +58,12 @@ pub fn rate_stopped(square: Square, sources: [Source], barriers: [Barrier], inde
 }
 
 fn Source.rate_through(self, barriers: [Barrier], square: Square) -> Rate {
+  claim result == passed(self, square, barriers)
+
   var rate = @bare_rate(square)
-  for barrier in barriers {
+  for i, barrier in barriers {
+    invariant rate == passed(self, square, barriers[..i])
+
     if barrier.run.lies_between(@square, square) {
       rate = (rate * barrier.passes_percent).ceil_div(100)
     }
@@ -60,4 +77,61 @@ fn Source.bare_rate(self, square: Square) -> Rate {
   (dx, dy) = (square.x - @square.x, square.y - @square.y)
   at_one_square = @strength * nano_per_micro * squares_per_meter * squares_per_meter
   at_one_square.ceil_div(max(dx * dx + dy * dy, 1))
+}
+
+// The rule for the rate: the sources add up, and each shield that's between passes its fraction.
+pub spec fn stated_rate(square: Square, sources: [Source], barriers: [Barrier]) -> Int {
+  sources.sum(source => passed(source, square, barriers))
+}
+
+spec fn passed(source: Source, square: Square, barriers: [Barrier]) -> Int {
+  claim result >= 0
+
+  last = barriers.last() else return source.bare_rate(square)
+  arriving = passed(source, square, barriers[..barriers.size - 1])
+  if last.run.lies_between(source.square, square) {
+    (arriving * last.passes_percent + 99) / 100
+  } else {
+    arriving
+  }
+}
+
+// No shield raises the rate, and one that isn't between the square and a source doesn't change it.
+pub proof fn helps_only_between(
+  square: Square,
+  sources: [Source],
+  barriers: [Barrier],
+  index: Size,
+) {
+  require index < barriers.size
+
+  spec with_it = stated_rate(square, sources, barriers)
+  spec without_it = stated_rate(square, sources, barriers.without(index))
+  claim with_it <= without_it
+  claim with_it == without_it
+    or any source in sources { barriers[index].run.lies_between(source.square, square) }
+
+  prove every source in sources {
+    passed(source, square, barriers) <= passed(source, square, barriers.without(index))
+      and (barriers[index].run.lies_between(source.square, square)
+        or passed(source, square, barriers) == passed(source, square, barriers.without(index)))
+  } by {
+    passes_no_more(source, square, barriers, index)
+  }
+}
+
+proof fn passes_no_more(source: Source, square: Square, barriers: [Barrier], index: Int) {
+  require 0 <= index < barriers.size
+
+  claim passed(source, square, barriers) <= passed(source, square, barriers.without(index))
+  claim barriers[index].run.lies_between(source.square, square)
+    or passed(source, square, barriers) == passed(source, square, barriers.without(index))
+
+  earlier = barriers[..barriers.size - 1]
+  if index < earlier.size {
+    passes_no_more(source, square, earlier, index)
+    prove barriers.without(index)[..earlier.size - 1] == earlier.without(index)
+  } else {
+    prove barriers.without(index) == earlier
+  }
 }

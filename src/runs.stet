@@ -42,9 +42,28 @@ pub fn Run.squares(self) -> List<Square> {
 // Returns whether the line from the center of `source` to the center of `target` goes in at one
 // side of this run and out at another. Just touching a corner doesn't count.
 pub fn Run.lies_between(self, source: Square, target: Square) -> Bool {
+  claim if result { not @has(source) and not @has(target) }
+  claim if result {
+    any part: Int, whole: Int { @has_point(source, target, part, whole) }
+  }
+
+  claim if not result and not @has(source) and not @has(target) {
+    every part: Int, whole: Int { not @has_point(source, target, part, whole) }
+  }
+
   // Most runs are nowhere near the line, and this rules them out quickly.
-  if max(source.x, target.x) < @first.x or min(source.x, target.x) > @last.x { return false }
-  if max(source.y, target.y) < @first.y or min(source.y, target.y) > @last.y { return false }
+  if max(source.x, target.x) < @first.x
+      or min(source.x, target.x) > @last.x
+      or max(source.y, target.y) < @first.y
+      or min(source.y, target.y) > @last.y {
+    prove every part: Int, whole: Int { not @has_point(source, target, part, whole) } by {
+      stays_between_ends(source.x, target.x, @first.x, @last.x, part, whole)
+      stays_between_ends(source.y, target.y, @first.y, @last.y, part, whole)
+    }
+
+    return false
+  }
+
   if @has(source) or @has(target) { return false }
 
   // Follow the line in ticks that are so short that it crosses each edge of a square on a whole
@@ -53,7 +72,35 @@ pub fn Run.lies_between(self, source: Square, target: Square) -> Bool {
   y_steps = max((target.y - source.y).abs(), 1)
   (x_in, x_out) = crossing(source.x, target.x, @first.x, @last.x)
   (y_in, y_out) = crossing(source.y, target.y, @first.y, @last.y)
-  max(x_in * y_steps, y_in * x_steps) < min(x_out * y_steps, y_out * x_steps)
+  enters = max(x_in * y_steps, y_in * x_steps)
+  leaves = min(x_out * y_steps, y_out * x_steps)
+
+  spec ticks = 2 * x_steps * y_steps
+  prove every part: Int, whole: Int {
+    @has_point(source, target, part, whole)
+      == (0 < part < whole and enters * whole < ticks * part < leaves * whole)
+  } by {
+    crossing_is_exact(source.x, target.x, @first.x, @last.x, part, whole)
+    crossing_is_exact(source.y, target.y, @first.y, @last.y, part, whole)
+    in_ticks(x_in, x_out, x_steps, y_in, y_out, y_steps, part, whole)
+  }
+
+  // The point halfway between entering and leaving is inside.
+  prove 0 <= enters and leaves <= ticks and ticks > 0
+  prove if enters < leaves { @has_point(source, target, enters + leaves, 2 * ticks) }
+  enters < leaves
+}
+
+// Whether the point that's `part / whole` of the way from `source` to `target` is strictly inside.
+spec fn Run.has_point(self, source: Square, target: Square, part: Int, whole: Int) -> Bool {
+  0 < part < whole
+    and is_within(source.x, target.x, @first.x, @last.x, part, whole)
+    and is_within(source.y, target.y, @first.y, @last.y, part, whole)
+}
+
+// The edges are half a square beyond the centers of `low` and `high`.
+spec fn is_within(from: Int, to: Int, low: Int, high: Int, part: Int, whole: Int) -> Bool {
+  (2 * low - 1) * whole < 2 * (from * whole + (to - from) * part) < (2 * high + 1) * whole
 }
 
 // Returns after how many half squares a move along one axis enters and leaves `low..=high`. A move
@@ -65,4 +112,46 @@ fn crossing(from: Coordinate, to: Coordinate, low: Coordinate, high: Coordinate)
 
   (near, far) = if from < to { (low - from, high - from) } else { (from - high, from - low) }
   (max(2 * near - 1, 0), min(2 * far + 1, 2 * (to - from).abs()))
+}
+
+proof fn stays_between_ends(from: Int, to: Int, low: Int, high: Int, part: Int, whole: Int) {
+  claim if 0 < part < whole and is_within(from, to, low, high, part, whole) {
+    max(from, to) >= low and min(from, to) <= high
+  }
+}
+
+proof fn crossing_is_exact(
+  from: Coordinate,
+  to: Coordinate,
+  low: Coordinate,
+  high: Coordinate,
+  part: Int,
+  whole: Int,
+) {
+  spec span = crossing(from, to, low, high)
+  claim if 0 < part < whole {
+    is_within(from, to, low, high, part, whole)
+      == (span.0 * whole < 2 * max((to - from).abs(), 1) * part < span.1 * whole)
+  }
+}
+
+proof fn in_ticks(
+  x_in: Int,
+  x_out: Int,
+  x_steps: Int,
+  y_in: Int,
+  y_out: Int,
+  y_steps: Int,
+  part: Int,
+  whole: Int,
+) {
+  require x_steps > 0, y_steps > 0
+
+  claim if whole > 0 {
+    (x_in * whole < 2 * x_steps * part < x_out * whole
+        and y_in * whole < 2 * y_steps * part < y_out * whole)
+      == (max(x_in * y_steps, y_in * x_steps) * whole
+        < 2 * x_steps * y_steps * part
+        < min(x_out * y_steps, y_out * x_steps) * whole)
+  }
 }
