@@ -1,6 +1,6 @@
 // Whether each shield is worth installing.
-import ./doses { Dose, Step, Tally }
-import ./job { Job }
+import ./doses { Dose, Sheet, Step, Tally, standing_without, stated_dose }
+import ./job { Activity, Job }
 
 pub type Outcome = recommended | not_worth_it | in_the_way(worker: Size)
 
@@ -11,11 +11,26 @@ pub data Verdict { saves: Dose, costs: Dose, outcome: Outcome }
 // Compares the job with the same job less this one shield.
 pub fn judge(job: Job, tally: Tally, shield: Size) -> Verdict {
   require shield < job.barriers.size
+  proved require tally.is_of(job)
 
-  saves = tally.sheets.sum(
-    sheet => sheet.steps.sum(step => step.saved_by(shield, job.sources, job.barriers))
-  )
-  costs = tally.sheets.sum(sheet => sheet.steps.sum(step => cost_of(step, shield)))
+  claim result.is_sound(job, tally, shield)
+  claim (result.outcome is :in_the_way(_)) == any route in job.routes {
+    any activity in route {
+      any square in activity.squares { job.barriers[shield].run.has(square) }
+    }
+  }
+
+  var saves: Dose = 0, costs: Dose = 0
+  for i, sheet in tally.sheets {
+    invariant saves.units - costs.units
+      == total_without(job, tally.sheets[..i], shield)
+        - tally.sheets[..i].sum(done => done.total).units
+
+    (saved, cost) = weigh(job, sheet, shield)
+    saves += saved
+    costs += cost
+  }
+
   outcome: Outcome = if job.worker_crossing(job.barriers[shield].run) is some(worker) {
     :in_the_way(worker)
   } else if saves > costs {
@@ -27,6 +42,45 @@ pub fn judge(job: Job, tally: Tally, shield: Size) -> Verdict {
   Verdict { saves, costs, outcome }
 }
 
-fn cost_of(step: Step, shield: Size) -> Dose {
-  if step.activity.for_shield == some(shield) { step.dose } else { 0 }
+// Returns what the shield saves one person, and what it costs them.
+fn weigh(job: Job, sheet: Sheet, shield: Size) -> (Dose, Dose) {
+  proved require every step in sheet.steps { step.is_right(job.sources, job.barriers) }
+
+  claim result.0.units - result.1.units
+    == steps_without(job, sheet.steps, shield) - sheet.total.units
+
+  var saves: Dose = 0, costs: Dose = 0
+  for i, step in sheet.steps {
+    invariant saves.units - costs.units
+      == steps_without(job, sheet.steps[..i], shield)
+        - sheet.steps[..i].sum(done => done.dose).units
+
+    saves += step.saved_by(shield, job.sources, job.barriers)
+    if step.activity.for_shield == some(shield) { costs += step.dose }
+  }
+
+  (saves, costs)
+}
+
+// The saving less the cost is exactly how far the shield lowers the crew's dose, and the advice
+// follows from whether it does.
+pub spec fn Verdict.is_sound(self, job: Job, tally: Tally, shield: Size) -> Bool {
+  fall = total_without(job, tally.sheets, shield) - tally.total.units
+  @saves.units - @costs.units == fall
+    and (@outcome is not :recommended or fall > 0)
+    and (@outcome is not :not_worth_it or fall <= 0)
+}
+
+// The crew's dose if the shield were never there, and nobody had to install or remove it.
+spec fn total_without(job: Job, sheets: [Sheet], shield: Size) -> Int {
+  sheets.sum(sheet => steps_without(job, sheet.steps, shield))
+}
+
+spec fn steps_without(job: Job, steps: [Step], shield: Size) -> Int {
+  steps.sum(step => dose_without(job, step.activity, shield))
+}
+
+spec fn dose_without(job: Job, activity: Activity, shield: Size) -> Int {
+  if activity.for_shield == some(shield) { return 0 }
+  stated_dose(activity, job.sources, standing_without(activity, job.barriers, shield))
 }

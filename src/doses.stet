@@ -1,6 +1,6 @@
 // The dose of each step of a job, and the totals.
 import ./job { Activity, Job }
-import ./radiation { Barrier, Source, nano_per_micro, rate_at, rate_stopped }
+import ./radiation { Barrier, Source, nano_per_micro, rate_at, rate_stopped, stated_rate }
 
 // In µSv. A step is rounded once, to what the screen shows, so the listed steps add up exactly.
 pub type Dose = Decimal(1)
@@ -12,9 +12,28 @@ const nano_per_dose_unit = nano_per_micro / 10
 pub data Step { activity: Activity, rates: Int, dose: Dose }
 
 fn Step.of(activity: Activity, sources: [Source], barriers: [Barrier]) -> Step {
+  claim result.activity == activity and result.is_right(sources, barriers)
+
   standing = barriers[..activity.shields_up]
   rates = activity.squares.sum(square => rate_at(square, sources, standing))
   Step { activity, rates, dose: dose_of(activity, rates) }
+}
+
+// The rule for a dose, in tenths of a µSv: the mean rate times the time, rounded up.
+pub spec fn stated_dose(activity: Activity, sources: [Source], standing: [Barrier]) -> Int {
+  rates = activity.squares.sum(square => stated_rate(square, sources, standing))
+  if activity.squares.size == 0 {
+    0
+  } else {
+    (rates * activity.seconds).ceil_div(activity.squares.size * 360_000)
+  }
+}
+
+pub spec fn Step.is_right(self, sources: [Source], barriers: [Barrier]) -> Bool {
+  standing = barriers.first_items(@activity.shields_up)
+  @activity.shields_up <= barriers.size
+    and @rates == @activity.squares.sum(square => stated_rate(square, sources, standing))
+    and @dose.units == stated_dose(@activity, sources, standing)
 }
 
 // This rounds up, so that a dose is never understated.
@@ -29,10 +48,20 @@ fn dose_of(activity: Activity, rates: Int) -> Dose {
 // Returns how much higher this step's dose would be without one shield. Starting from `rates` is
 // much quicker than working the step out again for each shield.
 pub fn Step.saved_by(self, shield: Size, sources: [Source], barriers: [Barrier]) -> Dose {
+  claim if @is_right(sources, barriers) {
+    @dose.units + result.units
+      == stated_dose(@activity, sources, standing_without(@activity, barriers, shield))
+  }
+
   if shield >= @activity.shields_up { return 0 }
   standing = barriers[..@activity.shields_up]
   stopped = @activity.squares.sum(square => rate_stopped(square, sources, standing, shield))
   dose_of(@activity, @rates + stopped) - @dose
+}
+
+pub spec fn standing_without(activity: Activity, barriers: [Barrier], shield: Size) -> [Barrier] {
+  standing = barriers.first_items(activity.shields_up)
+  if shield < standing.size { standing.without(shield) } else { standing }
 }
 
 // One person's steps.
@@ -41,8 +70,17 @@ pub type Sheet { pub readonly steps: List<Step>, pub readonly total: Dose }
   claim @total == @steps.sum(step => step.dose)
 
 fn Sheet.of(route: [Activity], sources: [Source], barriers: [Barrier]) -> Sheet {
+  claim result.lists(route, sources, barriers)
+
   steps = route.map(activity => Step.of(activity, sources, barriers))
   Sheet { steps, total: steps.sum(step => step.dose) }
+}
+
+// Whether there's one step for each activity, in order and with the right dose.
+pub spec fn Sheet.lists(self, route: [Activity], sources: [Source], barriers: [Barrier]) -> Bool {
+  @steps.size == route.size and every i, step in @steps {
+    step.activity == route[i] and step.is_right(sources, barriers)
+  }
 }
 
 // The whole crew's doses, with a sheet for each worker and then one for the fitter.
@@ -50,7 +88,15 @@ pub type Tally { pub readonly sheets: List<Sheet>, pub readonly total: Dose }
   // The crew's total is exactly the sum of everyone's.
   claim @total == @sheets.sum(sheet => sheet.total)
 
+pub spec fn Tally.is_of(self, job: Job) -> Bool {
+  @sheets.size == job.routes.size + 1
+    and @sheets[job.routes.size].lists(job.fitter_route, job.sources, job.barriers)
+    and every i, route in job.routes { @sheets[i].lists(route, job.sources, job.barriers) }
+}
+
 pub fn Tally.of(job: Job) -> Tally {
+  claim result.is_of(job)
+
   var sheets = job.routes.map(route => Sheet.of(route, job.sources, job.barriers))
   sheets.push(Sheet.of(job.fitter_route, job.sources, job.barriers))
   Tally { sheets, total: sheets.sum(sheet => sheet.total) }

@@ -1,7 +1,7 @@
 // Turns a plan into where each person is, and for how long.
 import ./floor { Floor }
 import ./grid { Square }
-import ./plan { Minutes, Plan, Worker, shield_label }
+import ./plan { Minutes, Plan, Stop, Worker, shield_label }
 import ./radiation { Barrier, Source, sources_of }
 import ./runs { Run }
 
@@ -27,7 +27,7 @@ pub data Activity {
   shields_up: Size = 0,
   // The shield that this is only done for, if it's part of an installation or a removal.
   for_shield: Size? = none,
-}
+} where for_shield is none or for_shield == some(shields_up)
 
 // There's a barrier for each of the plan's shields, and a route for each of its workers.
 pub data Job {
@@ -41,6 +41,14 @@ pub data Unreachable { place: Text }
 
 // The shields go up in order before the work, and come down in reverse order after it.
 pub fn Job.of(plan: Plan, floor: Floor) -> Job {
+  // Every shield's installation and removal is in the job, for the minutes that were stated.
+  claim if succeeds {
+    every i, shield in plan.shields {
+      has_stay(result.fitter_route, :install(i), shield.install_minutes, some(i))
+        and has_stay(result.fitter_route, :remove(i), shield.removal_minutes, some(i))
+    }
+  }
+
   var routes = List<List<Activity>>(), fitter_route = List<Activity>()
   for worker in plan.workers {
     route = route_of(worker, plan.door, floor)
@@ -59,7 +67,29 @@ pub fn Job.of(plan: Plan, floor: Floor) -> Job {
   Job { sources: sources_of(plan.pipes), barriers, routes, fitter_route }
 }
 
+spec fn has_stay(route: [Activity], task: Task, minutes: Int, for_shield: Size?) -> Bool {
+  any activity in route {
+    activity.task == task
+      and activity.seconds == minutes * 60
+      and activity.for_shield == for_shield
+      and activity.squares.size > 0
+  }
+}
+
+spec fn has_stop(route: [Activity], index: Size, stop: Stop) -> Bool {
+  match stop.purpose {
+    :work(minutes) => has_stay(route, :work(index), minutes, none)
+    :wait(minutes) => has_stay(route, :wait(index), minutes, none)
+    :turn => true
+  }
+}
+
 fn route_of(worker: Worker, door: Square, floor: Floor) -> List<Activity> {
+  // No work or wait is left out.
+  claim if succeeds {
+    every i, stop in worker.stops { has_stop(result, i, stop) }
+  }
+
   var route = List<Activity>(), here = door
   for i, stop in worker.stops {
     path = floor.walk(here, stop.square)
@@ -87,6 +117,8 @@ fn fitter_trip(
   task: Task,
   minutes: Minutes,
 ) -> List<Activity> {
+  claim if succeeds { has_stay(result, task, minutes, some(shield)) }
+
   run = plan.shields[shield].run
   path = floor.walk(plan.door, run.middle())
     else fail Unreachable { place: "shield {shield_label(shield)}" }

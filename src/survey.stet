@@ -15,6 +15,9 @@ pub type Survey {
   // The crew's dose if there were no shields at all.
   pub readonly unshielded_total: Dose,
 }
+  claim @tally.is_of(@job)
+  // A shield is recommended only if the crew's dose falls, with installation and removal counted.
+  claim every shield, verdict in @verdicts { verdict.is_sound(@job, @tally, shield) }
 
 pub data Impossible { reason: Text }
 
