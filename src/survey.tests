@@ -144,3 +144,23 @@ test "each stop is listed, at its rate times its minutes, and never less" (
     }
   }
 }
+
+test "the longest walk through the hottest room doesn't overflow" {
+  set_time_limit(120s)
+
+  // Every other row is a pipe, with a gap at alternate ends.
+  pipes = List.filled_by(49, i => Pipe {
+    run: line(i % 2, 2 * i + 1, 98 + i % 2, 2 * i + 1),
+    strength: 100_000,
+  })
+
+  workers: List<Worker> = [
+    Worker { name: "Ana", stops: [Stop { square: at(0, 98), purpose: :work(1440) }] },
+  ]
+  survey =
+    Survey.of(Plan { room: Room { width: 100, height: 100 }, door: at(0, 0), pipes, workers })
+  walk = survey.tally.sheets[0].steps[0]
+
+  // Beside one square of pipe, the rate is already 400,000 µSv/h.
+  expect walk.activity.seconds == 50 * 99 + 98 and walk.dose > 550_000
+}

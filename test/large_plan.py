@@ -1,0 +1,88 @@
+#!/usr/bin/env python3
+# Opens the largest room in the built program, with the highest strengths and the longest stays.
+# It changes a shield, kills the program, and checks that the change was saved.
+import fcntl
+import json
+import os
+import select
+import struct
+import subprocess
+import termios
+import time
+
+TIME_LIMIT = 120
+DAY = 1440
+
+
+def square(x, y):
+    return {"x": x, "y": y}
+
+
+def across(x, y, length):
+    return {"first": square(x, y), "last": square(x + length - 1, y)}
+
+
+def stop(worker, i):
+    x, y = (worker * 7 + i * 37) % 100, (worker * 3 + i * 11) % 25 * 4 + 2
+    return {"square": square(x, y), "purpose": {"work": DAY}}
+
+
+plan = {
+    "room": {"width": 100, "height": 100},
+    "door": square(0, 99),
+    "walls": [],
+    "pipes": [
+        {"run": across(10 + i % 2 * 45, i // 2 * 4, 25), "strength": 100_000} for i in range(20)
+    ],
+    "shields": [
+        {
+            "run": across(10 + i % 5 * 16, i // 5 * 4 + 1, 10),
+            "passes_percent": 50,
+            "install_minutes": DAY,
+            "removal_minutes": DAY,
+        }
+        for i in range(30)
+    ],
+    "workers": [
+        {"name": f"Worker {w + 1}", "stops": [stop(w, i) for i in range(20)]} for w in range(12)
+    ],
+}
+with open("plan.json", "w") as file:
+    json.dump(plan, file)
+
+terminal, program_side = os.openpty()
+fcntl.ioctl(terminal, termios.TIOCSWINSZ, struct.pack("HHHH", 50, 160, 0, 0))
+program = subprocess.Popen(
+    [os.environ["PROGRAM"], "plan.json"],
+    stdin=program_side,
+    stdout=program_side,
+    start_new_session=True,
+    env={**os.environ, "TERM": "xterm-256color"},
+)
+output = b""
+
+
+def wait_until(what, is_done):
+    global output
+    deadline = time.monotonic() + TIME_LIMIT
+    while not is_done():
+        assert program.poll() is None and time.monotonic() < deadline, f"gave up waiting for {what}"
+        if select.select([terminal], [], [], 0.1)[0]:
+            output += os.read(terminal, 1 << 16)
+
+
+def saved_plan():
+    with open("plan.json") as file:
+        return json.load(file)
+
+
+try:
+    wait_until("the first screen", lambda: b"Whole crew" in output)
+    os.write(terminal, b"ge9\r\r\r")
+    wait_until("the save", lambda: saved_plan() != plan)
+finally:
+    program.kill()
+    program.wait()
+
+plan["shields"][0]["passes_percent"] = 9
+assert saved_plan() == plan
