@@ -12,3 +12,15 @@
 4. A shield is recommended only if the crew's dose falls once its installation and removal are counted.
 5. Every stop and every walk on my route is counted, and I'm never sent through a wall or a pipe.
 6. I don't lose a plan: a change that's refused changes nothing, and a file that can't be read is left alone.
+
+## Other rules
+- A square holds one wall, pipe, shield or door, though walls may cross. Each is a straight run, across or down.
+- A change that would put something outside the room, or cut off a stop or a shield from the door, is refused with its reason. So is a file like that.
+- A room is up to 50 m a side, a strength is 1 to 100,000 µSv/h, and a time is 0 to 1,440 whole minutes. These keep the shading small and the arithmetic exact.
+- A rate is rounded up to 1 nSv/h, and a step to 0.1 µSv. The advice compares those listed doses, and a tie isn't recommended.
+- A shield passes the same fraction at any angle, and shields in a row multiply. A line that only touches its corner isn't shielded.
+- Walks go around walls and pipes, never diagonally. Shields don't turn them aside, so that a shield can't change a dose without lying between. One that's in a worker's way still counts in the totals. The fitter may walk through one.
+- Shields go up in the order that they were drawn, and come down in reverse, with a trip from the door for each. The fitter's minutes are spread along the shield's squares, and only earlier shields protect them.
+- Stops on the same square are one place, and move together for everyone. Editing or deleting one changes only one worker's route.
+- A missing file opens as an empty room, and is created at the first change. Undo doesn't last from one run to the next.
+- A save never replaces what something else has written to the file. If the plan can't be saved, the screen says so, and at the end it's printed and the exit code is 1.
