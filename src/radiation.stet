@@ -61,9 +61,7 @@ fn Source.rate_through(self, barriers: [Barrier], square: Square) -> Rate {
   claim result == passed(self, square, barriers)
 
   var rate = @bare_rate(square)
-  for i, barrier in barriers {
-    invariant rate == passed(self, square, barriers[..i])
-
+  for barrier in barriers {
     if barrier.run.lies_between(@square, square) {
       rate = (rate * barrier.passes_percent).ceil_div(100)
     }
@@ -128,10 +126,5 @@ proof fn passes_no_more(source: Source, square: Square, barriers: [Barrier], ind
     or passed(source, square, barriers) == passed(source, square, barriers.without(index))
 
   earlier = barriers[..barriers.size - 1]
-  if index < earlier.size {
-    passes_no_more(source, square, earlier, index)
-    prove barriers.without(index)[..earlier.size - 1] == earlier.without(index)
-  } else {
-    prove barriers.without(index) == earlier
-  }
+  if index < earlier.size { passes_no_more(source, square, earlier, index) }
 }

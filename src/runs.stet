@@ -57,6 +57,7 @@ pub fn Run.lies_between(self, source: Square, target: Square) -> Bool {
       or max(source.y, target.y) < @first.y
       or min(source.y, target.y) > @last.y {
     prove every part: Int, whole: Int { not @has_point(source, target, part, whole) } by {
+      // The same reasoning holds on each axis.
       stays_between_ends(source.x, target.x, @first.x, @last.x, part, whole)
       stays_between_ends(source.y, target.y, @first.y, @last.y, part, whole)
     }
