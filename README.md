@@ -36,7 +36,7 @@ It needs a terminal of 80 by 24 or more. In the example, press `g` to go to shie
 - A shield's saving less its cost is exactly how much higher the crew's dose would be with that shield and its fitting steps left out. It's recommended exactly when that's above zero and no worker's route crosses it.
 - A route is built with every work spot and waiting area in it, and the fitter's with every installation and removal, each for its stated minutes.
 
-The rest is only tested: the fall with distance, finding the walks, which squares each step covers and which shields are standing during it, the total with no shields, the screen and keys, undo and saving. Random plans also test that really deleting a shield changes the crew's dose by just what was shown. Ranges, overlaps and stops that can't be reached are checked at each change and when a file is opened.
+The rest is only tested: turning the drawn pipes and shields into sources and barriers, the fall with distance, finding the walks, which squares each step covers and which shields are standing during it, the total with no shields, the screen and keys, undo and saving. Random plans also test that really deleting a shield changes the crew's dose by just what was shown. Ranges, overlaps and stops that can't be reached are checked at each change and when a file is opened.
 
 A change in a room like the example shows at once. In a room of 50 by 50 m with 250 m of pipe, 30 shields and 240 stops, each takes about 5 seconds.
 

@@ -41,6 +41,13 @@ pub data Unreachable { place: Text }
 
 // The shields go up in order before the work, and come down in reverse order after it.
 pub fn Job.of(plan: Plan, floor: Floor) -> Job {
+  // Every worker has a route, with all of their work and waits.
+  claim if succeeds {
+    result.routes.size == plan.workers.size and every w, worker in plan.workers {
+      every i, stop in worker.stops { has_stop(result.routes[w], i, stop) }
+    }
+  }
+
   // Every shield's installation and removal is in the job, for the minutes that were stated.
   claim if succeeds {
     every i, shield in plan.shields {
