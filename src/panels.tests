@@ -1,13 +1,15 @@
 import ./corridor { corridor, shield_at }
 import ./driver { Driver }
 import ./example
-import ./plan { Stop }
-import ./shapes { at }
+import ./layered { by_the_pipe, shield, two_layers, worker }
+import ./plan { Plan, Stop }
+import ./radiation { Pipe }
+import ./shapes { at, line }
 
 test "the crew's totals and a worker's steps are listed" {
   var driver = Driver.new(corridor(10, [shield_at(2, 10)]))
   screen = driver.words_after("")
-  for line in [
+  for row in [
     "Ana 15.2",
     "Fitter 185.8",
     "Whole crew 201.0",
@@ -16,7 +18,7 @@ test "the crew's totals and a worker's steps are listed" {
     "Walk out 2 s 0.1",
     "Total 15.2",
   ] {
-    expect screen.contains("│{line}│")
+    expect screen.contains("│{row}│")
   }
 }
 
@@ -35,6 +37,67 @@ test "each shield has its advice" {
   )
   var driver = Driver.new(corridor(minutes, [shield_at(x, 10)]))
   expect driver.words_after("").contains(advice)
+}
+
+fn expect_rows(plan: Plan, rows: [Str]) {
+  var driver = Driver.new(plan)
+  screen = driver.words_after("")
+  for row in rows { expect screen.contains("│{row}│") }
+}
+
+test "a shield that only pays by protecting the fitting of a rejected one is no net gain" {
+  expect_rows(two_layers(30), [
+    "S1 saves 234.5 costs 177.6 no net gain",
+    "S2 saves 3.5 costs 25.2 not worth it",
+    "Whole crew 204.2",
+    "Whole crew with no shields 46.8",
+  ])
+}
+
+test "shields that each pay beside the other, but are worse than none, are no net gain" {
+  shields = [shield(line(14, 6, 16, 6), 25, 5, 2), shield(line(14, 2, 14, 5), 10, 20, 15)]
+  var plan = by_the_pipe(shields, worker("Ana", at(11, 6), 240))
+  plan.pipes.push(Pipe { run: line(16, 9, 17, 9), strength: 1200 })
+  expect_rows(plan, [
+    "S1 saves 217.6 costs 141.5 no net gain",
+    "S2 saves 204.5 costs 175.3 no net gain",
+    "Whole crew 1,362.8",
+    "Whole crew with no shields 1,343.0",
+  ])
+}
+
+test "two layers are both recommended for a long job" {
+  expect_rows(two_layers(240), [
+    "S1 saves 307.6 costs 177.6 recommended",
+    "S2 saves 27.9 costs 25.2 recommended",
+    "Whole crew 212.3",
+    "Whole crew with no shields 371.6",
+  ])
+}
+
+test "a shield that pays stays recommended when others are dropped" {
+  var plan = two_layers(30)
+  plan.pipes.push(Pipe { run: line(2, 0, 4, 0), strength: 500 })
+  plan.shields.push(shield(line(1, 3, 5, 3), 10, 3, 2))
+  plan.workers.push(worker("Ben", at(3, 5), 120))
+  expect_rows(plan, [
+    "S1 saves 245.5 costs 184.0 no net gain",
+    "S2 saves 7.2 costs 40.4 not worth it",
+    "S3 saves 421.9 costs 47.6 recommended",
+  ])
+
+  var driver = Driver.new(plan)
+  expect driver.words_after("ggx").contains("│S1 saves 86.0 costs 184.0 not worth it│")
+  screen = driver.words_after("gx")
+  expect screen.contains("│Whole crew 228.8│") and screen.contains("no shields 600.9│")
+  expect screen.contains(" recommended│") and not screen.contains("S2 saves")
+}
+
+test "the example has one shield that's worth installing, and one that isn't" {
+  expect_rows(example.pump_room(), [
+    "S1 saves 497.6 costs 319.4 recommended",
+    "S2 saves 45.7 costs 220.8 not worth it",
+  ])
 }
 
 test "the cursor follows the selected step, and g visits each shield" {
