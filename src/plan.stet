@@ -49,6 +49,11 @@ pub fn Plan.empty() -> Plan {
   Plan { room: Room { width: 22, height: 12 }, door: Square { x: 0, y: 11 } }
 }
 
+// Keeps just the shields at these positions.
+pub fn Plan.with_only(self, shields: [Size]) -> Plan {
+  Plan { ..self, shields: shields.map(i => @shields[i]) }
+}
+
 // Stops are numbered from 1 along their route, after a letter for their purpose.
 pub fn stop_label(stops: [Stop], index: Size) -> Text {
   "{stops[index].purpose.letter()}{index + 1}"

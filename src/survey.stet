@@ -37,3 +37,24 @@ pub fn Survey.of(plan: Plan) -> Survey {
     unshielded_total: doses.unshielded_total(job),
   }
 }
+
+// The positions of the recommended shields, in order.
+fn recommended(verdicts: [Verdict]) -> List<Size> {
+  claim every i, verdict in verdicts { result.has(i) == (verdict.outcome is :recommended) }
+  claim every i in 1..result.size { result[i - 1] < result[i] }
+
+  shields: List<Size> = List.filled_by(verdicts.size, i => i)
+  shields.filter(i => verdicts[i].outcome is :recommended)
+}
+
+// If anything is recommended and every other shield is deleted, the crew's dose is lower than with
+// no shields, and each shield that's left is still recommended.
+pub proof fn advice_is_safe_to_follow(plan: Plan) {
+  claim if Survey.of(plan) returns drawn
+      and not recommended(drawn.verdicts).is_empty()
+      and plan.with_only(recommended(drawn.verdicts)) returns advised
+      and Survey.of(advised) returns followed {
+    followed.tally.total < followed.unshielded_total
+      and every verdict in followed.verdicts { verdict.outcome is :recommended }
+  }
+}
