@@ -26,17 +26,29 @@ It needs a terminal of 80 by 24 or more. In the example, press `g` to go to shie
 - Each square of a pipe is a source, whose strength is its µSv/h at 1 m. The rate falls with the square of the distance.
 - A shield passes its percentage of a source if the straight line from that source to the person goes through it. Walls don't shield.
 - Workers start and end at the door, and take a shortest way between stops at 0.5 m a second.
-- A fitter installs each shield before the job and removes it afterward. That dose, with the walks, is what the shield *costs*. What it takes off every other step is what it *saves*.
-- A shield is recommended if it saves more than it costs, unless it stands on a worker's route. Add turns to take the route around it.
+- One fitter installs every shield before the job and removes it afterward. That dose, with the walks, is what the shield *costs*. What it takes off every other step, with the other shields in place, is what it *saves*.
+
+## How the advice is settled
+A shield that stands on a worker's route reads "in Ana's way". Add turns to take the route around it. Any other that doesn't save more than it costs reads "not worth it". For the rest:
+
+1. Take the plan with only those shields, in their present order.
+2. Drop, all at once, each that doesn't save more than it costs in that plan. Repeat with the rest until none drops.
+3. If the crew's dose with only the remaining shields is lower than with no shields, they're "recommended". Otherwise, a tie included, none is.
+
+A shield that's dropped in step 2 or 3 reads "no net gain". The figures for saves and costs, the doses and the shading are always those of the plan as drawn.
+
+This doesn't look for the best set of shields, so it may turn down one that would pay alone. To see whether one does, delete the others.
 
 ## What's proved
 - A shield counts for a source exactly when the line from it to the person goes through the shield, and neither end is inside. It then passes its percentage, rounded up.
 - No shield raises the dose rate anywhere, and one that isn't between a square and a source doesn't change the rate there.
 - Each step's dose is its mean rate times its time, rounded up. A person's total is exactly the sum of their steps, and the crew's is the sum of everyone's, the fitter's included.
-- A shield's saving less its cost is exactly how much higher the crew's dose would be with that shield and its fitting steps left out. It's recommended exactly when that's above zero and no worker's route crosses it.
+- A shield's saving less its cost is exactly how much higher the crew's dose would be with that shield and its fitting steps left out. It reads "recommended" or "no net gain" exactly when that's above zero and no worker's route crosses it.
+- If anything is recommended and every other shield is deleted, the crew's dose is lower than the total that's then shown for no shields, and each shield that's left is still recommended.
+- If every shield saves more than it costs and is in nobody's way, and the crew's dose is lower than the total for no shields, they're all recommended.
 - A route is built with every work spot and waiting area in it, and the fitter's with every installation and removal, each for its stated minutes.
 
-The rest is only tested: turning the drawn pipes and shields into sources and barriers, the fall with distance, finding the walks, which squares each step covers and which shields are standing during it, the total with no shields, the screen and keys, undo and saving. Random plans also test that really deleting a shield changes the crew's dose by just what was shown. Ranges, overlaps and stops that can't be reached are checked at each change and when a file is opened.
+The rest is only tested: turning the drawn pipes and shields into sources and barriers, the fall with distance, finding the walks, which squares each step covers and which shields are standing during it, the total with no shields, just which shields are dropped in settling the advice, the screen and keys, undo and saving. Random plans also test that really deleting a shield changes the crew's dose by just what was shown, and compare the advice with a slow model. Ranges, overlaps and stops that can't be reached are checked at each change and when a file is opened.
 
 A change in a room like the example shows at once. In a room of 50 by 50 m with 250 m of pipe, 30 shields and 240 stops, each takes about 5 seconds.
 
@@ -45,7 +57,7 @@ A change in a room like the example shows at once. In a room of 50 by 50 m with 
 |-|-|
 | grid, runs, plan | Squares, the test for lying between, and what the planner draws |
 | floor, job | Walks, and who is where for how long |
-| radiation, doses, advice, survey | Rates, totals and the verdict on each shield |
+| radiation, doses, advice, survey | Rates, totals, the verdict on each shield, and settling them together |
 | app, editing, drags, fields, shading | The editor's state and its changes |
 | view, room_view, panels, wording, help, keys | The screen and the keys |
 | main, plan_file, example | Starting and saving |

@@ -2,13 +2,16 @@
 import ./doses { Dose, Sheet, Step, Tally, standing_without, stated_dose }
 import ./job { Activity, Job }
 
-pub type Outcome = recommended | not_worth_it | in_the_way(worker: Size)
+// `no_net_gain` is for a shield that saves more than it costs in the plan as drawn, but isn't
+// recommended once the shields are considered together.
+pub type Outcome = recommended | no_net_gain | not_worth_it | in_the_way(worker: Size)
 
 // `costs` is the dose of the shield's own installation and removal, walks included. `saves` is how
 // much it takes off every other step.
 pub data Verdict { saves: Dose, costs: Dose, outcome: Outcome }
 
-// Compares the job with the same job less this one shield.
+// Compares the job with the same job less this one shield. That takes every other shield for
+// granted, so `Survey.of` may still withdraw a recommendation.
 pub fn judge(job: Job, tally: Tally, shield: Size) -> Verdict {
   require shield < job.barriers.size
   proved require tally.is_of(job)
@@ -67,7 +70,7 @@ fn weigh(job: Job, sheet: Sheet, shield: Size) -> (Dose, Dose) {
 pub spec fn Verdict.is_sound(self, job: Job, tally: Tally, shield: Size) -> Bool {
   fall = total_without(job, tally.sheets, shield) - tally.total.units
   @saves.units - @costs.units == fall
-    and (@outcome is not :recommended or fall > 0)
+    and (@outcome is not (:recommended | :no_net_gain) or fall > 0)
     and (@outcome is not :not_worth_it or fall <= 0)
 }
 

@@ -1,9 +1,15 @@
 import random
-import ./layered { by_the_pipe, shield, worker }
-import ./plan { Plan, Shield }
-import ./radiation { Pipe }
+import ./layered { by_the_pipe, shield, two_pipes, worker }
+import ./plan { Plan, Shield, Worker }
+import ./radiation { Pipe, Strength }
 import ./shapes { at, line }
 import ./survey { Survey }
+
+fn by_two_pipes(shields: [Shield], only_worker: Worker, second_strength: Strength) -> Plan {
+  var plan = by_the_pipe(shields, only_worker)
+  plan.pipes.push(Pipe { run: line(19, 8, 19, 9), strength: second_strength })
+  plan
+}
 
 // Up to six layers between two pipes and a worker, in any order. Random shields all over a room
 // hardly ever pay, or protect each other's fitter. One at x = 11 is in the worker's way.
@@ -17,9 +23,8 @@ fn random_layers(edit rng: random.Rng) -> Plan {
     shields.push(shield(run, rng.below(60), rng.below(20), rng.below(10)))
   }
 
-  var plan = by_the_pipe(shields, worker("Ana", at(11, 3 + rng.below(4)), rng.below(400)))
-  plan.pipes.push(Pipe { run: line(19, 8, 19, 9), strength: 1 + rng.below(1500) })
-  plan
+  ana = worker("Ana", at(11, 3 + rng.below(4)), rng.below(400))
+  by_two_pipes(shields, ana, 1 + rng.below(1500))
 }
 
 fn crew_dose(plan: Plan, shields: [Shield]) -> Dose {
@@ -46,4 +51,72 @@ test "deleting all but the recommended shields lowers the dose, and they stay re
     expect crew_dose(plan, shields) < crew_dose(plan, [])
     expect recommended_shields(Plan { ..plan, shields }) == shields
   }
+}
+
+// A slow model of the advice, which only knows the crew's dose with a given list of shields.
+fn pays_among(plan: Plan, shields: [Shield], one: Shield) -> Bool {
+  crew_dose(plan, shields) < crew_dose(plan, shields.filter(other => other != one))
+}
+
+fn model_recommended(plan: Plan, candidates: [Shield]) -> List<Shield> {
+  rest = candidates.filter(one => pays_among(plan, candidates, one))
+  if rest.size < candidates.size { return model_recommended(plan, rest) }
+  if crew_dose(plan, rest) < crew_dose(plan, []) { rest } else { [] }
+}
+
+fn model_outcomes(plan: Plan) -> List<Outcome> {
+  walked = Survey.of(plan).job.routes[0].flat_map(activity => activity.squares)
+  clear = plan.shields.filter(one => not walked.any(square => one.run.has(square)))
+  candidates = clear.filter(one => pays_among(plan, plan.shields, one))
+  chosen = model_recommended(plan, candidates)
+  plan.shields.map(one => if not clear.has(one) {
+    :in_the_way(0)
+  } else if not candidates.has(one) {
+    :not_worth_it
+  } else if chosen.has(one) {
+    :recommended
+  } else {
+    :no_net_gain
+  })
+}
+
+fn outcomes(plan: Plan) -> List<Outcome> {
+  Survey.of(plan).verdicts.map(verdict => verdict.outcome)
+}
+
+test "the advice agrees with a slow model" (seed: u64) {
+  var rng = random.new(seed)
+  plan = random_layers(edit rng)
+  expect outcomes(plan) == model_outcomes(plan)
+}
+
+// Random plans seldom reach the next three cases.
+test "shields that together only tie with having none aren't recommended" {
+  tie = two_pipes(256)
+  expect crew_dose(tie, tie.shields) == crew_dose(tie, [])
+  expect outcomes(tie) == [:no_net_gain, :no_net_gain]
+  expect outcomes(two_pipes(257)) == [:recommended, :recommended]
+}
+
+test "dropping one shield can drop another in the next round" {
+  shields = [
+    shield(line(12, 4, 12, 7), 31, 6, 4),
+    shield(line(17, 2, 17, 3), 11, 15, 4),
+    shield(line(16, 1, 16, 4), 40, 19, 5),
+    shield(line(13, 5, 13, 6), 43, 6, 2),
+  ]
+  plan = by_two_pipes(shields, worker("Ana", at(11, 3), 253), 513)
+  expect pays_among(plan, [shields[0], shields[2], shields[3]], shields[3])
+  expect outcomes(plan) == [:recommended, :not_worth_it, :no_net_gain, :no_net_gain]
+}
+
+test "shields are dropped all at once, even if one of them would pay alone" {
+  shields = [
+    shield(line(18, 4, 18, 5), 1, 17, 6),
+    shield(line(15, 5, 15, 8), 40, 19, 5),
+    shield(line(17, 3, 17, 5), 36, 4, 7),
+  ]
+  plan = by_two_pipes(shields, worker("Ana", at(11, 5), 211), 519)
+  expect shields[1..].any(one => pays_among(plan, [one], one))
+  expect outcomes(plan) == [:not_worth_it, :no_net_gain, :no_net_gain]
 }

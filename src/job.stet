@@ -48,6 +48,8 @@ pub fn Job.of(plan: Plan, floor: Floor) -> Job {
     }
   }
 
+  claim if succeeds { result.barriers.size == plan.shields.size }
+
   // Every shield's installation and removal is in the job, for the minutes that were stated.
   claim if succeeds {
     every i, shield in plan.shields {

@@ -26,6 +26,14 @@ pub fn by_the_pipe(shields: [Shield], only_worker: Worker) -> Plan {
   Plan { ..Plan.empty(), pipes: [pipe], shields, workers: [only_worker] }
 }
 
+// Each shield pays beside the other, but the two only pay together if the work is long enough.
+pub fn two_pipes(work_minutes: Minutes) -> Plan {
+  shields = [shield(line(14, 6, 16, 6), 25, 5, 2), shield(line(14, 2, 14, 5), 10, 20, 15)]
+  var plan = by_the_pipe(shields, worker("Ana", at(11, 6), work_minutes))
+  plan.pipes.push(Pipe { run: line(16, 9, 17, 9), strength: 1200 })
+  plan
+}
+
 // Much of what the near shield saves is the dose of fitting the far one.
 pub fn two_layers(work_minutes: Minutes) -> Plan {
   by_the_pipe([near(), far()], worker("Ana", at(11, 4), work_minutes))

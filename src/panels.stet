@@ -44,6 +44,7 @@ fn verdict_line(plan: Plan, shield: Size, verdict: Verdict) -> Line {
   left = "{shield_label(shield)} saves {saves.pad_start(7)} costs {costs.pad_start(7)}"
   match verdict.outcome {
     :recommended => Line { left, right: "recommended", style: Style { color: :green } }
+    :no_net_gain => Line { left, right: "no net gain", style: Style { color: :red } }
     :not_worth_it => Line { left, right: "not worth it", style: Style { color: :red } }
     :in_the_way(worker) => Line {
       left,

@@ -1,7 +1,7 @@
 import ./corridor { corridor, shield_at }
 import ./driver { Driver }
 import ./example
-import ./layered { by_the_pipe, shield, two_layers, worker }
+import ./layered { shield, two_layers, two_pipes, worker }
 import ./plan { Plan, Stop }
 import ./radiation { Pipe }
 import ./shapes { at, line }
@@ -55,10 +55,7 @@ test "a shield that only pays by protecting the fitting of a rejected one is no 
 }
 
 test "shields that each pay beside the other, but are worse than none, are no net gain" {
-  shields = [shield(line(14, 6, 16, 6), 25, 5, 2), shield(line(14, 2, 14, 5), 10, 20, 15)]
-  var plan = by_the_pipe(shields, worker("Ana", at(11, 6), 240))
-  plan.pipes.push(Pipe { run: line(16, 9, 17, 9), strength: 1200 })
-  expect_rows(plan, [
+  expect_rows(two_pipes(240), [
     "S1 saves 217.6 costs 141.5 no net gain",
     "S2 saves 204.5 costs 175.3 no net gain",
     "Whole crew 1,362.8",
@@ -91,6 +88,14 @@ test "a shield that pays stays recommended when others are dropped" {
   screen = driver.words_after("gx")
   expect screen.contains("│Whole crew 228.8│") and screen.contains("no shields 600.9│")
   expect screen.contains(" recommended│") and not screen.contains("S2 saves")
+}
+
+test "only a recommended shield is green" {
+  (minutes, advice) = each((30, "no net gain"), (30, "not worth it"), (240, "recommended"))
+  var driver = Driver.new(two_layers(minutes))
+  run = driver.frame().runs().flat_map(row => row).first_where(run => run.text.contains(advice))
+    else panic("{advice} isn't shown")
+  expect (run.style.color == :green) == (advice == "recommended")
 }
 
 test "the example has one shield that's worth installing, and one that isn't" {

@@ -16,12 +16,81 @@ pub type Survey {
   pub readonly unshielded_total: Dose,
 }
   claim @tally.is_of(@job)
+  claim @verdicts.size == @plan.shields.size
   // A shield is recommended only if the crew's dose falls, with installation and removal counted.
   claim every shield, verdict in @verdicts { verdict.is_sound(@job, @tally, shield) }
 
 pub data Impossible { reason: Text }
 
 pub fn Survey.of(plan: Plan) -> Survey {
+  var survey = judged_singly(plan)
+  survey.verdicts = survey.settled_verdicts()
+  survey
+}
+
+// A shield may pay only because of another that won't be installed. So this drops shields until
+// the ones that are left pay with no others.
+fn Survey.settled_verdicts(self) -> List<Verdict> {
+  claim only_withdraws(@verdicts, result)
+  claim if @pays() { result == @verdicts }
+  claim if not recommended(result).is_empty()
+      and @plan.with_only(recommended(result)) returns left {
+    if left == @plan { @pays() } else { judged_singly(left) returns trial and trial.pays() }
+  }
+
+  var verdicts = copy @verdicts
+  loop {
+    invariant only_withdraws(@verdicts, verdicts)
+    invariant if @pays() { verdicts == @verdicts }
+
+    kept = recommended(verdicts)
+    if kept.is_empty() { return verdicts }
+
+    // If every shield is kept, there's no need to work the doses out again.
+    advised = @plan.with_only(kept)
+    dropped = if advised == @plan {
+      @shields_to_drop()
+    } else {
+      trial = judged_singly(advised) catch _ { panic("deleting a shield cuts nothing off") }
+      trial.shields_to_drop()
+    }
+
+    if dropped.is_empty() { return verdicts }
+    for i in dropped {
+      invariant only_withdraws(@verdicts, verdicts)
+
+      verdicts[kept[i]].outcome = :no_net_gain
+    }
+  }
+}
+
+// The only change is from "recommended" to "no net gain".
+spec fn only_withdraws(before: [Verdict], after: [Verdict]) -> Bool {
+  after.size == before.size and every i, verdict in before {
+    after[i] == verdict
+      or (verdict.outcome is :recommended
+        and after[i] == Verdict { ..verdict, outcome: :no_net_gain })
+  }
+}
+
+// Returns the shields that don't pay in this plan. If each pays, but together they're no better
+// than having none, it returns them all.
+fn Survey.shields_to_drop(self) -> List<Size> {
+  claim result.is_empty() == (@verdicts.is_empty() or @pays())
+
+  shields: List<Size> = List.filled_by(@verdicts.size, i => i)
+  unpaid = shields.filter(i => @verdicts[i].outcome is not :recommended)
+  if unpaid.is_empty() and @tally.total >= @unshielded_total { shields } else { unpaid }
+}
+
+// Whether the shields pay, both together and one by one.
+spec fn Survey.pays(self) -> Bool {
+  @tally.total < @unshielded_total
+    and every verdict in @verdicts { verdict.outcome is :recommended }
+}
+
+// Each verdict here takes all the other shields as installed.
+fn judged_singly(plan: Plan) -> Survey {
   floor = Floor.of(plan) catch e { fail Impossible { reason: e.message } }
   job = Job.of(plan, floor) catch e {
     fail Impossible { reason: "there's no way to walk to {e.place}" }

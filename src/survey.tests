@@ -95,7 +95,7 @@ test "deleting a shield changes the crew's dose by just what its verdict said" (
     expect rise == verdict.saves - verdict.costs
     expect verdict.saves >= 0 and verdict.costs >= 0
     if verdict.outcome is not :in_the_way(_) {
-      expect (verdict.outcome is :recommended) == (rise > 0)
+      expect (verdict.outcome is :recommended | :no_net_gain) == (rise > 0)
     }
 
     if survey.plan.shields[i].passes_percent == 100 { expect verdict.saves == 0 }
