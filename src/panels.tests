@@ -1,7 +1,7 @@
 import ./corridor { corridor, shield_at }
 import ./driver { Driver }
 import ./example
-import ./layered { shield, two_layers, two_pipes, worker }
+import ./layered { by_the_pipe, near, shield, two_layers, two_pipes, worker }
 import ./plan { Plan, Stop }
 import ./radiation { Pipe }
 import ./shapes { at, line }
@@ -103,6 +103,18 @@ test "the example has one shield that's worth installing, and one that isn't" {
     "S1 saves 497.6 costs 319.4 recommended",
     "S2 saves 45.7 costs 220.8 not worth it",
   ])
+}
+
+test "a shield's cost isn't cut short by a worker's name" {
+  name = each("Worker 1", "Maria")
+  plan = by_the_pipe([shield(line(11, 2, 11, 6), 10, 5, 5)], worker(name, at(11, 4), 30))
+  expect_rows(plan, ["S1 saves 0.2 costs 16.0 in {name}'s way"])
+}
+
+test "a shield with large figures takes a second row" {
+  var plan = by_the_pipe([near()], worker("Ana", at(14, 4), 1440))
+  plan.pipes[0].strength = 100_000
+  expect_rows(plan, ["S1 saves 1,010,340.9 costs 35,490.2 ", " recommended"])
 }
 
 test "the cursor follows the selected step, and g visits each shield" {
