@@ -2,8 +2,8 @@ import ./corridor { corridor, shield_at }
 import ./driver { Driver }
 import ./example
 import ./layered { by_the_pipe, near, shield, two_layers, two_pipes, worker }
-import ./plan { Plan, Stop }
-import ./radiation { Pipe }
+import ./plan { Minutes, Name, Plan, Stop }
+import ./radiation { Percent, Pipe, Strength }
 import ./shapes { at, line }
 
 test "the crew's totals and a worker's steps are listed" {
@@ -115,6 +115,62 @@ test "a shield with large figures takes a second row" {
   var plan = by_the_pipe([near()], worker("Ana", at(14, 4), 1440))
   plan.pipes[0].strength = 100_000
   expect_rows(plan, ["S1 saves 1,010,340.9 costs 35,490.2 ", " recommended"])
+}
+
+// Returns what's in the list of shields, as one line with single spaces.
+fn listed_shields(screen: Str) -> Text {
+  rows = screen.lines()
+  title = rows.find_where(row => row.contains("Shields, µSv")) else panic("there's no title")
+  total = rows.find_where(row => row.contains("with no shields")) else panic("there's no total")
+  cells = rows[title + 1..total].map(row => row.split_text("│").get(1) else panic("no border"))
+  cells.join(" ").words().list().join(" ")
+}
+
+fn in_full(plan: Plan, index: Size, verdict: Verdict) -> Text {
+  advice = match verdict.outcome {
+    :recommended => "recommended"
+    :no_net_gain => "no net gain"
+    :not_worth_it => "not worth it"
+    :in_the_way(i) => "in {tui.truncate(plan.workers[i].name, 10)}'s way"
+  }
+
+  "S{index + 1} saves {dose_text(verdict.saves)} costs {dose_text(verdict.costs)} {advice}"
+}
+
+// Goes to each shield in turn. It has to be listed, and every listed shield has to be whole.
+fn expect_whole_shields(plan: Plan, size: (Int, Int)) {
+  var driver = Driver.new(plan, size)
+  verdicts = copy driver.app.survey.verdicts
+  for selected in 0..verdicts.size {
+    listed = listed_shields(driver.press("g"))
+    shown = List.filled_by(verdicts.size, i => i).filter(i => listed.contains("S{i + 1} saves"))
+    expect shown.has(selected) and shown.size >= min(verdicts.size, size.1 / 7)
+    expect listed == shown.map(i => in_full(plan, i, verdicts[i])).join(" ")
+  }
+}
+
+const names: List<Name> = ["Ana", "Maria", "Worker 1", "Bartholomew Okonkwo", "放射線管理担当者"]
+
+type Extra = Int where 0 <= it <= 12
+type NameIndex = Int where 0 <= it < 5
+
+test "every listed shield shows both figures whole, with its advice" (
+  layers: List<(Percent, Minutes)>,
+  strength: Strength,
+  minutes: Minutes,
+  name: NameIndex,
+  extra: (Extra, Extra),
+) {
+  // The third shield and any after it are in the worker's way.
+  var plan = by_the_pipe([], worker(names[name], at(15, 4), minutes))
+  plan.pipes[0].strength = strength
+  for i, (percent, install_minutes) in layers.first_items(11) {
+    x = if i < 2 { 17 - i } else { 16 - i }
+    plan.shields.push(shield(line(x, 0, x, 11), percent, install_minutes, 5))
+  }
+
+  expect_whole_shields(plan, (80, 24))
+  expect_whole_shields(plan, (80 + extra.0, 24 + extra.1))
 }
 
 test "the cursor follows the selected step, and g visits each shield" {
