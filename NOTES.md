@@ -11,6 +11,7 @@ None.
 5. If anything is recommended and I delete every other shield, the crew's dose is lower than with no shields, and each shield that's left is still recommended.
 6. Every stop and every walk on my route is counted, and I'm never sent through a wall or a pipe.
 7. I don't lose a plan: a change that's refused changes nothing, and a file that can't be read is left alone.
+8. At 80 by 24 or more, a listed shield's saving and cost are never cut short, and its advice is shown with them.
 
 ## Other rules
 - A square holds one wall, pipe, shield or door, though walls may cross. Each is a straight run, across or down.
@@ -21,5 +22,6 @@ None.
 - Walks go around walls and pipes, never diagonally. Shields don't turn them aside, so that a shield can't change a dose without lying between. One that's in a worker's way still counts in the totals. The fitter may walk through one.
 - Shields go up in the order that they were drawn, and come down in reverse, with a trip from the door for each. The fitter's minutes are spread along the shield's squares, and only earlier shields protect them.
 - Stops on the same square are one place, and move together for everyone. Editing or deleting one changes only one worker's route.
+- A shield takes a second row of its list only if it doesn't fit on one. The list then grows, rather than show fewer shields, and the room scrolls if it no longer fits. A name in "in Ana's way" is shortened to 10 columns.
 - A missing file opens as an empty room, and is created at the first change. Undo doesn't last from one run to the next.
 - A save never replaces what something else has written to the file. If the plan can't be saved, the screen says so, and at the end it's printed and the exit code is 1.

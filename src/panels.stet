@@ -1,7 +1,7 @@
 // The lists beside the room: the crew's totals, one person's steps, and the advice on shields.
 import extra/term_ui as ui
-import extra/tui { Frame, Style }
-import ./advice { Verdict }
+import extra/tui { Color, Frame, Style }
+import ./advice { Outcome, Verdict }
 import ./app { App }
 import ./plan { Plan, shield_label }
 import ./room_view { first_visible }
@@ -10,70 +10,102 @@ import ./wording { dose_text }
 // If there isn't room for both sides, the left is cut short.
 data Line { left: Text, right: Text = "", style: Style = Style {} }
 
-pub fn crew(app: App, max_lines: Size) {
-  lines = List.filled_by(app.person_count(), person => Line {
-    left: app.name_of(person),
-    right: dose_text(app.sheet_of(person).total),
-  })
+// One item of a list. Its lines are selected and scrolled together.
+type Entry = List<Line>
+
+pub fn crew(app: App, max_entries: Size) {
+  entries: List<Entry> = List.filled_by(app.person_count(), person => [
+    Line { left: app.name_of(person), right: dose_text(app.sheet_of(person).total) },
+  ])
 
   total = Line { left: "Whole crew", right: dose_text(app.survey.tally.total) }
-  listing("Crew, µSv", height_for(lines, max_lines), lines, app.person, total)
+  listing("Crew, µSv", height_for(entries, max_entries), entries, app.person, total)
 }
 
 pub fn steps(app: App) {
   sheet = app.sheet_of(app.person)
-  lines = sheet.steps.map(step => Line {
-    left: wording.task_text(app, step.activity.task).pad_end(11)
-      + wording.time_text(step.activity).pad_start(8),
-    right: dose_text(step.dose),
-  })
+  entries: List<Entry> = sheet.steps.map(step => [
+    Line {
+      left: wording.task_text(app, step.activity.task).pad_end(11)
+        + wording.time_text(step.activity).pad_start(8),
+      right: dose_text(step.dose),
+    },
+  ])
 
   total = Line { left: "Total", right: dose_text(sheet.total) }
-  listing("{app.name_of(app.person)}'s steps, µSv", :fill, lines, app.step, total)
+  listing("{app.name_of(app.person)}'s steps, µSv", :fill, entries, app.step, total)
 }
 
-pub fn shields(app: App, max_lines: Size) {
+// `width` includes the border.
+pub fn shields(app: App, width: Int, max_entries: Size) {
   verdicts = app.survey.verdicts
-  lines = List.filled_by(verdicts.size, i => verdict_line(app.plan(), i, verdicts[i]))
+  entries = List.filled_by(verdicts.size, i => verdict_entry(app.plan(), i, verdicts[i], width - 2))
   total = Line { left: "Whole crew with no shields", right: dose_text(app.survey.unshielded_total) }
-  listing("Shields, µSv", height_for(lines, max_lines), lines, app.shield_at_cursor(), total)
+  listing("Shields, µSv", height_for(entries, max_entries), entries, app.shield_at_cursor(), total)
 }
 
-fn verdict_line(plan: Plan, shield: Size, verdict: Verdict) -> Line {
-  (saves, costs) = (dose_text(verdict.saves), dose_text(verdict.costs))
-  left = "{shield_label(shield)} saves {saves.pad_start(7)} costs {costs.pad_start(7)}"
-  match verdict.outcome {
-    :recommended => Line { left, right: "recommended", style: Style { color: :green } }
-    :no_net_gain => Line { left, right: "no net gain", style: Style { color: :red } }
-    :not_worth_it => Line { left, right: "not worth it", style: Style { color: :red } }
-    :in_the_way(worker) => Line {
-      left,
-      right: "in {tui.truncate(plan.workers[worker].name, 10)}'s way",
-      style: Style { color: :yellow },
-    }
+// Uses the first layout in which nothing is cut short.
+fn verdict_entry(plan: Plan, shield: Size, verdict: Verdict, columns: Int) -> Entry {
+  (label, saves, costs) = (shield_label(shield), dose_text(verdict.saves), dose_text(verdict.costs))
+  advice = advice_line(plan, verdict.outcome)
+  aligned = Line { ..advice, left: "{label} saves {saves.pad_start(7)} costs {costs.pad_start(7)}" }
+  if aligned.fits(columns) { return [aligned] }
+
+  tight = Line { ..advice, left: "{label} saves {saves} costs {costs}" }
+  if tight.fits(columns) { return [tight] }
+
+  figures = Line { ..tight, right: "" }
+  if figures.fits(columns) { return [figures, advice] }
+
+  [Line { ..figures, left: "{label} saves {saves}" }, Line { ..advice, left: "costs {costs}" }]
+}
+
+fn advice_line(plan: Plan, outcome: Outcome) -> Line {
+  (right, color): (Text, Color) = match outcome {
+    :recommended => ("recommended", :green)
+    :no_net_gain => ("no net gain", :red)
+    :not_worth_it => ("not worth it", :red)
+    :in_the_way(worker) => ("in {tui.truncate(plan.workers[worker].name, 10)}'s way", :yellow)
   }
+
+  Line { left: "", right, style: Style { color } }
 }
 
-// The border and the total take three rows.
-fn height_for(lines: [Line], max_lines: Size) -> ui.Length {
-  :fixed(min(lines.size, max_lines) + 3)
+// Leaves room for the tallest entries, so that the height doesn't change as the list scrolls. The
+// border and the total take three rows.
+fn height_for(entries: [Entry], max_entries: Size) -> ui.Length {
+  :fixed(entries.map(entry => entry.size).sorted().last_items(max_entries).sum() + 3)
 }
 
-// The total says so when some lines are scrolled out of sight, since it still includes them.
-fn listing(title: Str, height: ui.Length, lines: [Line], selected: Size?, total: Line) {
+// The total says so when some entries are scrolled out of sight, since it still includes them.
+fn listing(title: Str, height: ui.Length, entries: [Entry], selected: Size?, total: Line) {
   ui.panel(title, height: height, () => ui.canvas((edit frame) => {
-    shown = min(lines.size, max(frame.rows - 1, 0))
-    first = first_visible(selected else 0, shown, lines.size)
-    for row, line in lines[first..first + shown] {
-      put_line(edit frame, row, line, Style {
-        ..line.style,
-        reverse: selected == some(first + row),
-      })
+    (first, shown) = visible_entries(entries, selected else 0, max(frame.rows - 1, 0))
+    var row = 0
+    for i in first..first + shown {
+      for line in entries[i] {
+        put_line(edit frame, row, line, Style { ..line.style, reverse: selected == some(i) })
+        row += 1
+      }
     }
 
-    more = if shown < lines.size { " ({lines.size - shown} more)" } else { "" }
-    put_line(edit frame, shown, Line { ..total, left: total.left + more }, Style { bold: true })
+    more = if shown < entries.size { " ({entries.size - shown} more)" } else { "" }
+    put_line(edit frame, row, Line { ..total, left: total.left + more }, Style { bold: true })
   }))
+}
+
+// Returns the first and the number of the entries around the selected one that fit whole.
+fn visible_entries(entries: [Entry], selected: Size, rows: Size) -> (Size, Size) {
+  for count in reverse 1..=min(entries.size, rows) {
+    first = first_visible(selected, count, entries.size)
+    if entries[first..first + count].sum(entry => entry.size) <= rows { return (first, count) }
+  }
+
+  (0, 0)
+}
+
+fn Line.fits(self, columns: Int) -> Bool {
+  tui.display_width(@left) + 1 + tui.display_width(@right) <= columns
 }
 
 fn put_line(edit frame: Frame, row: Size, line: Line, style: Style) {

@@ -2,7 +2,7 @@ import ./corridor { corridor, shield_at }
 import ./driver { Driver }
 import ./example
 import ./layered { by_the_pipe, near, shield, two_layers, two_pipes, worker }
-import ./plan { Minutes, Name, Plan, Stop }
+import ./plan { Minutes, Name, Plan, Stop, Worker }
 import ./radiation { Percent, Pipe, Strength }
 import ./shapes { at, line }
 
@@ -141,10 +141,13 @@ fn in_full(plan: Plan, index: Size, verdict: Verdict) -> Text {
 fn expect_whole_shields(plan: Plan, size: (Int, Int)) {
   var driver = Driver.new(plan, size)
   verdicts = copy driver.app.survey.verdicts
+
+  // A shield is listed for every seven rows above the status line and the two of hints.
+  room_for = (size.1 - 3) / 7
   for selected in 0..verdicts.size {
     listed = listed_shields(driver.press("g"))
     shown = List.filled_by(verdicts.size, i => i).filter(i => listed.contains("S{i + 1} saves"))
-    expect shown.has(selected) and shown.size >= min(verdicts.size, size.1 / 7)
+    expect shown.has(selected) and shown.size >= min(verdicts.size, room_for)
     expect listed == shown.map(i => in_full(plan, i, verdicts[i])).join(" ")
   }
 }
@@ -171,6 +174,21 @@ test "every listed shield shows both figures whole, with its advice" (
 
   expect_whole_shields(plan, (80, 24))
   expect_whole_shields(plan, (80 + extra.0, 24 + extra.1))
+}
+
+test "the largest figures take a row each" {
+  // The fitter works beside three pipes, and Ana stays 999 days behind the shield.
+  stay = Stop { square: at(11, 4), purpose: :work(1440) }
+  plan = Plan {
+    ..Plan.empty(),
+    pipes: [0, 1, 2].map(y => Pipe { run: line(0, y, 21, y), strength: 100_000 }),
+    shields: [shield(line(0, 3, 21, 3), 0, 1440, 1440)],
+    workers: [Worker { name: "Ana", stops: List.filled(999, stay) }],
+  }
+
+  expect_whole_shields(plan, (80, 24))
+  var driver = Driver.new(plan)
+  expect driver.press("").contains("│costs ")
 }
 
 test "the cursor follows the selected step, and g visits each shield" {

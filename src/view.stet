@@ -14,10 +14,10 @@ const side_columns = 34
 
 // This runs several times for each key, so the state changes only in a handler.
 pub fn show(edit app: App, is_practice: Bool = false) {
-  ui.with_size((_, rows) => ui.row(height: :fill, () => {
+  ui.with_size((columns, rows) => ui.row(height: :fill, () => {
     ui.column(width: :fill, () => {
       room_panel(app, is_practice)
-      panels.shields(app, max(rows / 7, 1))
+      panels.shields(app, columns - side_columns, max(rows / 7, 1))
     })
 
     ui.column(width: :fixed(side_columns), () => {
