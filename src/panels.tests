@@ -209,6 +209,14 @@ test "a long list scrolls, and its total says that there's more" {
   expect driver.press("]").contains("Work at W1 ")
 }
 
+test "a step's number is kept apart from its minutes" {
+  (count, minutes) = (each(9, 10, 100), each(5, 999, 1440))
+  var plan = corridor(1, [])
+  plan.workers[0].stops = List.filled(count, Stop { square: at(4, 0), purpose: :work(minutes) })
+  var driver = Driver.new(plan)
+  expect driver.words_after("").contains("│Work at W{count} {minutes} min ")
+}
+
 // Returns the number at the end of a row of the right-hand panels, in tenths.
 fn last_number(row: Str) -> Int {
   word = row.trim_suffix("│").words().last() else panic("the row is blank")
