@@ -7,6 +7,8 @@ import ./plan { Plan, shield_label }
 import ./room_view { first_visible }
 import ./wording { dose_text }
 
+const time_end_column = 19
+
 // If there isn't room for both sides, the left is cut short.
 data Line { left: Text, right: Text = "", style: Style = Style {} }
 
@@ -24,13 +26,15 @@ pub fn crew(app: App, max_entries: Size) {
 
 pub fn steps(app: App) {
   sheet = app.sheet_of(app.person)
-  entries: List<Entry> = sheet.steps.map(step => [
-    Line {
-      left: wording.task_text(app, step.activity.task).pad_end(11)
-        + wording.time_text(step.activity).pad_start(8),
-      right: dose_text(step.dose),
-    },
-  ])
+  entries: List<Entry> = sheet.steps.map(step => {
+    (task, time) = (wording.task_text(app, step.activity.task), wording.time_text(step.activity))
+    [
+      Line {
+        left: "{task} ".pad_end(time_end_column - time.size) + time,
+        right: dose_text(step.dose),
+      },
+    ]
+  })
 
   total = Line { left: "Total", right: dose_text(sheet.total) }
   listing("{app.name_of(app.person)}'s steps, µSv", :fill, entries, app.step, total)
