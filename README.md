@@ -50,7 +50,7 @@ This doesn't look for the best set of shields, so it may turn down one that woul
 
 The rest is only tested: turning the drawn pipes and shields into sources and barriers, the fall with distance, finding the walks, which squares each step covers and which shields are standing during it, the total with no shields, just which shields are dropped in settling the advice, the screen and keys, undo and saving. Random plans also test that really deleting a shield changes the crew's dose by just what was shown, and compare the advice with a slow model. Ranges, overlaps and stops that can't be reached are checked at each change and when a file is opened.
 
-A change in a room like the example shows at once. In a room of 50 by 50 m with 250 m of pipe, 30 shields and 240 stops, each takes about 5 seconds.
+A change in a room like the example shows at once. In a room of 50 by 50 m with 250 m of pipe, 30 shields and 240 stops, each takes 5 to 7 seconds, and up to 4 more for each round of settling the advice. There's usually one round.
 
 ## The code
 | In src/ | What it has |

@@ -1,6 +1,7 @@
 #!/usr/bin/env python3
 # Opens the largest room in the built program, with the highest strengths and the longest stays.
-# It changes a shield, kills the program, and checks that the change was saved.
+# It changes a shield, kills the program, and checks that the change was saved. Every other
+# shield is quick to fit, so that some pay and the advice has to be settled.
 import fcntl
 import json
 import os
@@ -38,8 +39,8 @@ plan = {
         {
             "run": across(10 + i % 5 * 16, i // 5 * 4 + 1, 10),
             "passes_percent": 50,
-            "install_minutes": DAY,
-            "removal_minutes": DAY,
+            "install_minutes": DAY if i % 2 else 1,
+            "removal_minutes": DAY if i % 2 else 1,
         }
         for i in range(30)
     ],
@@ -77,7 +78,7 @@ def saved_plan():
 
 
 try:
-    wait_until("the first screen", lambda: b"Whole crew" in output)
+    wait_until("the first screen", lambda: b"Whole crew" in output and b"recommended" in output)
     os.write(terminal, b"ge9\r\r\r")
     wait_until("the save", lambda: saved_plan() != plan)
 finally:
