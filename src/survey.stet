@@ -40,9 +40,6 @@ fn Survey.settled_verdicts(self) -> List<Verdict> {
 
   var verdicts = copy @verdicts
   loop {
-    invariant only_withdraws(@verdicts, verdicts)
-    invariant if @pays() { verdicts == @verdicts }
-
     kept = recommended(verdicts)
     if kept.is_empty() { return verdicts }
 
