@@ -13,23 +13,29 @@ import ./shading { Shading }
 import ./survey { Survey }
 
 // The large parts are frozen, because the state is copied at each key.
-pub data App {
+pub type App {
   // What's on the screen, including a change that's still being made.
-  survey: Frozen<Survey>,
+  pub readonly survey: Frozen<Survey>,
   // The same without that change.
-  settled: Frozen<Survey>,
-  past: List<Frozen<Plan>> = [],
+  pub readonly settled: Frozen<Survey>,
+  pub readonly past: List<Frozen<Plan>> = [],
   future: List<Frozen<Plan>> = [],
-  mode: Mode = :browsing,
-  notice: Text = "",
-  shading: Frozen<Shading>,
-  cursor: Square,
+  pub mode: Mode = :browsing,
+  pub notice: Text = "",
+  pub readonly shading: Frozen<Shading>,
+  pub readonly cursor: Square,
   // The selected row of the crew's list, which has the workers and then the fitter.
-  person: Size = 0,
+  pub readonly person: Size = 0,
   // The selected row of that person's steps, or 0 if they have none.
-  step: Size = 0,
-  shades_without_shields: Bool = false,
+  pub readonly step: Size = 0,
+  pub readonly shades_without_shields: Bool = false,
 }
+  // The shading is never stale.
+  claim @shading.shows(
+    @survey.plan.room,
+    @survey.job.sources,
+    if @shades_without_shields { [] } else { @survey.job.barriers },
+  )
 
 pub fn App.new(survey: Survey) -> App {
   shading = Shading.of(survey.plan.room, survey.job.sources, survey.job.barriers)
@@ -97,13 +103,13 @@ pub fn App.go_to_next_shield(edit self) {
 
 pub fn App.toggle_shielded_shading(edit self) {
   @shades_without_shields = not @shades_without_shields
-  @refresh_shading()
+  refresh(edit @shading, @survey, @shades_without_shields)
 }
 
-fn App.refresh_shading(edit self) {
-  (room, sources) = (@plan().room, @survey.job.sources)
-  barriers = if @shades_without_shields { [] } else { @survey.job.barriers }
-  if not @shading.is_of(room, sources, barriers) {
-    @shading = Frozen.of(Shading.of(room, sources, barriers))
+fn refresh(edit shading: Frozen<Shading>, survey: Survey, is_without_shields: Bool) {
+  (room, sources) = (survey.plan.room, survey.job.sources)
+  barriers = if is_without_shields { [] } else { survey.job.barriers }
+  if not shading.is_of(room, sources, barriers) {
+    shading = Frozen.of(Shading.of(room, sources, barriers))
   }
 }

@@ -21,10 +21,10 @@ fn App.refuse(edit self, reason: Str) -> Bool {
 
 fn App.display(edit self, survey: Frozen<Survey>) {
   @survey = survey
+  refresh(edit @shading, @survey, @shades_without_shields)
   @person = min(@person, @person_count() - 1)
   @step = min(@step, max(@sheet_of(@person).steps.size - 1, 0))
   @cursor = @plan().room.nearest_square(@cursor.x, @cursor.y)
-  @refresh_shading()
 }
 
 // Asks these questions, and settles the change when there are none left.

@@ -29,6 +29,22 @@ test "the room is shaded by dose rate, with the shields or without" {
   expect driver.press("v") == shielded
 }
 
+test "the shading and the rate at the cursor follow each change, and its undoing" {
+  // Each of these ends with the cursor on Ana's work spot.
+  (keys, squares, rate) = each(
+    ("ge50\r\r\r→→", "══▓▓S1░░W1••Dr::", "450.0"),  // the shield's percentage
+    ("g←←e360\r→→→→", "══▒▒S1 .W1••Dr  ", "9.0"),   // the pipe's strength
+    ("g←←m→\r→→→", "▓▓══S1░░W1••Dr..", "160.0"),    // the pipe's place
+    ("gm→→→→→\r←←←", "══▓▓▓▓▒▒W1••DrS1", "900.0"),  // the shield's place
+  )
+  var driver = Driver.new(corridor(10, [shield_at(2, 10)]))
+  changed = driver.press(keys)
+  expect changed.contains(squares) and changed.contains("2.0, 0.0 m · {rate} µSv/h")
+
+  undone = driver.press("u")
+  expect undone.contains("══▓▓S1::W1••Dr .") and undone.contains("2.0, 0.0 m · 90.0 µSv/h")
+}
+
 test "the line below the room says what the cursor is on" {
   var driver = Driver.new(corridor(10, [shield_at(2, 10)]))
   expect driver.press("←←←←").contains("S1 passes 10%, 2 min to install, 1 to remove")
