@@ -1,6 +1,7 @@
 // Whether each shield is worth installing.
 import ./doses { Dose, Sheet, Step, Tally, standing_without, stated_dose }
 import ./job { Activity, Job }
+import ./runs { Run }
 
 // `no_net_gain` is for a shield that saves more than it costs in the plan as drawn, but isn't
 // recommended once the shields are considered together.
@@ -17,11 +18,7 @@ pub fn judge(job: Job, tally: Tally, shield: Size) -> Verdict {
   proved require tally.is_of(job)
 
   claim result.is_sound(job, tally, shield)
-  claim (result.outcome is :in_the_way(_)) == any route in job.routes {
-    any activity in route {
-      any square in activity.squares { job.barriers[shield].run.has(square) }
-    }
-  }
+  claim result.says_whose_way(job.routes, job.barriers[shield].run)
 
   var saves: Dose = 0, costs: Dose = 0
   for i, sheet in tally.sheets {
@@ -72,6 +69,20 @@ pub spec fn Verdict.is_sound(self, job: Job, tally: Tally, shield: Size) -> Bool
   @saves.units - @costs.units == fall
     and (@outcome is not (:recommended | :no_net_gain) or fall > 0)
     and (@outcome is not :not_worth_it or fall <= 0)
+}
+
+// A shield is in the way exactly when a route crosses it, and the first such worker is named.
+pub spec fn Verdict.says_whose_way(self, routes: [List<Activity>], run: Run) -> Bool {
+  :in_the_way(worker) = @outcome else return every route in routes { not crosses(route, run) }
+  worker < routes.size
+    and crosses(routes[worker], run)
+    and every earlier in 0..worker { not crosses(routes[earlier], run) }
+}
+
+spec fn crosses(route: [Activity], run: Run) -> Bool {
+  any activity in route {
+    any square in activity.squares { run.has(square) }
+  }
 }
 
 // The crew's dose if the shield were never there, and nobody had to install or remove it.

@@ -48,7 +48,10 @@ pub fn Job.of(plan: Plan, floor: Floor) -> Job {
     }
   }
 
-  claim if succeeds { result.barriers.size == plan.shields.size }
+  claim if succeeds {
+    result.barriers.size == plan.shields.size
+      and every i, shield in plan.shields { result.barriers[i].run == shield.run }
+  }
 
   // Every shield's installation and removal is in the job, for the minutes that were stated.
   claim if succeeds {

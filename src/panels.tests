@@ -39,6 +39,14 @@ test "each shield has its advice" {
   expect driver.words_after("").contains(advice)
 }
 
+test "a shield that's in the way names the first worker who crosses it" {
+  (x, name) = each((5, "Ben"), (3, "Cy"), (1, "Di"))
+  workers =
+    [("Ana", 8), ("Ben", 4), ("Cy", 2), ("Di", 1)].map(((who, stop)) => worker(who, at(stop, 0), 5))
+  var driver = Driver.new(Plan { ..corridor(5, [shield_at(x, 10)]), workers })
+  expect driver.press("").contains("in {name}'s way")
+}
+
 fn expect_rows(plan: Plan, rows: [Str]) {
   var driver = Driver.new(plan)
   screen = driver.words_after("")

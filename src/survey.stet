@@ -19,6 +19,9 @@ pub type Survey {
   claim @verdicts.size == @plan.shields.size
   // A shield is recommended only if the crew's dose falls, with installation and removal counted.
   claim every shield, verdict in @verdicts { verdict.is_sound(@job, @tally, shield) }
+  claim every shield, verdict in @verdicts {
+    verdict.says_whose_way(@job.routes, @plan.shields[shield].run)
+  }
 
 pub data Impossible { reason: Text }
 
