@@ -240,6 +240,57 @@ test "the doses on the screen add up to the total on the screen" {
   expect rows[title + 1..total].sum(row => last_number(row)) == last_number(rows[total])
 }
 
+// Returns the rows of the right-hand panel with this title. The last is its total.
+fn panel_rows(screen: Str, title: Str) -> List<Text> {
+  rows = screen.lines()
+  top = rows.find_where(row => row.contains(title)) else panic("{title} isn't shown")
+  height = rows[top + 1..].find_where(row => not row.ends_with("│")) else panic("there's no end")
+  cells = rows[top + 1..][..height].map(row => {
+    cell = row.trim_suffix("│").split_text("│").last() else panic("there's no border")
+    cell.words().list().join(" ")
+  })
+
+  cells.filter(cell => not cell.is_empty())
+}
+
+// Worker i works for i + 1 minutes at each of two spots, so that no two have the same dose.
+fn crew_of(count: Size) -> Plan {
+  workers = List.filled_by(count, i => Worker {
+    name: "Worker {i + 1}",
+    stops: [4, 3].map(x => Stop { square: at(x, 0), purpose: :work(i + 1) }),
+  })
+
+  Plan { ..corridor(1, [shield_at(2, 10)]), workers }
+}
+
+test "the listed steps add up to each person's row, and those rows to the crew's" {
+  count = each(0, 1, 2, 3, 4, 5, 9)
+  var driver = Driver.new(crew_of(count), (100, 50))
+  crew = panel_rows(driver.press(""), "Crew, µSv")
+  expect crew.size == count + 2 and crew[count + 1].starts_with("Whole crew ")
+  expect crew[..count + 1].sum(row => last_number(row)) == last_number(crew[count + 1])
+
+  for person in 0..=count {
+    name = if person < count { "Worker {person + 1}" } else { "Fitter" }
+    steps = panel_rows(driver.press(""), "{name}'s steps, µSv")
+    total = steps[steps.size - 1]
+    expect steps[..steps.size - 1].sum(row => last_number(row)) == last_number(total)
+    expect crew[person] == total.replace("Total", name)
+    _ = driver.press("\t")
+  }
+}
+
+test "a crew that scrolls has the same rows, and its total counts those that are out of sight" {
+  var tall = Driver.new(crew_of(9), (100, 50)), driver = Driver.new(crew_of(9))
+  whole = panel_rows(tall.press(""), "Crew, µSv")
+  for person in 0..10 {
+    rows = panel_rows(driver.press(""), "Crew, µSv")
+    expect rows.has(whole[person]) and any first in 0..=5 { rows[..5] == whole[first..first + 5] }
+    expect rows[5] == whole[10].replace("crew", "crew (5 more)")
+    _ = driver.press("\t")
+  }
+}
+
 test "a tiny terminal is no trouble" {
   var driver = Driver.new(example.pump_room(), (each(0, 1, 3, 20, 37), each(0, 1, 4, 9)))
   _ = driver.press("→]g\t")
