@@ -72,6 +72,8 @@ fn Source.rate_through(self, barriers: [Barrier], square: Square) -> Rate {
 
 // The rate falls with the square of the distance. On the source itself, it's taken one square away.
 fn Source.bare_rate(self, square: Square) -> Rate {
+  claim result == inverse_square(self, square)
+
   (dx, dy) = (square.x - @square.x, square.y - @square.y)
   at_one_square = @strength * nano_per_micro * squares_per_meter * squares_per_meter
   at_one_square.ceil_div(max(dx * dx + dy * dy, 1))
@@ -85,12 +87,35 @@ pub spec fn stated_rate(square: Square, sources: [Source], barriers: [Barrier]) 
 spec fn passed(source: Source, square: Square, barriers: [Barrier]) -> Int {
   claim result >= 0
 
-  last = barriers.last() else return source.bare_rate(square)
+  last = barriers.last() else return inverse_square(source, square)
   arriving = passed(source, square, barriers[..barriers.size - 1])
   if last.run.lies_between(source.square, square) {
     (arriving * last.passes_percent + 99) / 100
   } else {
     arriving
+  }
+}
+
+// The strength in nSv/h, over the square of the distance in meters, rounded up. A square is 0.5 m.
+spec fn inverse_square(source: Source, square: Square) -> Int {
+  claim result > 0
+
+  (source.strength * 1000 * 4).ceil_div(max(squared_distance(source.square, square), 1))
+}
+
+// In squares.
+spec fn squared_distance(a: Square, b: Square) -> Int {
+  (a.x - b.x) * (a.x - b.x) + (a.y - b.y) * (a.y - b.y)
+}
+
+// With no shield, a source gives just its strength at 1 m, and moving away never raises the rate.
+pub proof fn falls_with_distance(source: Source, near: Square, far: Square) {
+  claim if squared_distance(source.square, near) == 2 * 2 {
+    stated_rate(near, [source], []) == source.strength * 1000
+  }
+
+  claim if squared_distance(source.square, near) <= squared_distance(source.square, far) {
+    stated_rate(near, [source], []) >= stated_rate(far, [source], []) > 0
   }
 }
 
