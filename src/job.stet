@@ -1,8 +1,8 @@
 // Turns a plan into where each person is, and for how long.
 import ./floor { Floor }
 import ./grid { Square }
-import ./plan { Minutes, Plan, Stop, Worker, shield_label }
-import ./radiation { Barrier, Source, sources_of }
+import ./plan { Minutes, Plan, Stop, Worker, shield_label, stated_barriers }
+import ./radiation { Barrier, Source, sources_of, stated_sources }
 import ./runs { Run }
 
 // Half a meter a second, as in protective clothing.
@@ -48,10 +48,7 @@ pub fn Job.of(plan: Plan, floor: Floor) -> Job {
     }
   }
 
-  claim if succeeds {
-    result.barriers.size == plan.shields.size
-      and every i, shield in plan.shields { result.barriers[i].run == shield.run }
-  }
+  claim if succeeds { result.is_of(plan) }
 
   // Every shield's installation and removal is in the job, for the minutes that were stated.
   claim if succeeds {
@@ -77,6 +74,10 @@ pub fn Job.of(plan: Plan, floor: Floor) -> Job {
 
   barriers = plan.shields.map(shield => shield.barrier())
   Job { sources: sources_of(plan.pipes), barriers, routes, fitter_route }
+}
+
+pub spec fn Job.is_of(self, plan: Plan) -> Bool {
+  @sources == stated_sources(plan.pipes) and @barriers == stated_barriers(plan.shields)
 }
 
 spec fn has_stay(route: [Activity], task: Task, minutes: Int, for_shield: Size?) -> Bool {

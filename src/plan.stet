@@ -18,6 +18,10 @@ pub data Shield {
 
 pub fn Shield.barrier(self) -> Barrier { Barrier { run: @run, passes_percent: @passes_percent } }
 
+pub spec fn stated_barriers(shields: [Shield]) -> [Barrier] {
+  shields.map(shield => Barrier { run: shield.run, passes_percent: shield.passes_percent })
+}
+
 // A turn is only there to steer the route.
 pub type Purpose = work(Minutes) | wait(Minutes) | turn
 

@@ -22,8 +22,22 @@ pub data Source { square: Square, strength: Strength }
 pub data Barrier { run: Run, passes_percent: Percent }
 
 pub fn sources_of(pipes: [Pipe]) -> List<Source> {
+  claim result == stated_sources(pipes)
+
   pipes.flat_map(pipe => pipe.run.squares()
     .map(square => Source { square, strength: pipe.strength }))
+}
+
+pub spec fn stated_sources(pipes: [Pipe]) -> [Source] {
+  last = pipes.last() else return []
+  stated_sources(pipes[..pipes.size - 1])
+    + last.run.squares().map(square => Source { square, strength: last.strength })
+}
+
+// Each square of each pipe radiates once, at that pipe's strength, and nothing else does.
+pub proof fn each_square_radiates_once(pipes: [Pipe], source: Source) {
+  claim stated_sources(pipes).count_of(source)
+    == pipes.count(pipe => pipe.run.has(source.square) and pipe.strength == source.strength)
 }
 
 pub fn rate_at(square: Square, sources: [Source], barriers: [Barrier]) -> Rate {

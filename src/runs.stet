@@ -28,10 +28,17 @@ pub fn Run.has(self, square: Square) -> Bool {
 pub fn Run.is_across(self) -> Bool { @first.y == @last.y }
 
 pub fn Run.middle(self) -> Square {
+  claim @has(result)
+
   Square { x: (@first.x + @last.x) / 2, y: (@first.y + @last.y) / 2 }
 }
 
 pub fn Run.squares(self) -> List<Square> {
+  // Each of its squares is listed once, and no other.
+  claim every square: Square {
+    result.count_of(square) == if @has(square) { 1 } else { 0 }
+  }
+
   if @is_across() {
     List.filled_by(@last.x - @first.x + 1, i => Square { x: @first.x + i, y: @first.y })
   } else {

@@ -15,6 +15,7 @@ pub type Survey {
   // The crew's dose if there were no shields at all.
   pub readonly unshielded_total: Dose,
 }
+  claim @job.is_of(@plan)
   claim @tally.is_of(@job)
   claim @verdicts.size == @plan.shields.size
   // A shield is recommended only if the crew's dose falls, with installation and removal counted.
@@ -26,6 +27,8 @@ pub type Survey {
 pub data Impossible { reason: Text }
 
 pub fn Survey.of(plan: Plan) -> Survey {
+  claim if succeeds { result.plan == plan }
+
   var survey = judged_singly(plan)
   survey.verdicts = survey.settled_verdicts()
   survey
