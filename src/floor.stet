@@ -1,6 +1,7 @@
 // What stands on each square of the room, and how people walk among it.
 import ./grid { Room, Square }
 import ./plan { Plan }
+import ./walks { Ground }
 
 // A thing in a plan, by its position in the plan's list.
 pub type Fixture = door | wall(Size) | pipe(Size) | shield(Size)
@@ -43,41 +44,9 @@ pub fn Floor.at(self, square: Square) -> Fixture? { @fixtures[@room.index_of(squ
 
 // A shield doesn't turn a walk aside. If it did, it could change someone's dose without lying
 // between them and a source.
-fn Floor.is_open(self, square: Square) -> Bool { @at(square) is not some(:wall(_) | :pipe(_)) }
+fn is_open(fixture: Fixture?) -> Bool { fixture is not some(:wall(_) | :pipe(_)) }
 
 // Returns each square that's entered on a shortest walk, or none if there's no way.
 pub fn Floor.walk(self, from: Square, to: Square) -> List<Square>? {
-  distances = @distances_to(to, from)
-  var square = from, path = List<Square>()
-  for remaining in reverse 0..(try distances[@room.index_of(from)]) {
-    // Of the ways that are equally short, this keeps nearest to the straight line.
-    square = @room.neighbors(square)
-        .filter(next => distances[@room.index_of(next)] == some(remaining))
-        .min_by(next => deviation(next, from, to))
-      else panic("a square that was reached has a neighbor that's nearer")
-    path.push(square)
-  }
-
-  path
-}
-
-// Searches outward from `goal`, as far as `start`.
-fn Floor.distances_to(self, goal: Square, start: Square) -> List<Size?> {
-  var distances: List<Size?> = List.filled(@room.area(), none)
-  var queue = Deque<(Square, Size)>()
-  queue.push_back((goal, 0))
-  while queue.pop_front() is some((square, distance)) {
-    index = @room.index_of(square)
-    if not @is_open(square) or distances[index] is not none { continue }
-    distances[index] = distance
-    if square == start { break }
-    for next in @room.neighbors(square) { queue.push_back((next, distance + 1)) }
-  }
-
-  distances
-}
-
-// Grows with a square's distance from the line through `from` and `to`.
-fn deviation(square: Square, from: Square, to: Square) -> Int {
-  ((square.x - from.x) * (to.y - from.y) - (square.y - from.y) * (to.x - from.x)).abs()
+  Ground { room: @room, is_open: @fixtures.map(is_open) }.walk(from, to)
 }

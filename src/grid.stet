@@ -22,7 +22,26 @@ pub fn Room.index_of(self, square: Square) -> Size {
   square.y * @width + square.x
 }
 
+pub fn Room.square_at(self, index: Size) -> Square {
+  require index < @area()
+
+  claim @has(result) and @index_of(result) == index
+
+  Square { x: index % @width, y: index / @width }
+}
+
+// Squares that only share a corner aren't side by side.
+pub spec fn are_side_by_side(a: Square, b: Square) -> Bool {
+  (a.x - b.x).abs() + (a.y - b.y).abs() == 1
+}
+
 pub fn Room.neighbors(self, square: Square) -> List<Square> {
+  claim if @has(square) {
+    every other: Square {
+      result.has(other) == (@has(other) and are_side_by_side(square, other))
+    }
+  }
+
   Square { x, y } = square
   var found = List<Square>()
   if x > 0 { found.push(Square { x: x - 1, y }) }

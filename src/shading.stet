@@ -17,10 +17,7 @@ pub spec fn Shading.shows(self, room: Room, sources: [Source], barriers: [Barrie
 pub fn Shading.of(room: Room, sources: [Source], barriers: [Barrier]) -> Shading {
   claim result.shows(room, sources, barriers)
 
-  rates = List.filled_by(room.area(), i => {
-    rate_at(Square { x: i % room.width, y: i / room.width }, sources, barriers)
-  })
-
+  rates = List.filled_by(room.area(), i => rate_at(room.square_at(i), sources, barriers))
   Shading { room, sources, barriers, rates }
 }
 
