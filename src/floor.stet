@@ -1,7 +1,7 @@
 // What stands on each square of the room, and how people walk among it.
 import ./grid { Room, Square }
 import ./plan { Plan }
-import ./walks { Ground }
+import ./walks { Ground, leads }
 
 // A thing in a plan, by its position in the plan's list.
 pub type Fixture = door | wall(Size) | pipe(Size) | shield(Size)
@@ -12,15 +12,45 @@ pub table LayoutProblem | message: Str {
 }
 
 pub type Floor { room: Room, fixtures: List<Fixture?> }
+  claim @fixtures.size == @room.area()
+
+// Whether someone may stand here. A shield doesn't stop them.
+pub spec fn is_clear(plan: Plan, square: Square) -> Bool {
+  plan.room.has(square)
+    and not plan.walls.any(wall => wall.has(square))
+    and not plan.pipes.any(pipe => pipe.run.has(square))
+}
+
+pub spec fn Floor.is_of(self, plan: Plan) -> Bool {
+  @room == plan.room and every square: Square {
+    if @room.has(square) { is_open(@at(square)) == is_clear(plan, square) }
+  }
+}
 
 // A square holds one thing, except that walls may cross.
 pub fn Floor.of(plan: Plan) -> Floor {
+  claim if succeeds { result.is_of(plan) }
+
   room = plan.room
   var floor = Floor { room, fixtures: List.filled(room.area(), none) }
   floor.place(:door, [plan.door])
-  for i, wall in plan.walls { floor.place(:wall(i), wall.squares()) }
-  for i, pipe in plan.pipes { floor.place(:pipe(i), pipe.run.squares()) }
-  for i, shield in plan.shields { floor.place(:shield(i), shield.run.squares()) }
+  for i, wall in plan.walls {
+    invariant floor.is_of(Plan { ..plan, walls: plan.walls[..i], pipes: [] })
+
+    floor.place(:wall(i), wall.squares())
+  }
+
+  for i, pipe in plan.pipes {
+    invariant floor.is_of(Plan { ..plan, pipes: plan.pipes[..i] })
+
+    floor.place(:pipe(i), pipe.run.squares())
+  }
+
+  for i, shield in plan.shields {
+    invariant floor.is_of(plan)
+
+    floor.place(:shield(i), shield.run.squares())
+  }
 
   if not plan.workers.all(worker => worker.stops.all(stop => room.has(stop.square))) {
     fail LayoutProblem.outside_room
@@ -30,13 +60,29 @@ pub fn Floor.of(plan: Plan) -> Floor {
 }
 
 fn Floor.place(edit self, fixture: Fixture, squares: [Square]) {
-  for square in squares {
+  claim @room == old @room
+  claim if succeeds { @has_placed(old self, fixture, squares) }
+
+  spec before = self
+  for done, square in squares {
+    invariant @has_placed(before, fixture, squares[..done])
+
     if not @room.has(square) { fail LayoutProblem.outside_room }
     if @at(square) is some(other) and not (other is :wall(_) and fixture is :wall(_)) {
       fail LayoutProblem.overlap
     }
 
     @fixtures[@room.index_of(square)] = fixture
+  }
+}
+
+// Only these squares have changed, and none of them has been opened.
+spec fn Floor.has_placed(self, before: Floor, fixture: Fixture, squares: [Square]) -> Bool {
+  @room == before.room and every square: Square {
+    if @room.has(square) {
+      is_open(@at(square))
+        == (is_open(before.at(square)) and (is_open(fixture) or not squares.has(square)))
+    }
   }
 }
 
@@ -48,5 +94,23 @@ fn is_open(fixture: Fixture?) -> Bool { fixture is not some(:wall(_) | :pipe(_))
 
 // Returns each square that's entered on a shortest walk, or none if there's no way.
 pub fn Floor.walk(self, from: Square, to: Square) -> List<Square>? {
+  claim every plan: Plan {
+    if @is_of(plan) { result == stated_walk(plan, from, to) }
+  }
+
   Ground { room: @room, is_open: @fixtures.map(is_open) }.walk(from, to)
+}
+
+// The walk that a plan's room, walls and pipes give.
+pub spec fn stated_walk(plan: Plan, from: Square, to: Square) -> List<Square>? {
+  claim if result is some(path) {
+    leads(path, from, to) and is_clear(plan, to) and every square in path { is_clear(plan, square) }
+  }
+
+  ground_of(plan).walk(from, to)
+}
+
+spec fn ground_of(plan: Plan) -> Ground {
+  room = plan.room
+  Ground { room, is_open: range_list(0, room.area()).map(i => is_clear(plan, room.square_at(i))) }
 }

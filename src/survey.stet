@@ -15,6 +15,7 @@ pub type Survey {
   // The crew's dose if there were no shields at all.
   pub readonly unshielded_total: Dose,
 }
+  claim @floor.is_of(@plan)
   claim @job.is_of(@plan)
   claim @tally.is_of(@job)
   claim @verdicts.size == @plan.shields.size
