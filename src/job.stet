@@ -1,6 +1,7 @@
 // Turns a plan into where each person is, and for how long.
 import ./floor { Floor }
 import ./grid { Square }
+import ./itinerary { follows, visits, worker_legs }
 import ./plan { Minutes, Plan, Stop, Worker, shield_label, stated_barriers }
 import ./radiation { Barrier, Source, sources_of, stated_sources }
 import ./runs { Run }
@@ -41,6 +42,8 @@ pub data Unreachable { place: Text }
 
 // The shields go up in order before the work, and come down in reverse order after it.
 pub fn Job.of(plan: Plan, floor: Floor) -> Job {
+  proved require floor.is_of(plan)
+
   // Every worker has a route, with all of their work and waits.
   claim if succeeds {
     result.routes.size == plan.workers.size and every w, worker in plan.workers {
@@ -59,8 +62,11 @@ pub fn Job.of(plan: Plan, floor: Floor) -> Job {
   }
 
   var routes = List<List<Activity>>(), fitter_route = List<Activity>()
-  for worker in plan.workers {
-    route = route_of(worker, plan.door, floor)
+  for w, worker in plan.workers {
+    invariant routes.size == w
+    invariant every done, route in routes { is_route_of(route, plan.workers[done], plan) }
+
+    route = route_of(worker, plan, floor)
     routes.push(route.map(activity => Activity { ..activity, shields_up: plan.shields.size }))
   }
 
@@ -77,7 +83,16 @@ pub fn Job.of(plan: Plan, floor: Floor) -> Job {
 }
 
 pub spec fn Job.is_of(self, plan: Plan) -> Bool {
-  @sources == stated_sources(plan.pipes) and @barriers == stated_barriers(plan.shields)
+  @sources == stated_sources(plan.pipes)
+    and @barriers == stated_barriers(plan.shields)
+    and @routes.size == plan.workers.size
+    and every w, route in @routes { is_route_of(route, plan.workers[w], plan) }
+}
+
+// Every shield stands during each of a worker's steps.
+pub spec fn is_route_of(route: [Activity], worker: Worker, plan: Plan) -> Bool {
+  follows(route, worker_legs(worker, plan.door), plan)
+    and every activity in route { activity.shields_up == plan.shields.size }
 }
 
 spec fn has_stay(route: [Activity], task: Task, minutes: Int, for_shield: Size?) -> Bool {
@@ -97,14 +112,21 @@ spec fn has_stop(route: [Activity], index: Size, stop: Stop) -> Bool {
   }
 }
 
-fn route_of(worker: Worker, door: Square, floor: Floor) -> List<Activity> {
+fn route_of(worker: Worker, plan: Plan, floor: Floor) -> List<Activity> {
+  proved require floor.is_of(plan)
+
+  claim if succeeds { follows(result, worker_legs(worker, plan.door), plan) }
+
   // No work or wait is left out.
   claim if succeeds {
     every i, stop in worker.stops { has_stop(result, i, stop) }
   }
 
-  var route = List<Activity>(), here = door
+  var route = List<Activity>(), here = plan.door
   for i, stop in worker.stops {
+    invariant follows(route, visits(worker, plan.door, i), plan)
+    invariant here == if i == 0 { plan.door } else { worker.stops[i - 1].square }
+
     path = floor.walk(here, stop.square)
       else fail Unreachable { place: "{worker.name}'s stop {i + 1}" }
     route.push(walking(:walk_to(i), path))
@@ -117,7 +139,7 @@ fn route_of(worker: Worker, door: Square, floor: Floor) -> List<Activity> {
     here = stop.square
   }
 
-  if not worker.stops.is_empty() { route.push(walk_out(here, door, floor)) }
+  if not worker.stops.is_empty() { route.push(walk_out(here, plan.door, floor)) }
   route
 }
 

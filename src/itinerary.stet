@@ -1,0 +1,45 @@
+// What a plan asks of each person, step by step. This is the rule that a job is proved against, so
+// none of it runs.
+import ./floor { stated_walk }
+import ./grid { Square }
+import ./job { Activity, Task }
+import ./plan { Minutes, Plan, Worker }
+
+pub spec type Course = walk(from: Square, to: Square) | stay(squares: List<Square>, Minutes)
+
+pub spec data Leg { task: Task, course: Course, for_shield: Size? = none }
+
+// Whether the route has one activity for each leg, in order, and no other.
+pub spec fn follows(route: [Activity], legs: [Leg], plan: Plan) -> Bool {
+  route.size == legs.size and every i, activity in route { carries_out(activity, legs[i], plan) }
+}
+
+// A walk takes a second for each square that's entered.
+pub spec fn carries_out(activity: Activity, leg: Leg, plan: Plan) -> Bool {
+  activity.task == leg.task and activity.for_shield == leg.for_shield and match leg.course {
+    :walk(from, to) => stated_walk(plan, from, to) == some(activity.squares)
+      and activity.seconds == activity.squares.size
+    :stay(squares, minutes) => activity.squares == squares and activity.seconds == minutes * 60
+  }
+}
+
+// A worker goes from the door to each stop in turn, and back. One with no stops doesn't come in.
+pub spec fn worker_legs(worker: Worker, door: Square) -> [Leg] {
+  last = worker.stops.last() else return []
+  visits(worker, door, worker.stops.size)
+    + [Leg { task: :walk_out, course: :walk(last.square, door) }]
+}
+
+// The legs as far as the first `count` stops.
+pub spec fn visits(worker: Worker, door: Square, count: Size) -> [Leg] {
+  if count == 0 or count > worker.stops.size { return [] }
+  i = count - 1
+  stop = worker.stops[i]
+  from = if i == 0 { door } else { worker.stops[i - 1].square }
+  arrived = visits(worker, door, i) + [Leg { task: :walk_to(i), course: :walk(from, stop.square) }]
+  match stop.purpose {
+    :work(minutes) => arrived + [Leg { task: :work(i), course: :stay([stop.square], minutes) }]
+    :wait(minutes) => arrived + [Leg { task: :wait(i), course: :stay([stop.square], minutes) }]
+    :turn => arrived
+  }
+}
