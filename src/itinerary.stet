@@ -43,3 +43,37 @@ pub spec fn visits(worker: Worker, door: Square, count: Size) -> [Leg] {
     :turn => arrived
   }
 }
+
+// The shields go up in order, and come down in reverse.
+pub spec fn fitter_legs(plan: Plan) -> [Leg] {
+  installations(plan, plan.shields.size) + removals(plan, plan.shields.size)
+}
+
+// The legs for the first `count` shields.
+pub spec fn installations(plan: Plan, count: Size) -> [Leg] {
+  if count == 0 or count > plan.shields.size { return [] }
+  i = count - 1
+  installations(plan, i) + trip_legs(plan, i, :install(i), plan.shields[i].install_minutes)
+}
+
+pub spec fn removals(plan: Plan, count: Size) -> [Leg] {
+  if count == 0 or count > plan.shields.size { return [] }
+  i = count - 1
+  trip_legs(plan, i, :remove(i), plan.shields[i].removal_minutes) + removals(plan, i)
+}
+
+// An activity that's for a shield has just the earlier ones standing, as its type says.
+pub spec fn trip_legs(plan: Plan, shield: Size, task: Task, minutes: Minutes) -> [Leg] {
+  require shield < plan.shields.size
+
+  run = plan.shields[shield].run
+  [
+    Leg {
+      task: :walk_to_shield(shield),
+      course: :walk(plan.door, run.middle()),
+      for_shield: shield,
+    },
+    Leg { task, course: :stay(run.squares(), minutes), for_shield: shield },
+    Leg { task: :walk_out, course: :walk(run.middle(), plan.door), for_shield: shield },
+  ]
+}

@@ -1,7 +1,7 @@
 // Turns a plan into where each person is, and for how long.
 import ./floor { Floor }
 import ./grid { Square }
-import ./itinerary { follows, visits, worker_legs }
+import ./itinerary { fitter_legs, follows, installations, removals, trip_legs, visits, worker_legs }
 import ./plan { Minutes, Plan, Stop, Worker, shield_label, stated_barriers }
 import ./radiation { Barrier, Source, sources_of, stated_sources }
 import ./runs { Run }
@@ -71,11 +71,17 @@ pub fn Job.of(plan: Plan, floor: Floor) -> Job {
   }
 
   for i, shield in plan.shields {
+    invariant follows(fitter_route, installations(plan, i), plan)
+
     fitter_route.append(fitter_trip(plan, floor, i, :install(i), shield.install_minutes))
   }
 
+  spec var done = installations(plan, plan.shields.size)
   for i, shield in reverse plan.shields {
+    invariant follows(fitter_route, done, plan) and done + removals(plan, i) == fitter_legs(plan)
+
     fitter_route.append(fitter_trip(plan, floor, i, :remove(i), shield.removal_minutes))
+    spec done = done + trip_legs(plan, i, :remove(i), shield.removal_minutes)
   }
 
   barriers = plan.shields.map(shield => shield.barrier())
@@ -87,6 +93,7 @@ pub spec fn Job.is_of(self, plan: Plan) -> Bool {
     and @barriers == stated_barriers(plan.shields)
     and @routes.size == plan.workers.size
     and every w, route in @routes { is_route_of(route, plan.workers[w], plan) }
+    and follows(@fitter_route, fitter_legs(plan), plan)
 }
 
 // Every shield stands during each of a worker's steps.
@@ -152,6 +159,13 @@ fn fitter_trip(
   task: Task,
   minutes: Minutes,
 ) -> List<Activity> {
+  require shield < plan.shields.size
+  proved require floor.is_of(plan)
+
+  claim if succeeds {
+    follows(result, trip_legs(plan, shield, task, minutes), plan)
+  }
+
   claim if succeeds { has_stay(result, task, minutes, some(shield)) }
 
   run = plan.shields[shield].run
