@@ -1,6 +1,6 @@
 // What stands on each square of the room, and how people walk among it.
 import ./grid { Room, Square }
-import ./plan { Plan }
+import ./plan { Plan, Shield }
 import ./walks { Ground, leads }
 
 // A thing in a plan, by its position in the plan's list.
@@ -21,6 +21,13 @@ pub spec fn is_clear(plan: Plan, square: Square) -> Bool {
     and not plan.pipes.any(pipe => pipe.run.has(square))
 }
 
+// No shield is on a wall or a pipe, or outside the room.
+pub spec fn stand_clear(shields: [Shield], plan: Plan) -> Bool {
+  every shield in shields {
+    every square in shield.run.squares() { is_clear(plan, square) }
+  }
+}
+
 pub spec fn Floor.is_of(self, plan: Plan) -> Bool {
   @room == plan.room and every square: Square {
     if @room.has(square) { is_open(@at(square)) == is_clear(plan, square) }
@@ -29,7 +36,7 @@ pub spec fn Floor.is_of(self, plan: Plan) -> Bool {
 
 // A square holds one thing, except that walls may cross.
 pub fn Floor.of(plan: Plan) -> Floor {
-  claim if succeeds { result.is_of(plan) }
+  claim if succeeds { result.is_of(plan) and stand_clear(plan.shields, plan) }
 
   room = plan.room
   var floor = Floor { room, fixtures: List.filled(room.area(), none) }
@@ -47,7 +54,7 @@ pub fn Floor.of(plan: Plan) -> Floor {
   }
 
   for i, shield in plan.shields {
-    invariant floor.is_of(plan)
+    invariant floor.is_of(plan) and stand_clear(plan.shields[..i], plan)
 
     floor.place(:shield(i), shield.run.squares())
   }
@@ -76,14 +83,18 @@ fn Floor.place(edit self, fixture: Fixture, squares: [Square]) {
   }
 }
 
-// Only these squares have changed, and none of them has been opened.
+// Only these squares have changed, and only a wall has gone on one that wasn't open.
 spec fn Floor.has_placed(self, before: Floor, fixture: Fixture, squares: [Square]) -> Bool {
-  @room == before.room and every square: Square {
-    if @room.has(square) {
-      is_open(@at(square))
-        == (is_open(before.at(square)) and (is_open(fixture) or not squares.has(square)))
+  @room == before.room
+    and every square in squares {
+      @room.has(square) and (fixture is :wall(_) or is_open(before.at(square)))
     }
-  }
+    and every square: Square {
+      if @room.has(square) {
+        is_open(@at(square))
+          == (is_open(before.at(square)) and (is_open(fixture) or not squares.has(square)))
+      }
+    }
 }
 
 pub fn Floor.at(self, square: Square) -> Fixture? { @fixtures[@room.index_of(square)] }
@@ -98,15 +109,20 @@ pub fn Floor.walk(self, from: Square, to: Square) -> List<Square>? {
     if @is_of(plan) { result == stated_walk(plan, from, to) }
   }
 
+  claim every plan: Plan {
+    if @is_of(plan) and result is some(path) { is_way(plan, path, from, to) }
+  }
+
   Ground { room: @room, is_open: @fixtures.map(is_open) }.walk(from, to)
 }
 
-// The walk that a plan's room, walls and pipes give.
-pub spec fn stated_walk(plan: Plan, from: Square, to: Square) -> List<Square>? {
-  claim if result is some(path) {
-    leads(path, from, to) and is_clear(plan, to) and every square in path { is_clear(plan, square) }
-  }
+// Whether the path leads from one square to the other, around every wall and pipe.
+pub spec fn is_way(plan: Plan, path: [Square], from: Square, to: Square) -> Bool {
+  leads(path, from, to) and is_clear(plan, to) and every square in path { is_clear(plan, square) }
+}
 
+// Which of the ways is taken. That depends only on the plan's room, walls and pipes.
+pub spec fn stated_walk(plan: Plan, from: Square, to: Square) -> List<Square>? {
   ground_of(plan).walk(from, to)
 }
 

@@ -1,4 +1,3 @@
-import ./plan { Shield }
 import ./radiation { Pipe }
 import ./runs { Run }
 import ./shapes { at, line }

@@ -1,6 +1,6 @@
 // What a plan asks of each person, step by step. This is the rule that a job is proved against, so
 // none of it runs.
-import ./floor { stated_walk }
+import ./floor { is_way, stated_walk }
 import ./grid { Square }
 import ./job { Activity, Task }
 import ./plan { Minutes, Plan, Worker }
@@ -17,7 +17,8 @@ pub spec fn follows(route: [Activity], legs: [Leg], plan: Plan) -> Bool {
 // A walk takes a second for each square that's entered.
 pub spec fn carries_out(activity: Activity, leg: Leg, plan: Plan) -> Bool {
   activity.task == leg.task and activity.for_shield == leg.for_shield and match leg.course {
-    :walk(from, to) => stated_walk(plan, from, to) == some(activity.squares)
+    :walk(from, to) => is_way(plan, activity.squares, from, to)
+      and stated_walk(plan, from, to) == some(activity.squares)
       and activity.seconds == activity.squares.size
     :stay(squares, minutes) => activity.squares == squares and activity.seconds == minutes * 60
   }

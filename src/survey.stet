@@ -1,7 +1,7 @@
 // A plan that can be carried out, with everything that's worked out from it.
 import ./advice { Verdict, judge }
 import ./doses { Dose, Tally }
-import ./floor { Floor, LayoutProblem }
+import ./floor { Floor, LayoutProblem, stand_clear }
 import ./job { Job, Unreachable }
 import ./plan { Plan }
 
@@ -15,7 +15,7 @@ pub type Survey {
   // The crew's dose if there were no shields at all.
   pub readonly unshielded_total: Dose,
 }
-  claim @floor.is_of(@plan)
+  claim @floor.is_of(@plan) and stand_clear(@plan.shields, @plan)
   claim @job.is_of(@plan)
   claim @tally.is_of(@job)
   claim @verdicts.size == @plan.shields.size

@@ -1,0 +1,152 @@
+// What must never happen on anyone's route. The claims are worded without the itinerary, so that a
+// slip in both it and the code would still be found.
+import ./floor { is_clear, stand_clear }
+import ./grid { Square }
+import ./itinerary { Leg, follows, installations, removals, trip_legs, visits, worker_legs }
+import ./job { Activity, Task }
+import ./plan { Minutes, Plan, Worker }
+import ./survey { Survey }
+import ./walks { leads }
+
+// Everyone gets from the door to each stay and back, a square at a time, and is never in a wall or
+// a pipe.
+pub proof fn every_route_can_be_walked(survey: Survey) {
+  spec plan = survey.plan
+  claim every route in survey.job.routes { goes(route, plan.door, plan.door, plan) }
+  claim goes(survey.job.fitter_route, plan.door, plan.door, plan)
+
+  prove every w, route in survey.job.routes { goes(route, plan.door, plan.door, plan) } by {
+    worker_comes_back(route, plan.workers[w], plan)
+  }
+
+  count = plan.shields.size
+  (up, down) = (installations(plan, count), removals(plan, count))
+  route = survey.job.fitter_route
+  split(route, up, down, plan)
+  installer_comes_back(route[..up.size], plan, count)
+  remover_comes_back(route[up.size..], plan, count)
+  join(route, up.size, plan.door, plan.door, plan.door, plan)
+}
+
+spec fn goes(route: [Activity], from: Square, to: Square, plan: Plan) -> Bool {
+  place_after(route, from) == some(to) and every activity in route {
+    every square in activity.squares { is_clear(plan, square) }
+  }
+}
+
+// Where someone is after these steps, or none if a step doesn't begin where they were.
+spec fn place_after(route: [Activity], start: Square) -> Square? {
+  last = route.last() else return start
+  here = try place_after(route[..route.size - 1], start)
+  if last.task is :walk_to(_) | :walk_to_shield(_) | :walk_out {
+    end = last.squares.last() else here
+    if leads(last.squares, here, end) { end } else { none }
+  } else {
+    if last.squares.has(here) { here } else { none }
+  }
+}
+
+proof fn split(route: [Activity], first: [Leg], second: [Leg], plan: Plan) {
+  require follows(route, first + second, plan)
+
+  claim route.size == first.size + second.size
+  claim follows(route[..first.size], first, plan) and follows(route[first.size..], second, plan)
+}
+
+proof fn join(route: [Activity], at: Int, from: Square, by_way_of: Square, to: Square, plan: Plan) {
+  require 0 <= at <= route.size
+  require goes(route[..at], from, by_way_of, plan), goes(route[at..], by_way_of, to, plan)
+
+  claim goes(route, from, to, plan)
+
+  carries_on(route, at, from, by_way_of)
+}
+
+proof fn carries_on(route: [Activity], at: Int, from: Square, by_way_of: Square) {
+  require 0 <= at <= route.size, place_after(route[..at], from) == some(by_way_of)
+
+  claim place_after(route, from) == place_after(route[at..], by_way_of)
+
+  if at < route.size { carries_on(route[..route.size - 1], at, from, by_way_of) }
+}
+
+proof fn worker_comes_back(route: [Activity], worker: Worker, plan: Plan) {
+  require follows(route, worker_legs(worker, plan.door), plan)
+
+  claim goes(route, plan.door, plan.door, plan)
+
+  if not worker.stops.is_empty() {
+    worker_arrives(route[..route.size - 1], worker, plan, worker.stops.size)
+  }
+}
+
+proof fn worker_arrives(route: [Activity], worker: Worker, plan: Plan, count: Size) {
+  require count <= worker.stops.size, follows(route, visits(worker, plan.door, count), plan)
+
+  claim goes(
+    route,
+    plan.door,
+    if count == 0 { plan.door } else { worker.stops[count - 1].square },
+    plan,
+  )
+
+  if count > 0 {
+    earlier = visits(worker, plan.door, count - 1).size
+    worker_arrives(route[..earlier], worker, plan, count - 1)
+    prove goes(route[..earlier + 1], plan.door, worker.stops[count - 1].square, plan)
+  }
+}
+
+proof fn trip_comes_back(
+  route: [Activity],
+  plan: Plan,
+  shield: Size,
+  task: Task,
+  minutes: Minutes,
+) {
+  require shield < plan.shields.size,
+    stand_clear(plan.shields, plan),
+    task is :install(_) | :remove(_)
+  require follows(route, trip_legs(plan, shield, task, minutes), plan)
+
+  claim goes(route, plan.door, plan.door, plan)
+
+  run = plan.shields[shield].run
+  prove run.squares().count_of(run.middle()) == 1
+  prove every square in route[1].squares { is_clear(plan, square) }
+  prove every square in route[2].squares { is_clear(plan, square) }
+  prove goes(route[..1], plan.door, run.middle(), plan)
+  prove goes(route[..2], plan.door, run.middle(), plan)
+}
+
+proof fn installer_comes_back(route: [Activity], plan: Plan, count: Size) {
+  require count <= plan.shields.size, stand_clear(plan.shields, plan)
+  require follows(route, installations(plan, count), plan)
+
+  claim goes(route, plan.door, plan.door, plan)
+
+  if count > 0 {
+    i = count - 1
+    (earlier, minutes) = (installations(plan, i), plan.shields[i].install_minutes)
+    split(route, earlier, trip_legs(plan, i, :install(i), minutes), plan)
+    installer_comes_back(route[..earlier.size], plan, i)
+    trip_comes_back(route[earlier.size..], plan, i, :install(i), minutes)
+    join(route, earlier.size, plan.door, plan.door, plan.door, plan)
+  }
+}
+
+proof fn remover_comes_back(route: [Activity], plan: Plan, count: Size) {
+  require count <= plan.shields.size, stand_clear(plan.shields, plan)
+  require follows(route, removals(plan, count), plan)
+
+  claim goes(route, plan.door, plan.door, plan)
+
+  if count > 0 {
+    i = count - 1
+    minutes = plan.shields[i].removal_minutes
+    split(route, trip_legs(plan, i, :remove(i), minutes), removals(plan, i), plan)
+    trip_comes_back(route[..3], plan, i, :remove(i), minutes)
+    remover_comes_back(route[3..], plan, i)
+    join(route, 3, plan.door, plan.door, plan.door, plan)
+  }
+}
