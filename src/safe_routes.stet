@@ -2,7 +2,9 @@
 // slip in both it and the code would still be found.
 import ./floor { is_clear, stand_clear }
 import ./grid { Square }
-import ./itinerary { Leg, follows, installations, removals, trip_legs, visits, worker_legs }
+import ./itinerary {
+  Leg, fitter_legs, follows, installations, removals, trip_legs, visits, worker_legs,
+}
 import ./job { Activity, Task }
 import ./plan { Minutes, Plan, Worker }
 import ./survey { Survey }
@@ -26,6 +28,27 @@ pub proof fn every_route_can_be_walked(survey: Survey) {
   installer_comes_back(route[..up.size], plan, count)
   remover_comes_back(route[up.size..], plan, count)
   join(route, up.size, plan.door, plan.door, plan.door, plan)
+}
+
+// No worker has a task twice. The fitter has three steps for each installation and removal, and
+// does neither twice.
+pub proof fn nothing_is_counted_twice(survey: Survey, task: Task) {
+  spec plan = survey.plan
+  claim every route in survey.job.routes { times(route, task) <= 1 }
+  claim survey.job.fitter_route.size == 6 * plan.shields.size
+  claim if task is :install(_) | :remove(_) { times(survey.job.fitter_route, task) <= 1 }
+
+  prove every w, route in survey.job.routes { times(route, task) <= 1 } by {
+    same_tasks(route, worker_legs(plan.workers[w], plan.door), plan, task)
+    visits_once(plan.workers[w], plan.door, plan.workers[w].stops.size, task)
+  }
+
+  same_tasks(survey.job.fitter_route, fitter_legs(plan), plan, task)
+  fits_once(plan, plan.shields.size, task)
+}
+
+spec fn times(route: [Activity], task: Task) -> Int {
+  route.count(activity => activity.task == task)
 }
 
 spec fn goes(route: [Activity], from: Square, to: Square, plan: Plan) -> Bool {
@@ -149,4 +172,37 @@ proof fn remover_comes_back(route: [Activity], plan: Plan, count: Size) {
     remover_comes_back(route[3..], plan, i)
     join(route, 3, plan.door, plan.door, plan.door, plan)
   }
+}
+
+spec fn legs_with(legs: [Leg], task: Task) -> Int { legs.count(leg => leg.task == task) }
+
+proof fn same_tasks(route: [Activity], legs: [Leg], plan: Plan, task: Task) {
+  require follows(route, legs, plan)
+
+  claim times(route, task) == legs_with(legs, task)
+
+  if route.size > 0 {
+    same_tasks(route[..route.size - 1], legs[..legs.size - 1], plan, task)
+  }
+}
+
+proof fn visits_once(worker: Worker, door: Square, count: Size, task: Task) {
+  require count <= worker.stops.size
+
+  claim legs_with(visits(worker, door, count), task)
+    <= if task is :walk_to(i) | :work(i) | :wait(i) and i < count { 1 } else { 0 }
+
+  if count > 0 { visits_once(worker, door, count - 1, task) }
+}
+
+proof fn fits_once(plan: Plan, count: Size, task: Task) {
+  require count <= plan.shields.size
+
+  spec (up, down) = (installations(plan, count), removals(plan, count))
+  claim up.size == 3 * count and down.size == 3 * count
+  claim if task is :install(i) | :remove(i) {
+    legs_with(up, task) + legs_with(down, task) == if i < count { 1 } else { 0 }
+  }
+
+  if count > 0 { fits_once(plan, count - 1, task) }
 }
