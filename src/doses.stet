@@ -104,7 +104,14 @@ pub fn Tally.of(job: Job) -> Tally {
 
 // The crew's dose if there were no shields, and so nothing for the fitter to do.
 pub fn unshielded_total(job: Job) -> Dose {
+  claim result.units == work_dose(job, [])
+
   job.routes.sum(route => route.sum(activity => {
     Step.of(Activity { ..activity, shields_up: 0 }, job.sources, []).dose
   }))
+}
+
+// The workers' dose, if these were the barriers.
+pub spec fn work_dose(job: Job, standing: [Barrier]) -> Int {
+  job.routes.sum(route => route.sum(activity => stated_dose(activity, job.sources, standing)))
 }

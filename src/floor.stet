@@ -126,7 +126,7 @@ pub spec fn stated_walk(plan: Plan, from: Square, to: Square) -> List<Square>? {
   ground_of(plan).walk(from, to)
 }
 
-spec fn ground_of(plan: Plan) -> Ground {
+pub spec fn ground_of(plan: Plan) -> Ground {
   room = plan.room
   Ground { room, is_open: range_list(0, room.area()).map(i => is_clear(plan, room.square_at(i))) }
 }

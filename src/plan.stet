@@ -55,6 +55,9 @@ pub fn Plan.empty() -> Plan {
 
 // Keeps just the shields at these positions.
 pub fn Plan.with_only(self, shields: [Size]) -> Plan {
+  claim result == Plan { ..self, shields: result.shields } and result.shields.size == shields.size
+  claim every i, kept in shields { result.shields[i] == @shields[kept] }
+
   Plan { ..self, shields: shields.map(i => @shields[i]) }
 }
 

@@ -1,6 +1,7 @@
 // A plan that can be carried out, with everything that's worked out from it.
 import ./advice { Verdict, judge }
-import ./doses { Dose, Tally }
+import ./comparisons { deleting_every_shield }
+import ./doses { Dose, Tally, work_dose }
 import ./floor { Floor, LayoutProblem, stand_clear }
 import ./job { Job, Unreachable }
 import ./plan { Plan }
@@ -18,6 +19,7 @@ pub type Survey {
   claim @floor.is_of(@plan) and stand_clear(@plan.shields, @plan)
   claim @job.is_of(@plan)
   claim @tally.is_of(@job)
+  claim @unshielded_total.units == work_dose(@job, [])
   claim @verdicts.size == @plan.shields.size
   // A shield is recommended only if the crew's dose falls, with installation and removal counted.
   claim every shield, verdict in @verdicts { verdict.is_sound(@job, @tally, shield) }
@@ -129,5 +131,16 @@ pub proof fn advice_is_safe_to_follow(plan: Plan) {
       and Survey.of(advised) returns followed {
     followed.tally.total < followed.unshielded_total
       and every verdict in followed.verdicts { verdict.outcome is :recommended }
+      and if Survey.of(Plan { ..plan, shields: [] }) returns bare {
+        followed.tally.total < bare.tally.total
+      }
+  }
+
+  prove every followed: Survey, bare: Survey {
+    if bare.plan == Plan { ..followed.plan, shields: [] } {
+      bare.tally.total == followed.unshielded_total
+    }
+  } by {
+    deleting_every_shield(followed, bare)
   }
 }
