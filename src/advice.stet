@@ -86,15 +86,15 @@ spec fn crosses(route: [Activity], run: Run) -> Bool {
 }
 
 // The crew's dose if the shield were never there, and nobody had to install or remove it.
-spec fn total_without(job: Job, sheets: [Sheet], shield: Size) -> Int {
+pub spec fn total_without(job: Job, sheets: [Sheet], shield: Size) -> Int {
   sheets.sum(sheet => steps_without(job, sheet.steps, shield))
 }
 
-spec fn steps_without(job: Job, steps: [Step], shield: Size) -> Int {
+pub spec fn steps_without(job: Job, steps: [Step], shield: Size) -> Int {
   steps.sum(step => dose_without(job, step.activity, shield))
 }
 
-spec fn dose_without(job: Job, activity: Activity, shield: Size) -> Int {
+pub spec fn dose_without(job: Job, activity: Activity, shield: Size) -> Int {
   if activity.for_shield == some(shield) { return 0 }
   stated_dose(activity, job.sources, standing_without(activity, job.barriers, shield))
 }

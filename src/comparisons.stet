@@ -1,9 +1,11 @@
 // A survey works out what the crew's dose would be with fewer shields, without changing the plan.
 // This proves that those figures are what the planner gets by really deleting the shields.
-import ./doses { Sheet, stated_dose, work_dose }
+import ./advice { dose_without, steps_without, total_without }
+import ./doses { Sheet, standing_without, stated_dose, work_dose }
 import ./floor { ground_of }
-import ./job { Activity, Job }
-import ./plan { Plan }
+import ./itinerary { follows, installations, removals, split, trip_legs }
+import ./job { Activity, Job, Task }
+import ./plan { Minutes, Plan }
 import ./radiation { Barrier }
 import ./survey { Survey }
 
@@ -15,6 +17,28 @@ pub proof fn deleting_every_shield(drawn: Survey, bare: Survey) {
 
   total_by_role(bare)
   same_work(drawn, bare, [])
+}
+
+// Deleting a shield raises the crew's dose by just what it saves less what it costs, so by
+// something if it's recommended.
+pub proof fn deleting_one_shield(drawn: Survey, shield: Size, rest: Survey) {
+  require is_without(rest, drawn, shield)
+
+  spec verdict = drawn.verdicts[shield]
+  claim rest.tally.total.units - drawn.tally.total.units
+    == verdict.saves.units - verdict.costs.units
+  claim if verdict.outcome is :recommended { drawn.tally.total < rest.tally.total }
+
+  prove rest.job.barriers == drawn.job.barriers.without(shield)
+  total_by_role(rest)
+  total_without_by_role(drawn, shield)
+  same_work(drawn, rest, rest.job.barriers)
+  same_fitting(drawn, shield, rest)
+}
+
+spec fn is_without(rest: Survey, drawn: Survey, shield: Size) -> Bool {
+  shield < drawn.plan.shields.size
+    and rest.plan == Plan { ..drawn.plan, shields: drawn.plan.shields.without(shield) }
 }
 
 spec fn differ_only_in_shields(a: Plan, b: Plan) -> Bool { b == Plan { ..a, shields: b.shields } }
@@ -65,5 +89,172 @@ proof fn same_work(a: Survey, b: Survey, standing: [Barrier]) {
       activity.squares == b.job.routes[w][i].squares
         and activity.seconds == b.job.routes[w][i].seconds
     }
+  }
+}
+
+spec fn route_dose_without(route: [Activity], job: Job, shield: Size) -> Int {
+  route.sum(activity => dose_without(job, activity, shield))
+}
+
+proof fn total_without_by_role(survey: Survey, shield: Size) {
+  require shield < survey.plan.shields.size
+
+  spec job = survey.job
+  claim total_without(job, survey.tally.sheets, shield)
+    == work_dose(job, job.barriers.without(shield))
+      + route_dose_without(job.fitter_route, job, shield)
+
+  (sheets, count, others) = (survey.tally.sheets, job.routes.size, job.barriers.without(shield))
+  prove every w, route in job.routes {
+    steps_without(job, sheets[w].steps, shield)
+      == route.sum(activity => stated_dose(activity, job.sources, others))
+  } by {
+    sheet_total_without(sheets[w], route, job, shield)
+    prove every activity in route {
+      dose_without(job, activity, shield) == stated_dose(activity, job.sources, others)
+    }
+  }
+
+  sheet_total_without(sheets[count], job.fitter_route, job, shield)
+  prove total_without(job, sheets[..count], shield) == work_dose(job, others)
+}
+
+proof fn sheet_total_without(sheet: Sheet, route: [Activity], job: Job, shield: Size) {
+  require sheet.lists(route, job.sources, job.barriers)
+
+  claim steps_without(job, sheet.steps, shield) == route_dose_without(route, job, shield)
+}
+
+// The fitter makes the same trips for the other shields, behind the same ones but the deleted one.
+proof fn same_fitting(drawn: Survey, shield: Size, rest: Survey) {
+  require is_without(rest, drawn, shield)
+
+  claim route_dose_without(drawn.job.fitter_route, drawn.job, shield)
+    == route_dose(rest.job.fitter_route, rest.job)
+
+  (a, b, count) = (drawn.job.fitter_route, rest.job.fitter_route, drawn.plan.shields.size)
+  (a_up, b_up) = (installations(drawn.plan, count), installations(rest.plan, count - 1))
+  split(a, a_up, removals(drawn.plan, count), drawn.plan)
+  split(b, b_up, removals(rest.plan, count - 1), rest.plan)
+  same_installations(drawn, shield, rest, count, a[..a_up.size], b[..b_up.size])
+  same_removals(drawn, shield, rest, count, a[a_up.size..], b[b_up.size..])
+}
+
+// How many of the first `count` shields are left once one is deleted.
+spec fn left_of(count: Size, deleted: Size) -> Size {
+  if deleted < count { count - 1 } else { count }
+}
+
+proof fn same_installations(
+  drawn: Survey,
+  shield: Size,
+  rest: Survey,
+  count: Size,
+  a: [Activity],
+  b: [Activity],
+) {
+  require is_without(rest, drawn, shield), count <= drawn.plan.shields.size
+  require follows(a, installations(drawn.plan, count), drawn.plan)
+  require follows(b, installations(rest.plan, left_of(count, shield)), rest.plan)
+
+  claim route_dose_without(a, drawn.job, shield) == route_dose(b, rest.job)
+
+  if count == 0 { return }
+  (i, j) = (count - 1, left_of(count - 1, shield))
+  minutes = drawn.plan.shields[i].install_minutes
+  (a_done, b_done) = (installations(drawn.plan, i), installations(rest.plan, j))
+  split(a, a_done, trip_legs(drawn.plan, i, :install(i), minutes), drawn.plan)
+  if i == shield {
+    same_installations(drawn, shield, rest, i, a[..a_done.size], b)
+    trip_is_left_out(drawn, shield, :install(i), minutes, a[a_done.size..])
+  } else {
+    split(b, b_done, trip_legs(rest.plan, j, :install(j), minutes), rest.plan)
+    same_installations(drawn, shield, rest, i, a[..a_done.size], b[..b_done.size])
+    same_trip(
+      drawn,
+      shield,
+      rest,
+      i,
+      (:install(i), :install(j)),
+      minutes,
+      a[a_done.size..],
+      b[b_done.size..],
+    )
+  }
+}
+
+proof fn same_removals(
+  drawn: Survey,
+  shield: Size,
+  rest: Survey,
+  count: Size,
+  a: [Activity],
+  b: [Activity],
+) {
+  require is_without(rest, drawn, shield), count <= drawn.plan.shields.size
+  require follows(a, removals(drawn.plan, count), drawn.plan)
+  require follows(b, removals(rest.plan, left_of(count, shield)), rest.plan)
+
+  claim route_dose_without(a, drawn.job, shield) == route_dose(b, rest.job)
+
+  if count == 0 { return }
+  (i, j) = (count - 1, left_of(count - 1, shield))
+  minutes = drawn.plan.shields[i].removal_minutes
+  split(a, trip_legs(drawn.plan, i, :remove(i), minutes), removals(drawn.plan, i), drawn.plan)
+  if i == shield {
+    same_removals(drawn, shield, rest, i, a[3..], b)
+    trip_is_left_out(drawn, shield, :remove(i), minutes, a[..3])
+  } else {
+    split(b, trip_legs(rest.plan, j, :remove(j), minutes), removals(rest.plan, j), rest.plan)
+    same_removals(drawn, shield, rest, i, a[3..], b[3..])
+    same_trip(drawn, shield, rest, i, (:remove(i), :remove(j)), minutes, a[..3], b[..3])
+  }
+}
+
+proof fn trip_is_left_out(
+  drawn: Survey,
+  shield: Size,
+  task: Task,
+  minutes: Minutes,
+  a: [Activity],
+) {
+  require shield < drawn.plan.shields.size
+  require follows(a, trip_legs(drawn.plan, shield, task, minutes), drawn.plan)
+
+  claim route_dose_without(a, drawn.job, shield) == 0
+}
+
+proof fn same_trip(
+  drawn: Survey,
+  shield: Size,
+  rest: Survey,
+  other: Size,
+  tasks: (Task, Task),
+  minutes: Minutes,
+  a: [Activity],
+  b: [Activity],
+) {
+  require is_without(rest, drawn, shield), other < drawn.plan.shields.size, other != shield
+  require follows(a, trip_legs(drawn.plan, other, tasks.0, minutes), drawn.plan)
+  require follows(b, trip_legs(rest.plan, left_of(other, shield), tasks.1, minutes), rest.plan)
+
+  claim route_dose_without(a, drawn.job, shield) == route_dose(b, rest.job)
+
+  standing = rest.job.barriers.first_items(left_of(other, shield))
+  prove ground_of(drawn.plan) == ground_of(rest.plan)
+  prove rest.job.barriers == drawn.job.barriers.without(shield)
+  prove every i, activity in a {
+    activity.squares == b[i].squares
+      and activity.seconds == b[i].seconds
+      and activity.for_shield == some(other)
+      and b[i].shields_up == left_of(other, shield)
+  }
+
+  prove every activity in a {
+    standing_without(activity, drawn.job.barriers, shield) == standing
+  }
+
+  prove every i, activity in a {
+    dose_without(drawn.job, activity, shield) == stated_dose(b[i], rest.job.sources, standing)
   }
 }

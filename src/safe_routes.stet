@@ -3,7 +3,7 @@
 import ./floor { is_clear, stand_clear }
 import ./grid { Square }
 import ./itinerary {
-  Leg, fitter_legs, follows, installations, removals, trip_legs, visits, worker_legs,
+  Leg, fitter_legs, follows, installations, removals, split, trip_legs, visits, worker_legs,
 }
 import ./job { Activity, Task }
 import ./plan { Minutes, Plan, Worker }
@@ -67,13 +67,6 @@ spec fn place_after(route: [Activity], start: Square) -> Square? {
   } else {
     if last.squares.has(here) { here } else { none }
   }
-}
-
-proof fn split(route: [Activity], first: [Leg], second: [Leg], plan: Plan) {
-  require follows(route, first + second, plan)
-
-  claim route.size == first.size + second.size
-  claim follows(route[..first.size], first, plan) and follows(route[first.size..], second, plan)
 }
 
 proof fn join(route: [Activity], at: Int, from: Square, by_way_of: Square, to: Square, plan: Plan) {
