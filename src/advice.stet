@@ -18,6 +18,7 @@ pub fn judge(job: Job, tally: Tally, shield: Size) -> Verdict {
   proved require tally.is_of(job)
 
   claim result.is_sound(job, tally, shield)
+  claim result.costs.units == fitting_dose(tally.sheets, shield)
   claim result.says_whose_way(job.routes, job.barriers[shield].run)
 
   var saves: Dose = 0, costs: Dose = 0
@@ -25,6 +26,7 @@ pub fn judge(job: Job, tally: Tally, shield: Size) -> Verdict {
     invariant saves.units - costs.units
       == total_without(job, tally.sheets[..i], shield)
         - tally.sheets[..i].sum(done => done.total).units
+    invariant costs.units == fitting_dose(tally.sheets[..i], shield)
 
     (saved, cost) = weigh(job, sheet, shield)
     saves += saved
@@ -48,12 +50,14 @@ fn weigh(job: Job, sheet: Sheet, shield: Size) -> (Dose, Dose) {
 
   claim result.0.units - result.1.units
     == steps_without(job, sheet.steps, shield) - sheet.total.units
+  claim result.1.units == fitting_steps(sheet.steps, shield)
 
   var saves: Dose = 0, costs: Dose = 0
   for i, step in sheet.steps {
     invariant saves.units - costs.units
       == steps_without(job, sheet.steps[..i], shield)
         - sheet.steps[..i].sum(done => done.dose).units
+    invariant costs.units == fitting_steps(sheet.steps[..i], shield)
 
     saves += step.saved_by(shield, job.sources, job.barriers)
     if step.activity.for_shield == some(shield) { costs += step.dose }
@@ -69,6 +73,15 @@ pub spec fn Verdict.is_sound(self, job: Job, tally: Tally, shield: Size) -> Bool
   @saves.units - @costs.units == fall
     and (@outcome is not (:recommended | :no_net_gain) or fall > 0)
     and (@outcome is not :not_worth_it or fall <= 0)
+}
+
+// The dose of the listed steps that are only taken to install or remove the shield.
+pub spec fn fitting_dose(sheets: [Sheet], shield: Size) -> Int {
+  sheets.sum(sheet => fitting_steps(sheet.steps, shield))
+}
+
+spec fn fitting_steps(steps: [Step], shield: Size) -> Int {
+  steps.sum(step => if step.activity.for_shield == some(shield) { step.dose.units } else { 0 })
 }
 
 // A shield is in the way exactly when a route crosses it, and the first such worker is named.

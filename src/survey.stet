@@ -1,5 +1,5 @@
 // A plan that can be carried out, with everything that's worked out from it.
-import ./advice { Verdict, judge }
+import ./advice { Verdict, fitting_dose, judge }
 import ./comparisons { deleting_every_shield }
 import ./doses { Dose, Tally, work_dose }
 import ./floor { Floor, LayoutProblem, stand_clear }
@@ -23,6 +23,9 @@ pub type Survey {
   claim @verdicts.size == @plan.shields.size
   // A shield is recommended only if the crew's dose falls, with installation and removal counted.
   claim every shield, verdict in @verdicts { verdict.is_sound(@job, @tally, shield) }
+  claim every shield, verdict in @verdicts {
+    verdict.costs.units == fitting_dose(@tally.sheets, shield)
+  }
   claim every shield, verdict in @verdicts {
     verdict.says_whose_way(@job.routes, @plan.shields[shield].run)
   }
