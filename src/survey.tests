@@ -1,5 +1,7 @@
 import ./corridor { corridor, shield_at }
-import ./grid { Room }
+import ./doses { Step }
+import ./grid { Room, Square }
+import ./job { Task }
 import ./plan { Minutes, Purpose, Shield, Stop, Worker }
 import ./radiation { Percent, Pipe, Strength }
 import ./runs { Run }
@@ -105,7 +107,7 @@ test "deleting a shield changes the crew's dose by just what its verdict said" (
 }
 
 // The µSv/h at a square, in floats and straight from the plan.
-fn model_rate(plan: Plan, here: grid.Square) -> F64 {
+fn model_rate(plan: Plan, here: Square) -> F64 {
   var total = 0.0
   for pipe in plan.pipes {
     for source in pipe.run.squares() {
@@ -143,6 +145,103 @@ test "each stop is listed, at its rate times its minutes, and never less" (
       expect -0.000001 <= excess <= rounding
     }
   }
+}
+
+fn is_solid(plan: Plan, square: Square) -> Bool {
+  plan.walls.any(wall => wall.has(square)) or plan.pipes.any(pipe => pipe.run.has(square))
+}
+
+// How many squares the shortest way enters. The model spreads by one square at a time.
+fn model_distance(plan: Plan, from: Square, to: Square) -> Int? {
+  var reached = Set.of([from]), edge: List<Square> = [from], distance = 0
+  while not edge.has(to) {
+    if edge.is_empty() { return none }
+    edge = edge
+      .flat_map(square => plan.room.neighbors(square))
+      .filter(next => not is_solid(plan, next) and reached.add(next))
+    distance += 1
+  }
+
+  distance
+}
+
+// `plan` has just the shields that are standing during the step.
+fn expect_step(step: Step, plan: Plan, task: Task, squares: [Square], seconds: Int) {
+  expect step.activity.task == task and step.activity.squares == squares
+  expect step.activity.seconds == seconds
+
+  var rates = 0.0
+  for square in squares { rates += model_rate(plan, square) }
+
+  // Each source is rounded up by under 1 nSv/h, and again at each shield.
+  hours = F64(seconds) / 3600.0
+  source_count = plan.pipes.sum(pipe => pipe.run.squares().size)
+  rounding = 0.1 + hours * 0.001 * F64(source_count * (1 + plan.shields.size))
+  excess = F64(step.dose.units) / 10.0 - rates / F64(max(squares.size, 1)) * hours
+  expect -0.000001 <= excess <= rounding
+}
+
+// Any of the shortest ways will do.
+fn expect_walk(step: Step, plan: Plan, task: Task, from: Square, to: Square) {
+  path = step.activity.squares
+  expect model_distance(plan, from, to) == some(path.size)
+  var here = from
+  for square in path {
+    expect (square.x - here.x).abs() + (square.y - here.y).abs() == 1 and not is_solid(plan, square)
+    here = square
+  }
+
+  expect here == to
+  expect_step(step, plan, task, path, path.size)
+}
+
+test "a worker's steps are just their walks and stays, each at the dose that the plan gives" (
+  additions: List<Addition>,
+) {
+  survey = survey_of(additions)
+  plan = survey.plan
+  for w, worker in plan.workers {
+    var steps = Deque.of(copy survey.tally.sheets[w].steps), here = plan.door
+    for i, stop in worker.stops {
+      expect_walk(next_step(edit steps), plan, :walk_to(i), here, stop.square)
+      here = stop.square
+      match stop.purpose {
+        :work(minutes) => expect_step(next_step(edit steps), plan, :work(i), [here], minutes * 60)
+        :wait(minutes) => expect_step(next_step(edit steps), plan, :wait(i), [here], minutes * 60)
+        :turn => {}
+      }
+    }
+
+    if not worker.stops.is_empty() {
+      expect_walk(next_step(edit steps), plan, :walk_out, here, plan.door)
+    }
+
+    expect steps.is_empty()
+  }
+}
+
+fn next_step(edit steps: Deque<Step>) -> Step { steps.pop_front() else panic("a step is missing") }
+
+test "the fitter's steps are at the doses that the plan gives, behind only the earlier shields" (
+  additions: List<Addition>,
+) {
+  survey = survey_of(additions)
+  shields = survey.plan.shields
+  var trips = List<(Size, Task, Minutes)>()
+  for i, shield in shields { trips.push((i, :install(i), shield.install_minutes)) }
+  for i, shield in reverse shields { trips.push((i, :remove(i), shield.removal_minutes)) }
+
+  var steps = Deque.of(copy survey.tally.sheets[survey.plan.workers.size].steps)
+  for (i, task, minutes) in trips {
+    plan = Plan { ..survey.plan, shields: shields[..i] }
+    squares = shields[i].run.squares()
+    middle = squares[(squares.size - 1) / 2]
+    expect_walk(next_step(edit steps), plan, :walk_to_shield(i), plan.door, middle)
+    expect_step(next_step(edit steps), plan, task, squares, minutes * 60)
+    expect_walk(next_step(edit steps), plan, :walk_out, middle, plan.door)
+  }
+
+  expect steps.is_empty()
 }
 
 test "the longest walk through the hottest room doesn't overflow" {
