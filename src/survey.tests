@@ -55,6 +55,20 @@ type Addition =
 
 fn run_of(start: Spot, end: Spot) -> Run { line(start.0, start.1, end.0, end.1) }
 
+fn with_addition(take plan: Plan, addition: Addition) -> Plan {
+  match addition {
+    :wall(start, end) => plan.walls.push(run_of(start, end))
+    :pipe(start, end, strength) => plan.pipes.push(Pipe { run: run_of(start, end), strength })
+    :shield(start, end, passes_percent, install_minutes, removal_minutes) => plan.shields.push(
+      Shield { run: run_of(start, end), passes_percent, install_minutes, removal_minutes }
+    )
+    :stop(is_ana, (x, y), purpose) =>
+      plan.workers[if is_ana { 0 } else { 1 }].stops.push(Stop { square: at(x, y), purpose })
+  }
+
+  plan
+}
+
 // Leaves out each addition that can't be made, as the editor would.
 fn survey_of(additions: [Addition]) -> Survey {
   var survey = Survey.of(Plan {
@@ -68,18 +82,7 @@ fn survey_of(additions: [Addition]) -> Survey {
   })
 
   for addition in additions.first_items(16) {
-    var plan = copy survey.plan
-    match addition {
-      :wall(start, end) => plan.walls.push(run_of(start, end))
-      :pipe(start, end, strength) => plan.pipes.push(Pipe { run: run_of(start, end), strength })
-      :shield(start, end, passes_percent, install_minutes, removal_minutes) => plan.shields.push(
-        Shield { run: run_of(start, end), passes_percent, install_minutes, removal_minutes }
-      )
-      :stop(is_ana, (x, y), purpose) =>
-        plan.workers[if is_ana { 0 } else { 1 }].stops.push(Stop { square: at(x, y), purpose })
-    }
-
-    survey = Survey.of(plan) catch _ { continue }
+    survey = Survey.of(with_addition(survey.plan, addition)) catch _ { continue }
   }
 
   survey
@@ -163,6 +166,40 @@ fn model_distance(plan: Plan, from: Square, to: Square) -> Int? {
   }
 
   distance
+}
+
+fn is_possible(plan: Plan) -> Bool {
+  walls = plan.walls.flat_map(wall => wall.squares())
+  others = [plan.door]
+    + plan.pipes.flat_map(pipe => pipe.run.squares())
+    + plan.shields.flat_map(shield => shield.run.squares())
+  visited = plan.workers.flat_map(worker => worker.stops.map(stop => stop.square))
+    + plan.shields.map(shield => shield.run.first)
+  (walls + others + visited).all(
+    square => square.x < plan.room.width and square.y < plan.room.height
+  )
+    and others.all(square => (walls + others).count(other => other == square) == 1)
+    and visited.all(square => model_distance(plan, plan.door, square) is not none)
+}
+
+test "a plan is refused exactly when something is outside, overlaps or can't be reached" (
+  additions: List<Addition>,
+) {
+  // This room is too small for some of the additions.
+  var plan = Plan {
+    room: Room { width: 7, height: 6 },
+    door: at(1, 1),
+    workers: [Worker { name: "Ana" }, Worker { name: "Ben" }],
+  }
+
+  for addition in additions.first_items(16) {
+    changed = with_addition(plan, addition)
+    if is_possible(changed) {
+      plan = Survey.of(changed).plan
+    } else {
+      expect Survey.of(changed) fails Impossible { .. }
+    }
+  }
 }
 
 // `plan` has just the shields that are standing during the step.
