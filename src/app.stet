@@ -36,6 +36,12 @@ pub type App {
     @survey.job.sources,
     if @shades_without_shields { [] } else { @survey.job.barriers },
   )
+  // Whatever replaces the plan, the one before it is a single undo or redo away.
+  claim every method {
+    @settled.plan == old @settled.plan
+      or (@past.last() is some(undone) and undone == old @settled.plan)
+      or (@future.last() is some(redone) and redone == old @settled.plan)
+  }
 
 pub fn App.new(survey: Survey) -> App {
   shading = Shading.of(survey.plan.room, survey.job.sources, survey.job.barriers)

@@ -9,6 +9,12 @@ pub data Form { fields: List<Field>, typed: Text = "" } where not fields.is_empt
 
 // Shows a changed plan. If it can't be carried out, this says why and returns false.
 fn App.propose(edit self, plan: Plan) -> Bool {
+  claim if result {
+    @survey.plan == plan
+  } else {
+    identical(self, App { ..old self, notice: @notice })
+  }
+
   survey = Survey.of(plan) catch e { return @refuse(e.reason) }
   @display(Frozen.of(survey))
   true
@@ -41,6 +47,8 @@ fn App.settle(edit self) {
 }
 
 pub fn App.cancel(edit self) {
+  claim @survey.plan == old @settled.plan and @settled.plan == old @settled.plan
+
   @mode = :browsing
   @notice.clear()
   @display(@settled)
@@ -68,18 +76,19 @@ pub fn App.answer(edit self) {
 pub fn App.undo(edit self) {
   plan = @past.pop() else return @notice.add("There's nothing to undo.")
   @future.push(Frozen.of(@settled.plan))
-  @restore(plan)
+  @settled = restored(plan)
+  @display(@settled)
 }
 
 pub fn App.redo(edit self) {
   plan = @future.pop() else return @notice.add("There's nothing to redo.")
   @past.push(Frozen.of(@settled.plan))
-  @restore(plan)
+  @settled = restored(plan)
+  @display(@settled)
 }
 
-fn App.restore(edit self, plan: Plan) {
-  @settled = Frozen.of(Survey.of(plan) catch _ { panic("a plan that was settled is possible") })
-  @display(@settled)
+fn restored(plan: Plan) -> Frozen<Survey> {
+  Frozen.of(Survey.of(plan) catch _ { panic("a plan that was settled is possible") })
 }
 
 pub fn App.start_drawing(edit self, material: Material) { @start_drag(:draw(material)) }

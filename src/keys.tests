@@ -160,6 +160,15 @@ test "the door and a pipe can be moved" {
   expect driver.app.plan().door == at(7, 0) and driver.app.plan().pipes[0].run == line(1, 0, 1, 0)
 }
 
+test "a wall is moved, but not to where it would cut a route" {
+  plan = Plan { ..corridor(10, []), walls: [line(8, 0, 8, 0)] }
+  var driver = Driver.new(plan)
+  expect driver.press("→→m←←←\r").contains("there's no way to walk to Ana's stop 1")
+  expect driver.app.plan() == plan and driver.app.past.is_empty()
+  _ = driver.press("←←\r")
+  expect driver.app.settled.plan == Plan { ..plan, walls: [line(3, 0, 3, 0)] }
+}
+
 test "everything but the door can be deleted" {
   var driver = shielded_corridor()
   expect driver.press("x").contains("moved, but not deleted")
@@ -187,9 +196,25 @@ test "whatever is pressed, the doses are those of the plan, and undo leads back"
   var driver = Driver.new(example.pump_room())
   commands = Command.all.filter(command => command is not :quit).map(command => "{command.key}")
   presses = commands + other_keys.map(key => "{key}") + other_keys.map(key => "{key}")
+  var history: List<Plan> = [example.pump_room()], place = 0
   for choice in choices.first_items(60) {
-    _ = driver.press(presses[choice % presses.size])
+    keys = presses[choice % presses.size]
+    was_browsing = driver.app.mode is :browsing
+    _ = driver.press(keys)
     app = driver.app
+    if was_browsing and keys == "u" {
+      place = max(place - 1, 0)
+    } else if was_browsing and keys == "U" {
+      place = min(place + 1, history.size - 1)
+    } else if app.settled.plan != history[place] {
+      // So it wasn't refused. The only notice is for an Enter that was left over.
+      expect app.notice.is_empty() or app.notice.starts_with("Put the cursor")
+      place += 1
+      history.truncate(place)
+      history.push(app.settled.plan)
+    }
+
+    expect app.settled.plan == history[place]
     expect app.survey.tally.total == survey.Survey.of(app.plan()).tally.total
     expect app.step == 0 or app.step < app.sheet_of(app.person).steps.size
     barriers = if app.shades_without_shields { [] } else { app.survey.job.barriers }
@@ -199,7 +224,12 @@ test "whatever is pressed, the doses are those of the plan, and undo leads back"
   }
 
   _ = driver.press("\x1b")
-  _ = driver.press("u".repeat(driver.app.past.size))
+  for earlier in reverse 0..place {
+    _ = driver.press("u")
+    expect driver.app.plan() == history[earlier]
+  }
+
+  expect driver.app.past.is_empty()
   expect driver.app.plan() == example.pump_room()
 }
 
