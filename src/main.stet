@@ -23,6 +23,9 @@ Options is cli.Cli { file as "FILE" }
 const time_to_stop = 5s
 const save_interval = 250ms
 
+// Only a save writes, and that needs a PlanFile, which comes from opening the file as a plan.
+claim never uses files except [files.read, plan_file.PlanFile.save]
+
 data State { app: App, file: PlanFile?, save_problem: Text? = none }
 
 fn open(options: Options) -> State {

@@ -99,6 +99,22 @@ test "a file that's damaged or impossible is refused, and left alone" {
   expect Fs.files["plan.json"] == text
 }
 
+test "a file that can't be read isn't taken for a missing one" {
+  run_as_written()
+  write_plan("private")
+  Fs.denied = ["plan.json"]
+  Stdin.after(1s, "nCy\rq")
+  expect main() == 1 and Log.lines.any(line => line.contains("can't read the plan"))
+  expect Fs.files["plan.json"] == "private" and Stdout.out.is_empty()
+}
+
+test "a missing file is only created by a change" {
+  run_as_written()
+  Stdin.after(1s, "nCy\x1b")
+  Stdin.after(2s, "q")
+  expect main() == 0 and Fs.files.is_empty()
+}
+
 test "of two editors that save at once, one is refused, and the other's plan is whole" {
   run_as_written()
   files = [plan_file.open("plan.json").0, plan_file.open("plan.json").0]

@@ -43,6 +43,9 @@ pub fn PlanFile.holds(self, plan: Plan) -> Bool { @saved is some(saved) and save
 
 // This won't replace what someone else has saved since the file was opened.
 pub fn PlanFile.save(edit self, plan: Plan) {
+  // An update never leaves the file half written.
+  claim never uses files except [io.update]
+
   if @holds(plan) { return }
   bytes = encode(plan).into_bytes()
   @saved = none
