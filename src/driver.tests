@@ -2,6 +2,7 @@
 import extra/term_ui as ui
 import extra/tui { Frame }
 import ./app { App }
+import ./grid { Square }
 import ./plan { Plan }
 import ./survey { Survey }
 import ./view
@@ -18,6 +19,13 @@ pub fn Driver.frame(edit self) -> Frame {
 
 // Returns the screen with each run of spaces as one, so that a test needn't know the columns.
 pub fn Driver.words_after(edit self, keys: Str) -> Text { @press(keys).words().list().join(" ") }
+
+// Moves the cursor with the arrows, and returns the text on the screen.
+pub fn Driver.go_to(edit self, square: Square) -> Text {
+  (right, down) = (square.x - @app.cursor.x, square.y - @app.cursor.y)
+  across = (if right > 0 { "→" } else { "←" }).repeat(right.abs())
+  @press(across + (if down > 0 { "↓" } else { "↑" }).repeat(down.abs()))
+}
 
 // Types the keys, with ←, →, ↑ and ↓ for the arrows, and returns the text on the screen.
 pub fn Driver.press(edit self, keys: Str) -> Text {
