@@ -1,6 +1,7 @@
 import ./corridor { corridor, shield_at }
 import ./driver { Driver }
 import ./example
+import ./grid { Room }
 import ./layered { by_the_pipe, near, shield, two_layers, two_pipes, worker }
 import ./plan { Minutes, Name, Plan, Stop, Worker }
 import ./radiation { Percent, Pipe, Strength }
@@ -289,6 +290,31 @@ test "a crew that scrolls has the same rows, and its total counts those that are
     expect rows[5] == whole[10].replace("crew", "crew (5 more)")
     _ = driver.press("\t")
   }
+}
+
+test "while a change is being made, every figure is that of the plan as it would be" {
+  // These move a shield and a work spot, and answer the first question about a shield.
+  var driver = Driver.new(example.pump_room(), (100, 40))
+  before = driver.press("")
+  screen = driver.press(each("gm←", "]m→", "ge50\r"))
+  expect driver.app.mode is not :browsing
+  expect panel_rows(screen, "Crew, µSv") != panel_rows(before, "Crew, µSv")
+
+  var fresh = Driver.new(driver.app.plan(), (100, 40))
+  settled = fresh.press("")
+  for title in ["Crew, µSv", "Ana's steps"] {
+    expect panel_rows(screen, title) == panel_rows(settled, title)
+  }
+
+  expect listed_shields(screen) == listed_shields(settled)
+  expect driver.words_after("")
+    .contains("no shields {dose_text(fresh.app.survey.unshielded_total)}│")
+}
+
+test "a walk of over a minute is listed in seconds" {
+  plan = Plan { ..corridor(1, []), room: Room { width: 100, height: 1 }, door: at(99, 0) }
+  var driver = Driver.new(plan)
+  expect driver.words_after("").contains("│Walk to W1 95 s ")
 }
 
 test "a tiny terminal is no trouble" {

@@ -1,7 +1,9 @@
 import ./corridor { corridor, shield_at }
 import ./driver { Driver }
+import ./example
 import ./grid { Room, Square }
 import ./plan { Plan }
+import ./radiation { rate_at }
 
 test "the cursor starts at the door, and stops at the room's edge" {
   var driver = Driver.new(Plan.empty())
@@ -43,6 +45,25 @@ test "the shading and the rate at the cursor follow each change, and its undoing
 
   undone = driver.press("u")
   expect undone.contains("══▓▓S1::W1••Dr .") and undone.contains("2.0, 0.0 m · 90.0 µSv/h")
+}
+
+test "every square shows its own rate, at the cursor and in its shade" {
+  // With nobody in the room, only the fixtures cover the shading.
+  var driver = Driver.new(Plan { ..example.pump_room(), workers: [], shields: [] })
+  survey = copy driver.app.survey
+  rows = driver.press("").lines().map(row => row.char_list())
+  bands = [(3000, "▓▓"), (1000, "▒▒"), (300, "░░"), (100, "::"), (30, ".."), (10, " ."), (0, "  ")]
+  for i in 0..survey.plan.room.area() {
+    square = survey.plan.room.square_at(i)
+    if survey.floor.at(square) is not none { continue }
+    rate = rate_at(square, survey.job.sources, [])
+    band = bands.first_where(((from, _)) => rate >= from * 1000) else panic("no rate is below 0")
+    drawn = rows[1 + square.y][1 + 2 * square.x..]
+    expect "{drawn[0]}{drawn[1]}" == band.1
+
+    tenths = rate.ceil_div(100)
+    expect driver.go_to(square).contains(" m · {(tenths / 10).with_commas()}.{tenths % 10} µSv/h")
+  }
 }
 
 test "the line below the room says what the cursor is on" {
