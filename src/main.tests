@@ -4,6 +4,7 @@ import sockets { FakeSignals }
 import system { FakeDisk, FakeEnv, FakeLog, FakeStdin, FakeStdout }
 import tasks
 import unix { FakeTerminal }
+import extra/tui
 import ./plan { Plan }
 
 with Env = FakeEnv { vars: Map(), arguments: ["plan.json"] },
@@ -69,6 +70,54 @@ test "after SIGTERM, what was settled is saved, and what was half done isn't" {
   Signals.after(1100ms, :term)
   _ = main()
   expect saved_names() == ["Cy"]
+}
+
+fn screen() -> Text {
+  var pane = tui.Pane.new(80, 24, 0)
+  _ = pane.push(Stdout.out)
+  pane.frame(0).text()
+}
+
+test "each change is in the file within a second, and one that's half made isn't" {
+  run_as_written()
+  turns: List<(Text, List<Text>)> = [
+    ("nCy\r", ["Cy"]),
+    ("nDi\r", ["Cy", "Di"]),
+    ("nEd", ["Cy", "Di"]),
+    ("\r", ["Cy", "Di", "Ed"]),
+    ("uu", ["Cy"]),
+  ]
+  for i, (keys, _) in turns { Stdin.after(1s * i + 10ms, keys) }
+  Stdin.after(10s, "q")
+  (exit_code, _) = tasks.all(
+    () => main(),
+    () => for (_, names) in turns {
+      _ = tasks.sleep(1s)
+      expect saved_names() == names
+    },
+  )
+
+  expect exit_code == 0
+}
+
+test "a save that failed is tried again, and the warning then goes" {
+  run_as_written()
+  Fs.free_bytes = 0
+  Stdin.after(10ms, "nCy\r")
+  Stdin.after(10s, "q")
+  (exit_code, _) = tasks.all(
+    () => main(),
+    () => {
+      _ = tasks.sleep(1s)
+      expect screen().contains("Not saved")
+      Fs.free_bytes = 1_000_000
+      _ = tasks.sleep(1s)
+      expect saved_names() == ["Cy"] and screen().contains("Cy's steps")
+      expect not screen().contains("Not saved")
+    },
+  )
+
+  expect exit_code == 0
 }
 
 test "a plan that can't be saved is printed at the end" {
