@@ -18,6 +18,7 @@ pub fn judge(job: Job, tally: Tally, shield: Size) -> Verdict {
   proved require tally.is_of(job)
 
   claim result.is_sound(job, tally, shield)
+  claim result.outcome is not :no_net_gain
   claim result.costs.units == fitting_dose(tally.sheets, shield)
   claim result.says_whose_way(job.routes, job.barriers[shield].run)
 

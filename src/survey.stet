@@ -35,6 +35,15 @@ pub data Impossible { reason: Text }
 pub fn Survey.of(plan: Plan) -> Survey {
   claim if succeeds { result.plan == plan }
 
+  // Shields that pay, one by one and together, are never turned down.
+  claim if succeeds
+      and result.tally.total < result.unshielded_total
+      and every verdict in result.verdicts {
+        verdict.saves > verdict.costs and verdict.outcome is not :in_the_way(_)
+      } {
+    every verdict in result.verdicts { verdict.outcome is :recommended }
+  }
+
   var survey = judged_singly(plan)
   survey.verdicts = survey.settled_verdicts()
   survey
