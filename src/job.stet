@@ -40,7 +40,6 @@ pub data Job {
 
 pub data Unreachable { place: Text }
 
-// The shields go up in order before the work, and come down in reverse order after it.
 pub fn Job.of(plan: Plan, floor: Floor) -> Job {
   proved require floor.is_of(plan)
 
@@ -61,29 +60,19 @@ pub fn Job.of(plan: Plan, floor: Floor) -> Job {
     }
   }
 
-  var routes = List<List<Activity>>(), fitter_route = List<Activity>()
+  var routes = List<List<Activity>>()
   for w, worker in plan.workers {
     invariant routes.size == w
     invariant every done, route in routes { is_route_of(route, plan.workers[done], plan) }
+    invariant every done, route in routes {
+      every i, stop in plan.workers[done].stops { has_stop(route, i, stop) }
+    }
 
     route = route_of(worker, plan, floor)
     routes.push(route.map(activity => Activity { ..activity, shields_up: plan.shields.size }))
   }
 
-  for i, shield in plan.shields {
-    invariant follows(fitter_route, installations(plan, i), plan)
-
-    fitter_route.append(fitter_trip(plan, floor, i, :install(i), shield.install_minutes))
-  }
-
-  spec var done = installations(plan, plan.shields.size)
-  for i, shield in reverse plan.shields {
-    invariant follows(fitter_route, done, plan) and done + removals(plan, i) == fitter_legs(plan)
-
-    fitter_route.append(fitter_trip(plan, floor, i, :remove(i), shield.removal_minutes))
-    spec done = done + trip_legs(plan, i, :remove(i), shield.removal_minutes)
-  }
-
+  fitter_route = fitter_route_of(plan, floor)
   barriers = plan.shields.map(shield => shield.barrier())
   Job { sources: sources_of(plan.pipes), barriers, routes, fitter_route }
 }
@@ -147,6 +136,46 @@ fn route_of(worker: Worker, plan: Plan, floor: Floor) -> List<Activity> {
   }
 
   if not worker.stops.is_empty() { route.push(walk_out(here, plan.door, floor)) }
+  route
+}
+
+// The shields go up in order before the work, and come down in reverse order after it.
+fn fitter_route_of(plan: Plan, floor: Floor) -> List<Activity> {
+  proved require floor.is_of(plan)
+
+  claim if succeeds { follows(result, fitter_legs(plan), plan) }
+  claim if succeeds {
+    every i, shield in plan.shields {
+      has_stay(result, :install(i), shield.install_minutes, some(i))
+        and has_stay(result, :remove(i), shield.removal_minutes, some(i))
+    }
+  }
+
+  var route = List<Activity>()
+  for i, shield in plan.shields {
+    invariant follows(route, installations(plan, i), plan)
+    invariant every up in 0..i {
+      has_stay(route, :install(up), plan.shields[up].install_minutes, some(up))
+    }
+
+    route.append(fitter_trip(plan, floor, i, :install(i), shield.install_minutes))
+  }
+
+  spec var done = installations(plan, plan.shields.size)
+  for i, shield in reverse plan.shields {
+    invariant follows(route, done, plan) and done + removals(plan, i) == fitter_legs(plan)
+    invariant every up, standing in plan.shields {
+      has_stay(route, :install(up), standing.install_minutes, some(up))
+    }
+
+    invariant every down in i..plan.shields.size {
+      has_stay(route, :remove(down), plan.shields[down].removal_minutes, some(down))
+    }
+
+    route.append(fitter_trip(plan, floor, i, :remove(i), shield.removal_minutes))
+    spec done = done + trip_legs(plan, i, :remove(i), shield.removal_minutes)
+  }
+
   route
 }
 
