@@ -27,7 +27,6 @@ pub fn judge(job: Job, tally: Tally, shield: Size) -> Verdict {
     invariant saves.units - costs.units
       == total_without(job, tally.sheets[..i], shield)
         - tally.sheets[..i].sum(done => done.total).units
-    invariant costs.units == fitting_dose(tally.sheets[..i], shield)
 
     (saved, cost) = weigh(job, sheet, shield)
     saves += saved
@@ -58,7 +57,6 @@ fn weigh(job: Job, sheet: Sheet, shield: Size) -> (Dose, Dose) {
     invariant saves.units - costs.units
       == steps_without(job, sheet.steps[..i], shield)
         - sheet.steps[..i].sum(done => done.dose).units
-    invariant costs.units == fitting_steps(sheet.steps[..i], shield)
 
     saves += step.saved_by(shield, job.sources, job.barriers)
     if step.activity.for_shield == some(shield) { costs += step.dose }

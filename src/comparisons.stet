@@ -3,7 +3,7 @@
 import ./advice { dose_without, steps_without, total_without }
 import ./doses { Sheet, standing_without, stated_dose, work_dose }
 import ./floor { ground_of }
-import ./itinerary { follows, installations, removals, split, trip_legs }
+import ./itinerary { follows, installations, removals, trip_legs }
 import ./job { Activity, Job, Task }
 import ./plan { Minutes, Plan }
 import ./radiation { Barrier }
@@ -29,7 +29,6 @@ pub proof fn deleting_one_shield(drawn: Survey, shield: Size, rest: Survey) {
     == verdict.saves.units - verdict.costs.units
   claim if verdict.outcome is :recommended { drawn.tally.total < rest.tally.total }
 
-  prove rest.job.barriers == drawn.job.barriers.without(shield)
   total_by_role(rest)
   total_without_by_role(drawn, shield)
   same_work(drawn, rest, rest.job.barriers)
@@ -78,6 +77,7 @@ proof fn same_work(a: Survey, b: Survey, standing: [Barrier]) {
 
   claim work_dose(a.job, standing) == work_dose(b.job, standing)
 
+  // A walk depends only on the ground.
   prove ground_of(a.plan) == ground_of(b.plan)
 
   sources = a.job.sources
@@ -115,6 +115,7 @@ proof fn total_without_by_role(survey: Survey, shield: Size) {
     }
   }
 
+  // The last sheet is the fitter's.
   sheet_total_without(sheets[count], job.fitter_route, job, shield)
   prove total_without(job, sheets[..count], shield) == work_dose(job, others)
 }
@@ -134,8 +135,6 @@ proof fn same_fitting(drawn: Survey, shield: Size, rest: Survey) {
 
   (a, b, count) = (drawn.job.fitter_route, rest.job.fitter_route, drawn.plan.shields.size)
   (a_up, b_up) = (installations(drawn.plan, count), installations(rest.plan, count - 1))
-  split(a, a_up, removals(drawn.plan, count), drawn.plan)
-  split(b, b_up, removals(rest.plan, count - 1), rest.plan)
   same_installations(drawn, shield, rest, count, a[..a_up.size], b[..b_up.size])
   same_removals(drawn, shield, rest, count, a[a_up.size..], b[b_up.size..])
 }
@@ -163,12 +162,10 @@ proof fn same_installations(
   (i, j) = (count - 1, left_of(count - 1, shield))
   minutes = drawn.plan.shields[i].install_minutes
   (a_done, b_done) = (installations(drawn.plan, i), installations(rest.plan, j))
-  split(a, a_done, trip_legs(drawn.plan, i, :install(i), minutes), drawn.plan)
   if i == shield {
     same_installations(drawn, shield, rest, i, a[..a_done.size], b)
     trip_is_left_out(drawn, shield, :install(i), minutes, a[a_done.size..])
   } else {
-    split(b, b_done, trip_legs(rest.plan, j, :install(j), minutes), rest.plan)
     same_installations(drawn, shield, rest, i, a[..a_done.size], b[..b_done.size])
     same_trip(
       drawn,
@@ -200,12 +197,10 @@ proof fn same_removals(
   if count == 0 { return }
   (i, j) = (count - 1, left_of(count - 1, shield))
   minutes = drawn.plan.shields[i].removal_minutes
-  split(a, trip_legs(drawn.plan, i, :remove(i), minutes), removals(drawn.plan, i), drawn.plan)
   if i == shield {
     same_removals(drawn, shield, rest, i, a[3..], b)
     trip_is_left_out(drawn, shield, :remove(i), minutes, a[..3])
   } else {
-    split(b, trip_legs(rest.plan, j, :remove(j), minutes), removals(rest.plan, j), rest.plan)
     same_removals(drawn, shield, rest, i, a[3..], b[3..])
     same_trip(drawn, shield, rest, i, (:remove(i), :remove(j)), minutes, a[..3], b[..3])
   }
@@ -243,12 +238,6 @@ proof fn same_trip(
   standing = rest.job.barriers.first_items(left_of(other, shield))
   prove ground_of(drawn.plan) == ground_of(rest.plan)
   prove rest.job.barriers == drawn.job.barriers.without(shield)
-  prove every i, activity in a {
-    activity.squares == b[i].squares
-      and activity.seconds == b[i].seconds
-      and activity.for_shield == some(other)
-      and b[i].shields_up == left_of(other, shield)
-  }
 
   prove every activity in a {
     standing_without(activity, drawn.job.barriers, shield) == standing

@@ -54,6 +54,7 @@ pub fn Floor.of(plan: Plan) -> Floor {
   }
 
   for i, shield in plan.shields {
+    // A shield can't cover a wall or a pipe, so it opens nothing.
     invariant floor.is_of(plan) and stand_clear(plan.shields[..i], plan)
 
     floor.place(:shield(i), shield.run.squares())
@@ -70,10 +71,7 @@ fn Floor.place(edit self, fixture: Fixture, squares: [Square]) {
   claim @room == old @room
   claim if succeeds { @has_placed(old self, fixture, squares) }
 
-  spec before = self
-  for done, square in squares {
-    invariant @has_placed(before, fixture, squares[..done])
-
+  for square in squares {
     if not @room.has(square) { fail LayoutProblem.outside_room }
     if @at(square) is some(other) and not (other is :wall(_) and fixture is :wall(_)) {
       fail LayoutProblem.overlap
@@ -83,7 +81,7 @@ fn Floor.place(edit self, fixture: Fixture, squares: [Square]) {
   }
 }
 
-// Only these squares have changed, and only a wall has gone on one that wasn't open.
+// A wall or a pipe closes just its own squares, and only a wall goes on one that was closed.
 spec fn Floor.has_placed(self, before: Floor, fixture: Fixture, squares: [Square]) -> Bool {
   @room == before.room
     and every square in squares {

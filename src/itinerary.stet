@@ -78,10 +78,3 @@ pub spec fn trip_legs(plan: Plan, shield: Size, task: Task, minutes: Minutes) ->
     Leg { task: :walk_out, course: :walk(run.middle(), plan.door), for_shield: shield },
   ]
 }
-
-pub proof fn split(route: [Activity], first: [Leg], second: [Leg], plan: Plan) {
-  require follows(route, first + second, plan)
-
-  claim route.size == first.size + second.size
-  claim follows(route[..first.size], first, plan) and follows(route[first.size..], second, plan)
-}

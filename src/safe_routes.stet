@@ -3,7 +3,7 @@
 import ./floor { is_clear, stand_clear }
 import ./grid { Square }
 import ./itinerary {
-  Leg, fitter_legs, follows, installations, removals, split, trip_legs, visits, worker_legs,
+  Leg, fitter_legs, follows, installations, removals, trip_legs, visits, worker_legs,
 }
 import ./job { Activity, Task }
 import ./plan { Minutes, Plan, Worker }
@@ -22,9 +22,7 @@ pub proof fn every_route_can_be_walked(survey: Survey) {
   }
 
   count = plan.shields.size
-  (up, down) = (installations(plan, count), removals(plan, count))
-  route = survey.job.fitter_route
-  split(route, up, down, plan)
+  (route, up) = (survey.job.fitter_route, installations(plan, count))
   installer_comes_back(route[..up.size], plan, count)
   remover_comes_back(route[up.size..], plan, count)
   join(route, up.size, plan.door, plan.door, plan.door, plan)
@@ -109,7 +107,6 @@ proof fn worker_arrives(route: [Activity], worker: Worker, plan: Plan, count: Si
   if count > 0 {
     earlier = visits(worker, plan.door, count - 1).size
     worker_arrives(route[..earlier], worker, plan, count - 1)
-    prove goes(route[..earlier + 1], plan.door, worker.stops[count - 1].square, plan)
   }
 }
 
@@ -128,11 +125,7 @@ proof fn trip_comes_back(
   claim goes(route, plan.door, plan.door, plan)
 
   run = plan.shields[shield].run
-  prove run.squares().count_of(run.middle()) == 1
-  prove every square in route[1].squares { is_clear(plan, square) }
-  prove every square in route[2].squares { is_clear(plan, square) }
   prove goes(route[..1], plan.door, run.middle(), plan)
-  prove goes(route[..2], plan.door, run.middle(), plan)
 }
 
 proof fn installer_comes_back(route: [Activity], plan: Plan, count: Size) {
@@ -144,7 +137,6 @@ proof fn installer_comes_back(route: [Activity], plan: Plan, count: Size) {
   if count > 0 {
     i = count - 1
     (earlier, minutes) = (installations(plan, i), plan.shields[i].install_minutes)
-    split(route, earlier, trip_legs(plan, i, :install(i), minutes), plan)
     installer_comes_back(route[..earlier.size], plan, i)
     trip_comes_back(route[earlier.size..], plan, i, :install(i), minutes)
     join(route, earlier.size, plan.door, plan.door, plan.door, plan)
@@ -159,9 +151,9 @@ proof fn remover_comes_back(route: [Activity], plan: Plan, count: Size) {
 
   if count > 0 {
     i = count - 1
-    minutes = plan.shields[i].removal_minutes
-    split(route, trip_legs(plan, i, :remove(i), minutes), removals(plan, i), plan)
-    trip_comes_back(route[..3], plan, i, :remove(i), minutes)
+
+    // The last shield comes down first.
+    trip_comes_back(route[..3], plan, i, :remove(i), plan.shields[i].removal_minutes)
     remover_comes_back(route[3..], plan, i)
     join(route, 3, plan.door, plan.door, plan.door, plan)
   }

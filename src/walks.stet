@@ -25,8 +25,6 @@ pub fn Ground.walk(self, from: Square, to: Square) -> List<Square>? {
   var square = from, path = List<Square>()
   for remaining in reverse 0..(try distances[@room.index_of(from)]) {
     invariant leads(path, from, square) and @room.has(square)
-    invariant every entered in path { @admits(entered) }
-    invariant distances[@room.index_of(square)] == some(remaining)
 
     // Of the ways that are equally short, this keeps nearest to the straight line.
     square = @room.neighbors(square)
@@ -47,18 +45,13 @@ fn Ground.distances_to(self, goal: Square, start: Square) -> List<Size?> {
   var queue = Deque<(Square, Size)>()
   queue.push_back((goal, 0))
   while queue.pop_front() is some((square, distance)) {
-    invariant @marks_open_squares(distances, goal)
     invariant every entry in queue { entry.1 > 0 or entry.0 == goal }
 
     index = @room.index_of(square)
     if not @is_open[index] or distances[index] is not none { continue }
     distances[index] = distance
     if square == start { break }
-    for next in @room.neighbors(square) {
-      invariant every entry in queue { entry.1 > 0 or entry.0 == goal }
-
-      queue.push_back((next, distance + 1))
-    }
+    for next in @room.neighbors(square) { queue.push_back((next, distance + 1)) }
   }
 
   distances
