@@ -40,15 +40,39 @@ A shield that's dropped in step 2 or 3 reads "no net gain". The figures for save
 This doesn't look for the best set of shields, so it may turn down one that would pay alone. To see whether one does, delete the others.
 
 ## What's proved
-- A shield counts for a source exactly when the line from it to the person goes through the shield, and neither end is inside. It then passes its percentage, rounded up.
-- No shield raises the dose rate anywhere, and one that isn't between a square and a source doesn't change the rate there.
-- Each step's dose is its mean rate times its time, rounded up. A person's total is exactly the sum of their steps, and the crew's is the sum of everyone's, the fitter's included.
-- A shield's saving less its cost is exactly how much higher the crew's dose would be with that shield and its fitting steps left out. It reads "recommended" or "no net gain" exactly when that's above zero and no worker's route crosses it.
-- If anything is recommended and every other shield is deleted, the crew's dose is lower than the total that's then shown for no shields, and each shield that's left is still recommended.
-- If every shield saves more than it costs and is in nobody's way, and the crew's dose is lower than the total for no shields, they're all recommended.
-- A route is built with every work spot and waiting area in it, and the fitter's with every installation and removal, each for its stated minutes.
+These hold for every plan that the program accepts. They're about the figures that it works out, and stop short of printing them.
 
-The rest is only tested: turning the drawn pipes and shields into sources and barriers, the fall with distance, finding the walks, which squares each step covers and which shields are standing during it, the total with no shields, just which shields are dropped in settling the advice, the screen and keys, undo and saving. Random plans also test that really deleting a shield changes the crew's dose by just what was shown, and compare the advice with a slow model. Ranges, overlaps and stops that can't be reached are checked at each change and when a file is opened.
+**Rates**
+- Each square of each pipe is one source, at that pipe's strength, and there are no others. Its rate is that strength over the square of the distance in meters, rounded up.
+- A shield counts for a source exactly when the line from it to the person goes through the shield as drawn, and neither end is inside. It then passes its percentage, rounded up.
+- No shield raises the dose rate anywhere, and one that isn't between a square and a source doesn't change the rate there.
+- The rates that are kept for the shading and the cursor are never stale. On every square, they're those of the plan on the screen, or of that plan with no shields after `v`.
+
+**Routes**
+- A worker's steps are a walk to each stop in turn, each stay on its square for its stated minutes, and a walk out. Every shield stands during all of them.
+- The fitter's are a walk in, the stated minutes along the shield and a walk out, for each installation in order and each removal in reverse. Only the earlier shields stand during those.
+- There are no other steps, and none is counted twice.
+- Each walk starts where the last step ended, goes a square a second and never diagonally, and ends at its stop, its shield or the door. Nobody is ever in a wall or a pipe, and shields don't change a walk. That it's a *shortest* way is only tested.
+
+**Doses and advice**
+- Each step's dose is its mean rate times its time, rounded up. A person's total is exactly the sum of their steps, and the crew's is the sum of everyone's, the fitter's included.
+- The total for no shields is exactly the crew's dose once every shield is deleted.
+- A shield's cost is the dose of the fitter's steps for it. Its saving less that cost is exactly how much the crew's dose rises if it's deleted.
+- A shield is in the way exactly when a worker's route crosses it, and the first such worker is the one that's named. Any other reads "recommended" or "no net gain" exactly when it saves more than it costs.
+- If anything is recommended and every other shield is deleted, the crew's dose is lower than with all of them deleted, and each shield that's left is still recommended.
+- If every shield saves more than it costs and is in nobody's way, and the crew's dose is lower than with no shields, they're all recommended. Otherwise, just which ones are dropped is only tested, against a slow model.
+
+**Keeping the plan**
+- When a changed plan turns out to be impossible, trying it changes nothing but the notice. Canceling goes back to the plan as it was.
+- Whenever an edit, an undo or a redo replaces the plan, the one before it is put on top of the undo or the redo list.
+- Nothing but a save writes to a file.
+
+## What's only tested or checked
+Ranges, overlaps and stops that can't be reached are checked at each change and when a file is opened. That no possible plan is refused is tested on random plans, against a model. Random plans also compare the dose of every walk and stay, the fitter's too, with one that's worked out straight from the plan.
+
+The screen is only tested: that its lists show these figures and add up, that a shield's figures are whole, and the shade and rate on each square. So are the keys: that an edit reaches the thing at the cursor, and that undo and redo step through the earlier plans.
+
+Saving is only tested: that a plan reads back as it was written, that a failed save or a power cut leaves the old plan or the new, and that a file is left alone if it can't be read or something else has changed it.
 
 A change in a room like the example shows at once. In a room of 50 by 50 m with 250 m of pipe, 30 shields and 240 stops, each takes 5 to 7 seconds, and up to 4 more for each round of settling the advice. There's usually one round.
 
@@ -56,8 +80,9 @@ A change in a room like the example shows at once. In a room of 50 by 50 m with 
 | In src/ | What it has |
 |-|-|
 | grid, runs, plan | Squares, the test for lying between, and what the planner draws |
-| floor, job | Walks, and who is where for how long |
+| floor, walks, job | What's on each square, shortest walks, and who is where for how long |
 | radiation, doses, advice, survey | Rates, totals, the verdict on each shield, and settling them together |
+| itinerary, safe_routes, comparisons | Only for proofs: the steps that a plan asks for, what no route may do, and what deleting shields does to the dose |
 | app, editing, drags, fields, shading | The editor's state and its changes |
 | view, room_view, panels, wording, help, keys | The screen and the keys |
 | main, plan_file, example | Starting and saving |
