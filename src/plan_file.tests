@@ -1,17 +1,13 @@
 import sim
 import system { FakeDisk }
-import ./example
-import ./plan { Name }
+import ./plan { Name, Worker }
 
 with Fs, Disk, FileInfo, FileControl = FakeDisk.new()
 
-fn saved_plan() -> Plan { open("plan.json").1.plan }
+fn saved_plan() -> Plan { decode(io.read("plan.json")) }
 
-fn renamed(name: Name) -> Plan {
-  var plan = example.pump_room()
-  plan.workers[0].name = name
-  plan
-}
+// This is small, so that a simulation has time for every fault.
+fn plan_for(name: Name) -> Plan { Plan { ..Plan.empty(), workers: [Worker { name }] } }
 
 fn opened_with(plan: Plan) -> PlanFile {
   io.save("plan.json", encode(plan))
@@ -23,7 +19,7 @@ test "any plan reads back as it was written" (plan: Plan) {
 }
 
 test "whatever fails in a save, and then a power cut, the file holds the old plan or the new" {
-  (before, after) = (renamed("Old"), renamed("New"))
+  (before, after) = (plan_for("Old"), plan_for("New"))
   var file = opened_with(before)
   simulate(() => file.save(after) catch _ {})
   Disk.restart(Sim.below(9))
@@ -31,28 +27,28 @@ test "whatever fails in a save, and then a power cut, the file holds the old pla
 }
 
 test "after a save that may have failed, the next one works, even if it's of the first plan" {
-  var file = opened_with(renamed("First"))
+  var file = opened_with(plan_for("First"))
   simulate(
     () => for name in ["Second", "Third"] {
-      file.save(renamed(name)) catch _ {}
+      file.save(plan_for(name)) catch _ {}
     }
   )
 
-  last = renamed(each("First", "Second", "Third"))
+  last = plan_for(each("First", "Second", "Third"))
   file.save(last)
   Disk.restart(Sim.below(9))
   expect saved_plan() == last
 }
 
 test "a save doesn't replace what something else has written, however often it's tried" {
-  var file = opened_with(renamed("First"))
-  file.save(renamed("Second"))
+  var file = opened_with(plan_for("First"))
+  file.save(plan_for("Second"))
 
   // Someone may also put back a version that this program wrote earlier.
-  theirs = each("notes", "", encode(renamed("First")))
+  theirs = each("notes", "", encode(plan_for("First")))
   io.save("plan.json", theirs)
   for name in ["Third", "Third", "Second"] {
-    expect file.save(renamed(name)) fails FileProblem { .. }
+    expect file.save(plan_for(name)) fails FileProblem { .. }
     expect io.read_text("plan.json") == theirs
   }
 }
