@@ -100,6 +100,15 @@ test "each change is in the file within a second, and one that's half made isn't
   expect exit_code == 0
 }
 
+// In a large room the next key can take many seconds, and the program may be stopped meanwhile.
+test "a change is saved before any key that was typed behind it" {
+  run_as_written()
+  Stdin.after(1s, "nCy\rnDi\ruuq")
+  expect main() == 0
+  written = Disk.write_at.calls.map(call => json.decode_saved<Plan>(call.args.data))
+  expect written.map(plan => Int(plan.workers.size)) == [1, 2, 1, 0]
+}
+
 test "a save that failed is tried again, and the warning then goes" {
   run_as_written()
   Fs.free_bytes = 0
