@@ -40,6 +40,11 @@ fn open(options: Options) -> State {
 
 // After a failure, editing goes on and the save is tried again.
 fn autosave(edit state: State) {
+  // No finished change is left out of the file without a warning.
+  claim if state.file is some(kept) {
+    kept.holds(state.app.settled.plan) or state.save_problem is not none
+  }
+
   edit file = state.file else return
   plan = state.app.settled.plan
   if not file.holds(plan) and ui.every("save", save_interval) {

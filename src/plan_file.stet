@@ -45,6 +45,7 @@ pub fn PlanFile.holds(self, plan: Plan) -> Bool { @saved is some(saved) and save
 pub fn PlanFile.save(edit self, plan: Plan) {
   // An update never leaves the file half written.
   claim never uses files except [io.update]
+  claim if succeeds { @holds(plan) }
 
   if @holds(plan) { return }
   bytes = encode(plan).into_bytes()
