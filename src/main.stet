@@ -21,7 +21,7 @@ Options is cli.Cli { file as "FILE" }
 
 // How long the program has to finish after a signal such as SIGTERM.
 const time_to_stop = 5s
-const save_interval = 250ms
+const retry_interval = 250ms
 
 // Only a save writes, and that needs a PlanFile, which comes from opening the file as a plan.
 claim never uses files except [files.read, plan_file.PlanFile.save]
@@ -38,7 +38,8 @@ fn open(options: Options) -> State {
   State { app: App.new(survey), file: none }
 }
 
-// After a failure, editing goes on and the save is tried again.
+// This saves at once, because the next key may take longer than the program is given to stop. After
+// a failure, editing goes on and the save is tried again.
 fn autosave(edit state: State) {
   // No finished change is left out of the file without a warning.
   claim if state.file is some(kept) {
@@ -46,10 +47,9 @@ fn autosave(edit state: State) {
   }
 
   edit file = state.file else return
-  plan = state.app.settled.plan
-  if not file.holds(plan) and ui.every("save", save_interval) {
+  if state.save_problem is none or ui.every("retry", retry_interval) {
     state.save_problem = none
-    file.save(plan) catch e { state.save_problem = "Not saved: {e.message}" }
+    file.save(state.app.settled.plan) catch e { state.save_problem = "Not saved: {e.message}" }
   }
 
   if state.save_problem is some(problem) {
