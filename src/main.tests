@@ -72,10 +72,44 @@ test "after SIGTERM, what was settled is saved, and what was half done isn't" {
   expect saved_names() == ["Cy"]
 }
 
-fn screen() -> Text {
+fn frame() -> tui.Frame {
   var pane = tui.Pane.new(80, 24, 0)
   _ = pane.push(Stdout.out)
-  pane.frame(0).text()
+  pane.frame(0)
+}
+
+fn screen() -> Text { frame().text() }
+
+// What the eye can tell of one column.
+data Look { char: Char, background: tui.Color }
+
+fn looks_of(row: [tui.Run]) -> List<Look> {
+  row.flat_map(run => run.text.char_list().map(char => {
+    (color, background) = (run.style.color, run.style.background)
+    Look { char: if color == background and color is not :usual { ' ' } else { char }, background }
+  }))
+}
+
+// Runs the program, and returns how each band looks in the legend.
+fn swatches() -> List<List<Look>> {
+  Stdin.after(2s, "q")
+  (_, rows) = tasks.all(
+    () => main(),
+    () => {
+      _ = tasks.sleep(1s)
+      frame().runs().map(looks_of)
+    },
+  )
+
+  legend = rows.first_where(row => row[1].char == 'µ') else panic("there's no legend")
+  [7, 11, 16, 21, 27, 33, 38].map(column => copy legend[column..column + 2])
+}
+
+test "a terminal with 16 colors tells 1,000 µSv/h from 3,000" {
+  run_as_written()
+  Env.vars["TERM"] = "xterm"
+  bands = swatches()
+  expect bands[5] != bands[6]
 }
 
 test "each change is in the file within a second, and one that's half made isn't" {
