@@ -90,8 +90,20 @@ fn looks_of(row: [tui.Run]) -> List<Look> {
   }))
 }
 
-// Runs the program, and returns how each band looks in the legend.
-fn swatches() -> List<List<Look>> {
+test "on any terminal, no two bands look alike, and the room is shaded as the legend says" {
+  run_as_written()
+  (name, value) = each(
+    ("TERM", "xterm"),
+    ("TERM", "screen"),
+    ("TERM", "linux"),
+    ("TERM", "dumb"),
+    ("TERM", "xterm-256color"),
+    ("COLORTERM", "truecolor"),
+    ("NO_COLOR", "1"),
+  )
+  Env.vars["TERM"] = "xterm"
+  Env.vars[name] = value
+  Env.arguments = []
   Stdin.after(2s, "q")
   (_, rows) = tasks.all(
     () => main(),
@@ -101,15 +113,15 @@ fn swatches() -> List<List<Look>> {
     },
   )
 
+  // A band's swatch is in the two columns before its label.
   legend = rows.first_where(row => row[1].char == 'µ') else panic("there's no legend")
-  [7, 11, 16, 21, 27, 33, 38].map(column => copy legend[column..column + 2])
-}
+  swatches = [7, 11, 16, 21, 27, 33, 38].map(column => copy legend[column..column + 2])
+  for swatch in swatches { expect swatches.count(other => other == swatch) == 1 }
 
-test "a terminal with 16 colors tells 1,000 µSv/h from 3,000" {
-  run_as_written()
-  Env.vars["TERM"] = "xterm"
-  bands = swatches()
-  expect bands[5] != bands[6]
+  // The example has a bare square of each band but the lowest.
+  for band, (x, y) in [(1, 6), (0, 0), (3, 0), (4, 0), (20, 0), (19, 2)] {
+    expect rows[1 + y][1 + 2 * x..][..2] == swatches[band + 1]
+  }
 }
 
 test "each change is in the file within a second, and one that's half made isn't" {
