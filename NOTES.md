@@ -23,6 +23,7 @@ None.
 - Shields go up in the order that they were drawn, and come down in reverse, with a trip from the door for each. The fitter's minutes are spread along the shield's squares, and only earlier shields protect them.
 - Stops on the same square are one place, and move together for everyone. Editing or deleting one changes only one worker's route.
 - A shield takes a second row of its list only if it doesn't fit on one. The list then grows, rather than show fewer shields, and the room scrolls if it no longer fits. A name in "in Ana's way" is shortened to 10 columns.
+- On a terminal with fewer than 256 colors, each band of the shading has a texture too.
 - A missing file opens as an empty room, and is created at the first change. Undo doesn't last from one run to the next.
 - A finished change is saved before the next key is handled.
 - A save never replaces what something else has written to the file. If the plan can't be saved, the screen says so, and at the end it's printed and the exit code is 1.

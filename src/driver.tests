@@ -14,7 +14,9 @@ pub fn Driver.new(plan: Plan, size: (Int, Int) = (80, 24)) -> Driver {
 }
 
 pub fn Driver.frame(edit self) -> Frame {
-  @session.render((edit provider) => with ui.View = edit provider { view.show(edit @app) })
+  @session.render((edit provider) => with ui.View = edit provider {
+    view.show(edit @app, :ansi256)
+  })
 }
 
 // Returns the screen with each run of spaces as one, so that a test needn't know the columns.

@@ -62,8 +62,9 @@ fn run_on_screen(edit state: State) -> ui.Ending {
   // There's no use for the mouse or for Alt, and a key just after Esc mustn't swallow it.
   options = ui.Options { uses_mouse: false, uses_alt: false }
   (ending, received) = terminal.full_screen(time_to_stop, screen => with ScreenIo = screen.io() {
+    palette = ScreenIo.palette()
     ui.run(edit state, options, (edit draft, edit provider) => with ui.View = edit provider {
-      view.show(edit draft.app, is_practice: draft.file is none)
+      view.show(edit draft.app, palette, is_practice: draft.file is none)
       autosave(edit draft)
     })
   })

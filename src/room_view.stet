@@ -1,4 +1,5 @@
 // Draws the room from above.
+import colors { ColorSupport }
 import extra/tui { Color, Frame, Style }
 import ./app { App }
 import ./floor { Fixture }
@@ -9,8 +10,8 @@ import ./radiation { Rate, nano_per_micro }
 // Two columns of a terminal are about as wide as one row is high.
 const columns_per_square = 2
 
-// A band starts at `from` µSv/h. Its texture is drawn in its own background color, so it only shows
-// on a terminal that has no colors.
+// A band starts at `from` µSv/h. Its texture is for a terminal that has too few colors to tell the
+// bands apart.
 table Band  | from: Int | label: Str | color: u8 | texture: Str {
   lowest    | 0         | "0"        | 17        | "  "
   very_low  | 10        | "10"       | 24        | " ."
@@ -29,7 +30,7 @@ data Tile { glyph: Text, style: Style, is_background: Bool = false }
 
 type Mark = path | selected_path | other_stop(Purpose) | stop(Size) | refused
 
-pub fn draw(edit frame: Frame, app: App) {
+pub fn draw(edit frame: Frame, app: App, palette: ColorSupport) {
   room = app.plan().room
   across = frame.columns / columns_per_square
   left = first_visible(app.cursor.x, across, room.width)
@@ -37,7 +38,7 @@ pub fn draw(edit frame: Frame, app: App) {
   marks = route_marks(app)
   for y in top..min(top + frame.rows, room.height) {
     for x in left..min(left + across, room.width) {
-      tile = tile_at(app, marks, Square { x, y })
+      tile = tile_at(app, marks, Square { x, y }, palette)
       frame.put((x - left) * columns_per_square, y - top, tile.glyph, tile.style)
     }
   }
@@ -95,8 +96,8 @@ fn mark_tile(app: App, mark: Mark, shade: Color) -> Tile {
   }
 }
 
-fn tile_at(app: App, marks: Map<Square, Mark>, square: Square) -> Tile {
-  shade = band_of(app.shading.at(square)).tile()
+fn tile_at(app: App, marks: Map<Square, Mark>, square: Square, palette: ColorSupport) -> Tile {
+  shade = band_of(app.shading.at(square)).tile(palette)
   top_mark = marks.get(square)
   tile = if app.survey.floor.at(square) is some(fixture)
       and top_mark is not some(:stop(_) | :refused) {
@@ -144,15 +145,17 @@ fn band_of(rate: Rate) -> Band {
 
 expect band_of(0) is :lowest and band_of(99_999) is :low and band_of(100_000) is :medium
 
-fn Band.tile(self) -> Tile {
-  color = Color.numbered(@color)
-  Tile { glyph: @texture, style: Style { color, background: color }, is_background: true }
+// Where the color is enough, the texture is hidden by drawing it in that color.
+fn Band.tile(self, palette: ColorSupport) -> Tile {
+  background = Color.numbered(@color)
+  color = if palette is :ansi256 | :true_color { background } else { black }
+  Tile { glyph: @texture, style: Style { color, background }, is_background: true }
 }
 
-pub fn legend() -> List<tui.Run> {
+pub fn legend(palette: ColorSupport) -> List<tui.Run> {
   var runs: List<tui.Run> = [tui.Run { text: " µSv/h " }]
   for band in Band.all {
-    tile = band.tile()
+    tile = band.tile(palette)
     runs.push(tui.Run { text: tile.glyph, style: tile.style })
     runs.push(tui.Run { text: "{band.label} " })
   }

@@ -1,4 +1,5 @@
 // The layout of the screen.
+import colors { ColorSupport }
 import extra/term_ui as ui
 import extra/tui { Style }
 import ./app { App, Form }
@@ -13,10 +14,10 @@ import ./wording
 const side_columns = 34
 
 // This runs several times for each key, so the state changes only in a handler.
-pub fn show(edit app: App, is_practice: Bool = false) {
+pub fn show(edit app: App, palette: ColorSupport, is_practice: Bool = false) {
   ui.with_size((columns, rows) => ui.row(height: :fill, () => {
     ui.column(width: :fill, () => {
-      room_panel(app, is_practice)
+      room_panel(app, palette, is_practice)
       panels.shields(app, columns - side_columns, max(rows / 7, 1))
     })
 
@@ -84,7 +85,7 @@ fn question(edit app: App) {
   if is_answered { app.answer() }
 }
 
-fn room_panel(app: App, is_practice: Bool) {
+fn room_panel(app: App, palette: ColorSupport, is_practice: Bool) {
   room = app.plan().room
   note = if app.shades_without_shields {
     ", shaded with no shields"
@@ -95,8 +96,8 @@ fn room_panel(app: App, is_practice: Bool) {
   }
 
   ui.panel("Room {meters(room.width)} × {meters(room.height)} m{note}", height: :fill, () => {
-    ui.canvas((edit frame) => room_view.draw(edit frame, app))
+    ui.canvas((edit frame) => room_view.draw(edit frame, app, palette))
   })
 
-  ui.styled_text(room_view.legend(), wraps: false)
+  ui.styled_text(room_view.legend(palette), wraps: false)
 }
