@@ -1,7 +1,7 @@
 #!/usr/bin/env python3
 # Opens the largest room in the built program, with the highest strengths and the longest stays.
-# It changes a shield, kills the program, and checks that the change was saved. Every other
-# shield is quick to fit, so that some pay and the advice has to be settled.
+# It changes a shield and carries it a long way, kills the program, and checks that both were
+# saved. Every other shield is quick to fit, so that some pay and the advice has to be settled.
 import fcntl
 import json
 import os
@@ -63,13 +63,16 @@ program = subprocess.Popen(
 output = b""
 
 
+# Returns the seconds that it waited.
 def wait_until(what, is_done):
     global output
-    deadline = time.monotonic() + TIME_LIMIT
+    start = time.monotonic()
+    deadline = start + TIME_LIMIT
     while not is_done():
         assert program.poll() is None and time.monotonic() < deadline, f"gave up waiting for {what}"
         if select.select([terminal], [], [], 0.1)[0]:
             output += os.read(terminal, 1 << 16)
+    return time.monotonic() - start
 
 
 def saved_plan():
@@ -80,10 +83,17 @@ def saved_plan():
 try:
     wait_until("the first screen", lambda: b"Whole crew" in output and b"recommended" in output)
     os.write(terminal, b"ge9\r\r\r")
-    wait_until("the save", lambda: saved_plan() != plan)
+    one_change = wait_until("the save", lambda: saved_plan() != plan)
+    plan["shields"][0]["passes_percent"] = 9
+    assert saved_plan() == plan
+
+    # The keys arrive faster than the doses can be worked out, as when an arrow is held down.
+    os.write(terminal, b"m" + b"\x1b[B" * 48 + b"\r")
+    long_move = wait_until("the move", lambda: saved_plan() != plan)
 finally:
     program.kill()
     program.wait()
 
-plan["shields"][0]["passes_percent"] = 9
+plan["shields"][0]["run"] = across(10, 49, 10)
 assert saved_plan() == plan
+assert long_move < 8 * one_change, f"a change took {one_change:.0f} s, and a move {long_move:.0f} s"
