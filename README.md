@@ -74,7 +74,7 @@ The screen is only tested: that its lists show these figures and add up, that a 
 
 Saving is only tested: that a plan reads back as it was written, that a failed save or a power cut leaves the old plan or the new, and that a file is left alone if it can't be read or something else has changed it.
 
-A change in a room like the example shows at once. In a room of 50 by 50 m with 250 m of pipe, 30 shields and 240 stops, each takes 5 to 7 seconds, and up to 4 more for each round of settling the advice. There's usually one round.
+A change in a room like the example shows at once. In a room of 50 by 50 m with 250 m of pipe, 30 shields and 240 stops, each takes 5 to 7 seconds, and up to 4 more for each round of settling the advice. There's usually one round. While you draw or move something, squares that the cursor passes in the meantime are skipped.
 
 ## The code
 | In src/ | What it has |

@@ -55,7 +55,7 @@ pub fn App.plan(self) -> read Plan { @survey.plan }
 
 pub fn App.move_cursor(edit self, right: Int, down: Int) {
   @cursor = @plan().room.nearest_square(@cursor.x + right, @cursor.y + down)
-  @follow_cursor()
+  if @mode is :dragging(drag, _) { @mode = :dragging(drag, :untried) }
 }
 
 pub fn App.person_count(self) -> Size { @plan().workers.size + 1 }

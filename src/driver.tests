@@ -33,5 +33,9 @@ pub fn Driver.go_to(edit self, square: Square) -> Text {
 pub fn Driver.press(edit self, keys: Str) -> Text {
   across = keys.replace("←", "\x1b[D").replace("→", "\x1b[C")
   @session.send_keys(across.replace("↑", "\x1b[A").replace("↓", "\x1b[B"), uses_alt: false)
+  _ = @frame()
+
+  // A drag catches up with the cursor once the keys stop.
+  @session.advance(1ms)
   @frame().text()
 }

@@ -2,7 +2,10 @@
 // then, Esc takes all of it back.
 part of app
 
-pub type Mode = browsing | dragging(Drag, is_possible: Bool) | asking(Form) | reading_help
+pub type Mode = browsing | dragging(Drag, Placement) | asking(Form) | reading_help
+
+// Whether a drag could end at the cursor. Trying that can be slow, so it's a step of its own.
+pub type Placement = untried | possible | impossible
 
 // The questions that are left, and what's been typed for the first.
 pub data Form { fields: List<Field>, typed: Text = "" } where not fields.is_empty()
@@ -102,12 +105,12 @@ pub fn App.start_moving(edit self) {
 }
 
 fn App.start_drag(edit self, motion: Motion) {
-  @mode = :dragging(Drag { start: @cursor, motion }, false)
-  @follow_cursor()
+  @mode = :dragging(Drag { start: @cursor, motion }, :untried)
 }
 
-fn App.follow_cursor(edit self) {
-  :dragging(drag, _) = @mode else return
+// Shows the plan as it would be if the drag ended at the cursor.
+pub fn App.follow_cursor(edit self) {
+  :dragging(drag, :untried) = @mode else return
   is_possible = match drag.applied(@settled.plan, @cursor) {
     some(plan) => @propose(plan)
     none => @refuse(LayoutProblem.outside_room.message)
@@ -115,11 +118,12 @@ fn App.follow_cursor(edit self) {
 
   // Otherwise the doses on the screen would be those of where the cursor was before.
   if not is_possible { @display(@settled) }
-  @mode = :dragging(drag, is_possible)
+  @mode = :dragging(drag, if is_possible { :possible } else { :impossible })
 }
 
 pub fn App.finish_drag(edit self) {
-  :dragging(drag, true) = @mode else return
+  @follow_cursor()
+  :dragging(drag, :possible) = @mode else return
   plan = @plan()
   @ask(match drag.motion {
     :draw(:wall) | :move(_) | :move_stops => []

@@ -41,6 +41,10 @@ pub fn handle(edit app: App) {
       steer(edit app)
       if ui.is_pressed(:enter) { app.finish_drag() }
       if ui.is_pressed(:escape) { app.cancel() }
+
+      // A timer comes after all the keys that are waiting, so the squares that they pass are
+      // skipped.
+      if app.mode is :dragging(_, :untried) and ui.every("follow", 1ms) { app.follow_cursor() }
     }
     :reading_help => {}
     :asking(_) => if ui.is_pressed(:escape) { app.cancel() }

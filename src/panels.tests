@@ -311,6 +311,15 @@ test "while a change is being made, every figure is that of the plan as it would
     .contains("no shields {dose_text(fresh.app.survey.unshielded_total)}│")
 }
 
+test "a drag ends up the same whether the arrows come together or one at a time" {
+  // The first way crosses a pipe, and the second ends on it.
+  (arrows, last) = (each("→→→→", "→→→", "←↓←"), each("", "\r"))
+  var together = Driver.new(example.pump_room()), singly = Driver.new(example.pump_room())
+  for key in "gm{arrows}".chars { _ = singly.press("{key}") }
+  expect together.press("gm{arrows}{last}") == singly.press(last)
+  expect together.app.settled.plan == singly.app.settled.plan
+}
+
 test "a walk of over a minute is listed in seconds" {
   plan = Plan { ..corridor(1, []), room: Room { width: 100, height: 1 }, door: at(99, 0) }
   var driver = Driver.new(plan)

@@ -68,7 +68,7 @@ fn route_marks(app: App) -> Map<Square, Mark> {
   }
 
   for i, stop in app.stops() { marks[stop.square] = :stop(i) }
-  if app.mode is :dragging(drag, false) {
+  if app.mode is :dragging(drag, :impossible) {
     for square in drag.outline(app.plan(), app.cursor) { marks[square] = :refused }
   }
 
