@@ -111,6 +111,12 @@ test "a stop goes into the selected walk, or after the selected stay" {
   expect driver.route() == [(5, 0, "A"), (2, 0, "W"), (6, 0, "T"), (4, 0, "W")]
 }
 
+test "a stop that's canceled and added again goes where it would have gone" {
+  var driver = Driver.new(corridor(10, []))
+  _ = driver.press("]→a\x1ba\r")
+  expect driver.route() == [(5, 0, "A"), (4, 0, "W")]
+}
+
 test "a stop needs a worker, and somewhere to stand" {
   var driver = Driver.new(corridor(10, []))
   expect driver.press("←←←←←←w").contains("there's no way to walk to Ana's stop 2")
