@@ -239,6 +239,22 @@ test "whatever is pressed, the doses are those of the plan, and undo leads back"
   expect driver.app.plan() == example.pump_room()
 }
 
+test "Esc puts the selection back, whatever was begun and whatever was selected" {
+  var driver = Driver.new(example.pump_room())
+
+  // The cursor ends on a step of the selected person's, or on Ben's waiting area.
+  _ = driver.press("\t".repeat(each(0..3)) + "]".repeat(each(0..5)))
+  if each(false, true) { _ = driver.go_to(at(16, 9)) }
+  before = driver.press("")
+  for key in Command.all.map(command => command.key) + ['\r'] {
+    var tried = copy driver
+    _ = tried.press("{key}")
+    if tried.app.mode is :browsing { continue }
+    expect tried.press("\x1b") == before
+    expect (tried.app.person, tried.app.step) == (driver.app.person, driver.app.step)
+  }
+}
+
 test "the help lists every key, and closes without changing anything" {
   var driver = shielded_corridor()
   before = driver.press("")
