@@ -22,6 +22,7 @@ None.
 - Walks go around walls and pipes, never diagonally. Shields don't turn them aside, so that a shield can't change a dose without lying between. One that's in a worker's way still counts in the totals. The fitter may walk through one.
 - Shields go up in the order that they were drawn, and come down in reverse, with a trip from the door for each. The fitter's minutes are spread along the shield's squares, and only earlier shields protect them.
 - Stops on the same square are one place, and move together for everyone. Editing or deleting one changes only one worker's route.
+- Esc also goes back to the person and the step that were selected before the change.
 - A shield takes a second row of its list only if it doesn't fit on one. The list then grows, rather than show fewer shields, and the room scrolls if it no longer fits. A name in "in Ana's way" is shortened to 10 columns.
 - On a terminal with fewer than 256 colors, each band of the shading has a texture too.
 - A missing file opens as an empty room, and is created at the first change. Undo doesn't last from one run to the next.

@@ -28,6 +28,8 @@ pub type App {
   pub readonly person: Size = 0,
   // The selected row of that person's steps, or 0 if they have none.
   pub readonly step: Size = 0,
+  // The person and step that were selected when the last command was given, for Esc to go back to.
+  earlier_selection: (Size, Size) = (0, 0),
   pub readonly shades_without_shields: Bool = false,
 }
   // The shading is never stale.

@@ -49,11 +49,14 @@ fn App.settle(edit self) {
   @settled = @survey
 }
 
+pub fn App.remember_selection(edit self) { @earlier_selection = (@person, @step) }
+
 pub fn App.cancel(edit self) {
   claim @survey.plan == old @settled.plan and @settled.plan == old @settled.plan
 
   @mode = :browsing
   @notice.clear()
+  (@person, @step) = @earlier_selection
   @display(@settled)
 }
 

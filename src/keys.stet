@@ -62,13 +62,14 @@ fn browse(edit app: App) {
   steer(edit app)
   if is_pressed(edit app, :tab) { app.cycle_person(1) }
   if is_pressed(edit app, :tab, :shift) { app.cycle_person(-1) }
-  if is_pressed(edit app, :enter) { app.edit_values() }
+  if is_pressed(edit app, :enter) { perform(edit app, :edit_values) }
   for command in Command.all {
     if is_pressed(edit app, :char(command.key)) { perform(edit app, command) }
   }
 }
 
 fn perform(edit app: App, command: Command) {
+  app.remember_selection()
   match command {
     :draw_wall => app.start_drawing(:wall)
     :draw_pipe => app.start_drawing(:pipe)
