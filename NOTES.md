@@ -1,7 +1,11 @@
 # Notes
 
 ## Open questions
-None.
+1. **Should shields that meet end to end count once?** A slanting line through the joint goes through both, so both count. One straight 10% shield gives a stay 43.3 µSv, and the same squares drawn as two shields give it 4.4. That understates the dose behind a joint. The other choice is to count only one of two shields that meet in a line, which would change rule 1.
+2. **Should the advice look for the best set of shields?** Two layers that each stop everything both read "not worth it", since each is spare beside the other. Deleting both takes the crew from 15.0 to 432.9 µSv, though either alone is recommended. A search could be slow with many shields.
+3. **Should people be able to walk through a shield?** One that seals a worker off from the door reads "in Ana's way", but still lowers the totals. The fitter walks through a shield from wall to wall with no warning, and it can be recommended. The other choice is to refuse such a plan.
+4. **Should a plan that can't be saved go to a second file?** It's printed at the end, so it's lost if the terminal is closed instead. The program may now write only the file that it's given.
+5. **Should two people be able to have one name?** They can, even "Fitter", and after a deletion the suggested name may be one that's taken. "In Worker 2's way" then doesn't say which.
 
 ## Rules that must always hold
 1. A shield helps me only where it lies between the source and me, and there it passes the fraction that I stated.

@@ -70,11 +70,11 @@ These hold for every plan that the program accepts. They're about the figures th
 ## What's only tested or checked
 Ranges, overlaps and stops that can't be reached are checked at each change and when a file is opened. That no possible plan is refused is tested on random plans, against a model. Random plans also compare the dose of every walk and stay, the fitter's too, with one that's worked out straight from the plan.
 
-The screen is only tested: that its lists show these figures and add up, that a shield's figures are whole, and the shade and rate on each square. So are the keys: that an edit reaches the thing at the cursor, and that undo and redo step through the earlier plans.
+The screen is only tested: that its lists show these figures and add up, that a shield's figures are whole, the shade and rate on each square, and that the shades differ on a terminal with few colors or none. So are the keys: that an edit reaches the thing at the cursor, that Esc puts the selection back, and that undo and redo step through the earlier plans.
 
-Saving is only tested: that a plan reads back as it was written, that a failed save or a power cut leaves the old plan or the new, and that a file is left alone if it can't be read or something else has changed it.
+Saving is only tested: that each change is saved before the next key, that a plan reads back as it was written, that a failed save or a power cut leaves the old plan or the new, and that a file is left alone if it can't be read or something else has changed it.
 
-A change in a room like the example shows at once. In a room of 50 by 50 m with 250 m of pipe, 30 shields and 240 stops, each takes 5 to 7 seconds, and up to 4 more for each round of settling the advice. There's usually one round. While you draw or move something, squares that the cursor passes in the meantime are skipped.
+A change in a room like the example shows at once. In a room of 50 by 50 m with 250 m of pipe, 30 shields and 240 stops, each takes 5 to 7 seconds, and up to 4 more for each round of settling the advice. There's usually one round. While you draw or move something, squares that the cursor passes in the meantime are skipped. Closing the terminal during such a wait can lose the change that's being worked out, but no earlier one.
 
 ## The code
 | In src/ | What it has |
