@@ -1,7 +1,9 @@
 import ./corridor { corridor, shield_at }
 import ./floor { Floor }
 import ./job { Task }
+import ./layered { by_the_valve, lower, screen_on, upper }
 import ./plan { Plan, Shield }
+import ./shapes { at, line }
 
 fn tally_of(plan: Plan) -> Tally { Tally.of(Job.of(plan, Floor.of(plan))) }
 
@@ -44,3 +46,36 @@ test "a stop at the door needs no walk" {
 }
 
 test "an empty plan has no dose" { expect tally_of(Plan.empty()).total == 0 }
+
+fn stay_of(plan: Plan) -> Dose { tally_of(plan).sheets[0].steps[1].dose }
+
+fn stay_behind(shields: [Shield]) -> Dose { stay_of(by_the_valve(shields)) }
+
+fn block(x: Int, y: Int) -> Shield { screen_on(line(x, y, x, y)) }
+
+test "a screen that's drawn as two shields protects as much as one" {
+  expect stay_behind([screen_on(line(15, 2, 15, 7))]) == 43.9
+  expect stay_behind([upper(), lower()]) == 43.9
+}
+
+test "at a joint, the shield that passes least is the one that counts" {
+  expect stay_behind([upper(50), lower()]) == 43.9
+  expect stay_behind([upper(), lower(50)]) == 43.9
+}
+
+test "a shield of one square joins the layer that faces the line" {
+  expect stay_behind([upper(), block(15, 5)]) == 43.9
+  expect stay_behind([block(15, 4), block(15, 5)]) == 43.9
+}
+
+test "shields in one row are a layer, even if they don't touch" {
+  var plan = by_the_valve([screen_on(line(11, 4, 13, 4)), screen_on(line(15, 4, 17, 4))])
+  plan.workers[0].stops[0].square = at(9, 5)
+  expect stay_of(plan) == 30.8
+}
+
+test "different layers multiply, the arms of a corner included" {
+  expect stay_behind([upper(), screen_on(line(14, 2, 14, 7), 50), lower()]) == 22.0
+  expect stay_behind([block(15, 4), block(16, 4)]) == 4.4
+  expect stay_behind([upper(), screen_on(line(16, 4, 18, 4))]) == 4.4
+}

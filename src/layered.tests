@@ -38,3 +38,22 @@ pub fn two_pipes(work_minutes: Minutes) -> Plan {
 pub fn two_layers(work_minutes: Minutes) -> Plan {
   by_the_pipe([near(), far()], worker("Ana", at(11, 4), work_minutes))
 }
+
+// The pipe is one square at (19, 3), and Ana works at (11, 6).
+pub fn by_the_valve(shields: [Shield], work_minutes: Minutes = 240) -> Plan {
+  pipe = Pipe { run: line(19, 3, 19, 3), strength: 2000 }
+  Plan { ..by_the_pipe(shields, worker("Ana", at(11, 6), work_minutes)), pipes: [pipe] }
+}
+
+pub fn screen_on(run: Run, passes_percent: Percent = 10) -> Shield {
+  shield(run, passes_percent, 5, 2)
+}
+
+// These meet end to end, and the line from the valve to Ana goes through the joint.
+pub fn upper(passes_percent: Percent = 10) -> Shield {
+  screen_on(line(15, 2, 15, 4), passes_percent)
+}
+
+pub fn lower(passes_percent: Percent = 10) -> Shield {
+  screen_on(line(15, 5, 15, 7), passes_percent)
+}
