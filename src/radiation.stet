@@ -167,3 +167,31 @@ proof fn passes_no_more(source: Source, square: Square, barriers: [Barrier], ind
   earlier = barriers[..barriers.size - 1]
   if index < earlier.size { passes_no_more(source, square, earlier, index) }
 }
+
+// Cutting a shield into pieces of two or more squares changes the rate on no square outside it,
+// wherever the pieces go in the list. For more than two pieces, cut again.
+pub proof fn cutting_changes_no_rate(
+  square: Square,
+  sources: [Source],
+  barriers: [Barrier],
+  index: Size,
+  head: Barrier,
+  tail: Barrier,
+  cut: [Barrier],
+) {
+  require index < barriers.size, is_cut_into(barriers[index], head, tail)
+  require is_permutation(cut, barriers.without(index) + [head, tail])
+  require not barriers[index].run.has(square)
+  // A plan never has a shield on a pipe.
+  require every source in sources { not barriers[index].run.has(source.square) }
+
+  claim stated_rate(square, sources, cut) == stated_rate(square, sources, barriers)
+}
+
+spec fn is_cut_into(whole: Barrier, head: Barrier, tail: Barrier) -> Bool {
+  whole.run.is_cut_into(head.run, tail.run)
+    and head.run.first != head.run.last
+    and tail.run.first != tail.run.last
+    and head.passes_percent == whole.passes_percent
+    and tail.passes_percent == whole.passes_percent
+}

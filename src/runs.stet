@@ -46,6 +46,15 @@ pub fn Run.squares(self) -> List<Square> {
   }
 }
 
+// Whether these two pieces, end to end, are this run.
+pub spec fn Run.is_cut_into(self, head: Run, tail: Run) -> Bool {
+  head.first == @first
+    and tail.last == @last
+    and @has(head.last)
+    and @has(tail.first)
+    and tail.first.x + tail.first.y == head.last.x + head.last.y + 1
+}
+
 // Returns whether the line from the center of `source` to the center of `target` goes in at one
 // side of this run and out at another. Just touching a corner doesn't count.
 pub fn Run.lies_between(self, source: Square, target: Square) -> Bool {

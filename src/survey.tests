@@ -1,9 +1,10 @@
+import random
 import ./corridor { corridor, shield_at }
 import ./doses { Step }
 import ./grid { Room, Square }
 import ./job { Task }
 import ./plan { Minutes, Purpose, Shield, Stop, Worker }
-import ./radiation { Percent, Pipe, Strength }
+import ./radiation { Percent, Pipe, Strength, rate_at }
 import ./runs { Run }
 import ./shapes { at, line }
 
@@ -109,22 +110,94 @@ test "deleting a shield changes the crew's dose by just what its verdict said" (
   expect survey.unshielded_total == Survey.of(Plan { ..survey.plan, shields: [] }).tally.total
 }
 
+// Names the layer that a shield is in, for the line from `source` to `here`.
+fn model_layer(run: Run, source: Square, here: Square) -> Text {
+  squares = run.squares()
+  is_upright = if squares.size == 1 {
+    (here.x - source.x).abs() >= (here.y - source.y).abs()
+  } else {
+    squares[0].x == squares[1].x
+  }
+
+  if is_upright { "column {squares[0].x}" } else { "row {squares[0].y}" }
+}
+
 // The µSv/h at a square, in floats and straight from the plan.
 fn model_rate(plan: Plan, here: Square) -> F64 {
   var total = 0.0
   for pipe in plan.pipes {
     for source in pipe.run.squares() {
-      distance = F64(here.x - source.x).hypot(F64(here.y - source.y)) * 0.5
-      var rate = F64(pipe.strength) / (distance * distance)
+      var layers = Map<Text, Int>()
       for shield in plan.shields {
-        if shield.run.lies_between(source, here) { rate *= F64(shield.passes_percent) / 100.0 }
+        if not shield.run.lies_between(source, here) { continue }
+        edit least = layers.get_or_insert(model_layer(shield.run, source, here), 100)
+        least = min(least, shield.passes_percent)
       }
 
+      distance = F64(here.x - source.x).hypot(F64(here.y - source.y)) * 0.5
+      var rate = F64(pipe.strength) / (distance * distance)
+      for _, percent in layers { rate *= F64(percent) / 100.0 }
       total += rate
     }
   }
 
   total
+}
+
+// A room that's crowded with short shields, so that many lines go through a joint or a corner.
+fn crowded_room(edit rng: random.Rng) -> Survey {
+  var additions = List<Addition>()
+  for _ in 0..16 {
+    (x, y, length) = (rng.below(8), rng.below(8), rng.below(6))
+    end = if rng.below(2) == 0 { (min(x + length, 7), y) } else { (x, min(y + length, 7)) }
+    additions.push(:shield((x, y), end, rng.below(101), 1, 1))
+  }
+
+  survey_of(additions)
+}
+
+fn Survey.rate_on(self, square: Square) -> Int { rate_at(square, @job.sources, @job.barriers) }
+
+fn Survey.open_squares(self) -> List<Square> {
+  List
+    .filled_by(@plan.room.area(), i => @plan.room.square_at(i))
+    .filter(square => not is_solid(@plan, square))
+}
+
+test "on every square, each layer counts once, and the rate is never less than the model's" (
+  seed: u64,
+) {
+  var rng = random.new(seed)
+  survey = crowded_room(edit rng)
+
+  // Each source is rounded up by under 1 nSv/h, and again at each layer.
+  rounding = F64(survey.job.sources.size * (1 + survey.plan.shields.size))
+  for square in survey.open_squares() {
+    excess = F64(survey.rate_on(square)) - model_rate(survey.plan, square) * 1000.0
+    expect -0.000001 <= excess <= rounding
+  }
+}
+
+test "cutting a shield into pieces changes the rate on no square outside it" (seed: u64) {
+  var rng = random.new(seed)
+  survey = crowded_room(edit rng)
+  for i, whole in survey.plan.shields {
+    squares = whole.run.squares()
+    var plan = copy survey.plan, start = 0
+    plan.shields.remove(i)
+    while start < squares.size {
+      next = start + 2 + rng.below(2)
+      end = if squares.size - next < 2 { squares.size } else { next }
+      piece = Shield { ..whole, run: Run { first: squares[start], last: squares[end - 1] } }
+      plan.shields.insert(rng.below(plan.shields.size + 1), piece)
+      start = end
+    }
+
+    cut = Survey.of(plan)
+    for square in survey.open_squares() {
+      if not whole.run.has(square) { expect cut.rate_on(square) == survey.rate_on(square) }
+    }
+  }
 }
 
 test "each stop is listed, at its rate times its minutes, and never less" (
