@@ -1,28 +1,29 @@
 # Notes
 
 ## Open questions
-1. **Should shields that meet end to end count once?** A slanting line through the joint goes through both, so both count. One straight 10% shield gives a stay 43.3 µSv, and the same squares drawn as two shields give it 4.4. That understates the dose behind a joint. The other choice is to count only one of two shields that meet in a line, which would change rule 1.
-2. **Should the advice look for the best set of shields?** Two layers that each stop everything both read "not worth it", since each is spare beside the other. Deleting both takes the crew from 15.0 to 432.9 µSv, though either alone is recommended. A search could be slow with many shields.
-3. **Should people be able to walk through a shield?** One that seals a worker off from the door reads "in Ana's way", but still lowers the totals. The fitter walks through a shield from wall to wall with no warning, and it can be recommended. The other choice is to refuse such a plan.
-4. **Should a plan that can't be saved go to a second file?** It's printed at the end, so it's lost if the terminal is closed instead. The program may now write only the file that it's given.
-5. **Should two people be able to have one name?** They can, even "Fitter", and after a deletion the suggested name may be one that's taken. "In Worker 2's way" then doesn't say which.
+1. **Should the advice look for the best set of shields?** Two layers that each stop everything both read "not worth it", since each is spare beside the other. Deleting both takes the crew from 15.0 to 432.9 µSv, though either alone is recommended. A search could be slow with many shields.
+2. **Should people be able to walk through a shield?** One that seals a worker off from the door reads "in Ana's way", but still lowers the totals. The fitter walks through a shield from wall to wall with no warning, and it can be recommended. The other choice is to refuse such a plan.
+3. **Should a plan that can't be saved go to a second file?** It's printed at the end, so it's lost if the terminal is closed instead. The program may now write only the file that it's given.
+4. **Should two people be able to have one name?** They can, even "Fitter", and after a deletion the suggested name may be one that's taken. "In Worker 2's way" then doesn't say which.
 
 ## Rules that must always hold
-1. A shield helps me only where it lies between the source and me, and there it passes the fraction that I stated.
-2. Adding a shield never raises the dose rate anywhere.
+1. A shield helps me only where it lies between the source and me. Of a layer's shields that do, just the one that passes least counts, at the fraction that I stated.
+2. Adding a shield never raises the dose rate anywhere, rounding included.
 3. My total is exactly the sum of the steps listed for me, and the crew's is the sum of everyone's.
 4. A shield is recommended only if the crew's dose falls once its installation and removal are counted.
 5. If anything is recommended and I delete every other shield, the crew's dose is lower than with no shields, and each shield that's left is still recommended.
 6. Every stop and every walk on my route is counted, and I'm never sent through a wall or a pipe.
 7. I don't lose a plan: a change that's refused changes nothing, and a file that can't be read is left alone.
 8. At 80 by 24 or more, a listed shield's saving and cost are never cut short, and its advice is shown with them.
+9. Cutting a shield into pieces of two or more squares, each with its percentage, changes the rate on no square outside it.
 
 ## Other rules
 - A square holds one wall, pipe, shield or door, though walls may cross. Each is a straight run, across or down.
 - A change that would put something outside the room, or cut off a stop or a shield from the door, is refused with its reason. So is a file like that.
 - A room is up to 50 m a side, a strength is 1 to 100,000 µSv/h, and a time is 0 to 1,440 whole minutes. These keep the shading small and the arithmetic exact.
 - A rate is rounded up to 1 nSv/h, and a step to 0.1 µSv. The advice compares those listed doses, and a tie isn't recommended.
-- A shield passes the same fraction at any angle, and shields in a row multiply. A line that only touches its corner isn't shielded.
+- Each source's rate is rounded up again after each layer: first the columns from left to right, and then the rows from top to bottom. So the order that shields were drawn in doesn't change it.
+- A shield passes the same fraction at any angle. A line that only touches its corner isn't shielded.
 - Walks go around walls and pipes, never diagonally. Shields don't turn them aside, so that a shield can't change a dose without lying between. One that's in a worker's way still counts in the totals. The fitter may walk through one.
 - Shields go up in the order that they were drawn, and come down in reverse, with a trip from the door for each. The fitter's minutes are spread along the shield's squares, and only earlier shields protect them.
 - Stops on the same square are one place, and move together for everyone. Editing or deleting one changes only one worker's route.

@@ -25,6 +25,8 @@ It needs a terminal of 80 by 24 or more. In the example, press `g` to go to shie
 ## How doses are worked out
 - Each square of a pipe is a source, whose strength is its µSv/h at 1 m. The rate falls with the square of the distance.
 - A shield passes its percentage of a source if the straight line from that source to the person goes through it. Walls don't shield.
+- Shields that run down the same column are one *layer*, whether or not they touch, and so are shields that run across the same row. A shield of one square faces the line: it's in its column's layer if the line goes at least as far across as down, and otherwise in its row's.
+- Of a layer's shields that the line goes through, only the one that passes least counts, so a joint counts once. Different layers multiply. This has a limit: a corner, or a one-square piece met at a glancing angle, can still count twice.
 - Workers start and end at the door, and take a shortest way between stops at 0.5 m a second.
 - One fitter installs every shield before the job and removes it afterward. That dose, with the walks, is what the shield *costs*. What it takes off every other step, with the other shields in place, is what it *saves*.
 
@@ -44,8 +46,9 @@ These hold for every plan that the program accepts. They're about the figures th
 
 **Rates**
 - Each square of each pipe is one source, at that pipe's strength, and there are no others. Its rate is that strength over the square of the distance in meters, rounded up.
-- A shield counts for a source exactly when the line from it to the person goes through the shield as drawn, and neither end is inside. It then passes its percentage, rounded up.
-- No shield raises the dose rate anywhere, and one that isn't between a square and a source doesn't change the rate there.
+- A shield lies between exactly when the line from the source to the person goes through the shield as drawn, and neither end is inside. Each layer passes the least percentage of its shields that lie between, rounded up.
+- Cutting a shield in two, with two or more squares and its percentage in each piece, changes the rate on no square outside it, wherever the pieces go in the list. So neither does cutting it again.
+- No shield raises the dose rate anywhere, rounding included, and one that isn't between a square and a source doesn't change the rate there.
 - The rates that are kept for the shading and the cursor are never stale. On every square, they're those of the plan on the screen, or of that plan with no shields after `v`.
 
 **Routes**

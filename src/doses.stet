@@ -1,6 +1,6 @@
 // The dose of each step of a job, and the totals.
 import ./job { Activity, Job }
-import ./radiation { Barrier, Source, nano_per_micro, rate_at, rate_stopped, stated_rate }
+import ./radiation { Barrier, Source, nano_per_micro, rate_at, rates_stopped, stated_rate }
 
 // In µSv. A step is rounded once, to what the screen shows, so the listed steps add up exactly.
 pub type Dose = Decimal(1)
@@ -55,7 +55,7 @@ pub fn Step.saved_by(self, shield: Size, sources: [Source], barriers: [Barrier])
 
   if shield >= @activity.shields_up { return 0 }
   standing = barriers[..@activity.shields_up]
-  stopped = @activity.squares.sum(square => rate_stopped(square, sources, standing, shield))
+  stopped = rates_stopped(@activity.squares, sources, standing, shield)
   dose_of(@activity, @rates + stopped) - @dose
 }
 

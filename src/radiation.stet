@@ -1,6 +1,6 @@
 // The dose rate at a square, from the hot pipes and through the shields.
-import ./grid { Square, squares_per_meter }
-import ./runs { Run }
+import ./grid { Square, max_side, squares_per_meter }
+import ./runs { Run, crosses_a_piece }
 
 pub const max_strength = 100_000
 
@@ -43,18 +43,24 @@ pub proof fn each_square_radiates_once(pipes: [Pipe], source: Source) {
 pub fn rate_at(square: Square, sources: [Source], barriers: [Barrier]) -> Rate {
   claim result == stated_rate(square, sources, barriers)
 
-  sources.sum(source => source.rate_through(barriers, square))
+  layers = Layers.of(barriers)
+  sources.sum(source => source.rate_through(layers, square))
 }
 
-// Returns how much higher the rate would be without one of the barriers.
-pub fn rate_stopped(square: Square, sources: [Source], barriers: [Barrier], index: Size) -> Int {
+// Returns how much higher the rates on these squares would be, in all, without one of the barriers.
+pub fn rates_stopped(
+  squares: [Square],
+  sources: [Source],
+  barriers: [Barrier],
+  index: Size,
+) -> Int {
   require index < barriers.size
 
   claim result
-    == stated_rate(square, sources, barriers.without(index))
-      - stated_rate(square, sources, barriers)
+    == squares.sum(square => stated_rate(square, sources, barriers.without(index)))
+      - squares.sum(square => stated_rate(square, sources, barriers))
 
-  prove every source in sources {
+  prove every square: Square, source: Source {
     barriers[index].run.lies_between(source.square, square)
       or passed(source, square, barriers) == passed(source, square, barriers.without(index))
   } by {
@@ -64,24 +70,88 @@ pub fn rate_stopped(square: Square, sources: [Source], barriers: [Barrier], inde
   run = barriers[index].run
   var others = copy barriers
   others.remove(index)
-  sources.sum(source => if run.lies_between(source.square, square) {
-    source.rate_through(others, square) - source.rate_through(barriers, square)
+  (with_it, without_it) = (Layers.of(barriers), Layers.of(others))
+  squares.sum(square => sources.sum(source => if run.lies_between(source.square, square) {
+    source.rate_through(without_it, square) - source.rate_through(with_it, square)
   } else {
     0
-  })
+  }))
 }
 
-fn Source.rate_through(self, barriers: [Barrier], square: Square) -> Rate {
-  claim result == passed(self, square, barriers)
+fn Source.rate_through(self, layers: Layers, square: Square) -> Rate {
+  claim result == passed(self, square, layers.barriers)
 
-  var rate = @bare_rate(square)
-  for barrier in barriers {
-    if barrier.run.lies_between(@square, square) {
-      rate = (rate * barrier.passes_percent).ceil_div(100)
+  members = layers.facing(@square, square)
+  var rate = @bare_rate(square), next_layer = 0
+  for i, member in members {
+    invariant 0 <= next_layer <= layer_count
+    invariant rate == passed_by(next_layer, self, square, layers.barriers)
+    invariant every done in members[..i] {
+      done.layer < next_layer or not done.barrier.run.lies_between(@square, square)
+    }
+
+    if member.layer >= next_layer and member.barrier.run.lies_between(@square, square) {
+      proof skip_empty_layers(next_layer, member.layer, self, square, layers.barriers)
+      prove layer_percent(member.layer, @square, square, layers.barriers)
+        == member.barrier.passes_percent
+      rate = (rate * member.barrier.passes_percent).ceil_div(100)
+      next_layer = member.layer + 1
     }
   }
 
+  proof skip_empty_layers(next_layer, layer_count, self, square, layers.barriers)
   rate
+}
+
+// The shields that run down one column are a layer, and so are those that run across one row. The
+// columns are numbered first, and then the rows.
+const layer_count = 2 * max_side
+
+data Member { layer: Size, barrier: Barrier }
+
+// A shield of one square faces the line from the source to the person, so the layers are listed
+// once for a line that goes mostly across, and once for one that goes mostly down.
+type Layers { barriers: [Barrier], across: List<Member>, down: List<Member> }
+  claim are_by_layer(@across, @barriers, true) and are_by_layer(@down, @barriers, false)
+
+fn Layers.of(barriers: [Barrier]) -> Layers {
+  claim result.barriers == barriers
+
+  Layers { barriers, across: by_layer(barriers, true), down: by_layer(barriers, false) }
+}
+
+fn Layers.facing(self, source: Square, target: Square) -> [Member] {
+  if (target.x - source.x).abs() >= (target.y - source.y).abs() { @across } else { @down }
+}
+
+// In each layer, the shield that passes least comes first.
+fn by_layer(barriers: [Barrier], is_line_across: Bool) -> List<Member> {
+  claim are_by_layer(result, barriers, is_line_across)
+
+  members = barriers.map(barrier => {
+    run = barrier.run
+    is_in_column = if run.first == run.last { is_line_across } else { not run.is_across() }
+    Member { layer: if is_in_column { run.first.x } else { max_side + run.first.y }, barrier }
+  })
+
+  members.sorted_by(member => (member.layer, member.barrier.passes_percent))
+}
+
+spec fn are_by_layer(members: [Member], barriers: [Barrier], is_line_across: Bool) -> Bool {
+  every member in members {
+    barriers.has(member.barrier)
+      and member.layer == stated_layer(member.barrier.run, is_line_across)
+  }
+    and every barrier in barriers {
+      any member in members { member.barrier == barrier }
+    }
+    and every i, later in members {
+      every earlier in members[..i] {
+        earlier.layer < later.layer
+          or (earlier.layer == later.layer
+            and earlier.barrier.passes_percent <= later.barrier.passes_percent)
+      }
+    }
 }
 
 // The rate falls with the square of the distance. On the source itself, it's taken one square away.
@@ -93,7 +163,7 @@ fn Source.bare_rate(self, square: Square) -> Rate {
   at_one_square.ceil_div(max(dx * dx + dy * dy, 1))
 }
 
-// The rule for the rate: the sources add up, and each shield that's between passes its fraction.
+// The rule for the rate: the sources add up, and each layer passes its fraction.
 pub spec fn stated_rate(square: Square, sources: [Source], barriers: [Barrier]) -> Int {
   sources.sum(source => passed(source, square, barriers))
 }
@@ -101,13 +171,48 @@ pub spec fn stated_rate(square: Square, sources: [Source], barriers: [Barrier]) 
 spec fn passed(source: Source, square: Square, barriers: [Barrier]) -> Int {
   claim result >= 0
 
-  last = barriers.last() else return inverse_square(source, square)
-  arriving = passed(source, square, barriers[..barriers.size - 1])
-  if last.run.lies_between(source.square, square) {
-    (arriving * last.passes_percent + 99) / 100
-  } else {
-    arriving
+  passed_by(layer_count, source, square, barriers)
+}
+
+// What's left after the first `layers`.
+spec fn passed_by(layers: Int, source: Source, square: Square, barriers: [Barrier]) -> Int {
+  claim result >= 0
+
+  if layers <= 0 { return inverse_square(source, square) }
+  arriving = passed_by(layers - 1, source, square, barriers)
+  (arriving * layer_percent(layers - 1, source.square, square, barriers) + 99) / 100
+}
+
+// Of a layer's shields that are between, only the one that passes least counts.
+spec fn layer_percent(layer: Int, source: Square, target: Square, barriers: [Barrier]) -> Int {
+  claim 0 <= result <= 100
+  claim every barrier in barriers {
+    if is_between_in(layer, barrier.run, source, target) { result <= barrier.passes_percent }
   }
+
+  claim result == 100 or any barrier in barriers {
+    is_between_in(layer, barrier.run, source, target) and result == barrier.passes_percent
+  }
+
+  last = barriers.last() else return 100
+  least = layer_percent(layer, source, target, barriers[..barriers.size - 1])
+  if is_between_in(layer, last.run, source, target) {
+    min(least, last.passes_percent)
+  } else {
+    least
+  }
+}
+
+spec fn is_between_in(layer: Int, run: Run, source: Square, target: Square) -> Bool {
+  is_line_across = (target.x - source.x).abs() >= (target.y - source.y).abs()
+  run.lies_between(source, target) and layer == stated_layer(run, is_line_across)
+}
+
+spec fn stated_layer(run: Run, is_line_across: Bool) -> Int {
+  (column, row) = (run.first.x, max_side + run.first.y)
+  if run.first.y < run.last.y { return column }
+  if run.first.x < run.last.x { return row }
+  if is_line_across { column } else { row }
 }
 
 // The strength in nSv/h, over the square of the distance in meters, rounded up. A square is 0.5 m.
@@ -131,6 +236,15 @@ pub proof fn falls_with_distance(source: Source, near: Square, far: Square) {
   claim if squared_distance(source.square, near) <= squared_distance(source.square, far) {
     stated_rate(near, [source], []) >= stated_rate(far, [source], []) > 0
   }
+
+  unshielded_rate(source, near)
+  unshielded_rate(source, far)
+}
+
+proof fn unshielded_rate(source: Source, square: Square) {
+  claim stated_rate(square, [source], []) == inverse_square(source, square)
+
+  skip_empty_layers(0, layer_count, source, square, [])
 }
 
 // No shield raises the rate, and one that isn't between the square and a source doesn't change it.
@@ -164,8 +278,37 @@ proof fn passes_no_more(source: Source, square: Square, barriers: [Barrier], ind
   claim barriers[index].run.lies_between(source.square, square)
     or passed(source, square, barriers) == passed(source, square, barriers.without(index))
 
-  earlier = barriers[..barriers.size - 1]
-  if index < earlier.size { passes_no_more(source, square, earlier, index) }
+  others = barriers.without(index)
+  shields_no_worse(layer_count, source, square, barriers, others)
+  if not barriers[index].run.lies_between(source.square, square) {
+    shields_no_worse(layer_count, source, square, others, barriers)
+  }
+}
+
+// If no layer of `a` passes more than it does in `b`, rounding can't make the rate higher.
+proof fn shields_no_worse(layers: Int, source: Source, square: Square, a: [Barrier], b: [Barrier]) {
+  require every layer: Int {
+    layer_percent(layer, source.square, square, a) <= layer_percent(layer, source.square, square, b)
+  }
+
+  claim passed_by(layers, source, square, a) <= passed_by(layers, source, square, b)
+
+  if layers > 0 { shields_no_worse(layers - 1, source, square, a, b) }
+}
+
+proof fn skip_empty_layers(
+  from: Int,
+  to: Int,
+  source: Source,
+  square: Square,
+  barriers: [Barrier],
+) {
+  require 0 <= from <= to
+  require every layer in from..to { layer_percent(layer, source.square, square, barriers) == 100 }
+
+  claim passed_by(to, source, square, barriers) == passed_by(from, source, square, barriers)
+
+  if from < to { skip_empty_layers(from, to - 1, source, square, barriers) }
 }
 
 // Cutting a shield into pieces of two or more squares changes the rate on no square outside it,
@@ -182,10 +325,19 @@ pub proof fn cutting_changes_no_rate(
   require index < barriers.size, is_cut_into(barriers[index], head, tail)
   require is_permutation(cut, barriers.without(index) + [head, tail])
   require not barriers[index].run.has(square)
+
   // A plan never has a shield on a pipe.
   require every source in sources { not barriers[index].run.has(source.square) }
 
   claim stated_rate(square, sources, cut) == stated_rate(square, sources, barriers)
+
+  prove every source in sources {
+    passed(source, square, cut) == passed(source, square, barriers)
+  } by {
+    crosses_a_piece(barriers[index].run, head.run, tail.run, source.square, square)
+    shields_no_worse(layer_count, source, square, cut, barriers)
+    shields_no_worse(layer_count, source, square, barriers, cut)
+  }
 }
 
 spec fn is_cut_into(whole: Barrier, head: Barrier, tail: Barrier) -> Bool {

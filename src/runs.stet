@@ -108,6 +108,48 @@ pub fn Run.lies_between(self, source: Square, target: Square) -> Bool {
   enters < leaves
 }
 
+// No line slips through a joint.
+pub proof fn crosses_a_piece(run: Run, head: Run, tail: Run, source: Square, target: Square) {
+  require run.is_cut_into(head, tail), not run.has(source), not run.has(target)
+
+  claim run.lies_between(source, target)
+    == (head.lies_between(source, target) or tail.lies_between(source, target))
+
+  prove every part: Int, whole: Int {
+    if head.has_point(source, target, part, whole) or tail.has_point(source, target, part, whole) {
+      run.has_point(source, target, part, whole)
+    }
+  }
+
+  // A point may be on the joint itself, but then one that's a little further on is in a piece.
+  prove every part: Int, whole: Int {
+    if run.has_point(source, target, part, whole) {
+      head.has_point(source, target, 1000 * part + 1, 1000 * whole)
+        or tail.has_point(source, target, 1000 * part + 1, 1000 * whole)
+    }
+  } by {
+    further_on(source.x, target.x, run.first.x, head.last.x, run.last.x, part, whole)
+    further_on(source.y, target.y, run.first.y, head.last.y, run.last.y, part, whole)
+  }
+}
+
+proof fn further_on(
+  from: Coordinate,
+  to: Coordinate,
+  low: Int,
+  cut: Int,
+  high: Int,
+  part: Int,
+  whole: Int,
+) {
+  spec (next, scale) = (1000 * part + 1, 1000 * whole)
+  claim if whole > 0 and is_within(from, to, low, high, part, whole) {
+    is_within(from, to, low, high, next, scale)
+      and (is_within(from, to, low, cut, next, scale)
+        or is_within(from, to, cut + 1, high, next, scale))
+  }
+}
+
 // Whether the point that's `part / whole` of the way from `source` to `target` is strictly inside.
 spec fn Run.has_point(self, source: Square, target: Square, part: Int, whole: Int) -> Bool {
   0 < part < whole
