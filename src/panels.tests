@@ -2,7 +2,9 @@ import ./corridor { corridor, shield_at }
 import ./driver { Driver }
 import ./example
 import ./grid { Room }
-import ./layered { by_the_pipe, near, shield, two_layers, two_pipes, worker }
+import ./layered {
+  by_the_pipe, by_the_valve, lower, near, shield, two_layers, two_pipes, upper, worker,
+}
 import ./plan { Minutes, Name, Plan, Stop, Worker }
 import ./radiation { Percent, Pipe, Strength }
 import ./shapes { at, line }
@@ -97,6 +99,34 @@ test "a shield that pays stays recommended when others are dropped" {
   screen = driver.words_after("gx")
   expect screen.contains("│Whole crew 228.8│") and screen.contains("no shields 600.9│")
   expect screen.contains(" recommended│") and not screen.contains("S2 saves")
+}
+
+const warning = "Delete one at a time: all at once is worse."
+
+test "two shields that cover for each other come with a warning, until one is deleted" {
+  var driver = Driver.new(by_the_valve([upper(), lower()]))
+  both = driver.words_after("")
+  for row in [
+    "S1 saves 0.0 costs 58.8 not worth it",
+    "S2 saves 0.0 costs 39.6 not worth it",
+    "Whole crew 142.5",
+    "Whole crew with no shields 438.9",
+  ] {
+    expect both.contains("│{row}│")
+  }
+
+  expect both.contains(warning)
+
+  one = driver.words_after("gx")
+  expect one.contains("│Whole crew 83.7│") and one.contains(" recommended│")
+  expect not one.contains(warning)
+  expect driver.press("u").contains(warning)
+}
+
+test "there's no warning if deleting both lowers the dose" {
+  var driver = Driver.new(by_the_valve([upper(), lower()], 10))
+  screen = driver.press("")
+  expect screen.count("not worth it") == 2 and not screen.contains(warning)
 }
 
 test "only a recommended shield is green" {
