@@ -1,7 +1,9 @@
 import random
-import ./layered { by_the_pipe, shield, two_pipes, worker }
+import ./driver { Driver }
+import ./layered { by_the_pipe, by_the_valve, lower, shield, two_pipes, upper, worker }
 import ./plan { Plan, Shield, Worker }
 import ./radiation { Pipe, Strength }
+import ./runs { Run }
 import ./shapes { at, line }
 import ./survey { Survey }
 
@@ -88,6 +90,61 @@ test "the advice agrees with a slow model" (seed: u64) {
   var rng = random.new(seed)
   plan = random_layers(edit rng)
   expect outcomes(plan) == model_outcomes(plan)
+}
+
+// Layers that pass so little, and are so often cut at the line to Ana, that they cover for each
+// other. One at x = 11 is in her way.
+fn spare_layers(edit rng: random.Rng) -> Plan {
+  var columns: List<Int> = [11, 12, 13, 14, 15, 16, 17, 18]
+  rng.shuffle(edit columns)
+  var shields = List<Shield>()
+  for x in columns[..1 + rng.below(4)] {
+    joint = 3 + rng.below(3)
+    runs: List<Run> = if rng.below(2) == 0 {
+      [line(x, 2, x, 7)]
+    } else {
+      [line(x, 2, x, joint), line(x, joint + 1, x, 7)]
+    }
+
+    percent = [0, 5, 10, 60][rng.below(4)]
+    for run in runs {
+      shields.push(shield(run, percent, rng.below(6), rng.below(3)))
+    }
+  }
+
+  by_the_valve(shields, rng.below(600))
+}
+
+// Reads the screen, and then really deletes the shields.
+fn expect_warning_just_if_worse(plan: Plan) {
+  var driver = Driver.new(plan)
+  drawn = copy driver.app.survey
+
+  // It has to show wherever the list is scrolled to.
+  screens = plan.shields.map(_ => driver.press("g"))
+  for i, verdict in drawn.verdicts {
+    if verdict.outcome is not :not_worth_it { continue }
+    _ = driver.go_to(plan.shields[i].run.first)
+    _ = driver.press("x")
+  }
+
+  is_worse = driver.app.survey.tally.total > drawn.tally.total
+  for screen in screens {
+    expect screen.contains("│Delete one at a time: all at once is worse.") == is_worse
+  }
+}
+
+test "there's a warning exactly when deleting all that's not worth it raises the dose" (seed: u64) {
+  var rng = random.new(seed)
+  for _ in 0..10 { expect_warning_just_if_worse(spare_layers(edit rng)) }
+}
+
+test "a tie gets no warning" {
+  var tie = by_the_valve([upper(), lower()], 61)
+  tie.pipes[0].strength = 259
+  expect outcomes(tie) == [:not_worth_it, :not_worth_it]
+  expect crew_dose(tie, tie.shields) == crew_dose(tie, [])
+  expect_warning_just_if_worse(tie)
 }
 
 // Random plans seldom reach the next three cases.
