@@ -1,10 +1,9 @@
 # Notes
 
 ## Open questions
-1. **Should the advice look for the best set of shields?** Two layers that each stop everything both read "not worth it", since each is spare beside the other. Deleting both takes the crew from 15.0 to 432.9 µSv, though either alone is recommended. A search could be slow with many shields.
-2. **Should people be able to walk through a shield?** One that seals a worker off from the door reads "in Ana's way", but still lowers the totals. The fitter walks through a shield from wall to wall with no warning, and it can be recommended. The other choice is to refuse such a plan.
-3. **Should a plan that can't be saved go to a second file?** It's printed at the end, so it's lost if the terminal is closed instead. The program may now write only the file that it's given.
-4. **Should two people be able to have one name?** They can, even "Fitter", and after a deletion the suggested name may be one that's taken. "In Worker 2's way" then doesn't say which.
+1. **Should people be able to walk through a shield?** One that seals a worker off from the door reads "in Ana's way", but still lowers the totals. The fitter walks through a shield from wall to wall with no warning, and it can be recommended. The other choice is to refuse such a plan.
+2. **Should a plan that can't be saved go to a second file?** It's printed at the end, so it's lost if the terminal is closed instead. The program may now write only the file that it's given.
+3. **Should two people be able to have one name?** They can, even "Fitter", and after a deletion the suggested name may be one that's taken. "In Worker 2's way" then doesn't say which.
 
 ## Rules that must always hold
 1. A shield helps me only where it lies between the source and me. Of a layer's shields that do, just the one that passes least counts, at the fraction that I stated.
@@ -16,6 +15,7 @@
 7. I don't lose a plan: a change that's refused changes nothing, and a file that can't be read is left alone.
 8. At 80 by 24 or more, a listed shield's saving and cost are never cut short, and its advice is shown with them.
 9. Cutting a shield into pieces of two or more squares, each with its percentage, changes the rate on no square outside it.
+10. If I see no warning and delete every shield that's "not worth it", the crew's dose doesn't rise.
 
 ## Other rules
 - A square holds one wall, pipe, shield or door, though walls may cross. Each is a straight run, across or down.
@@ -29,6 +29,7 @@
 - Stops on the same square are one place, and move together for everyone. Editing or deleting one changes only one worker's route.
 - Esc also goes back to the person and the step that were selected before the change.
 - A shield takes a second row of its list only if it doesn't fit on one. The list then grows, rather than show fewer shields, and the room scrolls if it no longer fits. A name in "in Ana's way" is shortened to 10 columns.
+- The warning against deleting all at once is the last row of the list of shields. It's whole at 80 by 24, never scrolls away, and makes the list a row taller.
 - On a terminal with fewer than 256 colors, each band of the shading has a texture too.
 - A missing file opens as an empty room, and is created at the first change. Undo doesn't last from one run to the next.
 - A finished change is saved before the next key is handled.

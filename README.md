@@ -39,7 +39,9 @@ A shield that stands on a worker's route reads "in Ana's way". Add turns to take
 
 A shield that's dropped in step 2 or 3 reads "no net gain". The figures for saves and costs, the doses and the shading are always those of the plan as drawn.
 
-This doesn't look for the best set of shields, so it may turn down one that would pay alone. To see whether one does, delete the others.
+Shields that cover for each other can all read "not worth it". If deleting every shield that reads so, and no other, would raise the crew's dose, the list says "Delete one at a time: all at once is worse." A tie gets no warning.
+
+The advice doesn't look for the best set of shields, so it may turn down one that would pay alone. To see whether one does, delete the others.
 
 ## What's proved
 These hold for every plan that the program accepts. They're about the figures that it works out, and stop short of printing them.
@@ -63,6 +65,7 @@ These hold for every plan that the program accepts. They're about the figures th
 - A shield's cost is the dose of the fitter's steps for it. Its saving less that cost is exactly how much the crew's dose rises if it's deleted.
 - A shield is in the way exactly when a worker's route crosses it, and the first such worker is the one that's named. Any other reads "recommended" or "no net gain" exactly when it saves more than it costs.
 - If anything is recommended and every other shield is deleted, the crew's dose is lower than with all of them deleted, and each shield that's left is still recommended.
+- The warning is called for exactly when deleting every shield that's "not worth it", and no other, raises the crew's dose. That it's then shown is only tested.
 - If every shield saves more than it costs and is in nobody's way, and the crew's dose is lower than with no shields, they're all recommended. Otherwise, just which ones are dropped is only tested, against a slow model.
 
 **Keeping the plan**
@@ -77,7 +80,7 @@ The screen is only tested: that its lists show these figures and add up, that a 
 
 Saving is only tested: that each change is saved before the next key, that a plan reads back as it was written, that a failed save or a power cut leaves the old plan or the new, and that a file is left alone if it can't be read or something else has changed it.
 
-A change in a room like the example shows at once. In a room of 50 by 50 m with 250 m of pipe, 30 shields and 240 stops, each takes 5 to 7 seconds, and up to 4 more for each round of settling the advice. There's usually one round. While you draw or move something, squares that the cursor passes in the meantime are skipped. Closing the terminal during such a wait can lose the change that's being worked out, but no earlier one.
+A change in a room like the example shows at once. In a room of 50 by 50 m with 250 m of pipe, 30 shields and 240 stops, each takes 5 to 7 seconds, and up to 4 more for each round of settling the advice. There's usually one round. Checking for the warning adds about a second if any shield is not worth it. While you draw or move something, squares that the cursor passes in the meantime are skipped. Closing the terminal during such a wait can lose the change that's being worked out, but no earlier one.
 
 ## The code
 | In src/ | What it has |

@@ -8,6 +8,7 @@ import ./room_view { first_visible }
 import ./wording { dose_text }
 
 const time_end_column = 19
+const all_at_once_warning = "Delete one at a time: all at once is worse."
 
 // If there isn't room for both sides, the left is cut short.
 data Line { left: Text, right: Text = "", style: Style = Style {} }
@@ -45,7 +46,9 @@ pub fn shields(app: App, width: Int, max_entries: Size) {
   verdicts = app.survey.verdicts
   entries = List.filled_by(verdicts.size, i => verdict_entry(app.plan(), i, verdicts[i], width - 2))
   total = Line { left: "Whole crew with no shields", right: dose_text(app.survey.unshielded_total) }
-  listing("Shields, µSv", height_for(entries, max_entries), entries, app.shield_at_cursor(), total)
+  warnings: List<Text> = if app.survey.deleting_all_is_worse { [all_at_once_warning] } else { [] }
+  height = height_for(entries, max_entries, warnings.size)
+  listing("Shields, µSv", height, entries, app.shield_at_cursor(), total, warnings)
 }
 
 // Uses the first layout in which nothing is cut short.
@@ -77,14 +80,23 @@ fn advice_line(plan: Plan, outcome: Outcome) -> Line {
 
 // Leaves room for the tallest entries, so that the height doesn't change as the list scrolls. The
 // border and the total take three rows.
-fn height_for(entries: [Entry], max_entries: Size) -> ui.Length {
-  :fixed(entries.map(entry => entry.size).sorted().last_items(max_entries).sum() + 3)
+fn height_for(entries: [Entry], max_entries: Size, warning_rows: Size = 0) -> ui.Length {
+  :fixed(entries.map(entry => entry.size).sorted().last_items(max_entries).sum() + warning_rows + 3)
 }
 
 // The total says so when some entries are scrolled out of sight, since it still includes them.
-fn listing(title: Str, height: ui.Length, entries: [Entry], selected: Size?, total: Line) {
+// Warnings go below it, and never scroll.
+fn listing(
+  title: Str,
+  height: ui.Length,
+  entries: [Entry],
+  selected: Size?,
+  total: Line,
+  warnings: [Text] = [],
+) {
   ui.panel(title, height: height, () => ui.canvas((edit frame) => {
-    (first, shown) = visible_entries(entries, selected else 0, max(frame.rows - 1, 0))
+    (first, shown) =
+      visible_entries(entries, selected else 0, max(frame.rows - 1 - warnings.size, 0))
     var row = 0
     for i in first..first + shown {
       for line in entries[i] {
@@ -95,6 +107,14 @@ fn listing(title: Str, height: ui.Length, entries: [Entry], selected: Size?, tot
 
     more = if shown < entries.size { " ({entries.size - shown} more)" } else { "" }
     put_line(edit frame, row, Line { ..total, left: total.left + more }, Style { bold: true })
+    for i, warning in warnings {
+      put_line(
+        edit frame,
+        row + 1 + i,
+        Line { left: warning },
+        Style { color: :yellow, bold: true },
+      )
+    }
   }))
 }
 

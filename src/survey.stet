@@ -15,6 +15,8 @@ pub type Survey {
   pub readonly verdicts: List<Verdict>,
   // The crew's dose if there were no shields at all.
   pub readonly unshielded_total: Dose,
+  // Whether deleting every shield that's not worth it, all at once, would raise the crew's dose.
+  pub readonly deleting_all_is_worse: Bool = false,
 }
   claim @floor.is_of(@plan) and stand_clear(@plan.shields, @plan)
   claim @job.is_of(@plan)
@@ -46,7 +48,17 @@ pub fn Survey.of(plan: Plan) -> Survey {
 
   var survey = judged_singly(plan)
   survey.verdicts = survey.settled_verdicts()
+  survey.deleting_all_is_worse = survey.total_after_deleting() > survey.tally.total
   survey
+}
+
+// The crew's dose once every shield that's not worth it is deleted. Each of those was judged with
+// the others in place, and they may cover for each other.
+fn Survey.total_after_deleting(self) -> Dose {
+  rest = @plan.with_only(left_after_deleting(@verdicts))
+  if rest == @plan { return @tally.total }
+  job = Job.of(rest, Floor.of(rest)) catch _ { panic("deleting a shield cuts nothing off") }
+  Tally.of(job).total
 }
 
 // A shield may pay only because of another that won't be installed. So this drops shields until
@@ -132,6 +144,25 @@ fn recommended(verdicts: [Verdict]) -> List<Size> {
 
   shields: List<Size> = List.filled_by(verdicts.size, i => i)
   shields.filter(i => verdicts[i].outcome is :recommended)
+}
+
+// The positions of all the shields but those that are not worth it, in order.
+fn left_after_deleting(verdicts: [Verdict]) -> List<Size> {
+  claim every i, verdict in verdicts { result.has(i) == (verdict.outcome is not :not_worth_it) }
+  claim every i in 1..result.size { result[i - 1] < result[i] }
+
+  shields: List<Size> = List.filled_by(verdicts.size, i => i)
+  shields.filter(i => verdicts[i].outcome is not :not_worth_it)
+}
+
+// There's a warning exactly when deleting every shield that's not worth it, and no other, raises
+// the crew's dose.
+pub proof fn warning_is_exact(plan: Plan) {
+  claim if Survey.of(plan) returns drawn
+      and plan.with_only(left_after_deleting(drawn.verdicts)) returns rest
+      and Survey.of(rest) returns followed {
+    drawn.deleting_all_is_worse == (followed.tally.total > drawn.tally.total)
+  }
 }
 
 // If anything is recommended and every other shield is deleted, the crew's dose is lower than with
