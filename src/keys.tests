@@ -1,7 +1,7 @@
 import ./corridor { corridor, shield_at }
 import ./driver { Driver }
 import ./example
-import ./plan { Plan, Shield }
+import ./plan { Name, Plan, Shield, Worker }
 import ./radiation
 import ./shapes { at, line }
 import ./survey
@@ -129,6 +129,28 @@ test "a worker is renamed and deleted, and undo brings them back" {
   expect driver.press("NAnita\r").contains("Anita's steps")
   expect not driver.press("X").contains("Anita")
   expect driver.words_after("u").contains("Anita 150.8")
+}
+
+fn crew_named(names: [Name]) -> Plan {
+  Plan { ..Plan.empty(), workers: names.map(name => Worker { name }) }
+}
+
+test "the suggested name is the next that's free" {
+  var driver = Driver.new(crew_named(["Ana", "Worker 3"]))
+  expect driver.press("n").contains("Worker's name [Worker 4]:")
+  _ = driver.press("\r")
+  expect driver.app.settled.plan == crew_named(["Ana", "Worker 3", "Worker 4"])
+}
+
+test "a name that's taken is asked for again, and a worker may keep their own" {
+  plan = crew_named(["Ana", "Worker 3"])
+  var driver = Driver.new(plan)
+  screen = driver.press("N{each("Worker 3", " Fitter ", "Whole crew")}\r")
+  expect screen.contains("That name is taken.") and screen.contains("Worker's name [Ana]:")
+  expect driver.app.plan() == plan
+
+  expect not driver.press("Ana\r").contains("taken")
+  expect driver.app.mode is :browsing and driver.app.plan() == plan
 }
 
 test "turns take a route around a shield that's in its way" {

@@ -5,7 +5,7 @@ import system { FakeDisk, FakeEnv, FakeLog, FakeStdin, FakeStdout }
 import tasks
 import unix { FakeTerminal }
 import extra/tui
-import ./plan { Plan }
+import ./plan { Plan, Worker }
 
 with Env = FakeEnv { vars: Map(), arguments: ["plan.json"] },
   Fs, Disk, FileInfo, FileControl = FakeDisk.new(),
@@ -62,6 +62,14 @@ test "a plan is saved, and the next run carries on with it" {
   expect main() == 0
   Stdin.after(1s, "nDi\rq")
   expect main() == 0 and saved_names() == ["Ana", "Ben", "Cy", "Di"]
+}
+
+test "a file with two workers of one name opens, and can be changed" {
+  run_as_written()
+  workers = List.filled(2, Worker { name: "Ana" })
+  write_plan(plan_file.encode(Plan { ..Plan.empty(), workers }))
+  Stdin.after(1s, "\x1b[Cs\r\r\r\rq")
+  expect main() == 0 and saved_names() == ["Ana", "Ana"] and saved_plan().shields.size == 1
 }
 
 test "after SIGTERM, what was settled is saved, and what was half done isn't" {
