@@ -153,6 +153,50 @@ test "a name that's taken is asked for again, and a worker may keep their own" {
   expect driver.app.mode is :browsing and driver.app.plan() == plan
 }
 
+const tempting_names: List<Name> = [
+  "Ana", "ana", "Worker 1", "Worker 2", "Worker 3", "Worker 4", "Fitter", "Whole crew",
+]
+
+type NameChoice = Int where 0 <= it < 8
+type CrewChange = add_suggested | add(NameChoice) | rename(NameChoice) | remove | next | undo | redo
+
+test "whatever is done to the crew, no two rows of its list have one name" (
+  changes: List<CrewChange>,
+) {
+  var driver = Driver.new(crew_named(["Ana", "Worker 3", "Worker 4"]))
+  for change in changes.first_items(20) {
+    _ = driver.press(match change {
+      :add_suggested => "n"
+      :add(i) => "n{tempting_names[i]}\r"
+      :rename(i) => if driver.app.is_fitter(driver.app.person) {
+        ""
+      } else {
+        "N {tempting_names[i]} \r"
+      }
+      :remove => "X"
+      :next => "\t"
+      :undo => "u"
+      :redo => "U"
+    })
+
+    // This takes the name in brackets.
+    if driver.app.mode is :asking(_) { _ = driver.press("\r") }
+    rows = List.filled_by(driver.app.person_count(), i => driver.app.name_of(i)) + ["Whole crew"]
+    expect driver.app.mode is :browsing and Set.of(rows).size == rows.size
+  }
+}
+
+test "only a name that's someone else's is refused, even in a crew that has clashes already" {
+  names: List<Name> = ["Ana", "Ana", "Fitter", "Worker 2"]
+  (person, name) = (each(0..4), tempting_names[each(0..8)])
+  var driver = Driver.new(crew_named(names)), expected = crew_named(names)
+  screen = driver.press("\t".repeat(person) + "N{name}\r")
+  is_taken = name != names[person] and (names.has(name) or name == "Whole crew")
+  if not is_taken { expected.workers[person].name = name }
+  expect screen.contains("That name is taken.") == is_taken
+  expect (driver.app.mode is :browsing) == not is_taken and driver.app.plan() == expected
+}
+
 test "turns take a route around a shield that's in its way" {
   var driver = Driver.new(Plan.empty())
   expect driver.press("nAna\r→→→→w\r←←s\r\r\r\r").contains("in Ana's way")
