@@ -3,7 +3,6 @@
 ## Open questions
 1. **Should people be able to walk through a shield?** One that seals a worker off from the door reads "in Ana's way", but still lowers the totals. The fitter walks through a shield from wall to wall with no warning, and it can be recommended. The other choice is to refuse such a plan.
 2. **Should a plan that can't be saved go to a second file?** It's printed at the end, so it's lost if the terminal is closed instead. The program may now write only the file that it's given.
-3. **Should two people be able to have one name?** They can, even "Fitter", and after a deletion the suggested name may be one that's taken. "In Worker 2's way" then doesn't say which.
 
 ## Rules that must always hold
 1. A shield helps me only where it lies between the source and me. Of a layer's shields that do, just the one that passes least counts, at the fraction that I stated.
@@ -27,6 +26,8 @@
 - Walks go around walls and pipes, never diagonally. Shields don't turn them aside, so that a shield can't change a dose without lying between. One that's in a worker's way still counts in the totals. The fitter may walk through one.
 - Shields go up in the order that they were drawn, and come down in reverse, with a trip from the door for each. The fitter's minutes are spread along the shield's squares, and only earlier shields protect them.
 - Stops on the same square are one place, and move together for everyone. Editing or deleting one changes only one worker's route.
+- A typed name is trimmed, and refused if it's exactly another worker's, "Fitter" or "Whole crew", so "ana" and "Ana" differ. A worker may keep their own name. A saved plan with such names still opens, and can be changed.
+- A new worker's suggested name is the first free "Worker N", counting up from their place in the crew.
 - Esc also goes back to the person and the step that were selected before the change.
 - A shield takes a second row of its list only if it doesn't fit on one. The list then grows, rather than show fewer shields, and the room scrolls if it no longer fits. A name in "in Ana's way" is shortened to 10 columns.
 - The warning against deleting all at once is the last row of the list of shields. It's whole at 80 by 24, never scrolls away, and makes the list a row taller.

@@ -8,7 +8,7 @@ import ./fields { Field }
 import ./floor { Fixture, LayoutProblem }
 import ./grid { Square }
 import ./job { Task }
-import ./plan { Plan, Purpose, Stop, Worker }
+import ./plan { Plan, Purpose, Stop, Worker, fitter_name }
 import ./shading { Shading }
 import ./survey { Survey }
 
@@ -65,7 +65,7 @@ pub fn App.person_count(self) -> Size { @plan().workers.size + 1 }
 pub fn App.is_fitter(self, person: Size) -> Bool { person == @plan().workers.size }
 
 pub fn App.name_of(self, person: Size) -> Text {
-  if @is_fitter(person) { "Fitter" } else { @plan().workers[person].name }
+  if @is_fitter(person) { fitter_name } else { @plan().workers[person].name }
 }
 
 pub fn App.sheet_of(self, person: Size) -> read Sheet { @survey.tally.sheets[person] }

@@ -68,7 +68,7 @@ pub fn App.answer(edit self) {
     @mode = :asking(Form { fields: form.fields })
     var plan = copy @plan()
     form.fields[0].set(edit plan, answer) catch e {
-      @notice = "That has to be {e.expected}."
+      @notice = e.message
       return
     }
 
@@ -201,7 +201,7 @@ pub fn App.delete(edit self) {
 pub fn App.add_worker(edit self) {
   var plan = copy @plan()
   worker = plan.workers.size
-  plan.workers.push(Worker { name: "Worker {worker + 1}" })
+  plan.workers.push(Worker { name: plan.suggested_name() })
   if not @propose(plan) { return }
   @select_person(worker)
   @ask([:worker_name(worker)])

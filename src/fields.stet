@@ -13,7 +13,7 @@ pub type Field =
   | room_width
   | room_height
 
-pub data BadAnswer { expected: Text }
+pub data BadAnswer { message: Text }
 
 pub fn Field.question(self, plan: Plan) -> Text {
   match self {
@@ -54,18 +54,26 @@ pub fn Field.set(self, edit plan: Plan, answer: Str) {
       :work(minutes) | :wait(minutes) => minutes = whole_number(answer, 0, max_minutes)
       :turn => panic("nobody is asked how long a turn takes")
     }
-    :worker_name(i) => plan.workers[i].name = Name.of(answer)
-      else fail BadAnswer { expected: "a name" }
+    :worker_name(i) => plan.workers[i].name = name_for(i, plan, answer)
     :room_width => plan.room.width = side(answer)
     :room_height => plan.room.height = side(answer)
   }
+}
+
+// A worker may keep their own name, even if a saved plan gave it to someone else too.
+fn name_for(worker: Size, plan: Plan, answer: Str) -> Name {
+  if answer != plan.workers[worker].name and plan.uses_name(answer) {
+    fail BadAnswer { message: "That name is taken." }
+  }
+
+  Name.of(answer) else fail BadAnswer { message: "That has to be a name." }
 }
 
 fn whole_number(answer: Str, low: Int, high: Int) -> Int {
   claim if succeeds { low <= result <= high }
 
   if answer.to_int() is some(number) and low <= number <= high { return number }
-  fail BadAnswer { expected: "a whole number from {low} to {high.with_commas()}" }
+  fail BadAnswer { message: "That has to be a whole number from {low} to {high.with_commas()}." }
 }
 
 type Meters = Decimal(1)
@@ -78,7 +86,9 @@ fn side(answer: Str) -> Side {
     return squares
   }
 
-  fail BadAnswer { expected: "a length from {meters(1)} to {meters(max_side)}, in half meters" }
+  fail BadAnswer {
+    message: "That has to be a length from {meters(1)} to {meters(max_side)}, in half meters.",
+  }
 }
 
 expect side("7") == 14 and side("0.5") == 1 and side("50.0") == 100

@@ -3,7 +3,7 @@ import extra/term_ui as ui
 import extra/tui { Color, Frame, Style }
 import ./advice { Outcome, Verdict }
 import ./app { App }
-import ./plan { Plan, shield_label }
+import ./plan { Plan, crew_name, shield_label }
 import ./room_view { first_visible }
 import ./wording { dose_text }
 
@@ -21,7 +21,7 @@ pub fn crew(app: App, max_entries: Size) {
     Line { left: app.name_of(person), right: dose_text(app.sheet_of(person).total) },
   ])
 
-  total = Line { left: "Whole crew", right: dose_text(app.survey.tally.total) }
+  total = Line { left: crew_name, right: dose_text(app.survey.tally.total) }
   listing("Crew, µSv", height_for(entries, max_entries), entries, app.person, total)
 }
 

@@ -61,6 +61,21 @@ pub fn Plan.with_only(self, shields: [Size]) -> Plan {
   Plan { ..self, shields: shields.map(i => @shields[i]) }
 }
 
+// The crew's list has a row for each of these, below the workers.
+pub const fitter_name = "Fitter"
+pub const crew_name = "Whole crew"
+
+// This isn't a rule of the plan itself, since a saved one may have a name twice.
+pub fn Plan.uses_name(self, name: Str) -> Bool {
+  name == fitter_name or name == crew_name or @workers.any(worker => worker.name == name)
+}
+
+pub fn Plan.suggested_name(self) -> Name {
+  var number = @workers.size + 1
+  while @uses_name("Worker {number}") { number += 1 }
+  "Worker {number}"
+}
+
 // Stops are numbered from 1 along their route, after a letter for their purpose.
 pub fn stop_label(stops: [Stop], index: Size) -> Text {
   "{stops[index].purpose.letter()}{index + 1}"
