@@ -96,3 +96,19 @@ test "only the selected worker is renamed or deleted" {
   deleted.workers.remove(i)
   expect plan_after(at(0, 11), "\t".repeat(i) + "X") == deleted
 }
+
+test "a whole number can be typed with its commas" {
+  expect plan_after(at(7, 0), "e1,200\r").pipes[0].strength == 1200
+  expect plan_after(at(7, 0), "e100,000\r").pipes[0].strength == 100_000
+  expect plan_after(at(15, 0), "e1,440\r").workers[0].stops[0].purpose == :work(1440)
+  expect plan_after(at(11, 0), "e\r1,440\r1,000\r").shields[0]
+    == shield(line(10, 0, 11, 0), 10, 1440, 1000)
+}
+
+test "any other comma is refused, and so is a number that's too large" {
+  var driver = Driver.new(three_of_each())
+  _ = driver.go_to(at(7, 0))
+  answer = each("1,2", "12,00", ",200", "0,200", "100,001", "1,200,", "1,,200", "01,200", ",")
+  expect driver.press("e{answer}\r").contains("That has to be a whole number from 1 to 100,000.")
+  expect driver.app.plan() == three_of_each()
+}
