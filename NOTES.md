@@ -20,6 +20,7 @@
 - A square holds one wall, pipe, shield or door, though walls may cross. Each is a straight run, across or down.
 - A change that would put something outside the room, or cut off a stop or a shield from the door, is refused with its reason. So is a file like that.
 - A room is up to 50 m a side, a strength is 1 to 100,000 µSv/h, and a time is 0 to 1,440 whole minutes. These keep the shading small and the arithmetic exact.
+- A whole number may be typed with commas, but then only just as it's printed: "1,200", and not "12,00", "0,200" or "+1,200".
 - A rate is rounded up to 1 nSv/h, and a step to 0.1 µSv. The advice compares those listed doses, and a tie isn't recommended.
 - Each source's rate is rounded up again after each layer: first the columns from left to right, and then the rows from top to bottom. So the order that shields were drawn in doesn't change it.
 - A shield passes the same fraction at any angle. A line that only touches its corner isn't shielded.

@@ -76,7 +76,7 @@ These hold for every plan that the program accepts. They're about the figures th
 ## What's only tested or checked
 Ranges, overlaps and stops that can't be reached are checked at each change and when a file is opened. That no possible plan is refused is tested on random plans, against a model. Random plans also compare the dose of every walk and stay, the fitter's too, with one that's worked out straight from the plan.
 
-The screen is only tested: that its lists show these figures and add up, that a shield's figures are whole, the shade and rate on each square, and that the shades differ on a terminal with few colors or none. So are the keys: that an edit reaches the thing at the cursor, that Esc puts the selection back, that a name that's taken is refused and never suggested, and that undo and redo step through the earlier plans.
+The screen is only tested: that its lists show these figures and add up, that a shield's figures are whole, the shade and rate on each square, and that the shades differ on a terminal with few colors or none. So are the keys: that an edit reaches the thing at the cursor, that Esc puts the selection back, that a name that's taken is refused and never suggested, that a number can be typed with its commas, and that undo and redo step through the earlier plans.
 
 Saving is only tested: that each change is saved before the next key, that a plan reads back as it was written, that a failed save or a power cut leaves the old plan or the new, and that a file is left alone if it can't be read or something else has changed it.
 

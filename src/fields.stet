@@ -69,10 +69,16 @@ fn name_for(worker: Size, plan: Plan, answer: Str) -> Name {
   Name.of(answer) else fail BadAnswer { message: "That has to be a name." }
 }
 
+// Commas are optional, but an answer that has one has to be just as the number is printed.
 fn whole_number(answer: Str, low: Int, high: Int) -> Int {
   claim if succeeds { low <= result <= high }
 
-  if answer.to_int() is some(number) and low <= number <= high { return number }
+  if answer.replace(",", "").to_int() is some(number)
+      and low <= number <= high
+      and (not answer.has(',') or answer == number.with_commas()) {
+    return number
+  }
+
   fail BadAnswer { message: "That has to be a whole number from {low} to {high.with_commas()}." }
 }
 
