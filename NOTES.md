@@ -1,8 +1,7 @@
 # Notes
 
 ## Open questions
-1. **Should people be able to walk through a shield?** One that seals a worker off from the door reads "in Ana's way", but still lowers the totals. The fitter walks through a shield from wall to wall with no warning, and it can be recommended. The other choice is to refuse such a plan.
-2. **Should a plan that can't be saved go to a second file?** It's printed at the end, so it's lost if the terminal is closed instead. The program may now write only the file that it's given.
+None.
 
 ## Rules that must always hold
 1. A shield helps me only where it lies between the source and me. Of a layer's shields that do, just the one that passes least counts, at the fraction that I stated.
@@ -24,7 +23,7 @@
 - A rate is rounded up to 1 nSv/h, and a step to 0.1 µSv. The advice compares those listed doses, and a tie isn't recommended.
 - Each source's rate is rounded up again after each layer: first the columns from left to right, and then the rows from top to bottom. So the order that shields were drawn in doesn't change it.
 - A shield passes the same fraction at any angle. A line that only touches its corner isn't shielded.
-- Walks go around walls and pipes, never diagonally. Shields don't turn them aside, so that a shield can't change a dose without lying between. One that's in a worker's way still counts in the totals. The fitter may walk through one.
+- Walks go around walls and pipes, never diagonally. Shields don't turn them aside, so that a shield can't change a dose without lying between. People walk through a shield, even one that seals them off. One that's in a worker's way says so, and still counts in the totals. The fitter gets no such warning.
 - Shields go up in the order that they were drawn, and come down in reverse, with a trip from the door for each. The fitter's minutes are spread along the shield's squares, and only earlier shields protect them.
 - Stops on the same square are one place, and move together for everyone. Editing or deleting one changes only one worker's route.
 - A typed name is trimmed, and refused if it's exactly another worker's, "Fitter" or "Whole crew", so "ana" and "Ana" differ. A worker may keep their own name. A saved plan with such names still opens, and can be changed.
@@ -35,4 +34,4 @@
 - On a terminal with fewer than 256 colors, each band of the shading has a texture too.
 - A missing file opens as an empty room, and is created at the first change. Undo doesn't last from one run to the next.
 - A finished change is saved before the next key is handled.
-- A save never replaces what something else has written to the file. If the plan can't be saved, the screen says so, and at the end it's printed and the exit code is 1.
+- A save never replaces what something else has written to the file. If the plan can't be saved, the screen says so, and at the end it's printed and the exit code is 1. No second file is written.
