@@ -1,6 +1,6 @@
 // The dose of each step of a job, and the totals.
 import ./job { Activity, Job }
-import ./radiation { Barrier, Source, nano_per_micro, rate_at, rates_stopped, stated_rate }
+import ./radiation { Barrier, Source, nano_per_micro, rates_at, rates_stopped, stated_rate }
 
 // In µSv. A step is rounded once, to what the screen shows, so the listed steps add up exactly.
 pub type Dose = Decimal(1)
@@ -15,7 +15,7 @@ fn Step.of(activity: Activity, sources: [Source], barriers: [Barrier]) -> Step {
   claim result.activity == activity and result.is_right(sources, barriers)
 
   standing = barriers[..activity.shields_up]
-  rates = activity.squares.sum(square => rate_at(square, sources, standing))
+  rates = rates_at(activity.squares, sources, standing).sum()
   Step { activity, rates, dose: dose_of(activity, rates) }
 }
 

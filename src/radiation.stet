@@ -40,11 +40,13 @@ pub proof fn each_square_radiates_once(pipes: [Pipe], source: Source) {
     == pipes.count(pipe => pipe.run.has(source.square) and pipe.strength == source.strength)
 }
 
-pub fn rate_at(square: Square, sources: [Source], barriers: [Barrier]) -> Rate {
-  claim result == stated_rate(square, sources, barriers)
+// This takes many squares, so that the shields are only sorted once for them all.
+pub fn rates_at(squares: [Square], sources: [Source], barriers: [Barrier]) -> List<Rate> {
+  claim result.size == squares.size
+  claim every i, square in squares { result[i] == stated_rate(square, sources, barriers) }
 
   layers = Layers.of(barriers)
-  sources.sum(source => source.rate_through(layers, square))
+  squares.map(square => sources.sum(source => source.rate_through(layers, square)))
 }
 
 // Returns how much higher the rates on these squares would be, in all, without one of the barriers.
@@ -60,6 +62,7 @@ pub fn rates_stopped(
     == squares.sum(square => stated_rate(square, sources, barriers.without(index)))
       - squares.sum(square => stated_rate(square, sources, barriers))
 
+  // The barrier changes nothing on a line that doesn't go through it.
   prove every square: Square, source: Source {
     barriers[index].run.lies_between(source.square, square)
       or passed(source, square, barriers) == passed(source, square, barriers.without(index))
@@ -68,14 +71,39 @@ pub fn rates_stopped(
   }
 
   run = barriers[index].run
+
+  // Most steps are nowhere near a given shield, and this saves sorting for them.
+  if not squares.any(square => sources.any(source => run.lies_between(source.square, square))) {
+    return 0
+  }
+
   var others = copy barriers
   others.remove(index)
   (with_it, without_it) = (Layers.of(barriers), Layers.of(others))
-  squares.sum(square => sources.sum(source => if run.lies_between(source.square, square) {
+  squares.sum(square => rate_stopped(square, sources, run, with_it, without_it))
+}
+
+fn rate_stopped(
+  square: Square,
+  sources: [Source],
+  run: Run,
+  with_it: Layers,
+  without_it: Layers,
+) -> Int {
+  proved require every source in sources {
+    run.lies_between(source.square, square)
+      or passed(source, square, with_it.barriers) == passed(source, square, without_it.barriers)
+  }
+
+  claim result
+    == stated_rate(square, sources, without_it.barriers)
+      - stated_rate(square, sources, with_it.barriers)
+
+  sources.sum(source => if run.lies_between(source.square, square) {
     source.rate_through(without_it, square) - source.rate_through(with_it, square)
   } else {
     0
-  }))
+  })
 }
 
 fn Source.rate_through(self, layers: Layers, square: Square) -> Rate {
@@ -128,13 +156,14 @@ fn Layers.facing(self, source: Square, target: Square) -> [Member] {
 fn by_layer(barriers: [Barrier], is_line_across: Bool) -> List<Member> {
   claim are_by_layer(result, barriers, is_line_across)
 
-  members = barriers.map(barrier => {
+  var members = barriers.map(barrier => {
     run = barrier.run
     is_in_column = if run.first == run.last { is_line_across } else { not run.is_across() }
     Member { layer: if is_in_column { run.first.x } else { max_side + run.first.y }, barrier }
   })
 
-  members.sorted_by(member => (member.layer, member.barrier.passes_percent))
+  members.sort_by_int(member => member.layer * 101 + member.barrier.passes_percent)
+  members
 }
 
 spec fn are_by_layer(members: [Member], barriers: [Barrier], is_line_across: Bool) -> Bool {
@@ -278,6 +307,7 @@ proof fn passes_no_more(source: Source, square: Square, barriers: [Barrier], ind
   claim barriers[index].run.lies_between(source.square, square)
     or passed(source, square, barriers) == passed(source, square, barriers.without(index))
 
+  // Without it, no layer passes less. If it isn't between, none passes more either.
   others = barriers.without(index)
   shields_no_worse(layer_count, source, square, barriers, others)
   if not barriers[index].run.lies_between(source.square, square) {

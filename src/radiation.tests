@@ -1,6 +1,10 @@
 import ./grid
 import ./shapes { at, line }
 
+pub fn rate_at(square: Square, sources: [Source], barriers: [Barrier]) -> Rate {
+  rates_at([square], sources, barriers)[0]
+}
+
 fn valve() -> List<Source> { sources_of([Pipe { run: line(4, 4, 4, 4), strength: 100 }]) }
 
 fn upright(x: grid.Coordinate, passes_percent: Percent) -> Barrier {

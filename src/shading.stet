@@ -1,6 +1,6 @@
 // The dose rate on every square, which is kept so that moving the cursor costs nothing.
 import ./grid { Room, Square }
-import ./radiation { Barrier, Rate, Source, rate_at, stated_rate }
+import ./radiation { Barrier, Rate, Source, rates_at, stated_rate }
 
 pub type Shading { room: Room, sources: List<Source>, barriers: List<Barrier>, rates: List<Rate> }
   claim @shows(@room, @sources, @barriers)
@@ -17,7 +17,8 @@ pub spec fn Shading.shows(self, room: Room, sources: [Source], barriers: [Barrie
 pub fn Shading.of(room: Room, sources: [Source], barriers: [Barrier]) -> Shading {
   claim result.shows(room, sources, barriers)
 
-  rates = List.filled_by(room.area(), i => rate_at(room.square_at(i), sources, barriers))
+  squares = List.filled_by(room.area(), i => room.square_at(i))
+  rates = rates_at(squares, sources, barriers)
   Shading { room, sources, barriers, rates }
 }
 
