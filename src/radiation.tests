@@ -42,3 +42,18 @@ test "a shield does nothing about a source on the worker's own side" {
 test "rounding never hides a weak source" {
   expect rate_at(at(99, 99), [Source { square: at(0, 0), strength: 1 }], []) == 1
 }
+
+test "a rate is rounded at each column from the left, and then at each row from the top" {
+  // With no shields, this gives 5 nSv/h. Half and then 70% leaves 3, and the other way leaves 2.
+  sources = [Source { square: at(0, 0), strength: 1 }]
+  (first, second) = each(
+    (line(5, 0, 5, 9), line(6, 0, 6, 9)),
+    (line(0, 5, 9, 5), line(0, 6, 9, 6)),
+    (line(15, 10, 15, 19), line(0, 5, 9, 5)),
+  )
+  (first_percent, second_percent, rate) = each((50, 70, 3), (70, 50, 2))
+  a = Barrier { run: first, passes_percent: first_percent }
+  b = Barrier { run: second, passes_percent: second_percent }
+  expect rate_at(at(20, 20), sources, [a, b]) == rate
+  expect rate_at(at(20, 20), sources, [b, a]) == rate
+}
