@@ -14,6 +14,12 @@ None.
 8. At 80 by 24 or more, a listed shield's saving and cost are never cut short, and its advice is shown with them.
 9. Cutting a shield into pieces of two or more squares, each with its percentage, changes the rate on no square outside it.
 10. If I see no warning and delete every shield that's "not worth it", the crew's dose doesn't rise.
+11. Who fits a shield changes no step's dose, no saving or cost, and not the crew's dose.
+12. If I keep just the recommended shields, nobody who's over takes more than they would with no shields.
+13. Staying for the stay time never leaves me over, and below 1,440 minutes, a minute more always does.
+14. Being over never refuses a change.
+15. A renamed worker keeps their shields and allowance. A deleted worker's shields go back to the fitter, and nobody else's change hands.
+16. At 80 by 24 or more, a total below a million, its allowance and "over" are never cut short, nor is the stay time.
 
 ## Other rules
 - A square holds one wall, pipe, shield or door, though walls may cross. Each is a straight run, across or down.
@@ -23,13 +29,19 @@ None.
 - A rate is rounded up to 1 nSv/h, and a step to 0.1 µSv. The advice compares those listed doses, and a tie isn't recommended.
 - Each source's rate is rounded up again after each layer: first the columns from left to right, and then the rows from top to bottom. So the order that shields were drawn in doesn't change it.
 - A shield passes the same fraction at any angle. A line that only touches its corner isn't shielded.
-- Walks go around walls and pipes, never diagonally. Shields don't turn them aside, so that a shield can't change a dose without lying between. People walk through a shield, even one that seals them off. One that's in a worker's way says so, and still counts in the totals. The fitter gets no such warning.
-- Shields go up in the order that they were drawn, and come down in reverse, with a trip from the door for each. The fitter's minutes are spread along the shield's squares, and only earlier shields protect them.
+- Walks go around walls and pipes, never diagonally. Shields don't turn them aside, so that a shield can't change a dose without lying between. People walk through a shield, even one that seals them off. One that's in a worker's way says so, and still counts in the totals. A trip to install or remove a shield gets no such warning, whoever makes it.
+- Shields go up in the order that they were drawn, and come down in reverse, with a trip from the door for each. The minutes are spread along the shield's squares, and only earlier shields protect whoever fits it.
 - Stops on the same square are one place, and move together for everyone. Editing or deleting one changes only one worker's route.
 - A typed name is trimmed, and refused if it's exactly another worker's, "Fitter" or "Whole crew", so "ana" and "Ana" differ. A worker may keep their own name. A saved plan with such names still opens, and can be changed.
 - A new worker's suggested name is the first free "Worker N", counting up from their place in the crew.
+- Who fits a shield is asked for by exact name, once trimmed, and anything else is refused with "Nobody has that name." A name that an old plan shares means the first who has it, but "Fitter" always means the fitter. An empty answer keeps the value, as at every question.
+- A file that gives a shield to a worker who isn't in its crew is refused.
+- A stop that's added at a step of an installation becomes the worker's first, and at a step of a removal their last.
+- The selected step of a worker's route stays selected when they gain or lose an installation.
+- In the crew's list, a name is shortened to make room for the total, the allowance and "over". The title counts those who are over, even out of sight.
+- The stay time is the last row of the list of steps, and never scrolls away.
 - Esc also goes back to the person and the step that were selected before the change.
-- A shield takes a second row of its list only if it doesn't fit on one. The list then grows, rather than show fewer shields, and the room scrolls if it no longer fits. A name in "in Ana's way" is shortened to 10 columns.
+- A shield takes a second row of its list only if it doesn't fit on one. The list then grows, rather than show fewer shields, and the room scrolls if it no longer fits. A name in "in Ana's way" or "too much for Ana" is shortened to 10 columns.
 - The warning against deleting all at once is the last row of the list of shields. It's whole at 80 by 24, never scrolls away, and makes the list a row taller.
 - On a terminal with fewer than 256 colors, each band of the shading has a texture too.
 - A missing file opens as an empty room, and is created at the first change. Undo doesn't last from one run to the next.
