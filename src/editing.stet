@@ -218,6 +218,8 @@ pub fn App.rename_worker(edit self) {
   if @worker_to_change() is some(worker) { @ask([:worker_name(worker)]) }
 }
 
+pub fn App.edit_allowance(edit self) { @ask([:allowance(@person)]) }
+
 pub fn App.remove_worker(edit self) {
   worker = @worker_to_change() else return
   var plan = copy @plan()

@@ -1,6 +1,8 @@
 // The values in a plan that the user types in.
 import ./grid { Side, max_side, meters, squares_per_meter }
-import ./plan { Minutes, Name, Plan, max_minutes, shield_label, stop_label }
+import ./plan {
+  Allowance, Minutes, Name, Plan, max_allowance, max_minutes, shield_label, stop_label,
+}
 import ./radiation { Percent, Strength, max_strength }
 
 pub type Field =
@@ -10,10 +12,13 @@ pub type Field =
   | removal_time(shield: Size)
   | stop_time(worker: Size, stop: Size)
   | worker_name(Size)
+  | allowance(person: Size)
   | room_width
   | room_height
 
 pub data BadAnswer { message: Text }
+
+const no_allowance = "none"
 
 pub fn Field.question(self, plan: Plan) -> Text {
   match self {
@@ -23,6 +28,7 @@ pub fn Field.question(self, plan: Plan) -> Text {
     :removal_time(i) => "Minutes to remove {shield_label(i)}"
     :stop_time(worker, i) => "Minutes at {stop_label(plan.workers[worker].stops, i)}"
     :worker_name(_) => "Worker's name"
+    :allowance(_) => "Allowance in µSv, or {no_allowance}"
     :room_width => "Meters from left to right"
     :room_height => "Meters from top to bottom"
   }
@@ -39,6 +45,7 @@ pub fn Field.value(self, plan: Plan) -> Text {
       :turn => panic("nobody is asked how long a turn takes")
     }
     :worker_name(i) => plan.workers[i].name
+    :allowance(person) => plan.allowance_of(person).map(limit => "{limit}") else no_allowance
     :room_width => meters(plan.room.width)
     :room_height => meters(plan.room.height)
   }
@@ -55,6 +62,7 @@ pub fn Field.set(self, edit plan: Plan, answer: Str) {
       :turn => panic("nobody is asked how long a turn takes")
     }
     :worker_name(i) => plan.workers[i].name = name_for(i, plan, answer)
+    :allowance(person) => plan.set_allowance(person, allowance(answer))
     :room_width => plan.room.width = side(answer)
     :room_height => plan.room.height = side(answer)
   }
@@ -67,6 +75,13 @@ fn name_for(worker: Size, plan: Plan, answer: Str) -> Name {
   }
 
   Name.of(answer) else fail BadAnswer { message: "That has to be a name." }
+}
+
+fn allowance(answer: Str) -> Allowance? {
+  if answer == no_allowance { return none }
+  whole_number(answer, 1, max_allowance) catch e {
+    fail BadAnswer { message: "{e.message} Type {no_allowance} for no allowance." }
+  }
 }
 
 // Commas are optional, but an answer that has one has to be just as the number is printed.

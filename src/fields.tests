@@ -11,6 +11,7 @@ test "every whole number can be typed as the program prints it" (
   strength: Strength,
   minutes: Minutes,
   percent: Percent,
+  allowance: Allowance,
 ) {
   answers: List<(Field, Int)> = [
     (:strength(0), strength),
@@ -18,6 +19,8 @@ test "every whole number can be typed as the program prints it" (
     (:install_time(0), minutes),
     (:removal_time(0), minutes),
     (:stop_time(0, 0), minutes),
+    (:allowance(0), allowance),
+    (:allowance(1), allowance),
   ]
   for (field, number) in answers {
     expect value_after(field, "{number}") == "{number}"

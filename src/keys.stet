@@ -18,6 +18,7 @@ pub table Command  | key: Char | help: Str {
   add_turn         | 't'       | "turn in a route"
   rename_worker    | 'N'       | "rename the worker"
   remove_worker    | 'X'       | "delete the worker"
+  edit_allowance   | 'l'       | "the person's allowance"
   move             | 'm'       | "move"
   delete           | 'x'       | "delete"
   edit_values      | 'e'       | "edit values"
@@ -80,6 +81,7 @@ fn perform(edit app: App, command: Command) {
     :add_turn => app.add_stop(:turn)
     :rename_worker => app.rename_worker()
     :remove_worker => app.remove_worker()
+    :edit_allowance => app.edit_allowance()
     :move => app.start_moving()
     :delete => app.delete()
     :edit_values => app.edit_values()

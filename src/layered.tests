@@ -45,6 +45,13 @@ pub fn by_the_valve(shields: [Shield], work_minutes: Minutes = 240) -> Plan {
   Plan { ..by_the_pipe(shields, worker("Ana", at(11, 6), work_minutes)), pipes: [pipe] }
 }
 
+// The screen is slow to fit, and Ben works further from the valve than Ana.
+pub fn valve_room() -> Plan {
+  var plan = by_the_valve([shield(line(15, 2, 15, 7), 10, 10, 4)])
+  plan.workers.push(worker("Ben", at(5, 5), 60))
+  plan
+}
+
 pub fn screen_on(run: Run, passes_percent: Percent = 10) -> Shield {
   shield(run, passes_percent, 5, 2)
 }

@@ -17,12 +17,23 @@ data Line { left: Text, right: Text = "", style: Style = Style {} }
 type Entry = List<Line>
 
 pub fn crew(app: App, max_entries: Size) {
-  entries: List<Entry> = List.filled_by(app.person_count(), person => [
-    Line { left: app.name_of(person), right: dose_text(app.sheet_of(person).total) },
-  ])
-
+  people: List<Size> = List.filled_by(app.person_count(), person => person)
+  entries: List<Entry> = people.map(person => [person_line(app, person)])
+  over_count = people.count(person => app.survey.is_over(person))
+  title = if over_count == 0 { "Crew, µSv" } else { "Crew, µSv · {over_count} over" }
   total = Line { left: crew_name, right: dose_text(app.survey.tally.total) }
-  listing("Crew, µSv", height_for(entries, max_entries), entries, app.person, total)
+  listing(title, height_for(entries, max_entries), entries, app.person, total)
+}
+
+fn person_line(app: App, person: Size) -> Line {
+  var line = Line { left: app.name_of(person), right: dose_text(app.sheet_of(person).total) }
+  if app.plan().allowance_of(person) is some(limit) { line.right.add(" of {limit.with_commas()}") }
+  if app.survey.is_over(person) {
+    line.right.add(" over")
+    line.style = Style { color: :red }
+  }
+
+  line
 }
 
 pub fn steps(app: App) {

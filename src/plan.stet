@@ -5,9 +5,13 @@ import ./radiation { Barrier, Percent, Pipe }
 import ./runs { Run }
 
 pub const max_minutes = 24 * 60
+pub const max_allowance = 100_000
 
 pub type Minutes = Int where 0 <= it <= max_minutes
 pub type Name = Text where not it.is_empty(), "can't be empty"
+
+// The µSv that one person may take in the job.
+pub type Allowance = Int where 1 <= it <= max_allowance
 
 pub data Shield {
   run: Run,
@@ -33,7 +37,7 @@ pub table Purpose.letter(self) -> Str {
 }
 
 pub data Stop { square: Square, purpose: Purpose }
-pub data Worker { name: Name, stops: List<Stop> = [] }
+pub data Worker { name: Name, stops: List<Stop> = [], allowance: Allowance? = none }
 
 pub data Plan {
   room: Room,
@@ -44,6 +48,7 @@ pub data Plan {
   // In the order that they're installed.
   shields: List<Shield> = [],
   workers: List<Worker> = [],
+  fitter_allowance: Allowance? = none,
 }
 
 pub Plan is Json { is_saved = true }
@@ -64,6 +69,19 @@ pub fn Plan.with_only(self, shields: [Size]) -> Plan {
 // The crew's list has a row for each of these, below the workers.
 pub const fitter_name = "Fitter"
 pub const crew_name = "Whole crew"
+
+// A person is a row of that list: one of the workers, or after them the fitter.
+pub fn Plan.allowance_of(self, person: Size) -> Allowance? {
+  if person == @workers.size { @fitter_allowance } else { @workers[person].allowance }
+}
+
+pub fn Plan.set_allowance(edit self, person: Size, allowance: Allowance?) {
+  if person == @workers.size {
+    @fitter_allowance = allowance
+  } else {
+    @workers[person].allowance = allowance
+  }
+}
 
 // This isn't a rule of the plan itself, since a saved one may have a name twice.
 pub fn Plan.uses_name(self, name: Str) -> Bool {

@@ -1,5 +1,6 @@
 // A plan that can be carried out, with everything that's worked out from it.
 import ./advice { Verdict, fitting_dose, judge }
+import ./allowances
 import ./comparisons { deleting_every_shield }
 import ./doses { Dose, Tally, work_dose }
 import ./floor { Floor, LayoutProblem, stand_clear }
@@ -50,6 +51,10 @@ pub fn Survey.of(plan: Plan) -> Survey {
   survey.verdicts = survey.settled_verdicts()
   survey.deleting_all_is_worse = survey.total_after_deleting() > survey.tally.total
   survey
+}
+
+pub fn Survey.is_over(self, person: Size) -> Bool {
+  allowances.is_over(@tally.sheets[person], @plan.allowance_of(person))
 }
 
 // The crew's dose once every shield that's not worth it is deleted. Each of those was judged with
