@@ -1,5 +1,6 @@
 // The dose of each step of a job, and the totals.
 import ./job { Activity, Job }
+import ./plan { Minutes, max_minutes }
 import ./radiation { Barrier, Source, nano_per_micro, rates_at, rates_stopped, stated_rate }
 
 // In µSv. A step is rounded once, to what the screen shows, so the listed steps add up exactly.
@@ -43,6 +44,15 @@ fn dose_of(activity: Activity, rates: Int) -> Dose {
 
   divisor = activity.squares.size * seconds_per_hour * nano_per_dose_unit
   Dose.units((rates * activity.seconds).ceil_div(divisor))
+}
+
+// The most whole minutes that this step could last, for no more than this dose.
+pub fn Step.minutes_within(self, dose: Dose) -> Minutes {
+  require dose >= 0
+
+  if @rates == 0 { return max_minutes }
+  divisor = @activity.squares.size * seconds_per_hour * nano_per_dose_unit
+  min(dose.units * divisor / (@rates * 60), max_minutes)
 }
 
 // Returns how much higher this step's dose would be without one shield. Starting from `rates` is

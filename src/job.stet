@@ -19,6 +19,9 @@ pub type Task =
   | remove(shield: Size)
   | walk_out
 
+// Whether the task lasts for minutes that the planner states.
+pub fn Task.is_stay(self) -> Bool { self is :work(_) | :wait(_) | :install(_) | :remove(_) }
+
 // The time is spread evenly over the squares.
 pub data Activity {
   task: Task,

@@ -2,13 +2,18 @@
 import extra/term_ui as ui
 import extra/tui { Color, Frame, Style }
 import ./advice { Outcome, Verdict }
+import ./allowances { first_step_over, stay_time }
 import ./app { App }
 import ./plan { Plan, crew_name, shield_label }
 import ./room_view { first_visible }
 import ./wording { dose_text }
 
 const time_end_column = 19
-const all_at_once_warning = "Delete one at a time: all at once is worse."
+
+const all_at_once_warning = Line {
+  left: "Delete one at a time: all at once is worse.",
+  style: Style { color: :yellow, bold: true },
+}
 
 // If there isn't room for both sides, the left is cut short.
 data Line { left: Text, right: Text = "", style: Style = Style {} }
@@ -38,18 +43,30 @@ fn person_line(app: App, person: Size) -> Line {
 
 pub fn steps(app: App) {
   sheet = app.sheet_of(app.person)
-  entries: List<Entry> = sheet.steps.map(step => {
+  first_over = first_step_over(sheet, app.plan().allowance_of(app.person))
+  entries: List<Entry> = List.filled_by(sheet.steps.size, i => {
+    step = sheet.steps[i]
+    mark = if first_over == some(i) { "! " } else { "" }
     (task, time) = (wording.task_text(app, step.activity.task), wording.time_text(step.activity))
     [
       Line {
         left: "{task} ".pad_end(time_end_column - time.size) + time,
-        right: dose_text(step.dose),
+        right: mark + dose_text(step.dose),
       },
     ]
   })
 
   total = Line { left: "Total", right: dose_text(sheet.total) }
-  listing("{app.name_of(app.person)}'s steps, µSv", :fill, entries, app.step, total)
+  listing("{app.name_of(app.person)}'s steps, µSv", :fill, entries, app.step, total, stay_line(app))
+}
+
+fn stay_line(app: App) -> Line? {
+  (sheet, allowance) = (app.sheet_of(app.person), try app.plan().allowance_of(app.person))
+  if not (try sheet.steps.get(app.step)).activity.task.is_stay() { return none }
+  match stay_time(sheet, app.step, allowance) {
+    some(minutes) => Line { left: "Stay time {minutes.with_commas()} min" }
+    none => Line { left: "No stay time", style: Style { color: :red } }
+  }
 }
 
 // `width` includes the border.
@@ -57,9 +74,9 @@ pub fn shields(app: App, width: Int, max_entries: Size) {
   verdicts = app.survey.verdicts
   entries = List.filled_by(verdicts.size, i => verdict_entry(app.plan(), i, verdicts[i], width - 2))
   total = Line { left: "Whole crew with no shields", right: dose_text(app.survey.unshielded_total) }
-  warnings: List<Text> = if app.survey.deleting_all_is_worse { [all_at_once_warning] } else { [] }
-  height = height_for(entries, max_entries, warnings.size)
-  listing("Shields, µSv", height, entries, app.shield_at_cursor(), total, warnings)
+  warning: Line? = if app.survey.deleting_all_is_worse { all_at_once_warning } else { none }
+  height = height_for(entries, max_entries, warning)
+  listing("Shields, µSv", height, entries, app.shield_at_cursor(), total, warning)
 }
 
 // Uses the first layout in which nothing is cut short.
@@ -91,23 +108,29 @@ fn advice_line(plan: Plan, outcome: Outcome) -> Line {
 
 // Leaves room for the tallest entries, so that the height doesn't change as the list scrolls. The
 // border and the total take three rows.
-fn height_for(entries: [Entry], max_entries: Size, warning_rows: Size = 0) -> ui.Length {
-  :fixed(entries.map(entry => entry.size).sorted().last_items(max_entries).sum() + warning_rows + 3)
+fn height_for(entries: [Entry], max_entries: Size, note: Line? = none) -> ui.Length {
+  :fixed(
+    entries.map(entry => entry.size).sorted().last_items(max_entries).sum() + rows_of(note) + 3
+  )
+}
+
+fn rows_of(note: Line?) -> Size {
+  if note is none { 0 } else { 1 }
 }
 
 // The total says so when some entries are scrolled out of sight, since it still includes them.
-// Warnings go below it, and never scroll.
+// A note goes below it, and never scrolls.
 fn listing(
   title: Str,
   height: ui.Length,
   entries: [Entry],
   selected: Size?,
   total: Line,
-  warnings: [Text] = [],
+  note: Line? = none,
 ) {
   ui.panel(title, height: height, () => ui.canvas((edit frame) => {
     (first, shown) =
-      visible_entries(entries, selected else 0, max(frame.rows - 1 - warnings.size, 0))
+      visible_entries(entries, selected else 0, max(frame.rows - 1 - rows_of(note), 0))
     var row = 0
     for i in first..first + shown {
       for line in entries[i] {
@@ -118,14 +141,7 @@ fn listing(
 
     more = if shown < entries.size { " ({entries.size - shown} more)" } else { "" }
     put_line(edit frame, row, Line { ..total, left: total.left + more }, Style { bold: true })
-    for i, warning in warnings {
-      put_line(
-        edit frame,
-        row + 1 + i,
-        Line { left: warning },
-        Style { color: :yellow, bold: true },
-      )
-    }
+    if note is some(line) { put_line(edit frame, row + 1, line, line.style) }
   }))
 }
 
