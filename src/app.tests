@@ -97,6 +97,20 @@ test "only the selected worker is renamed or deleted" {
   expect plan_after(at(0, 11), "\t".repeat(i) + "X") == deleted
 }
 
+test "a deleted worker's shields go back to the fitter, and nobody else's change hands" {
+  var plan = three_of_each()
+  for i, edit screen in plan.shields { (screen.installer, screen.remover) = (i, (i + 1) % 3) }
+  var driver = Driver.new(plan)
+  deleted = each(0..3)
+  _ = driver.press("\t".repeat(deleted) + "X")
+  app = driver.app
+  names = [0, 1, 2].map(i => if i == deleted { "Fitter" } else { "Worker {i + 1}" })
+  for i in 0..3 {
+    expect app.name_of(app.plan().installer_of(i)) == names[i]
+    expect app.name_of(app.plan().remover_of(i)) == names[(i + 1) % 3]
+  }
+}
+
 test "a whole number can be typed with its commas" {
   expect plan_after(at(7, 0), "e1,200\r").pipes[0].strength == 1200
   expect plan_after(at(7, 0), "e100,000\r").pipes[0].strength == 100_000

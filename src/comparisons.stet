@@ -3,7 +3,7 @@
 import ./advice { dose_without, steps_without, total_without }
 import ./doses { Sheet, standing_without, stated_dose, work_dose }
 import ./floor { ground_of }
-import ./itinerary { follows, installations, removals, trip_legs }
+import ./itinerary { follows, installations, removals, stated_duties, trip_legs }
 import ./job { Activity, Job, Task }
 import ./plan { Minutes, Plan }
 import ./radiation { Barrier }
@@ -49,20 +49,32 @@ spec fn route_dose(route: [Activity], job: Job) -> Int {
   )
 }
 
+// Each trip is among just one person's duties. So together they make up the whole job, once.
+proof fn duties_add_up(survey: Survey, weight: fn(Activity) -> Int) {
+  spec job = survey.job
+  claim range_list(0, job.routes.size + 1).sum(person => stated_duties(job, person).sum(weight))
+    == job.routes.sum(route => route.sum(weight))
+      + job.installations.sum(weight)
+      + job.removals.sum(weight)
+}
+
 proof fn total_by_role(survey: Survey) {
   spec job = survey.job
-  claim survey.tally.total.units == work_dose(job, job.barriers) + route_dose(job.fitter_route, job)
+  claim survey.tally.total.units
+    == work_dose(job, job.barriers)
+      + route_dose(job.installations, job)
+      + route_dose(job.removals, job)
 
-  sheets = survey.tally.sheets
-  count = job.routes.size
-  prove every w, route in job.routes {
-    sheets[w].total.units == route.sum(activity => stated_dose(activity, job.sources, job.barriers))
+  prove every person, sheet in survey.tally.sheets {
+    sheet.total.units == route_dose(stated_duties(job, person), job)
   } by {
-    sheet_total(sheets[w], route, job)
+    sheet_total(sheet, stated_duties(job, person), job)
   }
 
-  sheet_total(sheets[count], job.fitter_route, job)
-  prove sheets[..count].sum(sheet => sheet.total).units == work_dose(job, job.barriers)
+  duties_add_up(
+    survey,
+    activity => stated_dose(activity, job.sources, job.barriers.first_items(activity.shields_up)),
+  )
 }
 
 proof fn sheet_total(sheet: Sheet, route: [Activity], job: Job) {
@@ -102,22 +114,17 @@ proof fn total_without_by_role(survey: Survey, shield: Size) {
   spec job = survey.job
   claim total_without(job, survey.tally.sheets, shield)
     == work_dose(job, job.barriers.without(shield))
-      + route_dose_without(job.fitter_route, job, shield)
+      + route_dose_without(job.installations, job, shield)
+      + route_dose_without(job.removals, job, shield)
 
-  (sheets, count, others) = (survey.tally.sheets, job.routes.size, job.barriers.without(shield))
-  prove every w, route in job.routes {
-    steps_without(job, sheets[w].steps, shield)
-      == route.sum(activity => stated_dose(activity, job.sources, others))
+  prove every person, sheet in survey.tally.sheets {
+    steps_without(job, sheet.steps, shield)
+      == route_dose_without(stated_duties(job, person), job, shield)
   } by {
-    sheet_total_without(sheets[w], route, job, shield)
-    prove every activity in route {
-      dose_without(job, activity, shield) == stated_dose(activity, job.sources, others)
-    }
+    sheet_total_without(sheet, stated_duties(job, person), job, shield)
   }
 
-  // The last sheet is the fitter's.
-  sheet_total_without(sheets[count], job.fitter_route, job, shield)
-  prove total_without(job, sheets[..count], shield) == work_dose(job, others)
+  duties_add_up(survey, activity => dose_without(job, activity, shield))
 }
 
 proof fn sheet_total_without(sheet: Sheet, route: [Activity], job: Job, shield: Size) {
@@ -126,17 +133,17 @@ proof fn sheet_total_without(sheet: Sheet, route: [Activity], job: Job, shield: 
   claim steps_without(job, sheet.steps, shield) == route_dose_without(route, job, shield)
 }
 
-// The fitter makes the same trips for the other shields, behind the same ones but the deleted one.
+// The same trips are made for the other shields, behind the same ones but the deleted one.
 proof fn same_fitting(drawn: Survey, shield: Size, rest: Survey) {
   require is_without(rest, drawn, shield)
 
-  claim route_dose_without(drawn.job.fitter_route, drawn.job, shield)
-    == route_dose(rest.job.fitter_route, rest.job)
+  spec (a, b) = (drawn.job, rest.job)
+  claim route_dose_without(a.installations, a, shield) == route_dose(b.installations, b)
+  claim route_dose_without(a.removals, a, shield) == route_dose(b.removals, b)
 
-  (a, b, count) = (drawn.job.fitter_route, rest.job.fitter_route, drawn.plan.shields.size)
-  (a_up, b_up) = (installations(drawn.plan, count), installations(rest.plan, count - 1))
-  same_installations(drawn, shield, rest, count, a[..a_up.size], b[..b_up.size])
-  same_removals(drawn, shield, rest, count, a[a_up.size..], b[b_up.size..])
+  count = drawn.plan.shields.size
+  same_installations(drawn, shield, rest, count, a.installations, b.installations)
+  same_removals(drawn, shield, rest, count, a.removals, b.removals)
 }
 
 // How many of the first `count` shields are left once one is deleted.

@@ -1,4 +1,5 @@
 // The dose of each step of a job, and the totals.
+import ./itinerary { stated_duties }
 import ./job { Activity, Job }
 import ./plan { Minutes, max_minutes }
 import ./radiation { Barrier, Source, nano_per_micro, rates_at, rates_stopped, stated_rate }
@@ -99,20 +100,22 @@ pub type Tally { pub readonly sheets: List<Sheet>, pub readonly total: Dose }
   claim @total == @sheets.sum(sheet => sheet.total)
 
 pub spec fn Tally.is_of(self, job: Job) -> Bool {
-  @sheets.size == job.routes.size + 1
-    and @sheets[job.routes.size].lists(job.fitter_route, job.sources, job.barriers)
-    and every i, route in job.routes { @sheets[i].lists(route, job.sources, job.barriers) }
+  @sheets.size == job.routes.size + 1 and every person, sheet in @sheets {
+    sheet.lists(stated_duties(job, person), job.sources, job.barriers)
+  }
 }
 
 pub fn Tally.of(job: Job) -> Tally {
   claim result.is_of(job)
 
-  var sheets = job.routes.map(route => Sheet.of(route, job.sources, job.barriers))
-  sheets.push(Sheet.of(job.fitter_route, job.sources, job.barriers))
+  sheets = List.filled_by(
+    job.routes.size + 1,
+    person => Sheet.of(job.duties_of(person), job.sources, job.barriers),
+  )
   Tally { sheets, total: sheets.sum(sheet => sheet.total) }
 }
 
-// The crew's dose if there were no shields, and so nothing for the fitter to do.
+// The crew's dose if there were no shields, and so none to fit.
 pub fn unshielded_total(job: Job) -> Dose {
   claim result.units == work_dose(job, [])
 

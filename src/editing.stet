@@ -223,7 +223,7 @@ pub fn App.edit_allowance(edit self) { @ask([:allowance(@person)]) }
 pub fn App.remove_worker(edit self) {
   worker = @worker_to_change() else return
   var plan = copy @plan()
-  plan.workers.remove(worker)
+  plan.remove_worker(worker)
   if not @propose(plan) { return }
   @select_person(max(worker - 1, 0))
   @settle()

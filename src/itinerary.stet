@@ -2,12 +2,12 @@
 // none of it runs.
 import ./floor { is_way, stated_walk }
 import ./grid { Square }
-import ./job { Activity, Task }
-import ./plan { Minutes, Plan, Worker }
+import ./job { Activity, Job, Task }
+import ./plan { Minutes, Plan, Shield, Worker }
 
 pub spec type Course = walk(from: Square, to: Square) | stay(squares: List<Square>, Minutes)
 
-pub spec data Leg { task: Task, course: Course, for_shield: Size? = none }
+pub spec data Leg { task: Task, course: Course, for_shield: Size? = none, fitted_by: Size? = none }
 
 // Whether the route has one activity for each leg, in order, and no other.
 pub spec fn follows(route: [Activity], legs: [Leg], plan: Plan) -> Bool {
@@ -16,12 +16,15 @@ pub spec fn follows(route: [Activity], legs: [Leg], plan: Plan) -> Bool {
 
 // A walk takes a second for each square that's entered.
 pub spec fn carries_out(activity: Activity, leg: Leg, plan: Plan) -> Bool {
-  activity.task == leg.task and activity.for_shield == leg.for_shield and match leg.course {
-    :walk(from, to) => is_way(plan, activity.squares, from, to)
-      and stated_walk(plan, from, to) == some(activity.squares)
-      and activity.seconds == activity.squares.size
-    :stay(squares, minutes) => activity.squares == squares and activity.seconds == minutes * 60
-  }
+  activity.task == leg.task
+    and activity.for_shield == leg.for_shield
+    and activity.fitted_by == leg.fitted_by
+    and match leg.course {
+      :walk(from, to) => is_way(plan, activity.squares, from, to)
+        and stated_walk(plan, from, to) == some(activity.squares)
+        and activity.seconds == activity.squares.size
+      :stay(squares, minutes) => activity.squares == squares and activity.seconds == minutes * 60
+    }
 }
 
 // A worker goes from the door to each stop in turn, and back. One with no stops doesn't come in.
@@ -45,12 +48,21 @@ pub spec fn visits(worker: Worker, door: Square, count: Size) -> [Leg] {
   }
 }
 
-// The shields go up in order, and come down in reverse.
-pub spec fn fitter_legs(plan: Plan) -> [Leg] {
-  installations(plan, plan.shields.size) + removals(plan, plan.shields.size)
+// A person's installations come before their route, and their removals after it.
+pub spec fn stated_duties(job: Job, person: Int) -> [Activity] {
+  share_of(job.installations, person) + own_route(job, person) + share_of(job.removals, person)
 }
 
-// The legs for the first `count` shields.
+pub spec fn share_of(trips: [Activity], person: Int) -> [Activity] {
+  trips.filter(activity => activity.fitted_by is some(fitter) and fitter == person)
+}
+
+// The fitter has none.
+pub spec fn own_route(job: Job, person: Int) -> [Activity] {
+  if 0 <= person < job.routes.size { job.routes[person] } else { [] }
+}
+
+// The legs for the first `count` shields, which go up in order and come down in reverse.
 pub spec fn installations(plan: Plan, count: Size) -> [Leg] {
   if count == 0 or count > plan.shields.size { return [] }
   i = count - 1
@@ -67,14 +79,16 @@ pub spec fn removals(plan: Plan, count: Size) -> [Leg] {
 pub spec fn trip_legs(plan: Plan, shield: Size, task: Task, minutes: Minutes) -> [Leg] {
   require shield < plan.shields.size
 
-  run = plan.shields[shield].run
+  Shield { run, installer, remover, .. } = plan.shields[shield]
+  fitted_by = (if task is :install(_) { installer } else { remover }) else plan.workers.size
   [
     Leg {
       task: :walk_to_shield(shield),
       course: :walk(plan.door, run.middle()),
       for_shield: shield,
+      fitted_by,
     },
-    Leg { task, course: :stay(run.squares(), minutes), for_shield: shield },
-    Leg { task: :walk_out, course: :walk(run.middle(), plan.door), for_shield: shield },
+    Leg { task, course: :stay(run.squares(), minutes), for_shield: shield, fitted_by },
+    Leg { task: :walk_out, course: :walk(run.middle(), plan.door), for_shield: shield, fitted_by },
   ]
 }

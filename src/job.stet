@@ -1,7 +1,9 @@
 // Turns a plan into where each person is, and for how long.
 import ./floor { Floor }
 import ./grid { Square }
-import ./itinerary { fitter_legs, follows, installations, removals, trip_legs, visits, worker_legs }
+import ./itinerary {
+  Leg, follows, installations, removals, stated_duties, trip_legs, visits, worker_legs,
+}
 import ./plan { Minutes, Plan, Stop, Worker, shield_label, stated_barriers }
 import ./radiation { Barrier, Source, sources_of, stated_sources }
 import ./runs { Run }
@@ -31,14 +33,18 @@ pub data Activity {
   shields_up: Size = 0,
   // The shield that this is only done for, if it's part of an installation or a removal.
   for_shield: Size? = none,
+  // The person who makes that trip.
+  fitted_by: Size? = none,
 } where for_shield is none or for_shield == some(shields_up)
 
-// There's a barrier for each of the plan's shields, and a route for each of its workers.
+// There's a barrier for each of the plan's shields, and a route for each of its workers. The
+// trips to fit the shields are kept apart from the routes, whoever makes them.
 pub data Job {
   sources: List<Source>,
   barriers: List<Barrier>,
   routes: List<List<Activity>>,
-  fitter_route: List<Activity>,
+  installations: List<Activity>,
+  removals: List<Activity>,
 }
 
 pub data Unreachable { place: Text }
@@ -58,8 +64,8 @@ pub fn Job.of(plan: Plan, floor: Floor) -> Job {
   // Every shield's installation and removal is in the job, for the minutes that were stated.
   claim if succeeds {
     every i, shield in plan.shields {
-      has_stay(result.fitter_route, :install(i), shield.install_minutes, some(i))
-        and has_stay(result.fitter_route, :remove(i), shield.removal_minutes, some(i))
+      has_stay(result.installations, :install(i), shield.install_minutes, some(i))
+        and has_stay(result.removals, :remove(i), shield.removal_minutes, some(i))
     }
   }
 
@@ -75,9 +81,22 @@ pub fn Job.of(plan: Plan, floor: Floor) -> Job {
     routes.push(route.map(activity => Activity { ..activity, shields_up: plan.shields.size }))
   }
 
-  fitter_route = fitter_route_of(plan, floor)
-  barriers = plan.shields.map(shield => shield.barrier())
-  Job { sources: sources_of(plan.pipes), barriers, routes, fitter_route }
+  Job {
+    sources: sources_of(plan.pipes),
+    barriers: plan.shields.map(shield => shield.barrier()),
+    routes,
+    installations: installations_of(plan, floor),
+    removals: removals_of(plan, floor),
+  }
+}
+
+// All that one person does, in order. The fitter comes after the workers, and has no route.
+pub fn Job.duties_of(self, person: Size) -> List<Activity> {
+  claim result == stated_duties(self, person)
+
+  var duties = @installations.filter(activity => activity.fitted_by == some(person))
+  if person < @routes.size { duties.extend(@routes[person]) }
+  duties + @removals.filter(activity => activity.fitted_by == some(person))
 }
 
 pub spec fn Job.is_of(self, plan: Plan) -> Bool {
@@ -85,7 +104,8 @@ pub spec fn Job.is_of(self, plan: Plan) -> Bool {
     and @barriers == stated_barriers(plan.shields)
     and @routes.size == plan.workers.size
     and every w, route in @routes { is_route_of(route, plan.workers[w], plan) }
-    and follows(@fitter_route, fitter_legs(plan), plan)
+    and follows(@installations, installations(plan, plan.shields.size), plan)
+    and follows(@removals, removals(plan, plan.shields.size), plan)
 }
 
 // Every shield stands during each of a worker's steps.
@@ -142,15 +162,17 @@ fn route_of(worker: Worker, plan: Plan, floor: Floor) -> List<Activity> {
   route
 }
 
-// The shields go up in order before the work, and come down in reverse order after it.
-fn fitter_route_of(plan: Plan, floor: Floor) -> List<Activity> {
+// The shields go up in order, before the work.
+fn installations_of(plan: Plan, floor: Floor) -> List<Activity> {
   proved require floor.is_of(plan)
 
-  claim if succeeds { follows(result, fitter_legs(plan), plan) }
+  claim if succeeds {
+    follows(result, installations(plan, plan.shields.size), plan)
+  }
+
   claim if succeeds {
     every i, shield in plan.shields {
       has_stay(result, :install(i), shield.install_minutes, some(i))
-        and has_stay(result, :remove(i), shield.removal_minutes, some(i))
     }
   }
 
@@ -161,30 +183,42 @@ fn fitter_route_of(plan: Plan, floor: Floor) -> List<Activity> {
       has_stay(route, :install(up), plan.shields[up].install_minutes, some(up))
     }
 
-    route.append(fitter_trip(plan, floor, i, :install(i), shield.install_minutes))
+    route.append(fitting_trip(plan, floor, i, :install(i), shield.install_minutes))
   }
 
-  spec var done = installations(plan, plan.shields.size)
-  for i, shield in reverse plan.shields {
-    invariant follows(route, done, plan) and done + removals(plan, i) == fitter_legs(plan)
-    invariant every up, standing in plan.shields {
-      has_stay(route, :install(up), standing.install_minutes, some(up))
-    }
+  route
+}
 
+// They come down in reverse order, after it.
+fn removals_of(plan: Plan, floor: Floor) -> List<Activity> {
+  proved require floor.is_of(plan)
+
+  claim if succeeds { follows(result, removals(plan, plan.shields.size), plan) }
+  claim if succeeds {
+    every i, shield in plan.shields {
+      has_stay(result, :remove(i), shield.removal_minutes, some(i))
+    }
+  }
+
+  var route = List<Activity>()
+  spec var done: [Leg] = []
+  for i, shield in reverse plan.shields {
+    invariant follows(route, done, plan)
+      and done + removals(plan, i) == removals(plan, plan.shields.size)
     invariant every down in i..plan.shields.size {
       has_stay(route, :remove(down), plan.shields[down].removal_minutes, some(down))
     }
 
-    route.append(fitter_trip(plan, floor, i, :remove(i), shield.removal_minutes))
+    route.append(fitting_trip(plan, floor, i, :remove(i), shield.removal_minutes))
     spec done = done + trip_legs(plan, i, :remove(i), shield.removal_minutes)
   }
 
   route
 }
 
-// The fitter walks to the middle of the shield, works along its whole length and walks out. Only
-// the earlier shields protect them.
-fn fitter_trip(
+// Whoever fits the shield walks to its middle, works along its whole length and walks out. Only the
+// earlier shields protect them.
+fn fitting_trip(
   plan: Plan,
   floor: Floor,
   shield: Size,
@@ -208,7 +242,13 @@ fn fitter_trip(
     staying(task, run.squares(), minutes),
     walk_out(run.middle(), plan.door, floor),
   ]
-  trip.map(activity => Activity { ..activity, shields_up: shield, for_shield: shield })
+  person = if task is :install(_) { plan.installer_of(shield) } else { plan.remover_of(shield) }
+  trip.map(activity => Activity {
+    ..activity,
+    shields_up: shield,
+    for_shield: shield,
+    fitted_by: person,
+  })
 }
 
 fn walk_out(here: Square, door: Square, floor: Floor) -> Activity {
@@ -223,7 +263,7 @@ fn staying(task: Task, squares: [Square], minutes: Minutes) -> Activity {
   Activity { task, squares, seconds: minutes * 60 }
 }
 
-// Returns the first worker whose route goes through this run.
+// Returns the first worker whose route goes through this run. Their trips to shields don't count.
 pub fn Job.worker_crossing(self, run: Run) -> Size? {
   @routes.find_where(
     route => route.any(activity => activity.squares.any(square => run.has(square)))

@@ -38,7 +38,7 @@ test "a route goes from the door, by each stop, and back to the door" {
 }
 
 test "a shield takes one trip to install and another to remove" {
-  route = job_of(Plan { ..Plan.empty(), shields: [screen] }).fitter_route
+  route = job_of(Plan { ..Plan.empty(), shields: [screen] }).duties_of(0)
   expect timings(route[..3]) == [(:walk_to_shield(0), 7), (:install(0), 240), (:walk_out, 7)]
   expect timings(route[3..]) == [(:walk_to_shield(0), 7), (:remove(0), 180), (:walk_out, 7)]
   expect route[4].squares == [at(6, 9), at(6, 10), at(6, 11)]
@@ -58,4 +58,23 @@ test "it finds whose route goes through a run" {
   job = job_of(ana_plan())
   expect job.worker_crossing(line(2, 0, 2, 8)) == 0
   expect job.worker_crossing(line(2, 0, 2, 7)) is none
+}
+
+test "a worker's installations come before their route, and their removals after it" {
+  shields = [
+    Shield { ..screen, installer: 0, remover: 0 },
+    Shield { ..screen, run: line(8, 9, 8, 11), installer: 1 },
+    Shield { ..screen, run: line(10, 9, 10, 11), installer: 0, remover: 0 },
+  ]
+  job = job_of(Plan { ..ana_plan(), shields })
+  stays = [0, 1, 2].map(
+    person => job.duties_of(person).map(activity => activity.task).filter(task => task.is_stay())
+  )
+  expect stays[0] == [:install(0), :install(2), :work(0), :wait(2), :remove(2), :remove(0)]
+  expect stays[1] == [:install(1)] and stays[2] == [:remove(1)]
+}
+
+test "a trip to fit a shield doesn't put it in anyone's way" {
+  job = job_of(Plan { ..ana_plan(), shields: [Shield { ..screen, installer: 0, remover: 1 }] })
+  expect job.worker_crossing(screen.run) is none
 }

@@ -204,6 +204,9 @@ test "a file that's damaged or impossible is refused, and left alone" {
     (`"width":22`, `"width":20`, "outside the room"),
     (`{"x":16,"y":9}`, `{"x":22,"y":9}`, "outside the room"),
     (`{"x":16,"y":9}`, `{"x":4,"y":9}`, "Ben's stop 1"),
+    (`"removal_minutes":5`, `"removal_minutes":5,"installer":2`, "isn't in the crew"),
+    (`"removal_minutes":8`, `"removal_minutes":8,"remover":3`, "isn't in the crew"),
+    (`"name":"Ben"`, `"name":"Ben","allowance":0`, "allowance"),
   )
   text = good.replace(part, damaged)
   write_plan(text)

@@ -18,6 +18,9 @@ pub data Shield {
   passes_percent: Percent,
   install_minutes: Minutes,
   removal_minutes: Minutes,
+  // The positions of the workers who do these, or none for the fitter.
+  installer: Size? = none,
+  remover: Size? = none,
 }
 
 pub fn Shield.barrier(self) -> Barrier { Barrier { run: @run, passes_percent: @passes_percent } }
@@ -75,12 +78,40 @@ pub fn Plan.allowance_of(self, person: Size) -> Allowance? {
   if person == @workers.size { @fitter_allowance } else { @workers[person].allowance }
 }
 
+pub fn Plan.installer_of(self, shield: Size) -> Size {
+  @shields[shield].installer else @workers.size
+}
+
+pub fn Plan.remover_of(self, shield: Size) -> Size { @shields[shield].remover else @workers.size }
+
+// Only a damaged file could give a shield to anyone else.
+pub fn Plan.is_fitted_by_its_crew(self) -> Bool {
+  @shields.all(
+    shield => (shield.installer is not some(worker) or worker < @workers.size)
+      and (shield.remover is not some(other) or other < @workers.size)
+  )
+}
+
 pub fn Plan.set_allowance(edit self, person: Size, allowance: Allowance?) {
   if person == @workers.size {
     @fitter_allowance = allowance
   } else {
     @workers[person].allowance = allowance
   }
+}
+
+// The worker's shields go back to the fitter, and the others stay with whoever has them.
+pub fn Plan.remove_worker(edit self, worker: Size) {
+  @workers.remove(worker)
+  for edit shield in @shields {
+    shield.installer = position_without(worker, shield.installer)
+    shield.remover = position_without(worker, shield.remover)
+  }
+}
+
+fn position_without(removed: Size, worker: Size?) -> Size? {
+  position = try worker
+  if position < removed { position } else if position > removed { position - 1 } else { none }
 }
 
 // This isn't a rule of the plan itself, since a saved one may have a name twice.

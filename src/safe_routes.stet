@@ -2,9 +2,7 @@
 // slip in both it and the code would still be found.
 import ./floor { is_clear, stand_clear }
 import ./grid { Square }
-import ./itinerary {
-  Leg, fitter_legs, follows, installations, removals, trip_legs, visits, worker_legs,
-}
+import ./itinerary { Leg, follows, installations, removals, trip_legs, visits, worker_legs }
 import ./job { Activity, Task }
 import ./plan { Minutes, Plan, Worker }
 import ./survey { Survey }
@@ -15,33 +13,33 @@ import ./walks { leads }
 pub proof fn every_route_can_be_walked(survey: Survey) {
   spec plan = survey.plan
   claim every route in survey.job.routes { goes(route, plan.door, plan.door, plan) }
-  claim goes(survey.job.fitter_route, plan.door, plan.door, plan)
+  claim goes(survey.job.installations, plan.door, plan.door, plan)
+  claim goes(survey.job.removals, plan.door, plan.door, plan)
 
   prove every w, route in survey.job.routes { goes(route, plan.door, plan.door, plan) } by {
     worker_comes_back(route, plan.workers[w], plan)
   }
 
-  count = plan.shields.size
-  (route, up) = (survey.job.fitter_route, installations(plan, count))
-  installer_comes_back(route[..up.size], plan, count)
-  remover_comes_back(route[up.size..], plan, count)
-  join(route, up.size, plan.door, plan.door, plan.door, plan)
+  installer_comes_back(survey.job.installations, plan, plan.shields.size)
+  remover_comes_back(survey.job.removals, plan, plan.shields.size)
 }
 
-// No worker has a task twice. The fitter has three steps for each installation and removal, and
-// does neither twice.
+// No route has a task twice. There are three steps for each installation and removal, and neither
+// is done twice.
 pub proof fn nothing_is_counted_twice(survey: Survey, task: Task) {
   spec plan = survey.plan
   claim every route in survey.job.routes { times(route, task) <= 1 }
-  claim survey.job.fitter_route.size == 6 * plan.shields.size
-  claim if task is :install(_) | :remove(_) { times(survey.job.fitter_route, task) <= 1 }
+  spec trips = survey.job.installations + survey.job.removals
+  claim trips.size == 6 * plan.shields.size
+  claim if task is :install(_) | :remove(_) { times(trips, task) <= 1 }
 
   prove every w, route in survey.job.routes { times(route, task) <= 1 } by {
     same_tasks(route, worker_legs(plan.workers[w], plan.door), plan, task)
     visits_once(plan.workers[w], plan.door, plan.workers[w].stops.size, task)
   }
 
-  same_tasks(survey.job.fitter_route, fitter_legs(plan), plan, task)
+  same_tasks(survey.job.installations, installations(plan, plan.shields.size), plan, task)
+  same_tasks(survey.job.removals, removals(plan, plan.shields.size), plan, task)
   fits_once(plan, plan.shields.size, task)
 }
 

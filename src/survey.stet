@@ -20,7 +20,7 @@ pub type Survey {
   pub readonly deleting_all_is_worse: Bool = false,
 }
   claim @floor.is_of(@plan) and stand_clear(@plan.shields, @plan)
-  claim @job.is_of(@plan)
+  claim @job.is_of(@plan) and @plan.is_fitted_by_its_crew()
   claim @tally.is_of(@job)
   claim @unshielded_total.units == work_dose(@job, [])
   claim @verdicts.size == @plan.shields.size
@@ -126,6 +126,10 @@ spec fn Survey.pays(self) -> Bool {
 
 // Each verdict here takes all the other shields as installed.
 fn judged_singly(plan: Plan) -> Survey {
+  if not plan.is_fitted_by_its_crew() {
+    fail Impossible { reason: "a shield is fitted by someone who isn't in the crew" }
+  }
+
   floor = Floor.of(plan) catch e { fail Impossible { reason: e.message } }
   job = Job.of(plan, floor) catch e {
     fail Impossible { reason: "there's no way to walk to {e.place}" }

@@ -2,7 +2,7 @@ import random
 import ./corridor { corridor, shield_at }
 import ./doses { Step }
 import ./grid { Room, Square }
-import ./job { Task }
+import ./job { Activity, Task }
 import ./plan { Minutes, Purpose, Shield, Stop, Worker }
 import ./radiation { Percent, Pipe, Strength, rate_at }
 import ./runs { Run }
@@ -352,6 +352,45 @@ test "the fitter's steps are at the doses that the plan gives, behind only the e
   }
 
   expect steps.is_empty()
+}
+
+// Who installs a shield and who removes it. The third person is the fitter.
+type Person = Int where 0 <= it < 3
+
+test "who fits a shield only moves its steps from one person's list to another's" (
+  additions: List<Addition>,
+  fitters: [(Person, Person); 16],
+) {
+  before = survey_of(additions)
+  var plan = copy before.plan
+  for i, edit shield in plan.shields {
+    shield.installer = if fitters[i].0 == 2 { none } else { fitters[i].0 }
+    shield.remover = if fitters[i].1 == 2 { none } else { fitters[i].1 }
+  }
+
+  after = Survey.of(plan)
+  expect after.tally.total == before.tally.total and after.verdicts == before.verdicts
+  expect after.unshielded_total == before.unshielded_total
+
+  (trips, count) = (before.tally.sheets[2].steps.chunks(3).list(), plan.shields.size)
+  for person, sheet in after.tally.sheets {
+    var steps = List<Step>()
+    for i in 0..count {
+      if fitters[i].0 == person { steps.extend(trips[i]) }
+    }
+
+    if person < 2 { steps.extend(before.tally.sheets[person].steps) }
+    for i in reverse 0..count {
+      if fitters[i].1 == person { steps.extend(trips[2 * count - 1 - i]) }
+    }
+
+    expect sheet.steps.map(as_listed) == steps.map(as_listed)
+    expect sheet.total == steps.sum(step => step.dose)
+  }
+}
+
+fn as_listed(step: Step) -> Step {
+  Step { ..step, activity: Activity { ..step.activity, fitted_by: none } }
 }
 
 test "the longest walk through the hottest room doesn't overflow" {
