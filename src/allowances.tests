@@ -6,11 +6,6 @@ import ./plan { Name, Plan, Stop }
 import ./shapes { at }
 import ./survey { Survey }
 
-fn Driver.expect_rows(edit self, keys: Str, rows: [Str]) {
-  screen = @words_after(keys)
-  for row in rows { expect screen.contains("│{row}│") }
-}
-
 test "nobody has an allowance at first" {
   var driver = Driver.new(valve_room())
   driver.expect_rows("", [

@@ -8,7 +8,7 @@ import ./fields { Field }
 import ./floor { Fixture, LayoutProblem }
 import ./grid { Square }
 import ./job { Task }
-import ./plan { Plan, Purpose, Stop, Worker, fitter_name }
+import ./plan { Plan, Purpose, Stop, Worker }
 import ./shading { Shading }
 import ./survey { Survey }
 
@@ -64,9 +64,7 @@ pub fn App.person_count(self) -> Size { @plan().workers.size + 1 }
 
 pub fn App.is_fitter(self, person: Size) -> Bool { person == @plan().workers.size }
 
-pub fn App.name_of(self, person: Size) -> Text {
-  if @is_fitter(person) { fitter_name } else { @plan().workers[person].name }
-}
+pub fn App.name_of(self, person: Size) -> Text { @plan().name_of(person) }
 
 pub fn App.sheet_of(self, person: Size) -> read Sheet { @survey.tally.sheets[person] }
 
@@ -76,6 +74,12 @@ pub fn App.stops(self) -> [Stop] {
 }
 
 fn App.selected_task(self) -> Task? { @sheet_of(@person).steps.get(@step)?.activity.task }
+
+// How many of the selected worker's steps are installations, which come before their route.
+fn App.steps_before_route(self) -> Size {
+  if @is_fitter(@person) { return 0 }
+  @survey.job.installations.count(activity => activity.fitted_by == some(@person))
+}
 
 pub fn App.shield_at_cursor(self) -> Size? {
   if @survey.floor.at(@cursor) is some(:shield(i)) { i } else { none }

@@ -39,3 +39,9 @@ pub fn Driver.press(edit self, keys: Str) -> Text {
   @session.advance(1ms)
   @frame().text()
 }
+
+// Types the keys, after which each of these has to be a whole row of some list.
+pub fn Driver.expect_rows(edit self, keys: Str, rows: [Str]) {
+  screen = @words_after(keys)
+  for row in rows { expect screen.contains("│{row}│") }
+}

@@ -29,9 +29,13 @@ fn App.refuse(edit self, reason: Str) -> Bool {
 }
 
 fn App.display(edit self, survey: Frozen<Survey>) {
+  place_in_route = @step - @steps_before_route()
   @survey = survey
   refresh(edit @shading, @survey, @shades_without_shields)
   @person = min(@person, @person_count() - 1)
+
+  // A step of a route stays selected as installations come and go before it.
+  if place_in_route >= 0 { @step = @steps_before_route() + place_in_route }
   @step = min(@step, max(@sheet_of(@person).steps.size - 1, 0))
   @cursor = @plan().room.nearest_square(@cursor.x, @cursor.y)
 }
@@ -56,8 +60,8 @@ pub fn App.cancel(edit self) {
 
   @mode = :browsing
   @notice.clear()
-  (@person, @step) = @earlier_selection
   @display(@settled)
+  (@person, @step) = @earlier_selection
 }
 
 // An empty answer keeps the value that's there.
@@ -184,6 +188,11 @@ pub fn App.edit_values(edit self) {
   @ask(fields)
 }
 
+pub fn App.choose_fitters(edit self) {
+  shield = @shield_at_cursor() else return @notice.add("Put the cursor on a shield.")
+  @ask([:installer(shield), :remover(shield)])
+}
+
 pub fn App.delete(edit self) {
   var plan = copy @plan()
   match @pick_target() {
@@ -229,21 +238,23 @@ pub fn App.remove_worker(edit self) {
   @settle()
 }
 
-// The new stop goes in the middle of the selected walk, or after the selected stay. The walk that
-// leaves it is then selected, so that stops can be added one after another.
+// The new stop goes in the middle of the selected walk, or after the selected stay. From a trip to
+// a shield, it goes at the nearer end of the route. The walk that leaves it is then selected, so
+// that stops can be added one after another.
 pub fn App.add_stop(edit self, purpose: Purpose) {
   worker = @worker_to_change() else return
   index = match @selected_task() {
     some(:walk_to(i)) => i
     some(:work(i) | :wait(i)) => i + 1
-    else => @stops().size
+    else => if @step < @steps_before_route() { 0 } else { @stops().size }
   }
 
   var plan = copy @plan()
   plan.workers[worker].stops.insert(index, Stop { square: @cursor, purpose })
   if not @propose(plan) { return }
   @step = @sheet_of(worker).steps.find_where(
-    step => step.activity.task == :walk_to(index + 1) or step.activity.task is :walk_out
+    step => step.activity.for_shield is none
+      and (step.activity.task == :walk_to(index + 1) or step.activity.task is :walk_out)
   ) else panic("a route ends by walking out")
   @ask(@fields_of(:stop(worker, index)))
 }

@@ -1,7 +1,7 @@
 // The values in a plan that the user types in.
 import ./grid { Side, max_side, meters, squares_per_meter }
 import ./plan {
-  Allowance, Minutes, Name, Plan, max_allowance, max_minutes, shield_label, stop_label,
+  Allowance, Minutes, Name, Plan, fitter_name, max_allowance, max_minutes, shield_label, stop_label,
 }
 import ./radiation { Percent, Strength, max_strength }
 
@@ -10,6 +10,8 @@ pub type Field =
   | passes(shield: Size)
   | install_time(shield: Size)
   | removal_time(shield: Size)
+  | installer(shield: Size)
+  | remover(shield: Size)
   | stop_time(worker: Size, stop: Size)
   | worker_name(Size)
   | allowance(person: Size)
@@ -26,6 +28,8 @@ pub fn Field.question(self, plan: Plan) -> Text {
     :passes(i) => "Percent of the radiation that {shield_label(i)} lets through"
     :install_time(i) => "Minutes to install {shield_label(i)}"
     :removal_time(i) => "Minutes to remove {shield_label(i)}"
+    :installer(i) => "Who installs {shield_label(i)}"
+    :remover(i) => "Who removes {shield_label(i)}"
     :stop_time(worker, i) => "Minutes at {stop_label(plan.workers[worker].stops, i)}"
     :worker_name(_) => "Worker's name"
     :allowance(_) => "Allowance in µSv, or {no_allowance}"
@@ -40,6 +44,8 @@ pub fn Field.value(self, plan: Plan) -> Text {
     :passes(i) => "{plan.shields[i].passes_percent}"
     :install_time(i) => "{plan.shields[i].install_minutes}"
     :removal_time(i) => "{plan.shields[i].removal_minutes}"
+    :installer(i) => plan.name_of(plan.installer_of(i))
+    :remover(i) => plan.name_of(plan.remover_of(i))
     :stop_time(worker, i) => match plan.workers[worker].stops[i].purpose {
       :work(minutes) | :wait(minutes) => "{minutes}"
       :turn => panic("nobody is asked how long a turn takes")
@@ -57,6 +63,8 @@ pub fn Field.set(self, edit plan: Plan, answer: Str) {
     :passes(i) => plan.shields[i].passes_percent = whole_number(answer, 0, 100)
     :install_time(i) => plan.shields[i].install_minutes = whole_number(answer, 0, max_minutes)
     :removal_time(i) => plan.shields[i].removal_minutes = whole_number(answer, 0, max_minutes)
+    :installer(i) => plan.shields[i].installer = worker_named(plan, answer)
+    :remover(i) => plan.shields[i].remover = worker_named(plan, answer)
     :stop_time(worker, i) => match edit plan.workers[worker].stops[i].purpose {
       :work(minutes) | :wait(minutes) => minutes = whole_number(answer, 0, max_minutes)
       :turn => panic("nobody is asked how long a turn takes")
@@ -75,6 +83,13 @@ fn name_for(worker: Size, plan: Plan, answer: Str) -> Name {
   }
 
   Name.of(answer) else fail BadAnswer { message: "That has to be a name." }
+}
+
+// Returns none for the fitter, even if a saved plan gave their name to a worker.
+fn worker_named(plan: Plan, answer: Str) -> Size? {
+  if answer == fitter_name { return none }
+  plan.workers.find_where(worker => worker.name == answer)
+    else fail BadAnswer { message: "Nobody has that name." }
 }
 
 fn allowance(answer: Str) -> Allowance? {

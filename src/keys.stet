@@ -19,6 +19,7 @@ pub table Command  | key: Char | help: Str {
   rename_worker    | 'N'       | "rename the worker"
   remove_worker    | 'X'       | "delete the worker"
   edit_allowance   | 'l'       | "the person's allowance"
+  choose_fitters   | 'f'       | "who fits the shield"
   move             | 'm'       | "move"
   delete           | 'x'       | "delete"
   edit_values      | 'e'       | "edit values"
@@ -82,6 +83,7 @@ fn perform(edit app: App, command: Command) {
     :rename_worker => app.rename_worker()
     :remove_worker => app.remove_worker()
     :edit_allowance => app.edit_allowance()
+    :choose_fitters => app.choose_fitters()
     :move => app.start_moving()
     :delete => app.delete()
     :edit_values => app.edit_values()

@@ -260,6 +260,7 @@ test "deleting a shared stop takes it from one worker only" {
 
 const other_keys = [
   "←", "→", "↑", "↓", "→→→", "↑↑↑", "\r", "\r", "\r", "\r\r\r\r", "\t", "\x1b", "3\r", "40\r",
+  "gfAna\r", "Ben\r",
 ]
 
 test "whatever is pressed, the doses are those of the plan, and undo leads back" (
@@ -327,6 +328,7 @@ test "the help lists every key, and closes without changing anything" {
   page = driver.words_after("?")
   expect Command.all.all(command => page.contains("{command.key} {command.help}"))
   expect page.contains("\"No net gain\" means") and page.contains("real work")
+  expect driver.press("").lines().any(row => row == "╰{"─".repeat(78)}╯")
   _ = driver.press("X{each("\x1b", "q", "?")}")
   expect driver.press("") == before and not driver.session.has_quit()
 }

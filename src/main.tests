@@ -5,6 +5,7 @@ import system { FakeDisk, FakeEnv, FakeLog, FakeStdin, FakeStdout }
 import tasks
 import unix { FakeTerminal }
 import extra/tui
+import ./layered { valve_room }
 import ./plan { Plan, Worker }
 
 with Env = FakeEnv { vars: Map(), arguments: ["plan.json"] },
@@ -62,6 +63,30 @@ test "a plan is saved, and the next run carries on with it" {
   expect main() == 0
   Stdin.after(1s, "nDi\rq")
   expect main() == 0 and saved_names() == ["Ana", "Ben", "Cy", "Di"]
+}
+
+test "an allowance and who fits a shield are there when the plan is opened again" {
+  run_as_written()
+  write_plan(plan_file.encode(valve_room()))
+  Stdin.after(1s, "\tl80\rgfBen\rBen\rNBo\r\tl7\rq")
+  expect main() == 0
+  survey = plan_file.open("plan.json").1
+  expect saved_names() == ["Ana", "Bo"] and survey.tally.sheets[1].total == 100.6
+  expect survey.is_over(1) and [1, 2].map(i => survey.plan.allowance_of(i)) == [80, 7]
+  expect survey.plan.installer_of(0) == 1 and survey.plan.remover_of(0) == 1
+}
+
+test "a plan from before there were allowances opens with none, and the fitter fits its shield" {
+  write_plan("""
+    \{"room":\{"width":22,"height":12},"door":\{"x":0,"y":11},"walls":[],
+    "pipes":[\{"run":\{"first":\{"x":19,"y":3},"last":\{"x":19,"y":3}},"strength":2000}],
+    "shields":[\{"run":\{"first":\{"x":15,"y":2},"last":\{"x":15,"y":7}},
+    "passes_percent":10,"install_minutes":10,"removal_minutes":4}],
+    "workers":[\{"name":"Ana","stops":[\{"square":\{"x":11,"y":6},"purpose":\{"work":240}}]},
+    \{"name":"Ben","stops":[\{"square":\{"x":5,"y":5},"purpose":\{"work":60}}]}]}
+    """)
+  run_as_written()
+  expect saved_plan() == valve_room()
 }
 
 test "a file with two workers of one name opens, and can be changed" {

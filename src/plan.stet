@@ -74,6 +74,10 @@ pub const fitter_name = "Fitter"
 pub const crew_name = "Whole crew"
 
 // A person is a row of that list: one of the workers, or after them the fitter.
+pub fn Plan.name_of(self, person: Size) -> Text {
+  if person == @workers.size { fitter_name } else { @workers[person].name }
+}
+
 pub fn Plan.allowance_of(self, person: Size) -> Allowance? {
   if person == @workers.size { @fitter_allowance } else { @workers[person].allowance }
 }
