@@ -4,8 +4,16 @@ import ./job { Activity, Job }
 import ./runs { Run }
 
 // `no_net_gain` is for a shield that saves more than it costs in the plan as drawn, but isn't
-// recommended once the shields are considered together.
-pub type Outcome = recommended | no_net_gain | not_worth_it | in_the_way(worker: Size)
+// recommended once the shields are considered together. So is `too_much_for`, if that's because it
+// overloads someone who fits it.
+pub type Outcome =
+  | recommended
+  | no_net_gain
+  | too_much_for(person: Size)
+  | not_worth_it
+  | in_the_way(worker: Size)
+
+pub spec fn Outcome.is_withdrawn(self) -> Bool { self is :no_net_gain | :too_much_for(_) }
 
 // `costs` is the dose of the shield's own installation and removal, walks included. `saves` is how
 // much it takes off every other step.
@@ -18,7 +26,7 @@ pub fn judge(job: Job, tally: Tally, shield: Size) -> Verdict {
   proved require tally.is_of(job)
 
   claim result.is_sound(job, tally, shield)
-  claim result.outcome is not :no_net_gain
+  claim not result.outcome.is_withdrawn()
   claim result.costs.units == fitting_dose(tally.sheets, shield)
   claim result.says_whose_way(job.routes, job.barriers[shield].run)
 
@@ -70,7 +78,7 @@ fn weigh(job: Job, sheet: Sheet, shield: Size) -> (Dose, Dose) {
 pub spec fn Verdict.is_sound(self, job: Job, tally: Tally, shield: Size) -> Bool {
   fall = total_without(job, tally.sheets, shield) - tally.total.units
   @saves.units - @costs.units == fall
-    and (@outcome is not (:recommended | :no_net_gain) or fall > 0)
+    and (@outcome is not (:recommended | :no_net_gain | :too_much_for(_)) or fall > 0)
     and (@outcome is not :not_worth_it or fall <= 0)
 }
 

@@ -1,5 +1,5 @@
 // The dose of each step of a job, and the totals.
-import ./itinerary { stated_duties }
+import ./itinerary { own_route, stated_duties }
 import ./job { Activity, Job }
 import ./plan { Minutes, max_minutes }
 import ./radiation { Barrier, Source, nano_per_micro, rates_at, rates_stopped, stated_rate }
@@ -119,9 +119,21 @@ pub fn Tally.of(job: Job) -> Tally {
 pub fn unshielded_total(job: Job) -> Dose {
   claim result.units == work_dose(job, [])
 
-  job.routes.sum(route => route.sum(activity => {
-    Step.of(Activity { ..activity, shields_up: 0 }, job.sources, []).dose
-  }))
+  job.routes.sum(route => unshielded_route(route, job.sources))
+}
+
+// The same for one person. The fitter would have nothing to do.
+pub fn unshielded_dose(job: Job, person: Size) -> Dose {
+  claim result.units
+    == own_route(job, person).sum(activity => stated_dose(activity, job.sources, []))
+
+  if person < job.routes.size { unshielded_route(job.routes[person], job.sources) } else { 0 }
+}
+
+fn unshielded_route(route: [Activity], sources: [Source]) -> Dose {
+  claim result.units == route.sum(activity => stated_dose(activity, sources, []))
+
+  route.sum(activity => Step.of(Activity { ..activity, shields_up: 0 }, sources, []).dose)
 }
 
 // The workers' dose, if these were the barriers.

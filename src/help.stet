@@ -9,6 +9,7 @@ const explanation = """
   On the plan, ══ is a hot pipe, ## a shield, Dr the door, W a work spot, A a waiting area and T a turn. A square is 0.5 m, and walls don't shield.
   Select a walk with [ or ] to add a stop to it. The dose of installing and removing a shield is what it costs, whoever fits it.
   "No net gain" means that a shield pays only beside one that isn't recommended, or that the shields that pay are together no better than none.
+  "Too much for Ben" means he'd be over, and worse off than with no shields.
   The strengths are made up. This is for training, not for planning real work.
   """
 

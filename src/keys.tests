@@ -328,6 +328,7 @@ test "the help lists every key, and closes without changing anything" {
   page = driver.words_after("?")
   expect Command.all.all(command => page.contains("{command.key} {command.help}"))
   expect page.contains("\"No net gain\" means") and page.contains("real work")
+  expect page.contains("\"Too much for Ben\" means")
   expect driver.press("").lines().any(row => row == "╰{"─".repeat(78)}╯")
   _ = driver.press("X{each("\x1b", "q", "?")}")
   expect driver.press("") == before and not driver.session.has_quit()

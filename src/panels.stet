@@ -99,12 +99,15 @@ fn advice_line(plan: Plan, outcome: Outcome) -> Line {
   (right, color): (Text, Color) = match outcome {
     :recommended => ("recommended", :green)
     :no_net_gain => ("no net gain", :red)
+    :too_much_for(person) => ("too much for {short_name(plan, person)}", :red)
     :not_worth_it => ("not worth it", :red)
-    :in_the_way(worker) => ("in {tui.truncate(plan.workers[worker].name, 10)}'s way", :yellow)
+    :in_the_way(worker) => ("in {short_name(plan, worker)}'s way", :yellow)
   }
 
   Line { left: "", right, style: Style { color } }
 }
+
+fn short_name(plan: Plan, person: Size) -> Text { tui.truncate(plan.name_of(person), 10) }
 
 // Leaves room for the tallest entries, so that the height doesn't change as the list scrolls. The
 // border and the total take three rows.

@@ -5,7 +5,7 @@ import ./grid { Room }
 import ./layered {
   by_the_pipe, by_the_valve, lower, near, shield, two_layers, two_pipes, upper, worker,
 }
-import ./plan { Minutes, Name, Plan, Stop, Worker }
+import ./plan { Minutes, Name, Plan, Shield, Stop, Worker }
 import ./radiation { Percent, Pipe, Strength }
 import ./shapes { at, line }
 
@@ -169,6 +169,7 @@ fn in_full(plan: Plan, index: Size, verdict: Verdict) -> Text {
   advice = match verdict.outcome {
     :recommended => "recommended"
     :no_net_gain => "no net gain"
+    :too_much_for(i) => "too much for {tui.truncate(plan.name_of(i), 10)}"
     :not_worth_it => "not worth it"
     :in_the_way(i) => "in {tui.truncate(plan.workers[i].name, 10)}'s way"
   }
@@ -213,6 +214,11 @@ test "every listed shield shows both figures whole, with its advice" (
 
   expect_whole_shields(plan, (80, 24))
   expect_whole_shields(plan, (80 + extra.0, 24 + extra.1))
+
+  // Any shield that pays is too much for someone who has no other work.
+  plan.workers.push(Worker { name: names[name], allowance: 1 })
+  for edit one in plan.shields { one.installer = 1 }
+  expect_whole_shields(plan, (80, 24))
 }
 
 test "the largest figures take a row each" {
@@ -228,6 +234,24 @@ test "the largest figures take a row each" {
   expect_whole_shields(plan, (80, 24))
   var driver = Driver.new(plan)
   expect driver.press("").contains("│costs ")
+}
+
+test "the largest figures are whole beside the longest advice" {
+  // Bartholomew works beside three pipes, and Ana stays 999 days behind the shield.
+  stay = Stop { square: at(11, 4), purpose: :work(1440) }
+  plan = Plan {
+    ..Plan.empty(),
+    pipes: [0, 1, 2].map(y => Pipe { run: line(0, y, 21, y), strength: 100_000 }),
+    shields: [Shield { ..shield(line(0, 3, 21, 3), 0, 1440, 1440), installer: 1, remover: 1 }],
+    workers: [
+      Worker { name: "Ana", stops: List.filled(999, stay) },
+      Worker { name: "Bartholomew Okonkwo", allowance: 100_000 },
+    ],
+  }
+
+  expect_whole_shields(plan, (80, 24))
+  var driver = Driver.new(plan)
+  expect driver.press("").contains(" too much for Bartholom…│")
 }
 
 test "the cursor follows the selected step, and g visits each shield" {

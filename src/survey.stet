@@ -1,8 +1,8 @@
 // A plan that can be carried out, with everything that's worked out from it.
-import ./advice { Verdict, fitting_dose, judge }
+import ./advice { Outcome, Verdict, fitting_dose, judge }
 import ./allowances
 import ./comparisons { deleting_every_shield }
-import ./doses { Dose, Tally, work_dose }
+import ./doses { Dose, Tally, unshielded_dose, work_dose }
 import ./floor { Floor, LayoutProblem, stand_clear }
 import ./job { Job, Unreachable }
 import ./plan { Plan }
@@ -38,9 +38,10 @@ pub data Impossible { reason: Text }
 pub fn Survey.of(plan: Plan) -> Survey {
   claim if succeeds { result.plan == plan }
 
-  // Shields that pay, one by one and together, are never turned down.
+  // Shields that pay, one by one and together, are never turned down if they overload nobody.
   claim if succeeds
       and result.tally.total < result.unshielded_total
+      and result.overloads_nobody()
       and every verdict in result.verdicts {
         verdict.saves > verdict.costs and verdict.outcome is not :in_the_way(_)
       } {
@@ -57,6 +58,15 @@ pub fn Survey.is_over(self, person: Size) -> Bool {
   allowances.is_over(@tally.sheets[person], @plan.allowance_of(person))
 }
 
+// Someone who's over, but no worse off for the shields, isn't overloaded.
+fn Survey.is_overloaded(self, person: Size) -> Bool {
+  @is_over(person) and @tally.sheets[person].total > unshielded_dose(@job, person)
+}
+
+spec fn Survey.overloads_nobody(self) -> Bool {
+  every person in 0..@tally.sheets.size { not @is_overloaded(person) }
+}
+
 // The crew's dose once every shield that's not worth it is deleted. Each of those was judged with
 // the others in place, and they may cover for each other.
 fn Survey.total_after_deleting(self) -> Dose {
@@ -67,13 +77,17 @@ fn Survey.total_after_deleting(self) -> Dose {
 }
 
 // A shield may pay only because of another that won't be installed. So this drops shields until
-// the ones that are left pay with no others.
+// the ones that are left pay with no others, and overload nobody.
 fn Survey.settled_verdicts(self) -> List<Verdict> {
   claim only_withdraws(@verdicts, result)
-  claim if @pays() { result == @verdicts }
+  claim if @is_advisable() { result == @verdicts }
   claim if not recommended(result).is_empty()
       and @plan.with_only(recommended(result)) returns left {
-    if left == @plan { @pays() } else { judged_singly(left) returns trial and trial.pays() }
+    if left == @plan {
+      @is_advisable()
+    } else {
+      judged_singly(left) returns trial and trial.is_advisable()
+    }
   }
 
   var verdicts = copy @verdicts
@@ -91,32 +105,58 @@ fn Survey.settled_verdicts(self) -> List<Verdict> {
     }
 
     if dropped.is_empty() { return verdicts }
-    for i in dropped {
+    for (i, outcome) in dropped {
       invariant only_withdraws(@verdicts, verdicts)
 
-      verdicts[kept[i]].outcome = :no_net_gain
+      verdicts[kept[i]].outcome = outcome
     }
   }
 }
 
-// The only change is from "recommended" to "no net gain".
+// The only change is from "recommended" to "no net gain" or "too much for" someone.
 spec fn only_withdraws(before: [Verdict], after: [Verdict]) -> Bool {
   after.size == before.size and every i, verdict in before {
     after[i] == verdict
       or (verdict.outcome is :recommended
-        and after[i] == Verdict { ..verdict, outcome: :no_net_gain })
+        and after[i].outcome.is_withdrawn()
+        and after[i] == Verdict { ..verdict, outcome: after[i].outcome })
   }
+}
+
+// Returns the shields that one round of settling drops, each with what it then reads. Allowances
+// only count once the shields pay.
+fn Survey.shields_to_drop(self) -> List<(Size, Outcome)> {
+  claim @verdicts.is_empty() or result.is_empty() == @is_advisable()
+  claim every (_, outcome) in result { outcome.is_withdrawn() }
+
+  unpaid = @unpaid_shields()
+  if unpaid.is_empty() { @overloading_shields() } else { unpaid.map(i => (i, :no_net_gain)) }
+}
+
+// Returns the shields that an overloaded person installs or removes. The installer is named first.
+fn Survey.overloading_shields(self) -> List<(Size, Outcome)> {
+  is_overloaded = List.filled_by(@tally.sheets.size, person => @is_overloaded(person))
+  var found = List<(Size, Outcome)>()
+  for i in 0..@plan.shields.size {
+    (installer, remover) = (@plan.installer_of(i), @plan.remover_of(i))
+    person = if is_overloaded[installer] { installer } else { remover }
+    if is_overloaded[person] { found.push((i, :too_much_for(person))) }
+  }
+
+  found
 }
 
 // Returns the shields that don't pay in this plan. If each pays, but together they're no better
 // than having none, it returns them all.
-fn Survey.shields_to_drop(self) -> List<Size> {
+fn Survey.unpaid_shields(self) -> List<Size> {
   claim result.is_empty() == (@verdicts.is_empty() or @pays())
 
   shields: List<Size> = List.filled_by(@verdicts.size, i => i)
   unpaid = shields.filter(i => @verdicts[i].outcome is not :recommended)
   if unpaid.is_empty() and @tally.total >= @unshielded_total { shields } else { unpaid }
 }
+
+spec fn Survey.is_advisable(self) -> Bool { @pays() and @overloads_nobody() }
 
 // Whether the shields pay, both together and one by one.
 spec fn Survey.pays(self) -> Bool {
