@@ -1,12 +1,14 @@
 // A survey works out what the crew's dose would be with fewer shields, without changing the plan.
 // This proves that those figures are what the planner gets by really deleting the shields.
-import ./advice { dose_without, steps_without, total_without }
+import ./advice { dose_without, total_without }
 import ./doses { Sheet, standing_without, stated_dose, work_dose }
 import ./floor { ground_of }
-import ./itinerary { follows, installations, removals, stated_duties, trip_legs }
+import ./itinerary {
+  follows, installations, own_route, removals, share_of, stated_duties, trip_legs,
+}
 import ./job { Activity, Job, Task }
 import ./plan { Minutes, Plan }
-import ./radiation { Barrier }
+import ./radiation { Barrier, Source, never_above_unshielded, stated_rate }
 import ./survey { Survey }
 
 // The total that's shown for no shields is the crew's dose once they're all deleted.
@@ -42,20 +44,104 @@ spec fn is_without(rest: Survey, drawn: Survey, shield: Size) -> Bool {
 
 spec fn differ_only_in_shields(a: Plan, b: Plan) -> Bool { b == Plan { ..a, shields: b.shields } }
 
-// The dose of a route, behind whichever of the job's barriers are standing at each step.
-spec fn route_dose(route: [Activity], job: Job) -> Int {
-  route.sum(
-    activity => stated_dose(activity, job.sources, job.barriers.first_items(activity.shields_up))
-  )
+// The dose of a step, behind whichever of the job's barriers are standing then.
+spec fn listed_dose(activity: Activity, job: Job) -> Int {
+  stated_dose(activity, job.sources, job.barriers.first_items(activity.shields_up))
 }
 
-// Each trip is among just one person's duties. So together they make up the whole job, once.
-proof fn duties_add_up(survey: Survey, weight: fn(Activity) -> Int) {
+spec fn route_dose(route: [Activity], job: Job) -> Int {
+  route.sum(activity => listed_dose(activity, job))
+}
+
+// Someone who fits no shield takes no more than they would with none.
+pub proof fn only_fitting_adds_dose(survey: Survey, person: Size) {
+  require person < survey.tally.sheets.size
+  require every i in 0..survey.plan.shields.size {
+    survey.plan.installer_of(i) != person and survey.plan.remover_of(i) != person
+  }
+
+  spec (job, route) = (survey.job, own_route(survey.job, person))
+  claim survey.tally.sheets[person].total.units
+    <= route.sum(activity => stated_dose(activity, job.sources, []))
+
+  filter_none(
+    job.installations,
+    activity => activity.fitted_by is some(fitter) and fitter == person,
+  )
+  filter_none(job.removals, activity => activity.fitted_by is some(fitter) and fitter == person)
+  prove stated_duties(job, person) == route
+  sheet_total(survey.tally.sheets[person], route, job)
+  prove every activity in route {
+    stated_dose(activity, job.sources, job.barriers.first_items(activity.shields_up))
+      <= stated_dose(activity, job.sources, [])
+  } by {
+    no_dose_above_unshielded(activity, job.sources, job.barriers.first_items(activity.shields_up))
+  }
+}
+
+proof fn no_dose_above_unshielded(activity: Activity, sources: [Source], standing: [Barrier]) {
+  claim stated_dose(activity, sources, standing) <= stated_dose(activity, sources, [])
+
+  prove every square in activity.squares {
+    stated_rate(square, sources, standing) <= stated_rate(square, sources, [])
+  } by {
+    never_above_unshielded(square, sources, standing)
+  }
+
+  prove activity.squares.sum(square => stated_rate(square, sources, standing))
+    <= activity.squares.sum(square => stated_rate(square, sources, []))
+}
+
+// Each trip is on just one sheet, whoever makes it. So the sheets list the whole job, once.
+proof fn whole_job_is_listed(survey: Survey, weight: fn(Activity) -> Int) {
   spec job = survey.job
-  claim range_list(0, job.routes.size + 1).sum(person => stated_duties(job, person).sum(weight))
+  claim survey.tally.sheets.sum(sheet => sheet.steps.sum(step => weight(step.activity)))
     == job.routes.sum(route => route.sum(weight))
       + job.installations.sum(weight)
       + job.removals.sum(weight)
+
+  count = survey.tally.sheets.size
+  listed_so_far(job, survey.tally.sheets, count, weight)
+  prove every activity in job.installations { is_among(activity, count) }
+  prove every activity in job.removals { is_among(activity, count) }
+  filter_all(job.installations, activity => is_among(activity, count))
+  filter_all(job.removals, activity => is_among(activity, count))
+}
+
+// Whether one of the first `count` people makes the trip.
+spec fn is_among(trip: Activity, count: Int) -> Bool {
+  trip.fitted_by is some(person) and person < count
+}
+
+proof fn listed_so_far(job: Job, sheets: [Sheet], count: Size, weight: fn(Activity) -> Int) {
+  require count <= sheets.size, sheets.size == job.routes.size + 1
+  require every person, sheet in sheets {
+    sheet.lists(stated_duties(job, person), job.sources, job.barriers)
+  }
+
+  claim sheets[..count].sum(sheet => sheet.steps.sum(step => weight(step.activity)))
+    == job.routes.first_items(count).sum(route => route.sum(weight))
+      + job.installations.filter(activity => is_among(activity, count)).sum(weight)
+      + job.removals.filter(activity => is_among(activity, count)).sum(weight)
+
+  if count == 0 { return }
+  person = count - 1
+  listed_so_far(job, sheets, person, weight)
+  one_more_share(job.installations, person, weight)
+  one_more_share(job.removals, person, weight)
+  prove sheets[person].steps.sum(step => weight(step.activity))
+    == stated_duties(job, person).sum(weight)
+  prove job.routes.first_items(count).sum(route => route.sum(weight))
+    == job.routes.first_items(person).sum(route => route.sum(weight))
+      + own_route(job, person).sum(weight)
+}
+
+proof fn one_more_share(trips: [Activity], person: Size, weight: fn(Activity) -> Int) {
+  claim trips.filter(activity => is_among(activity, person + 1)).sum(weight)
+    == trips.filter(activity => is_among(activity, person)).sum(weight)
+      + share_of(trips, person).sum(weight)
+
+  if trips.size > 0 { one_more_share(trips[..trips.size - 1], person, weight) }
 }
 
 proof fn total_by_role(survey: Survey) {
@@ -65,16 +151,16 @@ proof fn total_by_role(survey: Survey) {
       + route_dose(job.installations, job)
       + route_dose(job.removals, job)
 
-  prove every person, sheet in survey.tally.sheets {
-    sheet.total.units == route_dose(stated_duties(job, person), job)
-  } by {
-    sheet_total(sheet, stated_duties(job, person), job)
+  prove every sheet in survey.tally.sheets {
+    sheet.total.units == sheet.steps.sum(step => listed_dose(step.activity, job))
   }
 
-  duties_add_up(
-    survey,
-    activity => stated_dose(activity, job.sources, job.barriers.first_items(activity.shields_up)),
-  )
+  prove every route in job.routes {
+    route_dose(route, job)
+      == route.sum(activity => stated_dose(activity, job.sources, job.barriers))
+  }
+
+  whole_job_is_listed(survey, activity => listed_dose(activity, job))
 }
 
 proof fn sheet_total(sheet: Sheet, route: [Activity], job: Job) {
@@ -117,20 +203,17 @@ proof fn total_without_by_role(survey: Survey, shield: Size) {
       + route_dose_without(job.installations, job, shield)
       + route_dose_without(job.removals, job, shield)
 
-  prove every person, sheet in survey.tally.sheets {
-    steps_without(job, sheet.steps, shield)
-      == route_dose_without(stated_duties(job, person), job, shield)
+  others = job.barriers.without(shield)
+  prove every route in job.routes {
+    route_dose_without(route, job, shield)
+      == route.sum(activity => stated_dose(activity, job.sources, others))
   } by {
-    sheet_total_without(sheet, stated_duties(job, person), job, shield)
+    prove every activity in route {
+      dose_without(job, activity, shield) == stated_dose(activity, job.sources, others)
+    }
   }
 
-  duties_add_up(survey, activity => dose_without(job, activity, shield))
-}
-
-proof fn sheet_total_without(sheet: Sheet, route: [Activity], job: Job, shield: Size) {
-  require sheet.lists(route, job.sources, job.barriers)
-
-  claim steps_without(job, sheet.steps, shield) == route_dose_without(route, job, shield)
+  whole_job_is_listed(survey, activity => dose_without(job, activity, shield))
 }
 
 // The same trips are made for the other shields, behind the same ones but the deleted one.

@@ -64,12 +64,24 @@ pub spec fn own_route(job: Job, person: Int) -> [Activity] {
 
 // The legs for the first `count` shields, which go up in order and come down in reverse.
 pub spec fn installations(plan: Plan, count: Size) -> [Leg] {
+  claim every leg in result {
+    leg.for_shield is some(i)
+      and i < plan.shields.size
+      and leg.fitted_by == some(plan.installer_of(i))
+  }
+
   if count == 0 or count > plan.shields.size { return [] }
   i = count - 1
   installations(plan, i) + trip_legs(plan, i, :install(i), plan.shields[i].install_minutes)
 }
 
 pub spec fn removals(plan: Plan, count: Size) -> [Leg] {
+  claim every leg in result {
+    leg.for_shield is some(i)
+      and i < plan.shields.size
+      and leg.fitted_by == some(plan.remover_of(i))
+  }
+
   if count == 0 or count > plan.shields.size { return [] }
   i = count - 1
   trip_legs(plan, i, :remove(i), plan.shields[i].removal_minutes) + removals(plan, i)

@@ -300,6 +300,16 @@ pub proof fn helps_only_between(
   }
 }
 
+// Nor do any number of them together.
+pub proof fn never_above_unshielded(square: Square, sources: [Source], barriers: [Barrier]) {
+  claim stated_rate(square, sources, barriers) <= stated_rate(square, sources, [])
+
+  if barriers.size > 0 {
+    helps_only_between(square, sources, barriers, 0)
+    never_above_unshielded(square, sources, barriers.without(0))
+  }
+}
+
 proof fn passes_no_more(source: Source, square: Square, barriers: [Barrier], index: Int) {
   require 0 <= index < barriers.size
 

@@ -1,7 +1,7 @@
 // A plan that can be carried out, with everything that's worked out from it.
 import ./advice { Outcome, Verdict, fitting_dose, judge }
 import ./allowances
-import ./comparisons { deleting_every_shield }
+import ./comparisons { deleting_every_shield, only_fitting_adds_dose }
 import ./doses { Dose, Tally, unshielded_dose, work_dose }
 import ./floor { Floor, LayoutProblem, stand_clear }
 import ./job { Job, Unreachable }
@@ -135,12 +135,30 @@ fn Survey.shields_to_drop(self) -> List<(Size, Outcome)> {
 
 // Returns the shields that an overloaded person installs or removes. The installer is named first.
 fn Survey.overloading_shields(self) -> List<(Size, Outcome)> {
+  claim result.is_empty() == @overloads_nobody()
+  claim every (i, outcome) in result {
+    outcome is :too_much_for(person)
+      and @is_overloaded(person)
+      and (person == @plan.installer_of(i) or person == @plan.remover_of(i))
+  }
+
   is_overloaded = List.filled_by(@tally.sheets.size, person => @is_overloaded(person))
   var found = List<(Size, Outcome)>()
   for i in 0..@plan.shields.size {
+    invariant found.is_empty() == every done in 0..i {
+      not is_overloaded[@plan.installer_of(done)] and not is_overloaded[@plan.remover_of(done)]
+    }
+
     (installer, remover) = (@plan.installer_of(i), @plan.remover_of(i))
     person = if is_overloaded[installer] { installer } else { remover }
     if is_overloaded[person] { found.push((i, :too_much_for(person))) }
+  }
+
+  // Anyone who's overloaded fits a shield, so there's always one to drop.
+  prove every person in 0..@tally.sheets.size {
+    if found.is_empty() { not is_overloaded[person] }
+  } by {
+    if found.is_empty() and is_overloaded[person] { only_fitting_adds_dose(self, person) }
   }
 
   found
