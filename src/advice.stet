@@ -87,7 +87,7 @@ pub spec fn fitting_dose(sheets: [Sheet], shield: Size) -> Int {
   sheets.sum(sheet => fitting_steps(sheet.steps, shield))
 }
 
-spec fn fitting_steps(steps: [Step], shield: Size) -> Int {
+pub spec fn fitting_steps(steps: [Step], shield: Size) -> Int {
   steps.sum(step => if step.activity.for_shield == some(shield) { step.dose.units } else { 0 })
 }
 

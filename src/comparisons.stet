@@ -1,13 +1,13 @@
 // A survey works out what the crew's dose would be with fewer shields, without changing the plan.
 // This proves that those figures are what the planner gets by really deleting the shields.
-import ./advice { dose_without, total_without }
-import ./doses { Sheet, standing_without, stated_dose, work_dose }
+import ./advice { dose_without, fitting_dose, fitting_steps, total_without }
+import ./doses { Sheet, own_work_dose, standing_without, stated_dose, work_dose }
 import ./floor { ground_of }
 import ./itinerary {
-  follows, installations, own_route, removals, share_of, stated_duties, trip_legs,
+  Leg, follows, installations, own_route, removals, share_of, stated_duties, trip_legs,
 }
 import ./job { Activity, Job, Task }
-import ./plan { Minutes, Plan }
+import ./plan { Minutes, Plan, Shield }
 import ./radiation { Barrier, Source, never_above_unshielded, stated_rate }
 import ./survey { Survey }
 
@@ -19,6 +19,24 @@ pub proof fn deleting_every_shield(drawn: Survey, bare: Survey) {
 
   total_by_role(bare)
   same_work(drawn, bare, [])
+}
+
+// So is each person's.
+pub proof fn deleting_every_shield_for(drawn: Survey, bare: Survey, person: Size) {
+  require bare.plan == Plan { ..drawn.plan, shields: [] }, person < drawn.tally.sheets.size
+
+  claim bare.tally.sheets[person].total.units == own_work_dose(drawn.job, person)
+
+  route = own_route(bare.job, person)
+  prove stated_duties(bare.job, person) == route
+  sheet_total(bare.tally.sheets[person], route, bare.job)
+  prove ground_of(drawn.plan) == ground_of(bare.plan)
+  prove every i, activity in own_route(drawn.job, person) {
+    activity.squares == route[i].squares and activity.seconds == route[i].seconds
+  }
+
+  prove route_dose(route, bare.job) == own_work_dose(bare.job, person)
+  prove own_work_dose(bare.job, person) == own_work_dose(drawn.job, person)
 }
 
 // Deleting a shield raises the crew's dose by just what it saves less what it costs, so by
@@ -61,8 +79,7 @@ pub proof fn only_fitting_adds_dose(survey: Survey, person: Size) {
   }
 
   spec (job, route) = (survey.job, own_route(survey.job, person))
-  claim survey.tally.sheets[person].total.units
-    <= route.sum(activity => stated_dose(activity, job.sources, []))
+  claim survey.tally.sheets[person].total.units <= own_work_dose(job, person)
 
   filter_none(
     job.installations,
@@ -336,4 +353,134 @@ proof fn same_trip(
   prove every i, activity in a {
     dose_without(drawn.job, activity, shield) == stated_dose(b[i], rest.job.sources, standing)
   }
+}
+
+// Who fits a shield changes no step's dose, no saving or cost, and not the crew's dose.
+pub proof fn who_fits_changes_no_dose(a: Survey, b: Survey) {
+  require differ_only_in_fitters(a.plan, b.plan)
+
+  claim a.job.routes.size == b.job.routes.size
+    and every w, route in a.job.routes { have_same_doses(route, a.job, b.job.routes[w], b.job) }
+
+  claim have_same_doses(a.job.installations, a.job, b.job.installations, b.job)
+  claim have_same_doses(a.job.removals, a.job, b.job.removals, b.job)
+  claim a.tally.total == b.tally.total
+  claim every i, verdict in a.verdicts {
+    verdict.saves == b.verdicts[i].saves and verdict.costs == b.verdicts[i].costs
+  }
+
+  same_activities(a, b)
+  total_by_role(a)
+  total_by_role(b)
+  same_work(a, b, a.job.barriers)
+  prove route_dose(a.job.installations, a.job) == route_dose(b.job.installations, b.job)
+  prove route_dose(a.job.removals, a.job) == route_dose(b.job.removals, b.job)
+  prove a.tally.total == b.tally.total
+  prove every i, verdict in a.verdicts {
+    verdict.saves == b.verdicts[i].saves and verdict.costs == b.verdicts[i].costs
+  } by {
+    same_cost(a, b, i)
+    same_total_without(a, b, i)
+  }
+}
+
+spec fn differ_only_in_fitters(a: Plan, b: Plan) -> Bool {
+  differ_only_in_shields(a, b)
+    and a.shields.size == b.shields.size
+    and every i, shield in b.shields {
+      shield == Shield { ..a.shields[i], installer: shield.installer, remover: shield.remover }
+    }
+}
+
+spec fn have_same_doses(a: [Activity], a_job: Job, b: [Activity], b_job: Job) -> Bool {
+  a.size == b.size and every i, activity in a {
+    activity.task == b[i].task and listed_dose(activity, a_job) == listed_dose(b[i], b_job)
+  }
+}
+
+// The same steps, whoever takes them.
+spec fn are_alike(a: [Activity], b: [Activity]) -> Bool {
+  a.size == b.size
+    and every i, activity in a { b[i] == Activity { ..activity, fitted_by: b[i].fitted_by } }
+}
+
+spec fn are_alike_legs(a: [Leg], b: [Leg]) -> Bool {
+  a.size == b.size and every i, leg in a { b[i] == Leg { ..leg, fitted_by: b[i].fitted_by } }
+}
+
+proof fn same_activities(a: Survey, b: Survey) {
+  require differ_only_in_fitters(a.plan, b.plan)
+
+  claim a.job.sources == b.job.sources and a.job.barriers == b.job.barriers
+  claim every w, route in a.job.routes { are_alike(route, b.job.routes[w]) }
+  claim are_alike(a.job.installations, b.job.installations)
+  claim are_alike(a.job.removals, b.job.removals)
+
+  prove ground_of(a.plan) == ground_of(b.plan)
+
+  same_legs(a.plan, b.plan, a.plan.shields.size)
+}
+
+proof fn same_legs(a: Plan, b: Plan, count: Size) {
+  require differ_only_in_fitters(a, b), count <= a.shields.size
+
+  claim are_alike_legs(installations(a, count), installations(b, count))
+  claim are_alike_legs(removals(a, count), removals(b, count))
+
+  if count > 0 { same_legs(a, b, count - 1) }
+}
+
+proof fn same_total_without(a: Survey, b: Survey, shield: Size) {
+  require differ_only_in_fitters(a.plan, b.plan), shield < a.plan.shields.size
+
+  claim total_without(a.job, a.tally.sheets, shield) == total_without(b.job, b.tally.sheets, shield)
+
+  same_activities(a, b)
+  total_without_by_role(a, shield)
+  total_without_by_role(b, shield)
+  same_work(a, b, a.job.barriers.without(shield))
+  prove route_dose_without(a.job.installations, a.job, shield)
+    == route_dose_without(b.job.installations, b.job, shield)
+  prove route_dose_without(a.job.removals, a.job, shield)
+    == route_dose_without(b.job.removals, b.job, shield)
+}
+
+spec fn cost_of(activity: Activity, job: Job, shield: Size) -> Int {
+  if activity.for_shield == some(shield) { listed_dose(activity, job) } else { 0 }
+}
+
+proof fn same_cost(a: Survey, b: Survey, shield: Size) {
+  require differ_only_in_fitters(a.plan, b.plan)
+
+  claim fitting_dose(a.tally.sheets, shield) == fitting_dose(b.tally.sheets, shield)
+
+  same_activities(a, b)
+  cost_by_role(a, shield)
+  cost_by_role(b, shield)
+  prove every w, route in a.job.routes {
+    route_cost(route, a.job, shield) == route_cost(b.job.routes[w], b.job, shield)
+  }
+
+  prove route_cost(a.job.installations, a.job, shield)
+    == route_cost(b.job.installations, b.job, shield)
+  prove route_cost(a.job.removals, a.job, shield) == route_cost(b.job.removals, b.job, shield)
+}
+
+spec fn route_cost(route: [Activity], job: Job, shield: Size) -> Int {
+  route.sum(activity => cost_of(activity, job, shield))
+}
+
+proof fn cost_by_role(survey: Survey, shield: Size) {
+  spec job = survey.job
+  claim fitting_dose(survey.tally.sheets, shield)
+    == job.routes.sum(route => route_cost(route, job, shield))
+      + route_cost(job.installations, job, shield)
+      + route_cost(job.removals, job, shield)
+
+  prove every sheet in survey.tally.sheets {
+    fitting_steps(sheet.steps, shield)
+      == sheet.steps.sum(step => cost_of(step.activity, job, shield))
+  }
+
+  whole_job_is_listed(survey, activity => cost_of(activity, job, shield))
 }

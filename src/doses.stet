@@ -47,9 +47,24 @@ fn dose_of(activity: Activity, rates: Int) -> Dose {
   Dose.units((rates * activity.seconds).ceil_div(divisor))
 }
 
+// This is so of every step that's right.
+pub spec fn Step.has_mean_rate(self) -> Bool {
+  @rates == 0 or (@rates > 0 and @activity.squares.size > 0)
+}
+
+// The step's dose if it lasted this long instead.
+pub spec fn Step.dose_after(self, minutes: Int) -> Int {
+  if @activity.squares.size == 0 { return 0 }
+  (@rates * (minutes * 60)).ceil_div(@activity.squares.size * 360_000)
+}
+
 // The most whole minutes that this step could last, for no more than this dose.
 pub fn Step.minutes_within(self, dose: Dose) -> Minutes {
   require dose >= 0
+
+  claim if @has_mean_rate() {
+    every minutes in 0..=1440 { (@dose_after(minutes) <= dose.units) == (minutes <= result) }
+  }
 
   if @rates == 0 { return max_minutes }
   divisor = @activity.squares.size * seconds_per_hour * nano_per_dose_unit
@@ -124,8 +139,7 @@ pub fn unshielded_total(job: Job) -> Dose {
 
 // The same for one person. The fitter would have nothing to do.
 pub fn unshielded_dose(job: Job, person: Size) -> Dose {
-  claim result.units
-    == own_route(job, person).sum(activity => stated_dose(activity, job.sources, []))
+  claim result.units == own_work_dose(job, person)
 
   if person < job.routes.size { unshielded_route(job.routes[person], job.sources) } else { 0 }
 }
@@ -139,4 +153,9 @@ fn unshielded_route(route: [Activity], sources: [Source]) -> Dose {
 // The workers' dose, if these were the barriers.
 pub spec fn work_dose(job: Job, standing: [Barrier]) -> Int {
   job.routes.sum(route => route.sum(activity => stated_dose(activity, job.sources, standing)))
+}
+
+// The dose of one person's route, with no barriers.
+pub spec fn own_work_dose(job: Job, person: Size) -> Int {
+  own_route(job, person).sum(activity => stated_dose(activity, job.sources, []))
 }

@@ -106,11 +106,25 @@ pub fn Plan.set_allowance(edit self, person: Size, allowance: Allowance?) {
 
 // The worker's shields go back to the fitter, and the others stay with whoever has them.
 pub fn Plan.remove_worker(edit self, worker: Size) {
+  require worker < @workers.size
+
+  claim @workers == (old @workers).without(worker) and @shields.size == old @shields.size
+  claim every i, before in old @shields {
+    is_handed_on(before.installer, @shields[i].installer, worker)
+      and is_handed_on(before.remover, @shields[i].remover, worker)
+  }
+
   @workers.remove(worker)
   for edit shield in @shields {
     shield.installer = position_without(worker, shield.installer)
     shield.remover = position_without(worker, shield.remover)
   }
+}
+
+// Whether a job stays with the same worker as the others move up, or else goes to the fitter.
+spec fn is_handed_on(before: Size?, after: Size?, removed: Size) -> Bool {
+  position = after else return before is none or before == some(removed)
+  before is some(earlier) and earlier == if position < removed { position } else { position + 1 }
 }
 
 fn position_without(removed: Size, worker: Size?) -> Size? {

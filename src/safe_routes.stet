@@ -2,7 +2,10 @@
 // slip in both it and the code would still be found.
 import ./floor { is_clear, stand_clear }
 import ./grid { Square }
-import ./itinerary { Leg, follows, installations, removals, trip_legs, visits, worker_legs }
+import ./itinerary {
+  Leg, follows, installations, own_route, removals, share_of, stated_duties, trip_legs, visits,
+  worker_legs,
+}
 import ./job { Activity, Task }
 import ./plan { Minutes, Plan, Worker }
 import ./survey { Survey }
@@ -10,18 +13,21 @@ import ./walks { leads }
 
 // Everyone gets from the door to each stay and back, a square at a time, and is never in a wall or
 // a pipe.
-pub proof fn every_route_can_be_walked(survey: Survey) {
+pub proof fn every_route_can_be_walked(survey: Survey, person: Size) {
   spec plan = survey.plan
   claim every route in survey.job.routes { goes(route, plan.door, plan.door, plan) }
-  claim goes(survey.job.installations, plan.door, plan.door, plan)
-  claim goes(survey.job.removals, plan.door, plan.door, plan)
+  claim goes(stated_duties(survey.job, person), plan.door, plan.door, plan)
 
   prove every w, route in survey.job.routes { goes(route, plan.door, plan.door, plan) } by {
     worker_comes_back(route, plan.workers[w], plan)
   }
 
-  installer_comes_back(survey.job.installations, plan, plan.shields.size)
-  remover_comes_back(survey.job.removals, plan, plan.shields.size)
+  job = survey.job
+  installer_comes_back(job.installations, plan, plan.shields.size, person)
+  remover_comes_back(job.removals, plan, plan.shields.size, person)
+  (up, route) = (share_of(job.installations, person), own_route(job, person))
+  one_after_another(up, route, plan)
+  one_after_another(up + route, share_of(job.removals, person), plan)
 }
 
 // No route has a task twice. There are three steps for each installation and removal, and neither
@@ -74,6 +80,14 @@ proof fn join(route: [Activity], at: Int, from: Square, by_way_of: Square, to: S
   carries_on(route, at, from, by_way_of)
 }
 
+proof fn one_after_another(a: [Activity], b: [Activity], plan: Plan) {
+  require goes(a, plan.door, plan.door, plan), goes(b, plan.door, plan.door, plan)
+
+  claim goes(a + b, plan.door, plan.door, plan)
+
+  join(a + b, a.size, plan.door, plan.door, plan.door, plan)
+}
+
 proof fn carries_on(route: [Activity], at: Int, from: Square, by_way_of: Square) {
   require 0 <= at <= route.size, place_after(route[..at], from) == some(by_way_of)
 
@@ -114,46 +128,65 @@ proof fn trip_comes_back(
   shield: Size,
   task: Task,
   minutes: Minutes,
+  person: Size,
 ) {
   require shield < plan.shields.size,
     stand_clear(plan.shields, plan),
     task is :install(_) | :remove(_)
   require follows(route, trip_legs(plan, shield, task, minutes), plan)
 
-  claim goes(route, plan.door, plan.door, plan)
+  claim goes(share_of(route, person), plan.door, plan.door, plan)
 
   run = plan.shields[shield].run
   prove goes(route[..1], plan.door, run.middle(), plan)
+  prove goes(route, plan.door, plan.door, plan)
+
+  // One person makes the whole trip.
+  prove share_of(route, person) == if route[0].fitted_by == some(person) { route } else { [] }
 }
 
-proof fn installer_comes_back(route: [Activity], plan: Plan, count: Size) {
+proof fn installer_comes_back(route: [Activity], plan: Plan, count: Size, person: Size) {
   require count <= plan.shields.size, stand_clear(plan.shields, plan)
   require follows(route, installations(plan, count), plan)
 
-  claim goes(route, plan.door, plan.door, plan)
+  claim goes(share_of(route, person), plan.door, plan.door, plan)
 
   if count > 0 {
     i = count - 1
     (earlier, minutes) = (installations(plan, i), plan.shields[i].install_minutes)
-    installer_comes_back(route[..earlier.size], plan, i)
-    trip_comes_back(route[earlier.size..], plan, i, :install(i), minutes)
-    join(route, earlier.size, plan.door, plan.door, plan.door, plan)
+    installer_comes_back(route[..earlier.size], plan, i, person)
+    trip_comes_back(route[earlier.size..], plan, i, :install(i), minutes, person)
+    join_shares(route, earlier.size, person, plan)
   }
 }
 
-proof fn remover_comes_back(route: [Activity], plan: Plan, count: Size) {
+proof fn remover_comes_back(route: [Activity], plan: Plan, count: Size, person: Size) {
   require count <= plan.shields.size, stand_clear(plan.shields, plan)
   require follows(route, removals(plan, count), plan)
 
-  claim goes(route, plan.door, plan.door, plan)
+  claim goes(share_of(route, person), plan.door, plan.door, plan)
 
   if count > 0 {
     i = count - 1
 
     // The last shield comes down first.
-    trip_comes_back(route[..3], plan, i, :remove(i), plan.shields[i].removal_minutes)
-    remover_comes_back(route[3..], plan, i)
-    join(route, 3, plan.door, plan.door, plan.door, plan)
+    trip_comes_back(route[..3], plan, i, :remove(i), plan.shields[i].removal_minutes, person)
+    remover_comes_back(route[3..], plan, i, person)
+    join_shares(route, 3, person, plan)
+  }
+}
+
+proof fn join_shares(route: [Activity], at: Int, person: Size, plan: Plan) {
+  require 0 <= at <= route.size
+
+  spec (first, rest) = (share_of(route[..at], person), share_of(route[at..], person))
+  claim if goes(first, plan.door, plan.door, plan) and goes(rest, plan.door, plan.door, plan) {
+    goes(share_of(route, person), plan.door, plan.door, plan)
+  }
+
+  prove share_of(route, person) == first + rest
+  if goes(first, plan.door, plan.door, plan) and goes(rest, plan.door, plan.door, plan) {
+    one_after_another(first, rest, plan)
   }
 }
 

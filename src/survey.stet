@@ -1,8 +1,8 @@
 // A plan that can be carried out, with everything that's worked out from it.
 import ./advice { Outcome, Verdict, fitting_dose, judge }
 import ./allowances
-import ./comparisons { deleting_every_shield, only_fitting_adds_dose }
-import ./doses { Dose, Tally, unshielded_dose, work_dose }
+import ./comparisons { deleting_every_shield, deleting_every_shield_for, only_fitting_adds_dose }
+import ./doses { Dose, Tally, own_work_dose, unshielded_dose, work_dose }
 import ./floor { Floor, LayoutProblem, stand_clear }
 import ./job { Job, Unreachable }
 import ./plan { Plan }
@@ -60,11 +60,20 @@ pub fn Survey.is_over(self, person: Size) -> Bool {
 
 // Someone who's over, but no worse off for the shields, isn't overloaded.
 fn Survey.is_overloaded(self, person: Size) -> Bool {
+  claim result == @overloads(person)
+
   @is_over(person) and @tally.sheets[person].total > unshielded_dose(@job, person)
 }
 
+spec fn Survey.overloads(self, person: Size) -> Bool {
+  total = @tally.sheets[person].total.units
+  @plan.allowance_of(person) is some(allowance)
+    and total > allowance * 10
+    and total > own_work_dose(@job, person)
+}
+
 spec fn Survey.overloads_nobody(self) -> Bool {
-  every person in 0..@tally.sheets.size { not @is_overloaded(person) }
+  every person in 0..@tally.sheets.size { not @overloads(person) }
 }
 
 // The crew's dose once every shield that's not worth it is deleted. Each of those was judged with
@@ -138,7 +147,7 @@ fn Survey.overloading_shields(self) -> List<(Size, Outcome)> {
   claim result.is_empty() == @overloads_nobody()
   claim every (i, outcome) in result {
     outcome is :too_much_for(person)
-      and @is_overloaded(person)
+      and @overloads(person)
       and (person == @plan.installer_of(i) or person == @plan.remover_of(i))
   }
 
@@ -252,5 +261,27 @@ pub proof fn advice_is_safe_to_follow(plan: Plan) {
     }
   } by {
     deleting_every_shield(followed, bare)
+  }
+}
+
+// If just the recommended shields are kept, nobody who's over takes more than with no shields.
+pub proof fn advice_overloads_nobody(plan: Plan, person: Size) {
+  require person <= plan.workers.size
+
+  claim if Survey.of(plan) returns drawn
+      and plan.with_only(recommended(drawn.verdicts)) returns advised
+      and Survey.of(advised) returns followed
+      and Survey.of(Plan { ..plan, shields: [] }) returns bare
+      and plan.allowance_of(person) is some(allowance)
+      and followed.tally.sheets[person].total.units > allowance * 10 {
+    followed.tally.sheets[person].total <= bare.tally.sheets[person].total
+  }
+
+  prove every followed: Survey, bare: Survey {
+    if bare.plan == Plan { ..followed.plan, shields: [] } and person < followed.tally.sheets.size {
+      bare.tally.sheets[person].total.units == own_work_dose(followed.job, person)
+    }
+  } by {
+    deleting_every_shield_for(followed, bare, person)
   }
 }
