@@ -27,7 +27,6 @@ pub fn first_step_over(sheet: Sheet, allowance: Allowance?) -> Size? {
   var total: Dose = 0
   for i, step in sheet.steps {
     invariant total.units == running_total(sheet, i)
-    invariant every count in 0..=i { running_total(sheet, count) <= limit.units }
 
     total += step.dose
     if total > limit { return i }

@@ -86,8 +86,6 @@ pub proof fn only_fitting_adds_dose(survey: Survey, person: Size) {
     activity => activity.fitted_by is some(fitter) and fitter == person,
   )
   filter_none(job.removals, activity => activity.fitted_by is some(fitter) and fitter == person)
-  prove stated_duties(job, person) == route
-  sheet_total(survey.tally.sheets[person], route, job)
   prove every activity in route {
     stated_dose(activity, job.sources, job.barriers.first_items(activity.shields_up))
       <= stated_dose(activity, job.sources, [])
@@ -104,9 +102,6 @@ proof fn no_dose_above_unshielded(activity: Activity, sources: [Source], standin
   } by {
     never_above_unshielded(square, sources, standing)
   }
-
-  prove activity.squares.sum(square => stated_rate(square, sources, standing))
-    <= activity.squares.sum(square => stated_rate(square, sources, []))
 }
 
 // Each trip is on just one sheet, whoever makes it. So the sheets list the whole job, once.
@@ -121,8 +116,6 @@ proof fn whole_job_is_listed(survey: Survey, weight: fn(Activity) -> Int) {
   listed_so_far(job, survey.tally.sheets, count, weight)
   prove every activity in job.installations { is_among(activity, count) }
   prove every activity in job.removals { is_among(activity, count) }
-  filter_all(job.installations, activity => is_among(activity, count))
-  filter_all(job.removals, activity => is_among(activity, count))
 }
 
 // Whether one of the first `count` people makes the trip.
@@ -375,7 +368,6 @@ pub proof fn who_fits_changes_no_dose(a: Survey, b: Survey) {
   same_work(a, b, a.job.barriers)
   prove route_dose(a.job.installations, a.job) == route_dose(b.job.installations, b.job)
   prove route_dose(a.job.removals, a.job) == route_dose(b.job.removals, b.job)
-  prove a.tally.total == b.tally.total
   prove every i, verdict in a.verdicts {
     verdict.saves == b.verdicts[i].saves and verdict.costs == b.verdicts[i].costs
   } by {

@@ -25,6 +25,8 @@ pub proof fn every_route_can_be_walked(survey: Survey, person: Size) {
   job = survey.job
   installer_comes_back(job.installations, plan, plan.shields.size, person)
   remover_comes_back(job.removals, plan, plan.shields.size, person)
+
+  // Each of the three parts of their list starts and ends at the door.
   (up, route) = (share_of(job.installations, person), own_route(job, person))
   one_after_another(up, route, plan)
   one_after_another(up + route, share_of(job.removals, person), plan)
@@ -184,7 +186,6 @@ proof fn join_shares(route: [Activity], at: Int, person: Size, plan: Plan) {
     goes(share_of(route, person), plan.door, plan.door, plan)
   }
 
-  prove share_of(route, person) == first + rest
   if goes(first, plan.door, plan.door, plan) and goes(rest, plan.door, plan.door, plan) {
     one_after_another(first, rest, plan)
   }
