@@ -2,6 +2,7 @@
 # Opens the largest room in the built program, with the highest strengths and the longest stays.
 # It changes a shield and carries it a long way, kills the program, and checks that both were
 # saved. Every other shield is quick to fit, so that some pay and the advice has to be settled.
+# The workers share the fitting, and each has the largest allowance.
 import fcntl
 import json
 import os
@@ -41,11 +42,14 @@ plan = {
             "passes_percent": 50,
             "install_minutes": DAY if i % 2 else 1,
             "removal_minutes": DAY if i % 2 else 1,
+            "installer": i % 12,
+            "remover": i * 5 % 12,
         }
         for i in range(30)
     ],
     "workers": [
-        {"name": f"Worker {w + 1}", "stops": [stop(w, i) for i in range(20)]} for w in range(12)
+        {"name": f"Worker {w + 1}", "stops": [stop(w, i) for i in range(20)], "allowance": 100_000}
+        for w in range(12)
     ],
 }
 with open("plan.json", "w") as file:
@@ -82,6 +86,7 @@ def saved_plan():
 
 try:
     wait_until("the first screen", lambda: b"Whole crew" in output and b"recommended" in output)
+    assert b"12 over" in output
     os.write(terminal, b"ge9\r\r\r")
     one_change = wait_until("the save", lambda: saved_plan() != plan)
     plan["shields"][0]["passes_percent"] = 9
