@@ -1,6 +1,6 @@
 # Low Dose Work Plan
 
-A full-screen terminal program for rehearsing a maintenance job in a radioactive plant room. Draw the room, its hot pipes, the shields and each worker's route. It shades the room by dose rate, lists everyone's dose step by step, and says whether each shield saves more than it costs. It's for training with made-up strengths, and not for planning real work.
+A full-screen terminal program for rehearsing a maintenance job in a radioactive plant room. Draw the room, its hot pipes, the shields and each worker's route. It shades the room by dose rate, lists everyone's dose step by step, shows who's over their allowance, and says whether each shield saves more than it costs. It's for training with made-up strengths, and not for planning real work.
 
     stet build            # writes tmp/main
     tmp/main              # an example to practice on, which isn't saved
@@ -16,6 +16,8 @@ It needs a terminal of 80 by 24 or more. In the example, press `g` to go to shie
 | `n` `N` `X` | Add, rename or delete a worker |
 | `w` `a` `t` | Add a work spot, a waiting area or a turn to the selected worker's route |
 | Tab, `[` `]` | Select a person, and one of their steps. A new stop goes in at that step |
+| `l` | Set the selected person's allowance, from 1 to 100,000 µSv or "none" |
+| `f` | Say who installs the shield under the cursor, and who removes it |
 | `m` `e` `x` | Move, edit or delete what's under the cursor |
 | `r` | Change the room's size |
 | `g` `v` | Go to the next shield. Shade the room as if it had no shields |
@@ -28,16 +30,22 @@ It needs a terminal of 80 by 24 or more. In the example, press `g` to go to shie
 - Shields that run down the same column are one *layer*, whether or not they touch, and so are shields that run across the same row. A shield of one square faces the line: it's in its column's layer if the line goes at least as far across as down, and otherwise in its row's.
 - Of a layer's shields that the line goes through, only the one that passes least counts, so a joint counts once. Different layers multiply. This has a limit: a corner, or a one-square piece met at a glancing angle, can still count twice.
 - Workers start and end at the door, and take a shortest way between stops at 0.5 m a second.
-- One fitter installs every shield before the job and removes it afterward. That dose, with the walks, is what the shield *costs*. What it takes off every other step, with the other shields in place, is what it *saves*.
+- Every shield is installed before the job and removed afterward, by the fitter unless you name a worker. A worker's installations are listed before their route, and their removals after it. That dose, with the walks, is what the shield *costs*. What it takes off every other step, with the other shields in place, is what it *saves*.
+
+## Allowances
+Someone is *over* if their total is more than their allowance. Equal isn't over, and being over never refuses a change. The crew's list then reads "45.2 of 45 over", and its title counts those who are. In their steps, "!" marks the one at which the running total first exceeds the allowance.
+
+Select a step that has minutes, and if its person has an allowance, you see its *stay time*. That's the most whole minutes, up to 1,440, that it could last without their being over, all else unchanged. If even 0 is over, it says "No stay time".
 
 ## How the advice is settled
-A shield that stands on a worker's route reads "in Ana's way". Add turns to take the route around it. Any other that doesn't save more than it costs reads "not worth it". For the rest:
+A shield that stands on a worker's route reads "in Ana's way". Add turns to take the route around it. Trips to fit a shield don't count for this. Any other that doesn't save more than it costs reads "not worth it". For the rest:
 
 1. Take the plan with only those shields, in their present order.
 2. Drop, all at once, each that doesn't save more than it costs in that plan. Repeat with the rest until none drops.
-3. If the crew's dose with only the remaining shields is lower than with no shields, they're "recommended". Otherwise, a tie included, none is.
+3. If the crew's dose with only the remaining shields is lower than with no shields, go on. Otherwise, a tie included, drop them all.
+4. In that plan, someone is *overloaded* if they're over and also take more than they would with no shields. Drop, all at once, every shield that such a person installs or removes, and go back to step 2. Once nobody is overloaded, the shields that are left are "recommended".
 
-A shield that's dropped in step 2 or 3 reads "no net gain". The figures for saves and costs, the doses and the shading are always those of the plan as drawn.
+A shield that's dropped in step 2 or 3 reads "no net gain". One that's dropped in step 4 reads "too much for Ben", naming its installer if both are overloaded. The figures for saves and costs, the doses and the shading are always those of the plan as drawn.
 
 Shields that cover for each other can all read "not worth it". If deleting every shield that reads so, and no other, would raise the crew's dose, the list says "Delete one at a time: all at once is worse." A tie gets no warning.
 
@@ -54,19 +62,27 @@ These hold for every plan that the program accepts. They're about the figures th
 - The rates that are kept for the shading and the cursor are never stale. On every square, they're those of the plan on the screen, or of that plan with no shields after `v`.
 
 **Routes**
-- A worker's steps are a walk to each stop in turn, each stay on its square for its stated minutes, and a walk out. Every shield stands during all of them.
-- The fitter's are a walk in, the stated minutes along the shield and a walk out, for each installation in order and each removal in reverse. Only the earlier shields stand during those.
+- A worker's route is a walk to each stop in turn, each stay on its square for its stated minutes, and a walk out. Every shield stands during all of it.
+- Each installation, in order, and each removal, in reverse, is a walk in, the stated minutes along the shield and a walk out. Only the earlier shields stand during those.
+- A person's steps are the installations that the plan gives them, their route if they're a worker, and then their removals.
 - There are no other steps, and none is counted twice.
 - Each walk starts where the last step ended, goes a square a second and never diagonally, and ends at its stop, its shield or the door. Nobody is ever in a wall or a pipe, and shields don't change a walk. That it's a *shortest* way is only tested.
 
 **Doses and advice**
 - Each step's dose is its mean rate times its time, rounded up. A person's total is exactly the sum of their steps, and the crew's is the sum of everyone's, the fitter's included.
 - The total for no shields is exactly the crew's dose once every shield is deleted.
-- A shield's cost is the dose of the fitter's steps for it. Its saving less that cost is exactly how much the crew's dose rises if it's deleted.
-- A shield is in the way exactly when a worker's route crosses it, and the first such worker is the one that's named. Any other reads "recommended" or "no net gain" exactly when it saves more than it costs.
+- A shield's cost is the dose of the steps to install and remove it. Its saving less that cost is exactly how much the crew's dose rises if it's deleted.
+- A shield is in the way exactly when a worker's route crosses it, and the first such worker is the one that's named. Any other reads "recommended", "no net gain" or "too much for" someone exactly when it saves more than it costs.
 - If anything is recommended and every other shield is deleted, the crew's dose is lower than with all of them deleted, and each shield that's left is still recommended.
+- If just the recommended shields are kept, nobody who's over takes more than with all of them deleted.
+- Who fits a shield changes no step's dose, no saving or cost, and not the crew's dose.
 - The warning is called for exactly when deleting every shield that's "not worth it", and no other, raises the crew's dose. That it's then shown is only tested.
-- If every shield saves more than it costs and is in nobody's way, and the crew's dose is lower than with no shields, they're all recommended. Otherwise, just which ones are dropped is only tested, against a slow model.
+- If every shield saves more than it costs and is in nobody's way, the crew's dose is lower than with no shields and nobody is overloaded, they're all recommended. Otherwise, just which ones are dropped, and who is named, is only tested, against a slow model.
+
+**Allowances**
+- Someone is over exactly when their total is more than their allowance. They then have a marked step, and it's the first at which the running total exceeds it.
+- With their other steps as they are, a stay of up to the stay time leaves them within the allowance, and any longer one, up to 1,440 minutes, doesn't. With no stay time, none does. That editing a step's minutes leaves the other steps as they are is only tested, on random plans.
+- Taking a worker out of a plan gives their shields to the fitter, and leaves the rest with whoever has them.
 
 **Keeping the plan**
 - When a changed plan turns out to be impossible, trying it changes nothing but the notice. Canceling goes back to the plan as it was.
@@ -74,21 +90,21 @@ These hold for every plan that the program accepts. They're about the figures th
 - Nothing but a save writes to a file.
 
 ## What's only tested or checked
-Ranges, overlaps and stops that can't be reached are checked at each change and when a file is opened. That no possible plan is refused is tested on random plans, against a model. Random plans also compare the dose of every walk and stay, the fitter's too, with one that's worked out straight from the plan.
+Ranges, overlaps, stops that can't be reached and that shields are fitted by the crew are checked at each change and when a file is opened. That no possible plan is refused is tested on random plans, against a model. Random plans also compare the dose of every walk and stay, the fitter's too, with one that's worked out straight from the plan.
 
-The screen is only tested: that its lists show these figures and add up, that a shield's figures are whole, the shade and rate on each square, and that the shades differ on a terminal with few colors or none. So are the keys: that an edit reaches the thing at the cursor, that Esc puts the selection back, that a name that's taken is refused and never suggested, that a number can be typed with its commas, and that undo and redo step through the earlier plans.
+The screen is only tested: that its lists show these figures and add up, that a shield's figures, an allowance and the stay time are whole, that the title counts who's over, the shade and rate on each square, and that the shades differ on a terminal with few colors or none. So are the keys: that an edit reaches the thing at the cursor, that Esc puts the selection back, that a name that's taken is refused and never suggested, that `f` finds the person named, where a new stop goes, that a number can be typed with its commas, and that undo and redo step through the earlier plans.
 
-Saving is only tested: that each change is saved before the next key, that a plan reads back as it was written, that a failed save or a power cut leaves the old plan or the new, and that a file is left alone if it can't be read or something else has changed it.
+Saving is only tested: that each change is saved before the next key, that a plan reads back as it was written, that one from before allowances still opens, that a failed save or a power cut leaves the old plan or the new, and that a file is left alone if it can't be read or something else has changed it.
 
-A change in a room like the example shows at once. In a room of 50 by 50 m with 250 m of pipe, 30 shields and 240 stops, each takes 5 to 7 seconds, and up to 4 more for each round of settling the advice. There's usually one round. Checking for the warning adds about a second if any shield is not worth it. While you draw or move something, squares that the cursor passes in the meantime are skipped. Closing the terminal during such a wait can lose the change that's being worked out, but no earlier one.
+A change in a room like the example shows at once. In a room of 50 by 50 m with 250 m of pipe, 30 shields and 240 stops, each takes 5 to 7 seconds, and up to 4 more for each round of settling the advice. There's usually one round, and one more each time that shields are dropped. Checking for the warning adds about a second if any shield is not worth it. While you draw or move something, squares that the cursor passes in the meantime are skipped. Closing the terminal during such a wait can lose the change that's being worked out, but no earlier one.
 
 ## The code
 | In src/ | What it has |
 |-|-|
 | grid, runs, plan | Squares, the test for lying between, and what the planner draws |
 | floor, walks, job | What's on each square, shortest walks, and who is where for how long |
-| radiation, doses, advice, survey | Rates, totals, the verdict on each shield, and settling them together |
-| itinerary, safe_routes, comparisons | Only for proofs: the steps that a plan asks for, what no route may do, and what deleting shields does to the dose |
+| radiation, doses, allowances, advice, survey | Rates, totals, stay times, the verdict on each shield, and settling them together |
+| itinerary, safe_routes, comparisons | Only for proofs: the steps that a plan asks for, what no route may do, and what deleting shields or handing them over does to the dose |
 | app, editing, drags, fields, shading | The editor's state and its changes |
 | view, room_view, panels, wording, help, keys | The screen and the keys |
 | main, plan_file, example | Starting and saving |
