@@ -1,7 +1,7 @@
 # Notes
 
 ## Open questions
-None.
+- With more than five steps, the five largest needn't add up to the person's total, but SPEC.md and rule 3 say that the listed steps do. I kept that rule: if the steps that are left out have any dose, one more row gives it, as in "4 other steps 12.3". Is that row wanted, or should the rule be only about the list in the order of the job?
 
 ## Rules that must always hold
 1. A shield helps me only where it lies between the source and me. Of a layer's shields that do, just the one that passes least counts, at the fraction that I stated.
@@ -20,6 +20,8 @@ None.
 14. Being over never refuses a change.
 15. A renamed worker keeps their shields and allowance. A deleted worker's shields go back to the fitter, and nobody else's change hands.
 16. At 80 by 24 or more, a total below a million, its allowance and "over" are never cut short, nor is the stay time.
+17. No step that's left out of my largest steps has a larger dose than one that's listed. At 80 by 24 or more, all that are listed are in sight at once.
+18. Pressing `o` changes nothing in the plan, its file, the doses or the advice.
 
 ## Other rules
 - A square holds one wall, pipe, shield or door, though walls may cross. Each is a straight run, across or down.
@@ -39,7 +41,10 @@ None.
 - A stop that's added at a step of an installation becomes the worker's first, and at a step of a removal their last.
 - The selected step of a worker's route stays selected when they gain or lose an installation.
 - In the crew's list, a name is shortened to make room for the total, the allowance and "over". The title counts those who are over, even out of sight.
-- The stay time is the last row of the list of steps, and never scrolls away.
+- The stay time is the last row of the list of steps in the order of the job, and never scrolls away.
+- The largest steps are ranked by their doses as listed, to 0.1 µSv. If the step with the "!" is left out, no row has one. In the title, a name is shortened to make room for "largest steps, µSv".
+- While the largest steps are listed, the room still shows the selected step's walk, and that step still decides which visit to a square `e` and `x` reach.
+- `[`, `]`, `w`, `a` and `t` go back to the order of the job even if they're then refused or canceled. Like any other command, `o` doesn't switch the list while a change is half made.
 - Esc also goes back to the person and the step that were selected before the change.
 - A shield takes a second row of its list only if it doesn't fit on one. The list then grows, rather than show fewer shields, and the room scrolls if it no longer fits. A name in "in Ana's way" or "too much for Ana" is shortened to 10 columns.
 - The warning against deleting all at once is the last row of the list of shields. It's whole at 80 by 24, never scrolls away, and makes the list a row taller.
