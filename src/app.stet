@@ -31,6 +31,8 @@ pub type App {
   // The person and step that were selected when the last command was given, for Esc to go back to.
   earlier_selection: (Size, Size) = (0, 0),
   pub readonly shades_without_shields: Bool = false,
+  // Whether just the person's largest steps are listed. `step` is kept meanwhile, as at any time.
+  pub readonly lists_largest_steps: Bool = false,
 }
   // The shading is never stale.
   claim @shading.shows(
@@ -96,6 +98,7 @@ pub fn App.cycle_person(edit self, offset: Int) {
 
 // The cursor goes to where the step ends.
 pub fn App.cycle_step(edit self, offset: Int) {
+  @lists_largest_steps = false
   steps = @sheet_of(@person).steps
   if steps.is_empty() { return }
   @step = (@step + offset).floor_mod(steps.size)
@@ -105,6 +108,8 @@ pub fn App.cycle_step(edit self, offset: Int) {
     :walk_out => @plan().door
   }
 }
+
+pub fn App.toggle_largest_steps(edit self) { @lists_largest_steps = not @lists_largest_steps }
 
 pub fn App.go_to_next_shield(edit self) {
   shields = @plan().shields

@@ -45,3 +45,22 @@ pub fn Driver.expect_rows(edit self, keys: Str, rows: [Str]) {
   screen = @words_after(keys)
   for row in rows { expect screen.contains("│{row}│") }
 }
+
+// Returns the rows of the right-hand panel with this title. The last is its total.
+pub fn panel_rows(screen: Str, title: Str) -> List<Text> {
+  rows = screen.lines()
+  top = rows.find_where(row => row.contains(title)) else panic("{title} isn't shown")
+  height = rows[top + 1..].find_where(row => not row.ends_with("│")) else panic("there's no end")
+  cells = rows[top + 1..][..height].map(row => {
+    cell = row.trim_suffix("│").split_text("│").last() else panic("there's no border")
+    cell.words().list().join(" ")
+  })
+
+  cells.filter(cell => not cell.is_empty())
+}
+
+// Returns the number at the end of a row of the right-hand panels, in tenths.
+pub fn last_number(row: Str) -> Int {
+  word = row.trim_suffix("│").words().last() else panic("the row is blank")
+  word.replace(",", "").replace(".", "").to_int() else panic("{word} isn't a dose")
+}

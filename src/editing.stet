@@ -242,6 +242,7 @@ pub fn App.remove_worker(edit self) {
 // a shield, it goes at the nearer end of the route. The walk that leaves it is then selected, so
 // that stops can be added one after another.
 pub fn App.add_stop(edit self, purpose: Purpose) {
+  @lists_largest_steps = false
   worker = @worker_to_change() else return
   index = match @selected_task() {
     some(:walk_to(i)) => i

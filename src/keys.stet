@@ -28,6 +28,7 @@ pub table Command  | key: Char | help: Str {
   redo             | 'U'       | "redo"
   earlier_step     | '['       | "earlier step"
   later_step       | ']'       | "later step"
+  toggle_largest   | 'o'       | "largest steps, or all"
   next_shield      | 'g'       | "go to the next shield"
   toggle_shading   | 'v'       | "shade with no shields"
   show_help        | '?'       | "this help"
@@ -92,6 +93,7 @@ fn perform(edit app: App, command: Command) {
     :redo => app.redo()
     :earlier_step => app.cycle_step(-1)
     :later_step => app.cycle_step(1)
+    :toggle_largest => app.toggle_largest_steps()
     :next_shield => app.go_to_next_shield()
     :toggle_shading => app.toggle_shielded_shading()
     :show_help => app.mode = :reading_help

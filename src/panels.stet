@@ -5,10 +5,14 @@ import ./advice { Outcome, Verdict }
 import ./allowances { first_step_over, stay_time }
 import ./app { App }
 import ./plan { Plan, crew_name, shield_label }
+import ./ranking
 import ./room_view { first_visible }
 import ./wording { dose_text }
 
 const time_end_column = 19
+
+// The columns of a panel's top border that its title can't use.
+const title_margin = 4
 
 const all_at_once_warning = Line {
   left: "Delete one at a time: all at once is worse.",
@@ -42,9 +46,35 @@ fn person_line(app: App, person: Size) -> Line {
 }
 
 pub fn steps(app: App) {
+  (title, entries) = ("{app.name_of(app.person)}'s steps, µSv", step_entries(app))
+  listing(title, :fill, entries, app.step, total_line(app), stay_line(app))
+}
+
+// `width` includes the border.
+pub fn largest_steps(app: App, width: Int) {
+  all = step_entries(app)
+  largest = ranking.largest_steps(app.sheet_of(app.person))
+  var entries: List<Entry> = largest.listed.map(i => all[i])
+
+  // With this row, the list adds up to its total.
+  if largest.rest > 0 {
+    others = (all.size - largest.listed.size).with_noun("other step")
+    entries.push([
+      Line { left: others, right: dose_text(largest.rest), style: Style { dim: true } },
+    ])
+  }
+
+  // Only the title says which list this is, so it's the name that's cut short.
+  ending = "'s largest steps, µSv"
+  name = tui.truncate(app.name_of(app.person), width - title_margin - tui.display_width(ending))
+  listing(name + ending, :fill, entries, none, total_line(app))
+}
+
+// The selected person's steps, in the order of the job.
+fn step_entries(app: App) -> List<Entry> {
   sheet = app.sheet_of(app.person)
   first_over = first_step_over(sheet, app.plan().allowance_of(app.person))
-  entries: List<Entry> = List.filled_by(sheet.steps.size, i => {
+  List.filled_by(sheet.steps.size, i => {
     step = sheet.steps[i]
     mark = if first_over == some(i) { "! " } else { "" }
     (task, time) = (wording.task_text(app, step.activity.task), wording.time_text(step.activity))
@@ -55,9 +85,10 @@ pub fn steps(app: App) {
       },
     ]
   })
+}
 
-  total = Line { left: "Total", right: dose_text(sheet.total) }
-  listing("{app.name_of(app.person)}'s steps, µSv", :fill, entries, app.step, total, stay_line(app))
+fn total_line(app: App) -> Line {
+  Line { left: "Total", right: dose_text(app.sheet_of(app.person).total) }
 }
 
 fn stay_line(app: App) -> Line? {

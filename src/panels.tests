@@ -1,5 +1,5 @@
 import ./corridor { corridor, shield_at }
-import ./driver { Driver }
+import ./driver { Driver, last_number, panel_rows }
 import ./example
 import ./grid { Room }
 import ./layered {
@@ -280,12 +280,6 @@ test "a step's number is kept apart from its minutes" {
   expect driver.words_after("").contains("│Work at W{count} {minutes} min ")
 }
 
-// Returns the number at the end of a row of the right-hand panels, in tenths.
-fn last_number(row: Str) -> Int {
-  word = row.trim_suffix("│").words().last() else panic("the row is blank")
-  word.replace(",", "").replace(".", "").to_int() else panic("{word} isn't a dose")
-}
-
 test "the doses on the screen add up to the total on the screen" {
   var driver = Driver.new(example.pump_room(), (100, 40))
   rows = driver.press("\t".repeat(each(0..3))).lines()
@@ -293,19 +287,6 @@ test "the doses on the screen add up to the total on the screen" {
   total = rows.find_where(row => row.contains("│Total")) else panic("there's no total")
   expect total - title > 5
   expect rows[title + 1..total].sum(row => last_number(row)) == last_number(rows[total])
-}
-
-// Returns the rows of the right-hand panel with this title. The last is its total.
-fn panel_rows(screen: Str, title: Str) -> List<Text> {
-  rows = screen.lines()
-  top = rows.find_where(row => row.contains(title)) else panic("{title} isn't shown")
-  height = rows[top + 1..].find_where(row => not row.ends_with("│")) else panic("there's no end")
-  cells = rows[top + 1..][..height].map(row => {
-    cell = row.trim_suffix("│").split_text("│").last() else panic("there's no border")
-    cell.words().list().join(" ")
-  })
-
-  cells.filter(cell => not cell.is_empty())
 }
 
 // Worker i works for i + 1 minutes at each of two spots, so that no two have the same dose.

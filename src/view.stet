@@ -23,7 +23,11 @@ pub fn show(edit app: App, palette: ColorSupport, is_practice: Bool = false) {
 
     ui.column(width: :fixed(side_columns), () => {
       panels.crew(app, max(rows / 4, 1))
-      panels.steps(app)
+      if app.lists_largest_steps {
+        panels.largest_steps(app, side_columns)
+      } else {
+        panels.steps(app)
+      }
     })
   }))
 
