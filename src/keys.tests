@@ -1,5 +1,5 @@
 import ./corridor { corridor, shield_at }
-import ./driver { Driver }
+import ./driver { Driver, last_number, panel_rows }
 import ./example
 import ./plan { Name, Plan, Shield, Worker }
 import ./radiation
@@ -304,6 +304,44 @@ test "whatever is pressed, the doses are those of the plan, and undo leads back"
 
   expect driver.app.past.is_empty()
   expect driver.app.plan() == example.pump_room()
+}
+
+test "after o, every key does what it would have, and only [, ], w, a and t go back" (
+  choices: List<u8>,
+) {
+  // Both get the same keys, but only `ranked` gets an o, whenever it's in the order of the job.
+  var plain = Driver.new(example.pump_room()), ranked = Driver.new(example.pump_room())
+  commands = Command.all.filter(command => command is not :quit | :toggle_largest)
+  presses = commands.map(command => "{command.key}") + other_keys.map(key => "{key}")
+  var is_on = false
+  for choice in choices.first_items(40) {
+    keys = presses[choice % presses.size]
+    if plain.app.mode is :browsing {
+      if not is_on { _ = ranked.press("o") }
+      is_on = not ["[", "]", "w", "a", "t"].has(keys)
+    }
+
+    (expected, screen) = (plain.press(keys), ranked.press(keys))
+    expect ranked.app.plan() == plain.app.plan() and ranked.app.past == plain.app.past
+    expect (ranked.app.person, ranked.app.step) == (plain.app.person, plain.app.step)
+    expect ranked.app.cursor == plain.app.cursor and ranked.app.lists_largest_steps == is_on
+    if is_on and ranked.app.mode is not :reading_help {
+      doses = panel_rows(screen, "largest steps, µSv").map(row => last_number(row))
+      sheet = plain.app.sheet_of(plain.app.person)
+      largest = sheet.steps.map(step => step.dose.units).sorted().last_items(5).reversed()
+      expect doses[..largest.size] == largest
+      expect doses[..doses.size - 1].sum() == sheet.total.units
+      expect doses.last() == sheet.total.units
+    }
+
+    if not is_on { expect screen == expected }
+  }
+}
+
+test "o leaves a change to be redone, and is only a letter in an answer" {
+  var driver = Driver.new(example.pump_room())
+  after = driver.press("NBo\r")
+  expect after.contains("Bo's steps") and driver.press("uooU") == after
 }
 
 test "Esc puts the selection back, whatever was begun and whatever was selected" {

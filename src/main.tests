@@ -255,6 +255,21 @@ test "a missing file is only created by a change" {
   expect main() == 0 and Fs.files.is_empty()
 }
 
+test "o writes nothing, and the next run starts in the order of the job" {
+  run_as_written()
+
+  // A save would lay this text out differently.
+  if each(false, true) { write_plan(json.encode(example.pump_room())) }
+  before = copy Fs.files
+  Stdin.after(1s, "o")
+  Stdin.after(2s, "uq")
+  expect main() == 0 and Stdout.out.contains("largest") and Fs.files == before
+
+  Stdout.out.clear()
+  Stdin.after(1s, "q")
+  expect main() == 0 and Stdout.out.contains("'s steps") and not Stdout.out.contains("largest")
+}
+
 test "of two editors that save at once, one is refused, and the other's plan is whole" {
   run_as_written()
   files = [plan_file.open("plan.json").0, plan_file.open("plan.json").0]

@@ -2,7 +2,8 @@
 # Opens the largest room in the built program, with the highest strengths and the longest stays.
 # It changes a shield and carries it a long way, kills the program, and checks that both were
 # saved. Every other shield is quick to fit, so that some pay and the advice has to be settled.
-# The workers share the fitting, and each has the largest allowance.
+# The workers share the fitting, and each has the largest allowance. The first one's largest steps
+# are listed throughout.
 import fcntl
 import json
 import os
@@ -87,6 +88,9 @@ def saved_plan():
 try:
     wait_until("the first screen", lambda: b"Whole crew" in output and b"recommended" in output)
     assert b"12 over" in output
+    os.write(terminal, b"o")
+    switch = wait_until("the largest steps", lambda: b"largest" in output)
+    assert saved_plan() == plan
     os.write(terminal, b"ge9\r\r\r")
     one_change = wait_until("the save", lambda: saved_plan() != plan)
     plan["shields"][0]["passes_percent"] = 9
@@ -102,3 +106,4 @@ finally:
 plan["shields"][0]["run"] = across(10, 49, 10)
 assert saved_plan() == plan
 assert long_move < 8 * one_change, f"a change took {one_change:.0f} s, and a move {long_move:.0f} s"
+assert switch < one_change / 2, f"a change took {one_change:.1f} s, and o {switch:.1f} s"
