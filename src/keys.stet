@@ -72,6 +72,14 @@ fn browse(edit app: App) {
 }
 
 fn perform(edit app: App, command: Command) {
+  // Switching the list leaves the plan, its doses, the advice and the selection alone.
+  claim if command is :toggle_largest {
+    identical(app.survey, old app.survey)
+      and identical(app.settled, old app.settled)
+      and identical(app.past, old app.past)
+      and (app.person, app.step) == old (app.person, app.step)
+  }
+
   app.remember_selection()
   match command {
     :draw_wall => app.start_drawing(:wall)
