@@ -16,6 +16,7 @@ It needs a terminal of 80 by 24 or more. In the example, press `g` to go to shie
 | `n` `N` `X` | Add, rename or delete a worker |
 | `w` `a` `t` | Add a work spot, a waiting area or a turn to the selected worker's route |
 | Tab, `[` `]` | Select a person, and one of their steps. A new stop goes in at that step |
+| `o` | List just the selected person's five largest steps, or go back to the order of the job |
 | `l` | Set the selected person's allowance, from 1 to 100,000 µSv or "none" |
 | `f` | Say who installs the shield under the cursor, and who removes it |
 | `m` `e` `x` | Move, edit or delete what's under the cursor |
@@ -36,6 +37,11 @@ It needs a terminal of 80 by 24 or more. In the example, press `g` to go to shie
 Someone is *over* if their total is more than their allowance. Equal isn't over, and being over never refuses a change. The crew's list then reads "45.2 of 45 over", and its title counts those who are. In their steps, "!" marks the one at which the running total first exceeds the allowance.
 
 Select a step that has minutes, and if its person has an allowance, you see its *stay time*. That's the most whole minutes, up to 1,440, that it could last without their being over, all else unchanged. If even 0 is over, it says "No stay time".
+
+## The largest steps
+`o` lists the selected person's five largest steps by dose, with the largest first. Of equal ones, the earlier in the job comes first. If the steps that are left out have any dose, a row such as "7 other steps" gives it, so the list still adds up to the person's total. No step is highlighted there, and no stay time is shown.
+
+The list stays on when you select someone else, and follows every change. `o` goes back to the order of the job, and so do `[`, `]`, `w`, `a` and `t`, before they do their usual work. The program always starts in that order, and switching isn't a change to undo.
 
 ## How the advice is settled
 A shield that stands on a worker's route reads "in Ana's way". Add turns to take the route around it. Trips to fit a shield don't count for this. Any other that doesn't save more than it costs reads "not worth it". For the rest:
@@ -84,6 +90,11 @@ These hold for every plan that the program accepts. They're about the figures th
 - With their other steps as they are, a stay of up to the stay time leaves them within the allowance, and any longer one, up to 1,440 minutes, doesn't. With no stay time, none does. That editing a step's minutes leaves the other steps as they are is only tested, on random plans.
 - Taking a worker out of a plan gives their shields to the fitter, and leaves the rest with whoever has them.
 
+**The largest steps**
+- They're five different steps of the person's, or all if there are fewer, in order of dose and then of the job. None that's left out is larger than one that's listed, or as large and earlier.
+- Their doses and the figure for the other steps add up exactly to the person's total.
+- The command that `o` gives changes nothing in the plan, the doses, the advice, the undo list or the selection. That the key gives that command, and that the file isn't written, is only tested.
+
 **Keeping the plan**
 - When a changed plan turns out to be impossible, trying it changes nothing but the notice. Canceling goes back to the plan as it was.
 - Whenever an edit, an undo or a redo replaces the plan, the one before it is put on top of the undo or the redo list.
@@ -92,7 +103,7 @@ These hold for every plan that the program accepts. They're about the figures th
 ## What's only tested or checked
 Ranges, overlaps, stops that can't be reached and that shields are fitted by the crew are checked at each change and when a file is opened. That no possible plan is refused is tested on random plans, against a model. Random plans also compare the dose of every walk and stay, the fitter's too, with one that's worked out straight from the plan.
 
-The screen is only tested: that its lists show these figures and add up, that a shield's figures, an allowance and the stay time are whole, that the title counts who's over, the shade and rate on each square, and that the shades differ on a terminal with few colors or none. So are the keys: that an edit reaches the thing at the cursor, that Esc puts the selection back, that a name that's taken is refused and never suggested, that `f` finds the person named, where a new stop goes, that a number can be typed with its commas, and that undo and redo step through the earlier plans.
+The screen is only tested: that its lists show these figures and add up, that a shield's figures, an allowance and the stay time are whole, that the title counts who's over, that the largest steps are all in sight and follow each change, the shade and rate on each square, and that the shades differ on a terminal with few colors or none. So are the keys: that an edit reaches the thing at the cursor, that Esc puts the selection back, that a name that's taken is refused and never suggested, that `f` finds the person named, where a new stop goes, which keys leave the largest steps, that a number can be typed with its commas, and that undo and redo step through the earlier plans.
 
 Saving is only tested: that each change is saved before the next key, that a plan reads back as it was written, that one from before allowances still opens, that a failed save or a power cut leaves the old plan or the new, and that a file is left alone if it can't be read or something else has changed it.
 
@@ -103,7 +114,7 @@ A change in a room like the example shows at once. In a room of 50 by 50 m with 
 |-|-|
 | grid, runs, plan | Squares, the test for lying between, and what the planner draws |
 | floor, walks, job | What's on each square, shortest walks, and who is where for how long |
-| radiation, doses, allowances, advice, survey | Rates, totals, stay times, the verdict on each shield, and settling them together |
+| radiation, doses, allowances, ranking, advice, survey | Rates, totals, stay times, the largest steps, the verdict on each shield, and settling them together |
 | itinerary, safe_routes, comparisons | Only for proofs: the steps that a plan asks for, what no route may do, and what deleting shields or handing them over does to the dose |
 | app, editing, drags, fields, shading | The editor's state and its changes |
 | view, room_view, panels, wording, help, keys | The screen and the keys |
