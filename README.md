@@ -58,12 +58,12 @@ Shields that cover for each other can all read "not worth it". If deleting every
 The advice doesn't look for the best set of shields, so it may turn down one that would pay alone. To see whether one does, delete the others.
 
 ## What's proved
-These hold for every plan that the program accepts. They're about the figures that it works out, and stop short of printing them.
+These hold for every plan that the program accepts. They're about the figures that it works out. That the screen shows those figures, and that each key does what it should, is only tested.
 
 **Rates**
 - Each square of each pipe is one source, at that pipe's strength, and there are no others. Its rate is that strength over the square of the distance in meters, rounded up.
 - A shield lies between exactly when the line from the source to the person goes through the shield as drawn, and neither end is inside. Each layer passes the least percentage of its shields that lie between, rounded up.
-- Cutting a shield in two, with two or more squares and its percentage in each piece, changes the rate on no square outside it, wherever the pieces go in the list. So neither does cutting it again.
+- Cutting a shield into pieces changes the rate on no square outside it, if each piece has two or more squares and the same percentage. The order of the pieces doesn't matter.
 - No shield raises the dose rate anywhere, rounding included, and one that isn't between a square and a source doesn't change the rate there.
 - The rates that are kept for the shading and the cursor are never stale. On every square, they're those of the plan on the screen, or of that plan with no shields after `v`.
 
@@ -77,31 +77,34 @@ These hold for every plan that the program accepts. They're about the figures th
 **Doses and advice**
 - Each step's dose is its mean rate times its time, rounded up. A person's total is exactly the sum of their steps, and the crew's is the sum of everyone's, the fitter's included.
 - The total for no shields is exactly the crew's dose once every shield is deleted.
-- A shield's cost is the dose of the steps to install and remove it. Its saving less that cost is exactly how much the crew's dose rises if it's deleted.
-- A shield is in the way exactly when a worker's route crosses it, and the first such worker is the one that's named. Any other reads "recommended", "no net gain" or "too much for" someone exactly when it saves more than it costs.
-- If anything is recommended and every other shield is deleted, the crew's dose is lower than with all of them deleted, and each shield that's left is still recommended.
-- If just the recommended shields are kept, nobody who's over takes more than with all of them deleted.
+- A shield's cost is the dose of the steps to install and remove it. If it's deleted, the crew's dose rises by exactly its saving minus that cost.
+- A shield is in the way exactly when a worker's route crosses it, and the first such worker is named. Any other shield is "not worth it" exactly when it saves no more than it costs.
+- If anything is recommended and every other shield is deleted, the crew's dose is lower than with no shields, and each shield that's left is still recommended.
+- If just the recommended shields are kept, nobody who's over takes more than they would with no shields.
 - Who fits a shield changes no step's dose, no saving or cost, and not the crew's dose.
-- The warning is called for exactly when deleting every shield that's "not worth it", and no other, raises the crew's dose. That it's then shown is only tested.
-- If every shield saves more than it costs and is in nobody's way, the crew's dose is lower than with no shields and nobody is overloaded, they're all recommended. Otherwise, just which ones are dropped, and who is named, is only tested, against a slow model.
+- The warning "Delete one at a time" is called for exactly when deleting every shield that's "not worth it", and no other, raises the crew's dose.
+- Every shield is recommended when all of these hold: each saves more than it costs, none is in the way, together they lower the crew's dose, and nobody is overloaded. In other plans, which shields are dropped, and who is named in "too much for", is only tested, against a slow model.
 
 **Allowances**
-- Someone is over exactly when their total is more than their allowance. They then have a marked step, and it's the first at which the running total exceeds it.
-- With their other steps as they are, a stay of up to the stay time leaves them within the allowance, and any longer one, up to 1,440 minutes, doesn't. With no stay time, none does. That editing a step's minutes leaves the other steps as they are is only tested, on random plans.
+
+That the allowance used for a person is their own is only tested, here and in the advice.
+- Someone is over exactly when their total is more than their allowance. In the order of the job, their "!" is then on the first step at which the running total exceeds it.
+- If their other steps don't change, staying for the stay time or less keeps them within the allowance. Staying longer, up to 1,440 minutes, puts them over. With "No stay time", they're over however short the stay. That editing a step's minutes leaves the other steps as they are is only tested, on random plans.
 - Taking a worker out of a plan gives their shields to the fitter, and leaves the rest with whoever has them.
 
 **The largest steps**
-- They're five different steps of the person's, or all if there are fewer, in order of dose and then of the job. None that's left out is larger than one that's listed, or as large and earlier.
+- Five different steps of the person's are listed, or all if there are fewer. The largest comes first, and of equal ones, the earlier in the job. No step that's left out would come before one that's listed.
 - Their doses and the figure for the other steps add up exactly to the person's total.
-- The command that `o` gives changes nothing in the plan, the doses, the advice, the undo list or the selection. That the key gives that command, and that the file isn't written, is only tested.
+- Switching the list changes nothing in the plan, the doses, the advice, what can be undone, or which person and step are selected. That the file isn't written, and that redo still works, is only tested.
 
 **Keeping the plan**
-- When a changed plan turns out to be impossible, trying it changes nothing but the notice. Canceling goes back to the plan as it was.
+- Trying a change that turns out to be impossible leaves the plan and its figures as they were.
+- Canceling goes back to the plan as of the last finished change. That a change isn't finished before its last Enter is only tested.
 - Whenever an edit, an undo or a redo replaces the plan, the one before it is put on top of the undo or the redo list.
 - Nothing but a save writes to a file.
 
 ## What's only tested or checked
-Ranges, overlaps, stops that can't be reached and that shields are fitted by the crew are checked at each change and when a file is opened. That no possible plan is refused is tested on random plans, against a model. Random plans also compare the dose of every walk and stay, the fitter's too, with one that's worked out straight from the plan.
+At each change, and when a file is opened, the program checks that values are in range, that nothing overlaps, that every stop can be reached and that whoever fits a shield is in the crew. That no possible plan is refused is tested on random plans, against a model. Random plans also compare the dose of every walk and stay, the fitter's too, with one that's worked out straight from the plan.
 
 The screen is only tested: that its lists show these figures and add up, that a shield's figures, an allowance and the stay time are whole, that the title counts who's over, that the largest steps are all in sight and follow each change, the shade and rate on each square, and that the shades differ on a terminal with few colors or none. So are the keys: that an edit reaches the thing at the cursor, that Esc puts the selection back, that a name that's taken is refused and never suggested, that `f` finds the person named, where a new stop goes, which keys leave the largest steps, that a number can be typed with its commas, and that undo and redo step through the earlier plans.
 
