@@ -283,3 +283,49 @@ test "of two editors that save at once, one is refused, and the other's plan is 
   expect were_saved[0] != were_saved[1]
   expect saved_plan() == plans[if were_saved[0] { 0 } else { 1 }]
 }
+
+// Opens the example from a file, types each of these a second after the last, and presses Ctrl-C.
+// Returns the last screen, with each run of spaces as one.
+fn screen_after(bursts: [Str]) -> Text {
+  write_plan(plan_file.encode(example.pump_room()))
+  for i, keys in bursts { Stdin.after(1s * (i + 1), keys) }
+  Stdin.after(1s * (bursts.size + 3), "\x03")
+  (_, last) = tasks.all(
+    () => main(),
+    () => {
+      _ = tasks.sleep(1s * (bursts.size + 2) + 500ms)
+      screen()
+    },
+  )
+
+  last.words().list().join(" ")
+}
+
+const move_s1 = "gm\x1b[D\x1b[D"
+
+test "Esc, [ and Enter together cancel the change, and edit the earlier step" {
+  run_as_written()
+  last = screen_after([each(move_s1, "ge9\r", "?", ""), "\x1b[\r"])
+  expect last.contains("Minutes at W2 [15]:") and last.contains("Whole crew 948.6")
+  expect Disk.write_at.calls.is_empty()
+}
+
+test "an answer that was canceled isn't saved by the Enters that come with the Esc" {
+  run_as_written()
+  _ = screen_after(["ge9\r", "\x1b[\r\r"])
+  expect Disk.write_at.calls.is_empty()
+}
+
+test "Esc cancels a move, even if the keys after it are swallowed" {
+  run_as_written()
+  together = each("\x1b[x", "\x1bO\r", "\x1b[I", "\x1b]1", "\x1b[Mabc", "\x1b[<0;200;200M")
+  expect screen_after([move_s1, together, "\r"]).contains("Whole crew 948.6")
+  expect Disk.write_at.calls.is_empty()
+}
+
+test "an arrow, another key or a paste doesn't cancel a move" {
+  run_as_written()
+  other = each("", "\x1b[1;3D", "\x1b[H", "\x1bOP", "\x1b[200~a\x1b[201~")
+  expect screen_after(["gm", "\x1b[D{other}\x1b[D\r"]).contains("Whole crew 768.5")
+  expect saved_plan().shields[0].run.first.x == 15
+}
