@@ -22,6 +22,7 @@
 16. At 80 by 24 or more, a total below a million, its allowance and "over" are never cut short, nor is the stay time.
 17. No step that's left out of my largest steps has a larger dose than one that's listed. At 80 by 24 or more, all that are listed are in sight at once.
 18. Pressing `o` changes nothing in the plan, its file, the doses or the advice.
+19. A change that I canceled never reaches the file, however fast I type, unless Esc and the keys after it spell another key.
 
 ## Other rules
 - A square holds one wall, pipe, shield or door, though walls may cross. Each is a straight run, across or down.
@@ -45,6 +46,7 @@
 - The largest steps are ranked by their doses as listed, to 0.1 µSv. If the step with the "!" is left out, no row has one. In the title, a name is shortened to make room for "largest steps, µSv".
 - While the largest steps are listed, the room still shows the selected step's walk, and that step still decides which visit to a square `e` and `x` reach.
 - `[`, `]`, `w`, `a` and `t` go back to the order of the job even if they're then refused or canceled. Like any other command, `o` doesn't switch the list while a change is half made.
+- Alt-[ is taken as Esc and `[`, and Alt-O as Esc, since a terminal sends the same bytes for them.
 - Esc also goes back to the person and the step that were selected before the change.
 - A shield takes a second row of its list only if it doesn't fit on one. The list then grows, rather than show fewer shields, and the room scrolls if it no longer fits. A name in "in Ana's way" or "too much for Ana" is shortened to 10 columns.
 - The warning against deleting all at once is the last row of the list of shields. It's whole at 80 by 24, never scrolls away, and makes the list a row taller.

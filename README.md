@@ -25,6 +25,8 @@ It needs a terminal of 80 by 24 or more. In the example, press `g` to go to shie
 | `u` `U` Esc | Undo, redo, and cancel a change that's half made |
 | `?` `q` | Help, and quit |
 
+A terminal sends keys such as the arrows as Esc and a few more characters, so keys that arrive together with Esc, as they do during a wait, can be misread. Esc, `[` and Enter do what they do slowly. Any other input that begins with Esc cancels a change that's half made, unless it's a recognized key or a paste, but the keys that are swallowed with it may be dropped. Esc, `[` and `A` together spell Up, so they don't cancel.
+
 ## How doses are worked out
 - Each square of a pipe is a source, whose strength is its µSv/h at 1 m. The rate falls with the square of the distance.
 - A shield passes its percentage of a source if the straight line from that source to the person goes through it. Walls don't shield.
@@ -106,7 +108,7 @@ That the allowance used for a person is their own is only tested, here and in th
 ## What's only tested or checked
 At each change, and when a file is opened, the program checks that values are in range, that nothing overlaps, that every stop can be reached and that whoever fits a shield is in the crew. That no possible plan is refused is tested on random plans, against a model. Random plans also compare the dose of every walk and stay, the fitter's too, with one that's worked out straight from the plan.
 
-The screen is only tested: that its lists show these figures and add up, that a shield's figures, an allowance and the stay time are whole, that the title counts who's over, that the largest steps are all in sight and follow each change, the shade and rate on each square, and that the shades differ on a terminal with few colors or none. So are the keys: that an edit reaches the thing at the cursor, that Esc puts the selection back, that a name that's taken is refused and never suggested, that `f` finds the person named, where a new stop goes, which keys leave the largest steps, that a number can be typed with its commas, and that undo and redo step through the earlier plans.
+The screen is only tested: that its lists show these figures and add up, that a shield's figures, an allowance and the stay time are whole, that the title counts who's over, that the largest steps are all in sight and follow each change, the shade and rate on each square, and that the shades differ on a terminal with few colors or none. So are the keys: that an edit reaches the thing at the cursor, that Esc cancels whatever comes with it and puts the selection back, that a name that's taken is refused and never suggested, that `f` finds the person named, where a new stop goes, which keys leave the largest steps, that a number can be typed with its commas, and that undo and redo step through the earlier plans.
 
 Saving is only tested: that each change is saved before the next key, that a plan reads back as it was written, that one from before allowances still opens, that a failed save or a power cut leaves the old plan or the new, and that a file is left alone if it can't be read or something else has changed it.
 
@@ -120,5 +122,5 @@ A change in a room like the example shows at once. In a room of 50 by 50 m with 
 | radiation, doses, allowances, ranking, advice, survey | Rates, totals, stay times, the largest steps, the verdict on each shield, and settling them together |
 | itinerary, safe_routes, comparisons | Only for proofs: the steps that a plan asks for, what no route may do, and what deleting shields or handing them over does to the dose |
 | app, editing, drags, fields, shading | The editor's state and its changes |
-| view, room_view, panels, wording, help, keys | The screen and the keys |
+| view, room_view, panels, wording, help, keys, keyboard | The screen and the keys |
 | main, plan_file, example | Starting and saving |

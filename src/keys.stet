@@ -38,25 +38,64 @@ pub table Command  | key: Char | help: Str {
 claim every a: Command, b: Command { a == b or a.key != b.key }
 
 pub fn handle(edit app: App) {
+  handle_escape(edit app)
   match app.mode {
     :browsing => browse(edit app)
     :dragging(_, _) => {
       steer(edit app)
       if ui.is_pressed(:enter) { app.finish_drag() }
-      if ui.is_pressed(:escape) { app.cancel() }
 
       // A timer comes after all the keys that are waiting, so the squares that they pass are
       // skipped.
       if app.mode is :dragging(_, :untried) and ui.every("follow", 1ms) { app.follow_cursor() }
     }
-    :reading_help => {}
-    :asking(_) => if ui.is_pressed(:escape) { app.cancel() }
+    :reading_help | :asking(_) => {}
+  }
+}
+
+// Keys that arrive together with Esc can be read as one sequence, and Esc still has to count.
+fn handle_escape(edit app: App) {
+  ui.intercept_keys(event => {
+    match event {
+      :key(:escape, :plain) | :key(:char('O'), :alt) => escape(edit app)
+      :key(:char('['), :alt) => {
+        escape(edit app)
+        app.notice.clear()
+        perform(edit app, :earlier_step)
+      }
+      else => return false
+    }
+
+    true
+  })
+
+  ui.on_event(event => {
+    if not swallowed_escape(event) { return false }
+    escape(edit app)
+    true
+  })
+}
+
+// Whether the input began with Esc, and is neither a key nor a paste.
+fn swallowed_escape(event: tui.Event) -> Bool {
+  match event {
+    :key(_, _) | :paste(_) => false
+    :unknown(bytes) => bytes.starts_with("\x1b")
+    :mouse(_) | :focus_gained | :focus_lost | :answer(_, _) => true
+  }
+}
+
+fn escape(edit app: App) {
+  match app.mode {
+    :browsing => {}
+    :dragging(_, _) | :asking(_) => app.cancel()
+    :reading_help => app.mode = :browsing
   }
 }
 
 // While a dialog is open, only the keys that are handled inside it count.
 pub fn handle_in_help(edit app: App) {
-  for key in [Key.escape, :enter, :char('?'), :char('q')] {
+  for key in [Key.enter, :char('?'), :char('q')] {
     if ui.is_pressed(key) { app.mode = :browsing }
   }
 }

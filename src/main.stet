@@ -9,6 +9,7 @@ import extra/term_ui as ui
 import extra/tui { Style }
 import ./app { App }
 import ./example
+import ./keyboard { Keyboard }
 import ./plan_file { PlanFile }
 import ./survey { Survey }
 import ./view
@@ -63,10 +64,12 @@ fn run_on_screen(edit state: State) -> ui.Ending {
   options = ui.Options { uses_mouse: false, uses_alt: false }
   (ending, received) = terminal.full_screen(time_to_stop, screen => with ScreenIo = screen.io() {
     palette = ScreenIo.palette()
-    ui.run(edit state, options, (edit draft, edit provider) => with ui.View = edit provider {
-      view.show(edit draft.app, palette, is_practice: draft.file is none)
-      autosave(edit draft)
-    })
+    with ScreenIo = Keyboard {} {
+      ui.run(edit state, options, (edit draft, edit provider) => with ui.View = edit provider {
+        view.show(edit draft.app, palette, is_practice: draft.file is none)
+        autosave(edit draft)
+      })
+    }
   })
 
   // If a signal stopped the program, it exits by that signal once main has returned.
