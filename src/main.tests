@@ -389,3 +389,46 @@ test "without the Esc, each of those changes is saved" {
   _ = screen_after([change.keys, "\r\r\r"])
   expect change.is_in(saved_plan())
 }
+
+// Opens the example from a file and types the keys. Then something else puts `theirs` in the file,
+// or deletes it, and q is pressed. Returns the exit code.
+fn quit_after_interference(keys: Str, theirs: Str?) -> u8 {
+  write_plan(plan_file.encode(example.pump_room()))
+  Stdin.after(1s, keys)
+  Stdin.after(3s, "q")
+  (exit_code, _) = tasks.all(
+    () => main(),
+    () => {
+      _ = tasks.sleep(2s)
+      interfere(theirs)
+    },
+  )
+
+  exit_code
+}
+
+fn interfere(theirs: Str?) {
+  if theirs is some(text) { write_plan(text) } else { _ = Fs.files.swap_remove("plan.json") }
+}
+
+test "a file that was deleted after my change is written again at the end" {
+  run_as_written()
+  expect quit_after_interference("n\r", none) == 0
+  expect saved_names() == ["Ana", "Ben", "Worker 3"] and Fs.files.keys() == ["plan.json"]
+}
+
+test "a file that was replaced after my change is left alone, and my plan is printed" {
+  run_as_written()
+  expect quit_after_interference("n\r", "other") == 1
+  expect Fs.files["plan.json"] == "other" and Fs.files.size == 1
+  expect Stdout.out.contains(`"name": "Worker 3"`)
+  expect Log.lines.any(line => line.contains("something else has changed the file"))
+}
+
+test "a run that changed nothing writes and prints nothing, whatever became of the file" {
+  run_as_written()
+  theirs = each(none, some("other"))
+  expect quit_after_interference(each("o", "n\x1b", "l\r", "u"), theirs) == 0
+  expect Disk.write_at.calls.is_empty() and not Stdout.out.contains(`"name"`)
+  expect Fs.files.values() == if theirs is some(text) { [copy text.bytes] } else { [] }
+}
