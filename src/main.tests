@@ -432,3 +432,52 @@ test "a run that changed nothing writes and prints nothing, whatever became of t
   expect Disk.write_at.calls.is_empty() and not Stdout.out.contains(`"name"`)
   expect Fs.files.values() == if theirs is some(text) { [copy text.bytes] } else { [] }
 }
+
+type Happening = add_worker | undo | redo | file_deleted | file_replaced
+
+test "whatever happens to the file, a plan that I changed ends up in it, or else is printed" (
+  drawn: List<Happening>,
+) {
+  run_as_written()
+  write_plan(plan_file.encode(example.pump_room()))
+  happenings = drawn.first_items(8)
+  var added = 0, undone = 0, is_theirs = false
+  for i, happening in happenings {
+    match happening {
+      :add_worker => {
+        Stdin.after(1s * i + 500ms, "n\r")
+        (added, undone) = (added + 1, 0)
+      }
+      :undo => {
+        Stdin.after(1s * i + 500ms, "u")
+        if added > 0 { (added, undone) = (added - 1, undone + 1) }
+      }
+      :redo => {
+        Stdin.after(1s * i + 500ms, "U")
+        if undone > 0 { (added, undone) = (added + 1, undone - 1) }
+      }
+      :file_deleted => is_theirs = false
+      :file_replaced => is_theirs = true
+    }
+  }
+
+  Stdin.after(10s, "q")
+  (exit_code, _) = tasks.all(
+    () => main(),
+    () => for happening in happenings {
+      _ = tasks.sleep(1s)
+      if happening is :file_deleted { interfere(none) }
+      if happening is :file_replaced { interfere(plan_file.encode(valve_room())) }
+    },
+  )
+
+  var mine = example.pump_room()
+  mine.workers.append(List.filled_by(added, i => Worker { name: "Worker {i + 3}" }))
+  is_changed = happenings.has(:add_worker)
+  is_refused = is_changed and is_theirs
+  expect exit_code == if is_refused { 1 } else { 0 }
+  expect Stdout.out.contains(plan_file.encode(mine)) == is_refused and Fs.files.size <= 1
+  if is_theirs { expect saved_plan() == valve_room() }
+  if is_changed and not is_theirs { expect saved_plan() == mine }
+  if not is_changed { expect Disk.write_at.calls.is_empty() }
+}
