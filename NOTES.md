@@ -23,6 +23,7 @@
 17. No step that's left out of my largest steps has a larger dose than one that's listed. At 80 by 24 or more, all that are listed are in sight at once.
 18. Pressing `o` changes nothing in the plan, its file, the doses or the advice.
 19. A change that I canceled never reaches the file, however fast I type, unless Esc and the keys after it spell another key.
+20. If I changed the plan and `q` exits with 0, the file holds my plan.
 
 ## Other rules
 - A square holds one wall, pipe, shield or door, though walls may cross. Each is a straight run, across or down.
@@ -54,3 +55,4 @@
 - A missing file opens as an empty room, and is created at the first change. Undo doesn't last from one run to the next.
 - A finished change is saved before the next key is handled.
 - A save never replaces what something else has written to the file. If the plan can't be saved, the screen says so, and at the end it's printed and the exit code is 1. No second file is written.
+- A run has changed the plan even if every change was undone. The file is looked at again however the editor ends, as by Ctrl-C.

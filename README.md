@@ -27,6 +27,9 @@ It needs a terminal of 80 by 24 or more. In the example, press `g` to go to shie
 
 A terminal sends keys such as the arrows as Esc and a few more characters, so keys that arrive together with Esc, as they do during a wait, can be misread. Esc, `[` and Enter do what they do slowly. Any other input that begins with Esc cancels a change that's half made, unless it's a recognized key or a paste, but the keys that are swallowed with it may be dropped. Esc, `[` and `A` together spell Up, so they don't cancel.
 
+## Saving
+Each finished change is saved at once. If you've changed the plan, a file that has gone missing is written again at the end. One that something else has changed is left alone: your plan is then printed with the reason, and the exit code is 1. A run in which you changed nothing writes and prints nothing.
+
 ## How doses are worked out
 - Each square of a pipe is a source, whose strength is its µSv/h at 1 m. The rate falls with the square of the distance.
 - A shield passes its percentage of a source if the straight line from that source to the person goes through it. Walls don't shield.
@@ -110,7 +113,7 @@ At each change, and when a file is opened, the program checks that values are in
 
 The screen is only tested: that its lists show these figures and add up, that a shield's figures, an allowance and the stay time are whole, that the title counts who's over, that the largest steps are all in sight and follow each change, the shade and rate on each square, and that the shades differ on a terminal with few colors or none. So are the keys: that an edit reaches the thing at the cursor, that Esc cancels whatever comes with it and puts the selection back, that a name that's taken is refused and never suggested, that `f` finds the person named, where a new stop goes, which keys leave the largest steps, that a number can be typed with its commas, and that undo and redo step through the earlier plans.
 
-Saving is only tested: that each change is saved before the next key, that a plan reads back as it was written, that one from before allowances still opens, that a failed save or a power cut leaves the old plan or the new, and that a file is left alone if it can't be read or something else has changed it.
+Saving is only tested: that each change is saved before the next key, that a plan reads back as it was written, that one from before allowances still opens, that a failed save or a power cut leaves the old plan or the new, that a changed plan ends up in the file or is printed, and that a file is left alone if it can't be read or something else has changed it.
 
 A change in a room like the example shows at once. In a room of 50 by 50 m with 250 m of pipe, 30 shields and 240 stops, each takes 5 to 7 seconds, and up to 4 more for each round of settling the advice. There's usually one round, and one more each time that shields are dropped. Checking for the warning adds about a second if any shield is not worth it. While you draw or move something, squares that the cursor passes in the meantime are skipped. Closing the terminal during such a wait can lose the change that's being worked out, but no earlier one.
 

@@ -57,6 +57,9 @@ pub fn App.new(survey: Survey) -> App {
 
 pub fn App.plan(self) -> read Plan { @survey.plan }
 
+// A change counts even if it has been undone.
+pub fn App.has_changed_plan(self) -> Bool { not @past.is_empty() or not @future.is_empty() }
+
 pub fn App.move_cursor(edit self, right: Int, down: Int) {
   @cursor = @plan().room.nearest_square(@cursor.x + right, @cursor.y + down)
   if @mode is :dragging(drag, _) { @mode = :dragging(drag, :untried) }

@@ -90,7 +90,8 @@ fn main() -> u8 {
   }
 
   // The work is kept however the editor ended.
-  if edit state.file is some(file) {
+  if state.app.has_changed_plan() and edit state.file is some(file) {
+    file.look_again()
     file.save(state.app.settled.plan) catch e {
       Console.print(plan_file.encode(state.app.settled.plan))
       return io.report(1, "lowdose: can't save the plan, so it's printed above: {e.message}")

@@ -481,3 +481,18 @@ test "whatever happens to the file, a plan that I changed ends up in it, or else
   if is_changed and not is_theirs { expect saved_plan() == mine }
   if not is_changed { expect Disk.write_at.calls.is_empty() }
 }
+
+test "a plan that's safely in its file isn't printed, even if nothing more can be written" {
+  run_as_written()
+  Stdin.after(1s, "nCy\r")
+  Stdin.after(3s, "q")
+  (exit_code, _) = tasks.all(
+    () => main(),
+    () => {
+      _ = tasks.sleep(2s)
+      Fs.free_bytes = 0
+    },
+  )
+
+  expect exit_code == 0 and saved_names() == ["Cy"]
+}

@@ -41,6 +41,13 @@ pub fn encode(plan: Plan) -> Text { json.pretty(json.encode(plan)) + "\n" }
 
 pub fn PlanFile.holds(self, plan: Plan) -> Bool { @saved is some(saved) and saved == plan }
 
+// Something else may have deleted or replaced the file since it was saved. Unless it's seen to be
+// as it was, the next save isn't skipped, and that reports whatever is wrong.
+pub fn PlanFile.look_again(edit self) {
+  is_intact = @own_versions.has(io.read(@path)) catch _ { false }
+  if not is_intact { @saved = none }
+}
+
 // This won't replace what someone else has saved since the file was opened.
 pub fn PlanFile.save(edit self, plan: Plan) {
   // An update never leaves the file half written.
