@@ -1,7 +1,8 @@
 #!/usr/bin/env python3
 # Opens the largest room in the built program, with the highest strengths and the longest stays.
-# It changes a shield and carries it a long way, kills the program, and checks that both were
-# saved. Every other shield is quick to fit, so that some pay and the advice has to be settled.
+# It changes a shield, carries it a long way and sets an allowance. Each has to say at once that
+# it's working, and to be saved. Then it closes the terminal during a change, which is saved too.
+# Every other shield is quick to fit, so that some pay and the advice has to be settled.
 # The workers share the fitting, and each has the largest allowance. The first one's largest steps
 # are listed throughout.
 import fcntl
@@ -75,7 +76,7 @@ def wait_until(what, is_done):
     deadline = start + TIME_LIMIT
     while not is_done():
         assert program.poll() is None and time.monotonic() < deadline, f"gave up waiting for {what}"
-        if select.select([terminal], [], [], 0.1)[0]:
+        if select.select([terminal], [], [], 0.01)[0]:
             output += os.read(terminal, 1 << 16)
     return time.monotonic() - start
 
@@ -85,25 +86,47 @@ def saved_plan():
         return json.load(file)
 
 
+WORKING = "Working…".encode()
+
+
+# Types the keys of a slow change. Returns the seconds until the cursor's line is back.
+def change(keys):
+    global output
+    output = b""
+    os.write(terminal, keys)
+    too_late = time.monotonic() + 0.5
+    notice = wait_until("a sign of work", lambda: WORKING in output or time.monotonic() > too_late)
+    assert WORKING in output, f"after {keys}, nothing said to wait within half a second"
+    return notice + wait_until("the figures", lambda: b"Sv/h" in output.rpartition(WORKING)[2])
+
+
 try:
     wait_until("the first screen", lambda: b"Whole crew" in output and b"recommended" in output)
     assert b"12 over" in output
     os.write(terminal, b"o")
     switch = wait_until("the largest steps", lambda: b"largest" in output)
     assert saved_plan() == plan
-    os.write(terminal, b"ge9\r\r\r")
-    one_change = wait_until("the save", lambda: saved_plan() != plan)
+    one_change = change(b"ge9\r\r\r")
     plan["shields"][0]["passes_percent"] = 9
     assert saved_plan() == plan
 
     # The keys arrive faster than the doses can be worked out, as when an arrow is held down.
-    os.write(terminal, b"m" + b"\x1b[B" * 48 + b"\r")
-    long_move = wait_until("the move", lambda: saved_plan() != plan)
+    long_move = change(b"m" + b"\x1b[B" * 48 + b"\r")
+    plan["shields"][0]["run"] = across(10, 49, 10)
+    assert saved_plan() == plan
+
+    change(b"l50\r")
+    assert b" of 50 over" in output.rpartition(WORKING)[2]
+
+    os.write(terminal, b"l60\r")
+    time.sleep(1)
+    os.close(terminal)
+    program.wait(TIME_LIMIT)
 finally:
     program.kill()
     program.wait()
 
-plan["shields"][0]["run"] = across(10, 49, 10)
+plan["workers"][0]["allowance"] = 60
 assert saved_plan() == plan
 assert long_move < 8 * one_change, f"a change took {one_change:.0f} s, and a move {long_move:.0f} s"
 assert switch < one_change / 2, f"a change took {one_change:.1f} s, and o {switch:.1f} s"
