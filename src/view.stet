@@ -3,18 +3,24 @@ import colors { ColorSupport }
 import extra/term_ui as ui
 import extra/tui { Style }
 import ./app { App, Form }
+import ./doses { Tally }
 import ./drags { Motion }
 import ./grid { meters }
 import ./help
+import ./job { Job }
 import ./keys
 import ./panels
 import ./room_view
+import ./shading { Shading }
 import ./wording
 
 const side_columns = 34
 
 // This runs several times for each key, so the state changes only in a handler.
 pub fn show(edit app: App, palette: ColorSupport, is_practice: Bool = false) {
+  // No key works out walks, doses or rates, so what it did can be saved and drawn before any wait.
+  claim Tally.of never called, Job.of never called, Shading.of never called
+
   ui.with_size((columns, rows) => ui.row(height: :fill, () => {
     ui.column(width: :fill, () => {
       room_panel(app, palette, is_practice)
