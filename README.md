@@ -121,7 +121,7 @@ A change in a room like the example shows at once. In a room of 50 by 50 m with 
 | In src/ | What it has |
 |-|-|
 | grid, runs, plan | Squares, the test for lying between, and what the planner draws |
-| floor, walks, job | What's on each square, shortest walks, and who is where for how long |
+| floor, walks, layout, job | What's on each square, shortest walks, whether a plan is possible, and who is where for how long |
 | radiation, doses, allowances, ranking, advice, survey | Rates, totals, stay times, the largest steps, the verdict on each shield, and settling them together |
 | itinerary, safe_routes, comparisons | Only for proofs: the steps that a plan asks for, what no route may do, and what deleting shields or handing them over does to the dose |
 | app, editing, drags, fields, shading | The editor's state and its changes |

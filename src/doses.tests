@@ -1,11 +1,11 @@
 import ./corridor { corridor, shield_at }
-import ./floor { Floor }
 import ./job { Task }
 import ./layered { by_the_valve, lower, screen_on, upper }
+import ./layout { Layout }
 import ./plan { Plan, Shield }
 import ./shapes { at, line }
 
-fn tally_of(plan: Plan) -> Tally { Tally.of(Job.of(plan, Floor.of(plan))) }
+fn tally_of(plan: Plan) -> Tally { Tally.of(Job.of(Layout.of(plan))) }
 
 fn Sheet.listed(self) -> Text { @steps.map(step => "{step.dose}").join(" ") }
 

@@ -111,8 +111,10 @@ pub fn Floor.walk(self, from: Square, to: Square) -> List<Square>? {
     if @is_of(plan) and result is some(path) { is_way(plan, path, from, to) }
   }
 
-  Ground { room: @room, is_open: @fixtures.map(is_open) }.walk(from, to)
+  @ground().walk(from, to)
 }
+
+pub fn Floor.ground(self) -> Ground { Ground { room: @room, is_open: @fixtures.map(is_open) } }
 
 // Whether the path leads from one square to the other, around every wall and pipe.
 pub spec fn is_way(plan: Plan, path: [Square], from: Square, to: Square) -> Bool {

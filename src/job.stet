@@ -4,7 +4,8 @@ import ./grid { Square }
 import ./itinerary {
   Leg, follows, installations, removals, stated_duties, trip_legs, visits, worker_legs,
 }
-import ./plan { Minutes, Plan, Stop, Worker, shield_label, stated_barriers }
+import ./layout { Layout }
+import ./plan { Minutes, Plan, Stop, Worker, stated_barriers }
 import ./radiation { Barrier, Source, sources_of, stated_sources }
 import ./runs { Run }
 
@@ -47,28 +48,21 @@ pub data Job {
   removals: List<Activity>,
 }
 
-pub data Unreachable { place: Text }
-
-pub fn Job.of(plan: Plan, floor: Floor) -> Job {
-  proved require floor.is_of(plan)
-
+pub fn Job.of(layout: Layout) -> Job {
   // Every worker has a route, with all of their work and waits.
-  claim if succeeds {
-    result.routes.size == plan.workers.size and every w, worker in plan.workers {
-      every i, stop in worker.stops { has_stop(result.routes[w], i, stop) }
-    }
+  claim result.routes.size == layout.plan.workers.size and every w, worker in layout.plan.workers {
+    every i, stop in worker.stops { has_stop(result.routes[w], i, stop) }
   }
 
-  claim if succeeds { result.is_of(plan) }
+  claim result.is_of(layout.plan)
 
   // Every shield's installation and removal is in the job, for the minutes that were stated.
-  claim if succeeds {
-    every i, shield in plan.shields {
-      has_stay(result.installations, :install(i), shield.install_minutes, some(i))
-        and has_stay(result.removals, :remove(i), shield.removal_minutes, some(i))
-    }
+  claim every i, shield in layout.plan.shields {
+    has_stay(result.installations, :install(i), shield.install_minutes, some(i))
+      and has_stay(result.removals, :remove(i), shield.removal_minutes, some(i))
   }
 
+  (plan, floor) = (layout.plan, layout.floor)
   var routes = List<List<Activity>>()
   for w, worker in plan.workers {
     invariant routes.size == w
@@ -134,20 +128,17 @@ spec fn has_stop(route: [Activity], index: Size, stop: Stop) -> Bool {
 fn route_of(worker: Worker, plan: Plan, floor: Floor) -> List<Activity> {
   proved require floor.is_of(plan)
 
-  claim if succeeds { follows(result, worker_legs(worker, plan.door), plan) }
+  claim follows(result, worker_legs(worker, plan.door), plan)
 
   // No work or wait is left out.
-  claim if succeeds {
-    every i, stop in worker.stops { has_stop(result, i, stop) }
-  }
+  claim every i, stop in worker.stops { has_stop(result, i, stop) }
 
   var route = List<Activity>(), here = plan.door
   for i, stop in worker.stops {
     invariant follows(route, visits(worker, plan.door, i), plan)
     invariant here == if i == 0 { plan.door } else { worker.stops[i - 1].square }
 
-    path = floor.walk(here, stop.square)
-      else fail Unreachable { place: "{worker.name}'s stop {i + 1}" }
+    path = floor.walk(here, stop.square) else panic("a layout has a way to every stop")
     route.push(walking(:walk_to(i), path))
     match stop.purpose {
       :work(minutes) => route.push(staying(:work(i), [stop.square], minutes))
@@ -166,14 +157,10 @@ fn route_of(worker: Worker, plan: Plan, floor: Floor) -> List<Activity> {
 fn installations_of(plan: Plan, floor: Floor) -> List<Activity> {
   proved require floor.is_of(plan)
 
-  claim if succeeds {
-    follows(result, installations(plan, plan.shields.size), plan)
-  }
+  claim follows(result, installations(plan, plan.shields.size), plan)
 
-  claim if succeeds {
-    every i, shield in plan.shields {
-      has_stay(result, :install(i), shield.install_minutes, some(i))
-    }
+  claim every i, shield in plan.shields {
+    has_stay(result, :install(i), shield.install_minutes, some(i))
   }
 
   var route = List<Activity>()
@@ -193,11 +180,9 @@ fn installations_of(plan: Plan, floor: Floor) -> List<Activity> {
 fn removals_of(plan: Plan, floor: Floor) -> List<Activity> {
   proved require floor.is_of(plan)
 
-  claim if succeeds { follows(result, removals(plan, plan.shields.size), plan) }
-  claim if succeeds {
-    every i, shield in plan.shields {
-      has_stay(result, :remove(i), shield.removal_minutes, some(i))
-    }
+  claim follows(result, removals(plan, plan.shields.size), plan)
+  claim every i, shield in plan.shields {
+    has_stay(result, :remove(i), shield.removal_minutes, some(i))
   }
 
   var route = List<Activity>()
@@ -228,15 +213,12 @@ fn fitting_trip(
   require shield < plan.shields.size
   proved require floor.is_of(plan)
 
-  claim if succeeds {
-    follows(result, trip_legs(plan, shield, task, minutes), plan)
-  }
+  claim follows(result, trip_legs(plan, shield, task, minutes), plan)
 
-  claim if succeeds { has_stay(result, task, minutes, some(shield)) }
+  claim has_stay(result, task, minutes, some(shield))
 
   run = plan.shields[shield].run
-  path = floor.walk(plan.door, run.middle())
-    else fail Unreachable { place: "shield {shield_label(shield)}" }
+  path = floor.walk(plan.door, run.middle()) else panic("a layout has a way to every shield")
   trip = [
     walking(:walk_to_shield(shield), path),
     staying(task, run.squares(), minutes),

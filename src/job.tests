@@ -1,7 +1,8 @@
+import ./layout { Impossible }
 import ./plan { Shield, Stop }
 import ./shapes { at, line }
 
-fn job_of(plan: Plan) -> Job { Job.of(plan, Floor.of(plan)) }
+fn job_of(plan: Plan) -> Job { Job.of(Layout.of(plan)) }
 
 fn timings(activities: [Activity]) -> List<(Task, Int)> {
   activities.map(activity => (activity.task, Int(activity.seconds)))
@@ -46,12 +47,12 @@ test "a shield takes one trip to install and another to remove" {
 }
 
 test "a stop or a shield that's walled off is named" {
-  expect job_of(Plan { ..ana_plan(), walls: [line(0, 9, 21, 9)] }) fails Unreachable {
-    place: "Ana's stop 2",
+  expect job_of(Plan { ..ana_plan(), walls: [line(0, 9, 21, 9)] }) fails Impossible {
+    reason: "there's no way to walk to Ana's stop 2",
   }
 
   walled = Plan { ..ana_plan(), walls: [line(5, 0, 5, 11)], shields: [screen] }
-  expect job_of(walled) fails Unreachable { place: "shield S1" }
+  expect job_of(walled) fails Impossible { reason: "there's no way to walk to shield S1" }
 }
 
 test "it finds whose route goes through a run" {

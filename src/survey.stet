@@ -3,8 +3,9 @@ import ./advice { Outcome, Verdict, fitting_dose, judge }
 import ./allowances
 import ./comparisons { deleting_every_shield, deleting_every_shield_for, only_fitting_adds_dose }
 import ./doses { Dose, Tally, own_work_dose, unshielded_dose, work_dose }
-import ./floor { Floor, LayoutProblem, stand_clear }
-import ./job { Job, Unreachable }
+import ./floor { Floor, stand_clear }
+import ./job { Job }
+import ./layout { Impossible, Layout }
 import ./plan { Plan }
 
 pub type Survey {
@@ -32,8 +33,6 @@ pub type Survey {
   claim every shield, verdict in @verdicts {
     verdict.says_whose_way(@job.routes, @plan.shields[shield].run)
   }
-
-pub data Impossible { reason: Text }
 
 pub fn Survey.of(plan: Plan) -> Survey {
   claim if succeeds { result.plan == plan }
@@ -81,7 +80,7 @@ spec fn Survey.overloads_nobody(self) -> Bool {
 fn Survey.total_after_deleting(self) -> Dose {
   rest = @plan.with_only(left_after_deleting(@verdicts))
   if rest == @plan { return @tally.total }
-  job = Job.of(rest, Floor.of(rest)) catch _ { panic("deleting a shield cuts nothing off") }
+  job = Job.of(Layout.of(rest)) catch _ { panic("deleting a shield cuts nothing off") }
   Tally.of(job).total
 }
 
@@ -193,19 +192,12 @@ spec fn Survey.pays(self) -> Bool {
 
 // Each verdict here takes all the other shields as installed.
 fn judged_singly(plan: Plan) -> Survey {
-  if not plan.is_fitted_by_its_crew() {
-    fail Impossible { reason: "a shield is fitted by someone who isn't in the crew" }
-  }
-
-  floor = Floor.of(plan) catch e { fail Impossible { reason: e.message } }
-  job = Job.of(plan, floor) catch e {
-    fail Impossible { reason: "there's no way to walk to {e.place}" }
-  }
-
+  layout = Layout.of(plan)
+  job = Job.of(layout)
   tally = Tally.of(job)
   Survey {
     plan,
-    floor,
+    floor: layout.floor,
     job,
     tally,
     verdicts: List.filled_by(job.barriers.size, shield => judge(job, tally, shield)),

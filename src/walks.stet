@@ -37,8 +37,13 @@ pub fn Ground.walk(self, from: Square, to: Square) -> List<Square>? {
   path
 }
 
-// Searches outward from `goal`, as far as `start`.
-fn Ground.distances_to(self, goal: Square, start: Square) -> List<Size?> {
+// Closes every square that has no way to this one.
+pub fn Ground.reached_from(self, square: Square) -> Ground {
+  Ground { room: @room, is_open: @distances_to(square, none).map(distance => distance is not none) }
+}
+
+// Searches outward from `goal`, as far as `start` if there is one.
+fn Ground.distances_to(self, goal: Square, start: Square?) -> List<Size?> {
   claim @marks_open_squares(result, goal)
 
   var distances: List<Size?> = List.filled(@room.area(), none)
@@ -50,7 +55,7 @@ fn Ground.distances_to(self, goal: Square, start: Square) -> List<Size?> {
     index = @room.index_of(square)
     if not @is_open[index] or distances[index] is not none { continue }
     distances[index] = distance
-    if square == start { break }
+    if start == some(square) { break }
     for next in @room.neighbors(square) { queue.push_back((next, distance + 1)) }
   }
 
