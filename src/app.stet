@@ -7,7 +7,7 @@ import ./drags { Drag, Material, Motion }
 import ./fields { Field }
 import ./floor { Fixture, LayoutProblem }
 import ./grid { Square }
-import ./job { Task }
+import ./job { Task, steps_per_trip, tasks_of }
 import ./plan { Plan, Purpose, Stop, Worker }
 import ./shading { Shading }
 import ./survey { Survey }
@@ -78,12 +78,15 @@ pub fn App.stops(self) -> [Stop] {
   if @is_fitter(@person) { [] } else { @plan().workers[@person].stops }
 }
 
-fn App.selected_task(self) -> Task? { @sheet_of(@person).steps.get(@step)?.activity.task }
+// The selected person's tasks, one for each of their steps.
+fn App.tasks(self) -> List<Task> { tasks_of(@plan(), @person) }
+
+fn App.selected_task(self) -> Task? { @tasks().get(@step) }
 
 // How many of the selected worker's steps are installations, which come before their route.
 fn App.steps_before_route(self) -> Size {
   if @is_fitter(@person) { return 0 }
-  @survey.job.installations.count(activity => activity.fitted_by == some(@person))
+  steps_per_trip * @plan().shields.count(shield => shield.installer == some(@person))
 }
 
 pub fn App.shield_at_cursor(self) -> Size? {
@@ -92,7 +95,7 @@ pub fn App.shield_at_cursor(self) -> Size? {
 
 pub fn App.select_person(edit self, person: Size) {
   @person = person
-  @step = max(@sheet_of(person).steps.size - 1, 0)
+  @step = max(@tasks().size - 1, 0)
 }
 
 pub fn App.cycle_person(edit self, offset: Int) {
@@ -102,10 +105,10 @@ pub fn App.cycle_person(edit self, offset: Int) {
 // The cursor goes to where the step ends.
 pub fn App.cycle_step(edit self, offset: Int) {
   @lists_largest_steps = false
-  steps = @sheet_of(@person).steps
-  if steps.is_empty() { return }
-  @step = (@step + offset).floor_mod(steps.size)
-  @cursor = match steps[@step].activity.task {
+  tasks = @tasks()
+  if tasks.is_empty() { return }
+  @step = (@step + offset).floor_mod(tasks.size)
+  @cursor = match tasks[@step] {
     :walk_to(i) | :work(i) | :wait(i) => @stops()[i].square
     :walk_to_shield(i) | :install(i) | :remove(i) => @plan().shields[i].run.middle()
     :walk_out => @plan().door

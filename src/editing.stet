@@ -36,7 +36,7 @@ fn App.display(edit self, survey: Frozen<Survey>) {
 
   // A step of a route stays selected as installations come and go before it.
   if place_in_route >= 0 { @step = @steps_before_route() + place_in_route }
-  @step = min(@step, max(@sheet_of(@person).steps.size - 1, 0))
+  @step = min(@step, max(@tasks().size - 1, 0))
   @cursor = @plan().room.nearest_square(@cursor.x, @cursor.y)
 }
 
@@ -253,9 +253,7 @@ pub fn App.add_stop(edit self, purpose: Purpose) {
   var plan = copy @plan()
   plan.workers[worker].stops.insert(index, Stop { square: @cursor, purpose })
   if not @propose(plan) { return }
-  @step = @sheet_of(worker).steps.find_where(
-    step => step.activity.for_shield is none
-      and (step.activity.task == :walk_to(index + 1) or step.activity.task is :walk_out)
-  ) else panic("a route ends by walking out")
+  arrival = @tasks().find(:walk_to(index)) else panic("there's a walk to every stop")
+  @step = arrival + if purpose is :turn { 1 } else { 2 }
   @ask(@fields_of(:stop(worker, index)))
 }

@@ -12,6 +12,9 @@ import ./runs { Run }
 // Half a meter a second, as in protective clothing.
 const seconds_per_square = 1
 
+// A trip to a shield is a walk in, the work and a walk out.
+pub const steps_per_trip = 3
+
 // A stop or a shield is named by its position in its list.
 pub type Task =
   | walk_to(stop: Size)
@@ -91,6 +94,30 @@ pub fn Job.duties_of(self, person: Size) -> List<Activity> {
   var duties = @installations.filter(activity => activity.fitted_by == some(person))
   if person < @routes.size { duties.extend(@routes[person]) }
   duties + @removals.filter(activity => activity.fitted_by == some(person))
+}
+
+// The tasks of those duties. They're known at once, with no walk worked out.
+pub fn tasks_of(plan: Plan, person: Size) -> List<Task> {
+  var tasks = List<Task>()
+  for i in 0..plan.shields.size {
+    if plan.installer_of(i) == person { tasks.append([:walk_to_shield(i), :install(i), :walk_out]) }
+  }
+
+  if plan.workers.get(person) is some(worker) and not worker.stops.is_empty() {
+    for i, stop in worker.stops {
+      tasks.push(:walk_to(i))
+      if stop.purpose is :work(_) { tasks.push(:work(i)) }
+      if stop.purpose is :wait(_) { tasks.push(:wait(i)) }
+    }
+
+    tasks.push(:walk_out)
+  }
+
+  for i in reverse 0..plan.shields.size {
+    if plan.remover_of(i) == person { tasks.append([:walk_to_shield(i), :remove(i), :walk_out]) }
+  }
+
+  tasks
 }
 
 pub spec fn Job.is_of(self, plan: Plan) -> Bool {

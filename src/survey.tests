@@ -2,7 +2,7 @@ import random
 import ./corridor { corridor, shield_at }
 import ./doses { Step }
 import ./grid { Room, Square }
-import ./job { Activity, Task }
+import ./job { Activity, Task, tasks_of }
 import ./plan { Minutes, Purpose, Shield, Stop, Worker }
 import ./radiation { Percent, Pipe, Strength, rate_at }
 import ./runs { Run }
@@ -108,6 +108,21 @@ test "deleting a shield changes the crew's dose by just what its verdict said" (
   }
 
   expect survey.unshielded_total == Survey.of(Plan { ..survey.plan, shields: [] }).tally.total
+}
+
+test "the tasks that the keys select among are those of the listed steps" (
+  additions: List<Addition>,
+  fitters: List<(Small, Small)>,
+) {
+  var plan = survey_of(additions).plan
+  for i, (installer, remover) in fitters.first_items(plan.shields.size) {
+    if installer < 4 { plan.shields[i].installer = installer % 2 }
+    if remover < 4 { plan.shields[i].remover = remover % 2 }
+  }
+
+  for person, sheet in Survey.of(plan).tally.sheets {
+    expect tasks_of(plan, person) == sheet.steps.map(step => step.activity.task)
+  }
 }
 
 // Names the layer that a shield is in, for the line from `source` to `here`.
