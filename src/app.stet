@@ -8,21 +8,29 @@ import ./fields { Field }
 import ./floor { Fixture, LayoutProblem }
 import ./grid { Square }
 import ./job { Task, steps_per_trip, tasks_of }
+import ./layout { Impossible, Layout }
 import ./plan { Plan, Purpose, Stop, Worker }
 import ./shading { Shading }
 import ./survey { Survey }
 
-// The large parts are frozen, because the state is copied at each key.
+// The keys change the plan at once. Its figures can take many seconds, so they follow in
+// `work_out_figures`. The large parts are frozen, because the state is copied at each key.
 pub type App {
-  // What's on the screen, including a change that's still being made.
-  pub readonly survey: Frozen<Survey>,
+  // The plan, including a change that's still being made.
+  layout: Frozen<Layout>,
   // The same without that change.
-  pub readonly settled: Frozen<Survey>,
+  pub readonly settled: Frozen<Layout>,
+  // The figures that were last worked out, and what they're of.
+  pub readonly survey: Frozen<Survey>,
+  pub readonly shading: Frozen<Shading>,
+  surveyed: Frozen<Layout>,
+  shaded_without_shields: Bool = false,
+  // The last figures of a plan that was settled, so that Esc needn't work them out again.
+  settled_survey: Frozen<Survey>,
   pub readonly past: List<Frozen<Plan>> = [],
   future: List<Frozen<Plan>> = [],
   pub mode: Mode = :browsing,
   pub notice: Text = "",
-  pub readonly shading: Frozen<Shading>,
   pub readonly cursor: Square,
   // The selected row of the crew's list, which has the workers and then the fitter.
   pub readonly person: Size = 0,
@@ -34,11 +42,12 @@ pub type App {
   // Whether just the person's largest steps are listed. `step` is kept meanwhile, as at any time.
   pub readonly lists_largest_steps: Bool = false,
 }
-  // The shading is never stale.
+  claim @survey.plan == @surveyed.plan
+  // The shading is never stale beside the other figures.
   claim @shading.shows(
     @survey.plan.room,
     @survey.job.sources,
-    if @shades_without_shields { [] } else { @survey.job.barriers },
+    if @shaded_without_shields { [] } else { @survey.job.barriers },
   )
   // Whatever replaces the plan, the one before it is a single undo or redo away.
   claim every method {
@@ -49,13 +58,22 @@ pub type App {
 
 pub fn App.new(survey: Survey) -> App {
   shading = Shading.of(survey.plan.room, survey.job.sources, survey.job.barriers)
-  settled = Frozen.of(survey)
-  var app = App { survey: settled, settled, shading: Frozen.of(shading), cursor: survey.plan.door }
+  (layout, figures) = (restored(survey.plan), Frozen.of(survey))
+  var app = App {
+    layout,
+    settled: layout,
+    survey: figures,
+    shading: Frozen.of(shading),
+    surveyed: layout,
+    settled_survey: figures,
+    cursor: survey.plan.door,
+  }
+
   app.select_person(0)
   app
 }
 
-pub fn App.plan(self) -> read Plan { @survey.plan }
+pub fn App.plan(self) -> read Plan { @layout.plan }
 
 // A change counts even if it has been undone.
 pub fn App.has_changed_plan(self) -> Bool { not @past.is_empty() or not @future.is_empty() }
@@ -90,7 +108,7 @@ fn App.steps_before_route(self) -> Size {
 }
 
 pub fn App.shield_at_cursor(self) -> Size? {
-  if @survey.floor.at(@cursor) is some(:shield(i)) { i } else { none }
+  if @layout.floor.at(@cursor) is some(:shield(i)) { i } else { none }
 }
 
 pub fn App.select_person(edit self, person: Size) {
@@ -126,7 +144,51 @@ pub fn App.go_to_next_shield(edit self) {
 
 pub fn App.toggle_shielded_shading(edit self) {
   @shades_without_shields = not @shades_without_shields
+}
+
+// Whether the figures have yet to catch up with the keys.
+pub fn App.is_working(self) -> Bool {
+  claim result or @has_current_figures()
+
+  @mode is :dragging(_, :untried)
+    or @survey.plan != @plan()
+    or @shaded_without_shields != @shades_without_shields
+}
+
+spec fn App.has_current_figures(self) -> Bool {
+  @survey.plan == @plan()
+    and @shading.shows(
+      @plan().room,
+      @survey.job.sources,
+      if @shades_without_shields { [] } else { @survey.job.barriers },
+    )
+}
+
+// This is the editor's only slow step.
+pub fn App.work_out_figures(edit self) {
+  claim not @is_working() and @settled.plan == old @settled.plan
+
+  @follow_cursor()
+  if @survey.plan == @settled.plan { @settled_survey = @survey }
+  if @plan() == @settled_survey.plan {
+    @survey = @settled_survey
+  } else if @plan() != @survey.plan {
+    @survey = Frozen.of(Survey.of(@plan()) catch _ { panic("the plan has a layout") })
+  }
+
+  (@surveyed, @shaded_without_shields) = (@layout, @shades_without_shields)
   refresh(edit @shading, @survey, @shades_without_shields)
+}
+
+// What's drawn. Until the figures catch up, it's the plan that they're of.
+pub fn App.as_shown(self) -> App {
+  claim result.has_current_figures()
+  claim @is_working() or identical(result, self)
+
+  if not @is_working() { return self }
+  var shown = App { ..self, mode: :browsing, shades_without_shields: @shaded_without_shields }
+  shown.set_layout(@surveyed)
+  shown
 }
 
 fn refresh(edit shading: Frozen<Shading>, survey: Survey, is_without_shields: Bool) {

@@ -16,6 +16,7 @@ pub fn Driver.new(plan: Plan, size: (Int, Int) = (80, 24)) -> Driver {
 pub fn Driver.frame(edit self) -> Frame {
   @session.render((edit provider) => with ui.View = edit provider {
     view.show(edit @app, :ansi256)
+    view.catch_up(edit @app)
   })
 }
 
@@ -29,13 +30,16 @@ pub fn Driver.go_to(edit self, square: Square) -> Text {
   @press(across + (if down > 0 { "↓" } else { "↑" }).repeat(down.abs()))
 }
 
-// Types the keys, with ←, →, ↑ and ↓ for the arrows, and returns the text on the screen.
-pub fn Driver.press(edit self, keys: Str) -> Text {
+// Types the keys, with ←, →, ↑ and ↓ for the arrows, and returns the very next screen.
+pub fn Driver.first_screen_after(edit self, keys: Str) -> Text {
   across = keys.replace("←", "\x1b[D").replace("→", "\x1b[C")
   @session.send_keys(across.replace("↑", "\x1b[A").replace("↓", "\x1b[B"), uses_alt: false)
-  _ = @frame()
+  @frame().text()
+}
 
-  // A drag catches up with the cursor once the keys stop.
+// Types the keys, and returns the text on the screen once the figures have caught up.
+pub fn Driver.press(edit self, keys: Str) -> Text {
+  _ = @first_screen_after(keys)
   @session.advance(1ms)
   @frame().text()
 }

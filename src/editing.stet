@@ -4,7 +4,8 @@ part of app
 
 pub type Mode = browsing | dragging(Drag, Placement) | asking(Form) | reading_help
 
-// Whether a drag could end at the cursor. Trying that can be slow, so it's a step of its own.
+// Whether a drag could end at the cursor. Trying that is a step of its own, so that the squares
+// which the cursor only passes during a wait are skipped.
 pub type Placement = untried | possible | impossible
 
 // The questions that are left, and what's been typed for the first.
@@ -12,14 +13,10 @@ pub data Form { fields: List<Field>, typed: Text = "" } where not fields.is_empt
 
 // Shows a changed plan. If it can't be carried out, this says why and returns false.
 fn App.propose(edit self, plan: Plan) -> Bool {
-  claim if result {
-    @survey.plan == plan
-  } else {
-    identical(self, App { ..old self, notice: @notice })
-  }
+  claim if result { @plan() == plan } else { identical(self, App { ..old self, notice: @notice }) }
 
-  survey = Survey.of(plan) catch e { return @refuse(e.reason) }
-  @display(Frozen.of(survey))
+  layout = Layout.of(plan) catch e { return @refuse(e.reason) }
+  @set_layout(Frozen.of(layout))
   true
 }
 
@@ -28,10 +25,9 @@ fn App.refuse(edit self, reason: Str) -> Bool {
   false
 }
 
-fn App.display(edit self, survey: Frozen<Survey>) {
+fn App.set_layout(edit self, layout: Frozen<Layout>) {
   place_in_route = @step - @steps_before_route()
-  @survey = survey
-  refresh(edit @shading, @survey, @shades_without_shields)
+  @layout = layout
   @person = min(@person, @person_count() - 1)
 
   // A step of a route stays selected as installations come and go before it.
@@ -50,17 +46,17 @@ fn App.settle(edit self) {
   if @plan() == @settled.plan { return }
   @past.push(Frozen.of(@settled.plan))
   @future.clear()
-  @settled = @survey
+  @settled = @layout
 }
 
 pub fn App.remember_selection(edit self) { @earlier_selection = (@person, @step) }
 
 pub fn App.cancel(edit self) {
-  claim @survey.plan == old @settled.plan and @settled.plan == old @settled.plan
+  claim @plan() == old @settled.plan and @settled.plan == old @settled.plan
 
   @mode = :browsing
   @notice.clear()
-  @display(@settled)
+  @set_layout(@settled)
   (@person, @step) = @earlier_selection
 }
 
@@ -87,18 +83,18 @@ pub fn App.undo(edit self) {
   plan = @past.pop() else return @notice.add("There's nothing to undo.")
   @future.push(Frozen.of(@settled.plan))
   @settled = restored(plan)
-  @display(@settled)
+  @set_layout(@settled)
 }
 
 pub fn App.redo(edit self) {
   plan = @future.pop() else return @notice.add("There's nothing to redo.")
   @past.push(Frozen.of(@settled.plan))
   @settled = restored(plan)
-  @display(@settled)
+  @set_layout(@settled)
 }
 
-fn restored(plan: Plan) -> Frozen<Survey> {
-  Frozen.of(Survey.of(plan) catch _ { panic("a plan that was settled is possible") })
+fn restored(plan: Plan) -> Frozen<Layout> {
+  Frozen.of(Layout.of(plan) catch _ { panic("a plan that was settled is possible") })
 }
 
 pub fn App.start_drawing(edit self, material: Material) { @start_drag(:draw(material)) }
@@ -124,7 +120,7 @@ pub fn App.follow_cursor(edit self) {
   }
 
   // Otherwise the doses on the screen would be those of where the cursor was before.
-  if not is_possible { @display(@settled) }
+  if not is_possible { @set_layout(@settled) }
   @mode = :dragging(drag, if is_possible { :possible } else { :impossible })
 }
 
@@ -152,7 +148,7 @@ fn App.target(self) -> Target? {
   }
 
   if stops.find_last_where(stop => stop.square == @cursor) is some(i) { return :stop(@person, i) }
-  if @survey.floor.at(@cursor) is some(fixture) { return :fixture(fixture) }
+  if @layout.floor.at(@cursor) is some(fixture) { return :fixture(fixture) }
   for person, worker in reverse @plan().workers {
     if worker.stops.find_last_where(stop => stop.square == @cursor) is some(i) {
       return :stop(person, i)

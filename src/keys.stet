@@ -44,10 +44,6 @@ pub fn handle(edit app: App) {
     :dragging(_, _) => {
       steer(edit app)
       if ui.is_pressed(:enter) { app.finish_drag() }
-
-      // A timer comes after all the keys that are waiting, so the squares that they pass are
-      // skipped.
-      if app.mode is :dragging(_, :untried) and ui.every("follow", 1ms) { app.follow_cursor() }
     }
     :reading_help | :asking(_) => {}
   }
@@ -113,7 +109,8 @@ fn browse(edit app: App) {
 fn perform(edit app: App, command: Command) {
   // Switching the list leaves the plan, its doses, the advice and the selection alone.
   claim if command is :toggle_largest {
-    identical(app.survey, old app.survey)
+    app.plan() == old app.plan()
+      and identical(app.survey, old app.survey)
       and identical(app.settled, old app.settled)
       and identical(app.past, old app.past)
       and (app.person, app.step) == old (app.person, app.step)

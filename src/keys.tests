@@ -306,6 +306,20 @@ test "whatever is pressed, the doses are those of the plan, and undo leads back"
   expect driver.app.plan() == example.pump_room()
 }
 
+test "keys that come ahead of the figures do what they would have done after them" (
+  choices: List<(u8, Bool)>,
+) {
+  var slow = Driver.new(example.pump_room()), fast = Driver.new(example.pump_room())
+  commands = Command.all.filter(command => command is not :quit).map(command => "{command.key}")
+  presses = commands + other_keys.map(key => "{key}") + ["r30\r9\r", "gs↓"]
+  for (choice, waits) in choices.first_items(40) {
+    keys = presses[choice % presses.size]
+    expected = slow.press(keys)
+    if waits { expect fast.press(keys) == expected } else { _ = fast.first_screen_after(keys) }
+    expect fast.app.plan() == slow.app.plan() and fast.app.settled.plan == slow.app.settled.plan
+  }
+}
+
 test "after o, every key does what it would have, and only [, ], w, a and t go back" (
   choices: List<u8>,
 ) {

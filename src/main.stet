@@ -39,8 +39,8 @@ fn open(options: Options) -> State {
   State { app: App.new(survey), file: none }
 }
 
-// This saves at once, because the next key may take longer than the program is given to stop. After
-// a failure, editing goes on and the save is tried again.
+// This saves at once, before the figures are worked out, since the program may be stopped
+// meanwhile. After a failure, editing goes on and the save is tried again.
 fn autosave(edit state: State) {
   // No finished change is left out of the file without a warning.
   claim if state.file is some(kept) {
@@ -68,6 +68,7 @@ fn run_on_screen(edit state: State) -> ui.Ending {
       ui.run(edit state, options, (edit draft, edit provider) => with ui.View = edit provider {
         view.show(edit draft.app, palette, is_practice: draft.file is none)
         autosave(edit draft)
+        view.catch_up(edit draft.app)
       })
     }
   })

@@ -105,6 +105,18 @@ test "after SIGTERM, what was settled is saved, and what was half done isn't" {
   expect saved_names() == ["Cy"]
 }
 
+test "a change is saved, however soon after its last key the terminal is closed" {
+  run_as_written()
+  write_plan(plan_file.encode(example.pump_room()))
+  (begun, last, names) =
+    each(("nCy", "\r", "Ana Ben Cy"), ("", "X", "Ben"), ("X", "u", "Ana Ben"), ("Xu", "U", "Ben"))
+  Stdin.after(1s, begun)
+  Stdin.after(2s, last)
+  Signals.after(2s + each(1ms, 2ms, 1s), :hup)
+  _ = main()
+  expect saved_names().join(" ") == names
+}
+
 fn frame() -> tui.Frame {
   var pane = tui.Pane.new(80, 24, 0)
   _ = pane.push(Stdout.out)
@@ -179,7 +191,6 @@ test "each change is in the file within a second, and one that's half made isn't
   expect exit_code == 0
 }
 
-// In a large room the next key can take many seconds, and the program may be stopped meanwhile.
 test "a change is saved before any key that was typed behind it" {
   run_as_written()
   Stdin.after(1s, "nCy\rnDi\ruuq")

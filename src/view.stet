@@ -1,5 +1,6 @@
 // The layout of the screen.
 import colors { ColorSupport }
+import cores
 import extra/term_ui as ui
 import extra/tui { Style }
 import ./app { App, Form }
@@ -21,18 +22,19 @@ pub fn show(edit app: App, palette: ColorSupport, is_practice: Bool = false) {
   // No key works out walks, doses or rates, so what it did can be saved and drawn before any wait.
   claim Tally.of never called, Job.of never called, Shading.of never called
 
+  shown = app.as_shown()
   ui.with_size((columns, rows) => ui.row(height: :fill, () => {
     ui.column(width: :fill, () => {
-      room_panel(app, palette, is_practice)
-      panels.shields(app, columns - side_columns, max(rows / 7, 1))
+      room_panel(shown, palette, is_practice)
+      panels.shields(shown, columns - side_columns, max(rows / 7, 1))
     })
 
     ui.column(width: :fixed(side_columns), () => {
-      panels.crew(app, max(rows / 4, 1))
-      if app.lists_largest_steps {
-        panels.largest_steps(app, side_columns)
+      panels.crew(shown, max(rows / 4, 1))
+      if shown.lists_largest_steps {
+        panels.largest_steps(shown, side_columns)
       } else {
-        panels.steps(app)
+        panels.steps(shown)
       }
     })
   }))
@@ -59,7 +61,20 @@ pub fn show(edit app: App, palette: ColorSupport, is_practice: Bool = false) {
   keys.handle(edit app)
 }
 
+// A timer comes after the frame that says "Working…", and after all the keys that are waiting, so
+// the plans that they pass through are skipped. The work is on another thread so that a signal can
+// stop it.
+pub fn catch_up(edit app: App) {
+  if not (app.is_working() and ui.every("work", 1ms)) { return }
+  app = cores.compute(() => {
+    var worked_out = copy app
+    worked_out.work_out_figures()
+    worked_out
+  }) else return
+}
+
 fn status_line(app: App) {
+  if app.is_working() { return ui.label("Working…", style: Style { bold: true }) }
   if app.notice.is_empty() { return ui.label(wording.cursor_line(app)) }
   ui.label(app.notice, style: Style { color: :red, bold: true })
 }

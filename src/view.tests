@@ -1,5 +1,5 @@
 import ./corridor { corridor, shield_at }
-import ./driver { Driver }
+import ./driver { Driver, panel_rows }
 import ./example
 import ./grid { Room, Square }
 import ./plan { Plan }
@@ -70,4 +70,33 @@ test "the line below the room says what the cursor is on" {
   var driver = Driver.new(corridor(10, [shield_at(2, 10)]))
   expect driver.press("←←←←").contains("S1 passes 10%, 2 min to install, 1 to remove")
   expect driver.press("←←").contains("Pipe, each square 3,600 µSv/h at 1 m")
+}
+
+test "the cursor's line reads Working… until the new figures show" {
+  var driver = Driver.new(example.pump_room())
+  (begun, last) = each(
+    ("l50", "\r"),
+    ("ge9", "\r"),
+    ("g", "x"),
+    ("", "X"),
+    ("gx", "u"),
+    ("gxu", "U"),
+    ("gm", "←"),
+    ("gm←", "\x1b"),
+    ("", "v"),
+  )
+  before = driver.press(begun)
+  waiting = driver.first_screen_after(last)
+  expect waiting.lines()[21].trim() == "Working…"
+  expect panel_rows(waiting, "Crew, µSv") == panel_rows(before, "Crew, µSv")
+
+  after = driver.press("")
+  expect not after.contains("Working…") and after.lines()[21].contains("µSv/h")
+  expect after.lines()[..21] != before.lines()[..21]
+}
+
+test "a key that changes no figure isn't followed by a wait" {
+  var driver = Driver.new(example.pump_room())
+  _ = driver.press(each("", "gm←", "ge9\r"))
+  expect not driver.first_screen_after(each("\t", "o", "]", "\r")).contains("Working…")
 }

@@ -1,10 +1,10 @@
 #!/usr/bin/env python3
-# Opens the largest room in the built program, with the highest strengths and the longest stays.
-# It changes a shield, carries it a long way and sets an allowance. Each has to say at once that
+# Opens the largest room in the built program, with the highest strengths and the longest stays. It
+# changes a shield and an allowance, and carries the shield a long way. Each has to say at once that
 # it's working, and to be saved. Then it closes the terminal during a change, which is saved too.
-# Every other shield is quick to fit, so that some pay and the advice has to be settled.
-# The workers share the fitting, and each has the largest allowance. The first one's largest steps
-# are listed throughout.
+# Every other shield is quick to fit, so that some pay and the advice has to be settled. The workers
+# share the fitting, and each has the largest allowance. The first one's largest steps are listed
+# throughout.
 import fcntl
 import json
 import os
@@ -106,17 +106,16 @@ try:
     os.write(terminal, b"o")
     switch = wait_until("the largest steps", lambda: b"largest" in output)
     assert saved_plan() == plan
-    one_change = change(b"ge9\r\r\r")
+    one_change = change(b"ge9\r\r\rl50\r")
+    assert b" of 50 over" in output.rpartition(WORKING)[2]
     plan["shields"][0]["passes_percent"] = 9
+    plan["workers"][0]["allowance"] = 50
     assert saved_plan() == plan
 
     # The keys arrive faster than the doses can be worked out, as when an arrow is held down.
     long_move = change(b"m" + b"\x1b[B" * 48 + b"\r")
     plan["shields"][0]["run"] = across(10, 49, 10)
     assert saved_plan() == plan
-
-    change(b"l50\r")
-    assert b" of 50 over" in output.rpartition(WORKING)[2]
 
     os.write(terminal, b"l60\r")
     time.sleep(1)
