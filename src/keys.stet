@@ -38,7 +38,6 @@ pub table Command  | key: Char | help: Str {
 claim every a: Command, b: Command { a == b or a.key != b.key }
 
 pub fn handle(edit app: App) {
-  handle_escape(edit app)
   match app.mode {
     :browsing => browse(edit app)
     :dragging(_, _) => {
@@ -47,23 +46,18 @@ pub fn handle(edit app: App) {
     }
     :reading_help | :asking(_) => {}
   }
+
+  // This is last, because each key that's offered to `on_event` costs a pass of the view.
+  handle_escape(edit app)
 }
 
 // Keys that arrive together with Esc can be read as one sequence, and Esc still has to count.
 fn handle_escape(edit app: App) {
-  ui.intercept_keys(event => {
-    match event {
-      :key(:escape, :plain) | :key(:char('O'), :alt) => escape(edit app)
-      :key(:char('['), :alt) => {
-        escape(edit app)
-        app.notice.clear()
-        perform(edit app, :earlier_step)
-      }
-      else => return false
-    }
-
-    true
-  })
+  if ui.is_pressed(:escape) or ui.is_pressed(:char('O'), mods: :alt) { escape(edit app) }
+  if is_pressed(edit app, :char('['), :alt) {
+    escape(edit app)
+    perform(edit app, :earlier_step)
+  }
 
   ui.on_event(event => {
     if not swallowed_escape(event) { return false }
@@ -94,6 +88,8 @@ pub fn handle_in_help(edit app: App) {
   for key in [Key.enter, :char('?'), :char('q')] {
     if ui.is_pressed(key) { app.mode = :browsing }
   }
+
+  handle_escape(edit app)
 }
 
 fn browse(edit app: App) {
