@@ -24,6 +24,8 @@
 18. Pressing `o` changes nothing in the plan, its file, the doses or the advice.
 19. A change that I canceled never reaches the file, however fast I type, unless Esc and the keys after it spell another key.
 20. If I changed the plan and `q` exits with 0, the file holds my plan.
+21. If I press a change's last key while the program is idle, closing the terminal doesn't lose that change, however large the room.
+22. If a change, an undo, a redo or a move under way keeps me waiting over half a second, the cursor's line reads "Working…", from within that half second until the new figures show.
 
 ## Other rules
 - A square holds one wall, pipe, shield or door, though walls may cross. Each is a straight run, across or down.
@@ -53,6 +55,7 @@
 - The warning against deleting all at once is the last row of the list of shields. It's whole at 80 by 24, never scrolls away, and makes the list a row taller.
 - On a terminal with fewer than 256 colors, each band of the shading has a texture too.
 - A missing file opens as an empty room, and is created at the first change. Undo doesn't last from one run to the next.
-- A finished change is saved before the next key is handled.
+- A finished change is saved before the next key is handled, and before its figures are worked out.
+- "Working…" shows after Esc and `v` too, and comes before any notice. Meanwhile the room and the lists are those that were last worked out.
 - A save never replaces what something else has written to the file. If the plan can't be saved, the screen says so, and at the end it's printed and the exit code is 1. No second file is written.
 - A run has changed the plan even if every change was undone. The file is looked at again however the editor ends, as by Ctrl-C.

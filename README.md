@@ -30,6 +30,8 @@ A terminal sends keys such as the arrows as Esc and a few more characters, so ke
 ## Saving
 Each finished change is saved at once. If you've changed the plan, a file that has gone missing is written again at the end. One that something else has changed is left alone: your plan is then printed with the reason, and the exit code is 1. A run in which you changed nothing writes and prints nothing.
 
+In a large room the figures take a while. The cursor's line reads "Working…" until the new ones show, but a finished change is in the file before that wait begins, so closing the terminal doesn't lose it. Keys that you type ahead during a wait are handled after it, and are lost if you close the terminal first.
+
 ## How doses are worked out
 - Each square of a pipe is a source, whose strength is its µSv/h at 1 m. The rate falls with the square of the distance.
 - A shield passes its percentage of a source if the straight line from that source to the person goes through it. Walls don't shield.
@@ -70,7 +72,7 @@ These hold for every plan that the program accepts. They're about the figures th
 - A shield lies between exactly when the line from the source to the person goes through the shield as drawn, and neither end is inside. Each layer passes the least percentage of its shields that lie between, rounded up.
 - Cutting a shield into pieces changes the rate on no square outside it, if each piece has two or more squares and the same percentage. The order of the pieces doesn't matter.
 - No shield raises the dose rate anywhere, rounding included, and one that isn't between a square and a source doesn't change the rate there.
-- The rates that are kept for the shading and the cursor are never stale. On every square, they're those of the plan on the screen, or of that plan with no shields after `v`.
+- The rates that are kept for the shading and the cursor are never stale. On every square, they're those of the plan on the screen, or of that plan with no shields after `v`. Unless the program is working, that's the plan as you've changed it.
 
 **Routes**
 - A worker's route is a walk to each stop in turn, each stay on its square for its stated minutes, and a walk out. Every shield stands during all of it.
@@ -107,15 +109,16 @@ That the allowance used for a person is their own is only tested, here and in th
 - Canceling goes back to the plan as of the last finished change. That a change isn't finished before its last Enter is only tested.
 - Whenever an edit, an undo or a redo replaces the plan, the one before it is put on top of the undo or the redo list.
 - Nothing but a save writes to a file.
+- Handling a key never works out the walks, the doses or the shading. That the change is saved and "Working…" is drawn before those is only tested.
 
 ## What's only tested or checked
 At each change, and when a file is opened, the program checks that values are in range, that nothing overlaps, that every stop can be reached and that whoever fits a shield is in the crew. That no possible plan is refused is tested on random plans, against a model. Random plans also compare the dose of every walk and stay, the fitter's too, with one that's worked out straight from the plan.
 
-The screen is only tested: that its lists show these figures and add up, that a shield's figures, an allowance and the stay time are whole, that the title counts who's over, that the largest steps are all in sight and follow each change, the shade and rate on each square, and that the shades differ on a terminal with few colors or none. So are the keys: that an edit reaches the thing at the cursor, that Esc cancels whatever comes with it and puts the selection back, that a name that's taken is refused and never suggested, that `f` finds the person named, where a new stop goes, which keys leave the largest steps, that a number can be typed with its commas, and that undo and redo step through the earlier plans.
+The screen is only tested: that its lists show these figures and add up, that a shield's figures, an allowance and the stay time are whole, that the title counts who's over, that the largest steps are all in sight and follow each change, the shade and rate on each square, and that the shades differ on a terminal with few colors or none. So are the keys: that an edit reaches the thing at the cursor, that Esc cancels whatever comes with it and puts the selection back, that a name that's taken is refused and never suggested, that `f` finds the person named, that the keys select among the listed steps, where a new stop goes, which keys leave the largest steps, that a number can be typed with its commas, and that undo and redo step through the earlier plans.
 
 Saving is only tested: that each change is saved before the next key, that a plan reads back as it was written, that one from before allowances still opens, that a failed save or a power cut leaves the old plan or the new, that a changed plan ends up in the file or is printed, and that a file is left alone if it can't be read or something else has changed it.
 
-A change in a room like the example shows at once. In a room of 50 by 50 m with 250 m of pipe, 30 shields and 240 stops, each takes 5 to 7 seconds, and up to 4 more for each round of settling the advice. There's usually one round, and one more each time that shields are dropped. Checking for the warning adds about a second if any shield is not worth it. While you draw or move something, squares that the cursor passes in the meantime are skipped. Closing the terminal during such a wait can lose the change that's being worked out, but no earlier one.
+A change in a room like the example shows at once. In a room of 50 by 50 m with 250 m of pipe, 30 shields and 240 stops, each takes 5 to 7 seconds, and up to 4 more for each round of settling the advice. There's usually one round, and one more each time that shields are dropped. Checking for the warning adds about a second if any shield is not worth it. While you draw or move something, squares that the cursor passes in the meantime are skipped.
 
 ## The code
 | In src/ | What it has |
