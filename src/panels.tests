@@ -367,3 +367,31 @@ test "a tiny terminal is no trouble" {
   driver.session.resize((80, 24))
   expect driver.press("").contains("Ben's steps")
 }
+
+// The example with just S1, which the second worker fits. Each may take 300 µSv.
+fn technicians(second: Name) -> Plan {
+  var plan = example.pump_room()
+  plan.shields = [Shield { ..plan.shields[0], installer: 1, remover: 1 }]
+  plan.workers = [
+    Worker { ..plan.workers[0], name: "Technician 1", allowance: 300 },
+    Worker { name: second, allowance: 300 },
+  ]
+
+  plan
+}
+
+test "the advice takes a second row to say which technician it's about" {
+  var driver = Driver.new(technicians("Technician 2"))
+  driver.expect_rows("", ["S1 saves 328.1 costs 319.4 ", " too much for Technician 2"])
+  expect driver.press("\to").contains("╭ Techn…n 2's largest steps, µSv ╮")
+}
+
+test "a name that's too long for its row loses its middle" {
+  var driver = Driver.new(technicians("Senior mechanical maintenance technician 2"))
+  driver.expect_rows("\t", [
+    "too much for Senior mechanical maintenan…n 2",
+    "Senior mec…n 2 319.4 of 300 over",
+  ])
+
+  expect driver.press("").contains("╭ Senior mechan…n 2's steps, µSv ╮")
+}
