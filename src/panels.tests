@@ -1,3 +1,4 @@
+import unicode
 import ./corridor { corridor, shield_at }
 import ./driver { Driver, last_number, panel_rows }
 import ./example
@@ -5,7 +6,7 @@ import ./grid { Room }
 import ./layered {
   by_the_pipe, by_the_valve, lower, near, shield, two_layers, two_pipes, upper, worker,
 }
-import ./plan { Minutes, Name, Plan, Shield, Stop, Worker }
+import ./plan { Allowance, Minutes, Name, Plan, Shield, Stop, Worker }
 import ./radiation { Percent, Pipe, Strength }
 import ./shapes { at, line }
 
@@ -165,16 +166,32 @@ fn listed_shields(screen: Str) -> Text {
   cells.join(" ").words().list().join(" ")
 }
 
-fn in_full(plan: Plan, index: Size, verdict: Verdict) -> Text {
+// Tries each way to write the name, from the longest down.
+fn model_name(name: Str, columns: Int) -> Text {
+  if tui.display_width(name) <= columns { return name }
+  characters = unicode.graphemes(name).list()
+  for kept in reverse 0..characters.size - 3 {
+    short = "{characters[..kept].join("")}…{characters.last_items(3).join("")}"
+    if tui.display_width(short) <= columns { return short }
+  }
+
+  tui.truncate(name, max(columns, 0))
+}
+
+// A name may have all of the shield's second row, unless the cost has to go there too.
+fn in_full(plan: Plan, index: Size, verdict: Verdict, columns: Int) -> Text {
+  costs = "costs {dose_text(verdict.costs)}"
+  figures = "S{index + 1} saves {dose_text(verdict.saves)} {costs}"
+  free = if figures.size < columns { columns } else { columns - costs.size - 1 }
   advice = match verdict.outcome {
     :recommended => "recommended"
     :no_net_gain => "no net gain"
-    :too_much_for(i) => "too much for {tui.truncate(plan.name_of(i), 10)}"
+    :too_much_for(i) => "too much for {model_name(plan.name_of(i), free - 13)}"
     :not_worth_it => "not worth it"
-    :in_the_way(i) => "in {tui.truncate(plan.workers[i].name, 10)}'s way"
+    :in_the_way(i) => "in {model_name(plan.workers[i].name, free - 9)}'s way"
   }
 
-  "S{index + 1} saves {dose_text(verdict.saves)} costs {dose_text(verdict.costs)} {advice}"
+  "{figures} {advice}"
 }
 
 // Goes to each shield in turn. It has to be listed, and every listed shield has to be whole.
@@ -188,14 +205,22 @@ fn expect_whole_shields(plan: Plan, size: (Int, Int)) {
     listed = listed_shields(driver.press("g"))
     shown = List.filled_by(verdicts.size, i => i).filter(i => listed.contains("S{i + 1} saves"))
     expect shown.has(selected) and shown.size >= min(verdicts.size, room_for)
-    expect listed == shown.map(i => in_full(plan, i, verdicts[i])).join(" ")
+    expect listed == shown.map(i => in_full(plan, i, verdicts[i], size.0 - 36)).join(" ")
   }
 }
 
-const names: List<Name> = ["Ana", "Maria", "Worker 1", "Bartholomew Okonkwo", "放射線管理担当者"]
+const names: List<Name> = [
+  "Ana",
+  "Maria",
+  "Worker 1",
+  "Bartholomew Okonkwo",
+  "放射線管理担当者",
+  "Senior mechanical maintenance technician 2",
+  "放射線管理担当者".repeat(3),
+]
 
 type Extra = Int where 0 <= it <= 12
-type NameIndex = Int where 0 <= it < 5
+type NameIndex = Int where 0 <= it < 7
 
 test "every listed shield shows both figures whole, with its advice" (
   layers: List<(Percent, Minutes)>,
@@ -394,4 +419,26 @@ test "a name that's too long for its row loses its middle" {
   ])
 
   expect driver.press("").contains("╭ Senior mechan…n 2's steps, µSv ╮")
+}
+
+const letters = ["a", "B", "7", "-", "放", "e\u{301}", "Technician"]
+
+test "any name is shortened only as far as its row needs, and keeps its end if it can" (
+  drawn: List<u8>,
+  strength: Strength,
+  minutes: Minutes,
+  allowance: Allowance?,
+) {
+  name = "X" + drawn.first_items(30).map(i => letters[i % letters.size]).join("")
+  var plan = by_the_pipe([near()], Worker { ..worker(name, at(17, 4), minutes), allowance })
+  plan.pipes[0].strength = strength
+  expect_whole_shields(plan, (80, 24))
+
+  var driver = Driver.new(plan)
+  var figures = dose_text(driver.app.sheet_of(0).total)
+  if allowance is some(limit) { figures.add(" of {limit.with_commas()}") }
+  if driver.app.survey.is_over(0) { figures.add(" over") }
+  driver.expect_rows("", ["{model_name(name, 31 - figures.size)} {figures}"])
+  expect driver.press("").contains("╭ {model_name(name, 17)}'s steps, µSv ")
+  expect driver.press("o").contains("╭ {model_name(name, 9)}'s largest steps, µSv ")
 }
