@@ -44,14 +44,15 @@
 - A file that gives a shield to a worker who isn't in its crew is refused.
 - A stop that's added at a step of an installation becomes the worker's first, and at a step of a removal their last.
 - The selected step of a worker's route stays selected when they gain or lose an installation.
-- In the crew's list, a name is shortened to make room for the total, the allowance and "over". The title counts those who are over, even out of sight.
+- A shortened name may keep none of its start, as in "…n 2". If even that doesn't fit, it loses its end instead. A character is what the eye sees as one, accents included.
+- The crew's title counts those who are over, even out of sight.
 - The stay time is the last row of the list of steps in the order of the job, and never scrolls away.
-- The largest steps are ranked by their doses as listed, to 0.1 µSv. If the step with the "!" is left out, no row has one. In the title, a name is shortened to make room for "largest steps, µSv".
+- The largest steps are ranked by their doses as listed, to 0.1 µSv. If the step with the "!" is left out, no row has one.
 - While the largest steps are listed, the room still shows the selected step's walk, and that step still decides which visit to a square `e` and `x` reach.
 - `[`, `]`, `w`, `a` and `t` go back to the order of the job even if they're then refused or canceled. Like any other command, `o` doesn't switch the list while a change is half made.
 - Alt-[ is taken as Esc and `[`, and Alt-O as Esc, since a terminal sends the same bytes for them.
 - Esc also goes back to the person and the step that were selected before the change.
-- A shield takes a second row of its list only if it doesn't fit on one. The list then grows, rather than show fewer shields, and the room scrolls if it no longer fits. A name in "in Ana's way" or "too much for Ana" is shortened to 10 columns.
+- A shield takes a second row of its list only if it doesn't fit on one. The list then grows, rather than show fewer shields, and the room scrolls if it no longer fits.
 - The warning against deleting all at once is the last row of the list of shields. It's whole at 80 by 24, never scrolls away, and makes the list a row taller.
 - On a terminal with fewer than 256 colors, each band of the shading has a texture too.
 - A missing file opens as an empty room, and is created at the first change. Undo doesn't last from one run to the next.

@@ -27,6 +27,9 @@ It needs a terminal of 80 by 24 or more. In the example, press `g` to go to shie
 
 A terminal sends keys such as the arrows as Esc and a few more characters, so keys that arrive together with Esc, as they do during a wait, can be misread. Esc, `[` and Enter do what they do slowly. Any other input that begins with Esc cancels a change that's half made, unless it's a recognized key or a paste, but the keys that are swallowed with it may be dropped. Esc, `[` and `A` together spell Up, so they don't cancel.
 
+## Long names
+In the advice, the crew's list and the titles of the steps, a name is shortened only as far as its row needs. Figures, allowances and "over" come first, and a shield takes a second row before a name in its advice is shortened. The name then loses its middle and keeps its last three characters, as in "Techn…n 2". Names that differ only in the middle can still look alike.
+
 ## Saving
 Each finished change is saved at once. If you've changed the plan, a file that has gone missing is written again at the end. One that something else has changed is left alone: your plan is then printed with the reason, and the exit code is 1. A run in which you changed nothing writes and prints nothing.
 
@@ -114,7 +117,7 @@ That the allowance used for a person is their own is only tested, here and in th
 ## What's only tested or checked
 At each change, and when a file is opened, the program checks that values are in range, that nothing overlaps, that every stop can be reached and that whoever fits a shield is in the crew. That no possible plan is refused is tested on random plans, against a model. Random plans also compare the dose of every walk and stay, the fitter's too, with one that's worked out straight from the plan.
 
-The screen is only tested: that its lists show these figures and add up, that a shield's figures, an allowance and the stay time are whole, that the title counts who's over, that the largest steps are all in sight and follow each change, the shade and rate on each square, and that the shades differ on a terminal with few colors or none. So are the keys: that an edit reaches the thing at the cursor, that Esc cancels whatever comes with it and puts the selection back, that a name that's taken is refused and never suggested, that `f` finds the person named, that the keys select among the listed steps, where a new stop goes, which keys leave the largest steps, that a number can be typed with its commas, and that undo and redo step through the earlier plans.
+The screen is only tested: that its lists show these figures and add up, that a shield's figures, an allowance and the stay time are whole, how a name is shortened, that the title counts who's over, that the largest steps are all in sight and follow each change, the shade and rate on each square, and that the shades differ on a terminal with few colors or none. So are the keys: that an edit reaches the thing at the cursor, that Esc cancels whatever comes with it and puts the selection back, that a name that's taken is refused and never suggested, that `f` finds the person named, that the keys select among the listed steps, where a new stop goes, which keys leave the largest steps, that a number can be typed with its commas, and that undo and redo step through the earlier plans.
 
 Saving is only tested: that each change is saved before the next key, that a plan reads back as it was written, that one from before allowances still opens, that a failed save or a power cut leaves the old plan or the new, that a changed plan ends up in the file or is printed, and that a file is left alone if it can't be read or something else has changed it.
 

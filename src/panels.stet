@@ -7,9 +7,12 @@ import ./app { App }
 import ./plan { Plan, crew_name, shield_label }
 import ./ranking
 import ./room_view { first_visible }
-import ./wording { dose_text }
+import ./wording { dose_text, with_name }
 
 const time_end_column = 19
+
+// The columns that a panel's border takes from each row.
+const border_columns = 2
 
 // The columns of a panel's top border that its title can't use.
 const title_margin = 4
@@ -25,32 +28,33 @@ data Line { left: Text, right: Text = "", style: Style = Style {} }
 // One item of a list. Its lines are selected and scrolled together.
 type Entry = List<Line>
 
-pub fn crew(app: App, max_entries: Size) {
+// `width` includes the border, here and in the other lists.
+pub fn crew(app: App, width: Int, max_entries: Size) {
   people: List<Size> = List.filled_by(app.person_count(), person => person)
-  entries: List<Entry> = people.map(person => [person_line(app, person)])
+  entries: List<Entry> = people.map(person => [person_line(app, person, width - border_columns)])
   over_count = people.count(person => app.survey.is_over(person))
   title = if over_count == 0 { "Crew, µSv" } else { "Crew, µSv · {over_count} over" }
   total = Line { left: crew_name, right: dose_text(app.survey.tally.total) }
   listing(title, height_for(entries, max_entries), entries, app.person, total)
 }
 
-fn person_line(app: App, person: Size) -> Line {
-  var line = Line { left: app.name_of(person), right: dose_text(app.sheet_of(person).total) }
+fn person_line(app: App, person: Size, columns: Int) -> Line {
+  var line = Line { left: "", right: dose_text(app.sheet_of(person).total) }
   if app.plan().allowance_of(person) is some(limit) { line.right.add(" of {limit.with_commas()}") }
   if app.survey.is_over(person) {
     line.right.add(" over")
     line.style = Style { color: :red }
   }
 
+  line.left = with_name("", app.name_of(person), "", columns - tui.display_width(line.right) - 1)
   line
 }
 
-pub fn steps(app: App) {
-  (title, entries) = ("{app.name_of(app.person)}'s steps, µSv", step_entries(app))
-  listing(title, :fill, entries, app.step, total_line(app), stay_line(app))
+pub fn steps(app: App, width: Int) {
+  title = title_of(app, "'s steps, µSv", width)
+  listing(title, :fill, step_entries(app), app.step, total_line(app), stay_line(app))
 }
 
-// `width` includes the border.
 pub fn largest_steps(app: App, width: Int) {
   all = step_entries(app)
   largest = ranking.largest_steps(app.sheet_of(app.person))
@@ -64,10 +68,12 @@ pub fn largest_steps(app: App, width: Int) {
     ])
   }
 
-  // Only the title says which list this is, so it's the name that's cut short.
-  ending = "'s largest steps, µSv"
-  name = tui.truncate(app.name_of(app.person), width - title_margin - tui.display_width(ending))
-  listing(name + ending, :fill, entries, none, total_line(app))
+  listing(title_of(app, "'s largest steps, µSv", width), :fill, entries, none, total_line(app))
+}
+
+// Only the ending says which list this is, so it's the name that gives way.
+fn title_of(app: App, ending: Str, width: Int) -> Text {
+  with_name("", app.name_of(app.person), ending, width - title_margin)
 }
 
 // The selected person's steps, in the order of the job.
@@ -100,20 +106,22 @@ fn stay_line(app: App) -> Line? {
   }
 }
 
-// `width` includes the border.
 pub fn shields(app: App, width: Int, max_entries: Size) {
   verdicts = app.survey.verdicts
-  entries = List.filled_by(verdicts.size, i => verdict_entry(app.plan(), i, verdicts[i], width - 2))
+  entries = List.filled_by(
+    verdicts.size,
+    i => verdict_entry(app.plan(), i, verdicts[i], width - border_columns),
+  )
   total = Line { left: "Whole crew with no shields", right: dose_text(app.survey.unshielded_total) }
   warning: Line? = if app.survey.deleting_all_is_worse { all_at_once_warning } else { none }
   height = height_for(entries, max_entries, warning)
   listing("Shields, µSv", height, entries, app.shield_at_cursor(), total, warning)
 }
 
-// Uses the first layout in which nothing is cut short.
+// Uses the first layout in which no figure is cut short. A name is only shortened on a second row.
 fn verdict_entry(plan: Plan, shield: Size, verdict: Verdict, columns: Int) -> Entry {
   (label, saves, costs) = (shield_label(shield), dose_text(verdict.saves), dose_text(verdict.costs))
-  advice = advice_line(plan, verdict.outcome)
+  advice = advice_line(plan, verdict.outcome, columns)
   aligned = Line { ..advice, left: "{label} saves {saves.pad_start(7)} costs {costs.pad_start(7)}" }
   if aligned.fits(columns) { return [aligned] }
 
@@ -123,22 +131,22 @@ fn verdict_entry(plan: Plan, shield: Size, verdict: Verdict, columns: Int) -> En
   figures = Line { ..tight, right: "" }
   if figures.fits(columns) { return [figures, advice] }
 
-  [Line { ..figures, left: "{label} saves {saves}" }, Line { ..advice, left: "costs {costs}" }]
+  cost = "costs {costs}"
+  beside_cost = advice_line(plan, verdict.outcome, columns - cost.size - 1)
+  [Line { ..figures, left: "{label} saves {saves}" }, Line { ..beside_cost, left: cost }]
 }
 
-fn advice_line(plan: Plan, outcome: Outcome) -> Line {
+fn advice_line(plan: Plan, outcome: Outcome, columns: Int) -> Line {
   (right, color): (Text, Color) = match outcome {
     :recommended => ("recommended", :green)
     :no_net_gain => ("no net gain", :red)
-    :too_much_for(person) => ("too much for {short_name(plan, person)}", :red)
+    :too_much_for(person) => (with_name("too much for ", plan.name_of(person), "", columns), :red)
     :not_worth_it => ("not worth it", :red)
-    :in_the_way(worker) => ("in {short_name(plan, worker)}'s way", :yellow)
+    :in_the_way(worker) => (with_name("in ", plan.name_of(worker), "'s way", columns), :yellow)
   }
 
   Line { left: "", right, style: Style { color } }
 }
-
-fn short_name(plan: Plan, person: Size) -> Text { tui.truncate(plan.name_of(person), 10) }
 
 // Leaves room for the tallest entries, so that the height doesn't change as the list scrolls. The
 // border and the total take three rows.

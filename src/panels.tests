@@ -276,7 +276,7 @@ test "the largest figures are whole beside the longest advice" {
 
   expect_whole_shields(plan, (80, 24))
   var driver = Driver.new(plan)
-  expect driver.press("").contains(" too much for Bartholom…│")
+  expect driver.press("").contains(" too much for Bartholo…kwo│")
 }
 
 test "the cursor follows the selected step, and g visits each shield" {

@@ -167,7 +167,7 @@ test "at 80 by 24, all five are in sight below the longest crew, and a long name
     List.filled_by(20, i => Stop { square: at(11, 6), purpose: :work(60 + i) })
   plan.workers.append(List.filled_by(9, i => worker("Worker {i + 1}", at(11, 6), 1)))
   var driver = Driver.new(plan)
-  rows = driver.largest_after("o", "Bartholo…")
+  rows = driver.largest_after("o", "Barth…kwo")
   for i in 0..5 {
     expect rows[i].starts_with("Work at W{20 - i} {79 - i} min ")
   }

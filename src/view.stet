@@ -30,11 +30,11 @@ pub fn show(edit app: App, palette: ColorSupport, is_practice: Bool = false) {
     })
 
     ui.column(width: :fixed(side_columns), () => {
-      panels.crew(shown, max(rows / 4, 1))
+      panels.crew(shown, side_columns, max(rows / 4, 1))
       if shown.lists_largest_steps {
         panels.largest_steps(shown, side_columns)
       } else {
-        panels.steps(shown)
+        panels.steps(shown, side_columns)
       }
     })
   }))

@@ -1,4 +1,6 @@
 // How the screen words numbers and the things in a plan.
+import unicode
+import extra/tui
 import ./app { App }
 import ./doses { Dose }
 import ./floor { Fixture }
@@ -8,6 +10,25 @@ import ./plan { Plan, Purpose, shield_label, stop_label }
 import ./radiation { Rate, nano_per_micro }
 
 pub fn dose_text(dose: Dose) -> Text { dose.text().with_commas() }
+
+// Names that begin alike often differ at the end, as "Technician 1" and "Technician 2" do.
+const kept_at_end = 3
+
+// Puts a name between two texts. If that's wider than `columns`, the name loses its middle.
+pub fn with_name(before: Str, name: Str, after: Str, columns: Int) -> Text {
+  room = max(columns - tui.display_width(before) - tui.display_width(after), 0)
+  end = unicode.graphemes(name).list().last_items(kept_at_end).join("")
+  room_for_start = room - tui.display_width(end)
+  if tui.display_width(name) <= room or room_for_start < 1 {
+    return "{before}{tui.truncate(name, room)}{after}"
+  }
+
+  "{before}{tui.truncate(name, room_for_start)}{end}{after}"
+}
+
+expect with_name("", "Technician 2", "", 5) == "T…n 2"
+expect with_name("", "Technician 2", "", 4) == "…n 2"
+expect with_name("", "Technician 2", "", 3) == "Te…"
 
 pub fn time_text(activity: Activity) -> Text {
   match activity.task {
