@@ -175,3 +175,16 @@ test "at 80 by 24, all five are in sight below the longest crew, and a long name
   expect rows[5].starts_with("36 other steps ")
   expect rows[6] == "Total {driver.app.sheet_of(0).total}"
 }
+
+test "the row for the other steps has the ! if one of them does, and otherwise not" {
+  var driver = Driver.new(example.pump_room())
+  _ = driver.press("o\t\t")
+  for (allowance, marked) in [
+    (540, "7 other steps ! 6.6"),
+    (500, "Remove S1 5 min ! 120.4"),
+    (541, ""),
+  ] {
+    rows = driver.largest_after("l{allowance}\r", "Fitter")
+    expect rows.filter(row => row.contains("!")).join("\n") == marked
+  }
+}
