@@ -1,4 +1,4 @@
-import ./corridor { corridor }
+import ./corridor { corridor, shield_at }
 import ./driver { Driver, last_number, panel_rows }
 import ./example
 import ./layered { valve_room, worker }
@@ -186,5 +186,32 @@ test "the row for the other steps has the ! if one of them does, and otherwise n
   ] {
     rows = driver.largest_after("l{allowance}\r", "Fitter")
     expect rows.filter(row => row.contains("!")).join("\n") == marked
+  }
+}
+
+test "someone who's over has exactly one ! in either list, and anyone else has none" (
+  visits: List<(Place, Stay)>,
+  fits_shield: Bool,
+) {
+  var plan = corridor(1, [shield_at(2, 10)])
+  plan.workers[0].stops =
+    visits.first_items(8).map(((x, minutes)) => Stop { square: at(x, 0), purpose: :work(minutes) })
+  if fits_shield {
+    (plan.shields[0].installer, plan.shields[0].remover) = (0, 0)
+  }
+
+  // There's an allowance just below the running total at each step, and one that isn't exceeded.
+  sheet = first_sheet(plan)
+  var allowances = Set.of([sheet.total.units / 10 + 1]), running = 0
+  for step in sheet.steps {
+    running += step.dose.units
+    _ = allowances.add(max((running - 1) / 10, 1))
+  }
+
+  for allowance in allowances {
+    plan.workers[0].allowance = allowance
+    var driver = Driver.new(plan, (80, 40))
+    marks = if sheet.total.units > allowance * 10 { 1 } else { 0 }
+    expect driver.press("").count("!") == marks and driver.press("o").count("!") == marks
   }
 }
