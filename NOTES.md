@@ -1,12 +1,9 @@
 # Notes
 
-## Open questions
-- With more than five steps, the five largest needn't add up to the person's total, but SPEC.md and rule 3 say that the listed steps do. I kept that rule: if the steps that are left out have any dose, one more row gives it, as in "4 other steps 12.3". Is that row wanted, or should the rule be only about the list in the order of the job?
-
 ## Rules that must always hold
 1. A shield helps me only where it lies between the source and me. Of a layer's shields that do, just the one that passes least counts, at the fraction that I stated.
 2. Adding a shield never raises the dose rate anywhere, rounding included.
-3. My total is exactly the sum of the steps listed for me, and the crew's is the sum of everyone's.
+3. My total is exactly the sum of the steps listed for me, in either list, and the crew's is the sum of everyone's.
 4. A shield is recommended only if the crew's dose falls once its installation and removal are counted.
 5. If anything is recommended and I delete every other shield, the crew's dose is lower than with no shields, and each shield that's left is still recommended.
 6. Every stop and every walk on my route is counted, and I'm never sent through a wall or a pipe.
@@ -26,6 +23,7 @@
 20. If I changed the plan and `q` exits with 0, the file holds my plan.
 21. If I press a change's last key while the program is idle, closing the terminal doesn't lose that change, however large the room.
 22. If a change, an undo, a redo or a move under way keeps me waiting over half a second, the cursor's line reads "Working…", from within that half second until the new figures show.
+23. Someone who's over has exactly one "!" in either list of their steps, and anyone else has none.
 
 ## Other rules
 - A square holds one wall, pipe, shield or door, though walls may cross. Each is a straight run, across or down.
@@ -46,8 +44,8 @@
 - The selected step of a worker's route stays selected when they gain or lose an installation.
 - A shortened name may keep none of its start, as in "…n 2". If even that doesn't fit, it loses its end instead. A character is what the eye sees as one, accents included.
 - The crew's title counts those who are over, even out of sight.
-- The stay time is the last row of the list of steps in the order of the job, and never scrolls away.
-- The largest steps are ranked by their doses as listed, to 0.1 µSv. If the step with the "!" is left out, no row has one.
+- The stay time is the last row of the list of steps in the order of the job, and never scrolls away. The step with the "!" scrolls like any other.
+- The largest steps are ranked by their doses as listed, to 0.1 µSv.
 - While the largest steps are listed, the room still shows the selected step's walk, and that step still decides which visit to a square `e` and `x` reach.
 - `[`, `]`, `w`, `a` and `t` go back to the order of the job even if they're then refused or canceled. Like any other command, `o` doesn't switch the list while a change is half made.
 - Alt-[ is taken as Esc and `[`, and Alt-O as Esc, since a terminal sends the same bytes for them.

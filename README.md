@@ -49,7 +49,7 @@ Someone is *over* if their total is more than their allowance. Equal isn't over,
 Select a step that has minutes, and if its person has an allowance, you see its *stay time*. That's the most whole minutes, up to 1,440, that it could last without their being over, all else unchanged. If even 0 is over, it says "No stay time".
 
 ## The largest steps
-`o` lists the selected person's five largest steps by dose, with the largest first. Of equal ones, the earlier in the job comes first. If the steps that are left out have any dose, a row such as "7 other steps" gives it, so the list still adds up to the person's total. No step is highlighted there, and no stay time is shown.
+`o` lists the selected person's five largest steps by dose, with the largest first. Of equal ones, the earlier in the job comes first. If the steps that are left out have any dose, a row such as "7 other steps" gives it, so the list still adds up to the person's total. That row has the "!" if one of its steps does. No step is highlighted there, and no stay time is shown.
 
 The list stays on when you select someone else, and follows every change. `o` goes back to the order of the job, and so do `[`, `]`, `w`, `a` and `t`, before they do their usual work. The program always starts in that order, and switching isn't a change to undo.
 
@@ -117,7 +117,7 @@ That the allowance used for a person is their own is only tested, here and in th
 ## What's only tested or checked
 At each change, and when a file is opened, the program checks that values are in range, that nothing overlaps, that every stop can be reached and that whoever fits a shield is in the crew. That no possible plan is refused is tested on random plans, against a model. Random plans also compare the dose of every walk and stay, the fitter's too, with one that's worked out straight from the plan.
 
-The screen is only tested: that its lists show these figures and add up, that a shield's figures, an allowance and the stay time are whole, how a name is shortened, that the title counts who's over, that the largest steps are all in sight and follow each change, the shade and rate on each square, and that the shades differ on a terminal with few colors or none. So are the keys: that an edit reaches the thing at the cursor, that Esc cancels whatever comes with it and puts the selection back, that a name that's taken is refused and never suggested, that `f` finds the person named, that the keys select among the listed steps, where a new stop goes, which keys leave the largest steps, that a number can be typed with its commas, and that undo and redo step through the earlier plans.
+The screen is only tested: that its lists show these figures and add up, that a shield's figures, an allowance and the stay time are whole, how a name is shortened, that the title counts who's over, that the largest steps are all in sight and follow each change, that either list has one "!" for someone who's over, the shade and rate on each square, and that the shades differ on a terminal with few colors or none. So are the keys: that an edit reaches the thing at the cursor, that Esc cancels whatever comes with it and puts the selection back, that a name that's taken is refused and never suggested, that `f` finds the person named, that the keys select among the listed steps, where a new stop goes, which keys leave the largest steps, that a number can be typed with its commas, and that undo and redo step through the earlier plans.
 
 Saving is only tested: that each change is saved before the next key, that a plan reads back as it was written, that one from before allowances still opens, that a failed save or a power cut leaves the old plan or the new, that a changed plan ends up in the file or is printed, and that a file is left alone if it can't be read or something else has changed it.
 

@@ -4,6 +4,7 @@ import extra/tui { Color, Frame, Style }
 import ./advice { Outcome, Verdict }
 import ./allowances { first_step_over, stay_time }
 import ./app { App }
+import ./doses { Dose }
 import ./plan { Plan, crew_name, shield_label }
 import ./ranking
 import ./room_view { first_visible }
@@ -60,11 +61,17 @@ pub fn largest_steps(app: App, width: Int) {
   largest = ranking.largest_steps(app.sheet_of(app.person))
   var entries: List<Entry> = largest.listed.map(i => all[i])
 
-  // With this row, the list adds up to its total.
+  // With this row, the list adds up to its total. The step that takes someone over has a dose, so
+  // if that's left out, the row is there to carry its mark.
   if largest.rest > 0 {
     others = (all.size - largest.listed.size).with_noun("other step")
+    is_marked = marked_step(app) is some(i) and not largest.listed.has(i)
     entries.push([
-      Line { left: others, right: dose_text(largest.rest), style: Style { dim: true } },
+      Line {
+        left: others,
+        right: marked_dose(largest.rest, is_marked),
+        style: Style { dim: true },
+      },
     ])
   }
 
@@ -78,19 +85,25 @@ fn title_of(app: App, ending: Str, width: Int) -> Text {
 
 // The selected person's steps, in the order of the job.
 fn step_entries(app: App) -> List<Entry> {
-  sheet = app.sheet_of(app.person)
-  first_over = first_step_over(sheet, app.plan().allowance_of(app.person))
+  (sheet, marked) = (app.sheet_of(app.person), marked_step(app))
   List.filled_by(sheet.steps.size, i => {
     step = sheet.steps[i]
-    mark = if first_over == some(i) { "! " } else { "" }
     (task, time) = (wording.task_text(app, step.activity.task), wording.time_text(step.activity))
     [
       Line {
         left: "{task} ".pad_end(time_end_column - time.size) + time,
-        right: mark + dose_text(step.dose),
+        right: marked_dose(step.dose, marked == some(i)),
       },
     ]
   })
+}
+
+fn marked_step(app: App) -> Size? {
+  first_step_over(app.sheet_of(app.person), app.plan().allowance_of(app.person))
+}
+
+fn marked_dose(dose: Dose, is_marked: Bool) -> Text {
+  if is_marked { "! {dose_text(dose)}" } else { dose_text(dose) }
 }
 
 fn total_line(app: App) -> Line {

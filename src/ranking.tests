@@ -157,7 +157,7 @@ test "the steps that are left out share a row, so that the list adds up to its t
   // The first walk to S1 takes the fitter over, and is listed. The walk out after it isn't.
   expect driver.largest_after("l1\r", "Fitter")[4] == "Walk to S1 24 s ! 1.8"
   expect driver.press("l195\r").contains("540.2 of 195 over")
-  expect driver.largest_after("", "Fitter") == rows
+  expect driver.largest_after("", "Fitter") == rows[..5] + ["7 other steps ! 6.6", "Total 540.2"]
 }
 
 test "at 80 by 24, all five are in sight below the longest crew, and a long name gives way" {
