@@ -316,7 +316,10 @@ test "keys that come ahead of the figures do what they would have done after the
     keys = presses[choice % presses.size]
     expected = slow.press(keys)
     if waits { expect fast.press(keys) == expected } else { _ = fast.first_screen_after(keys) }
-    expect fast.app.plan() == slow.app.plan() and fast.app.settled.plan == slow.app.settled.plan
+    expect fast.app.settled.plan == slow.app.settled.plan
+
+    // A drag only follows the cursor once the keys stop, or at Enter.
+    expect fast.app.mode is :dragging(_, :untried) or fast.app.plan() == slow.app.plan()
   }
 }
 
