@@ -33,7 +33,7 @@ In the advice, the crew's list and the titles of the steps, a name is shortened 
 ## Saving
 Each finished change is saved at once. If you've changed the plan, a file that has gone missing is written again at the end. One that something else has changed is left alone: your plan is then printed with the reason, and the exit code is 1. A run in which you changed nothing writes and prints nothing.
 
-In a large room the figures take a while. The cursor's line reads "Working…" until the new ones show, but a finished change is in the file before that wait begins, so closing the terminal doesn't lose it. Keys that you type ahead during a wait are handled after it, and are lost if you close the terminal first.
+In a large room the figures take a while. The cursor's line reads "Working…" until the new ones show, but a finished change is in the file before that wait begins, so closing the terminal doesn't lose it. The save comes first, so a disk that stalls delays "Working…" too. Keys that you type ahead during a wait are handled after it, and are lost if you close the terminal first.
 
 ## How doses are worked out
 - Each square of a pipe is a source, whose strength is its µSv/h at 1 m. The rate falls with the square of the distance.
@@ -112,7 +112,7 @@ That the allowance used for a person is their own is only tested, here and in th
 - Canceling goes back to the plan as of the last finished change. That a change isn't finished before its last Enter is only tested.
 - Whenever an edit, an undo or a redo replaces the plan, the one before it is put on top of the undo or the redo list.
 - Nothing but a save writes to a file.
-- Handling a key never works out the walks, the doses or the shading. That the change is saved and "Working…" is drawn before those is only tested.
+- Handling a key never starts the slow work on the routes, the totals or the shading. That the change is saved and "Working…" is drawn before those is only tested.
 
 ## What's only tested or checked
 At each change, and when a file is opened, the program checks that values are in range, that nothing overlaps, that every stop can be reached and that whoever fits a shield is in the crew. That no possible plan is refused is tested on random plans, against a model. Random plans also compare the dose of every walk and stay, the fitter's too, with one that's worked out straight from the plan.
