@@ -1,13 +1,11 @@
 import random
+import ./builders { at, line, shield, worker }
 import ./driver { Driver }
 import ./example
-import ./layered {
-  by_the_pipe, by_the_valve, lower, shield, two_layers, two_pipes, upper, valve_room, worker,
-}
 import ./plan { Plan, Shield, Worker }
 import ./radiation { Pipe, Strength }
+import ./rooms { by_the_pipe, by_the_valve, lower, two_layers, two_pipes, upper, valve_room }
 import ./runs { Run }
-import ./shapes { at, line }
 import ./survey { Survey }
 
 fn by_two_pipes(shields: [Shield], only_worker: Worker, second_strength: Strength) -> Plan {

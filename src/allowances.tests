@@ -1,9 +1,9 @@
 import random
+import ./builders { at, worker }
 import ./driver { Driver }
 import ./example
-import ./layered { by_the_pipe, valve_room, worker }
 import ./plan { Name, Plan, Stop }
-import ./shapes { at }
+import ./rooms { by_the_pipe, valve_room }
 import ./survey { Survey }
 
 test "nobody has an allowance at first" {

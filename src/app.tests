@@ -1,10 +1,9 @@
 // With several of a kind in the room, a change has to reach the one at the cursor and no other.
+import ./builders { at, line, shield }
 import ./driver { Driver }
 import ./grid { Square }
-import ./layered { shield }
 import ./plan { Stop, Worker }
 import ./radiation { Pipe }
-import ./shapes { at, line }
 
 // The item at position i of each list is in row i, or a worker's stops are.
 fn three_of_each() -> Plan {

@@ -1,9 +1,9 @@
-import ./corridor { corridor, shield_at }
+import ./builders { at, line, point, shield }
+import ./corridor { corridor }
 import ./job { Task }
-import ./layered { by_the_valve, lower, screen_on, upper }
 import ./layout { Layout }
 import ./plan { Plan, Shield }
-import ./shapes { at, line }
+import ./rooms { by_the_valve, lower, upper }
 
 fn tally_of(plan: Plan) -> Tally { Tally.of(Job.of(Layout.of(plan))) }
 
@@ -18,7 +18,7 @@ test "a worker's walks and stops are each rounded up, and then added" {
 }
 
 test "a shield protects the worker, but not the fitter who handles it" {
-  tally = tally_of(corridor(10, [shield_at(2, 10)]))
+  tally = tally_of(corridor(10, [shield(point(2, 0), 10)]))
   expect tally.sheets[0].listed() == "0.1 15.0 0.1"
   expect tally.sheets[1].listed() == "1.9 120.0 1.0 1.9 60.0 1.0"
   expect tally.total == 201.0
@@ -32,7 +32,7 @@ fn handling(shields: [Shield]) -> List<(Task, Dose)> {
 }
 
 test "the fitter is protected by earlier shields, and not by later ones" {
-  (near, far) = (shield_at(1, 50), shield_at(2, 10))
+  (near, far) = (shield(point(1, 0), 50), shield(point(2, 0), 10))
   expect handling([near, far])
     == [(:install(0), 480), (:install(1), 60), (:remove(1), 30), (:remove(0), 240)]
   expect handling([far, near])
@@ -51,10 +51,8 @@ fn stay_of(plan: Plan) -> Dose { tally_of(plan).sheets[0].steps[1].dose }
 
 fn stay_behind(shields: [Shield]) -> Dose { stay_of(by_the_valve(shields)) }
 
-fn block(x: Int, y: Int) -> Shield { screen_on(line(x, y, x, y)) }
-
 test "a screen that's drawn as two shields protects as much as one" {
-  expect stay_behind([screen_on(line(15, 2, 15, 7))]) == 43.9
+  expect stay_behind([shield(line(15, 2, 15, 7), 10, 5, 2)]) == 43.9
   expect stay_behind([upper(), lower()]) == 43.9
 }
 
@@ -64,18 +62,19 @@ test "at a joint, the shield that passes least is the one that counts" {
 }
 
 test "a shield of one square joins the layer that faces the line" {
-  expect stay_behind([upper(), block(15, 5)]) == 43.9
-  expect stay_behind([block(15, 4), block(15, 5)]) == 43.9
+  expect stay_behind([upper(), shield(point(15, 5), 10, 5, 2)]) == 43.9
+  expect stay_behind([shield(point(15, 4), 10, 5, 2), shield(point(15, 5), 10, 5, 2)]) == 43.9
 }
 
 test "shields in one row are a layer, even if they don't touch" {
-  var plan = by_the_valve([screen_on(line(11, 4, 13, 4)), screen_on(line(15, 4, 17, 4))])
+  var plan =
+    by_the_valve([shield(line(11, 4, 13, 4), 10, 5, 2), shield(line(15, 4, 17, 4), 10, 5, 2)])
   plan.workers[0].stops[0].square = at(9, 5)
   expect stay_of(plan) == 30.8
 }
 
 test "different layers multiply, the arms of a corner included" {
-  expect stay_behind([upper(), screen_on(line(14, 2, 14, 7), 50), lower()]) == 22.0
-  expect stay_behind([block(15, 4), block(16, 4)]) == 4.4
-  expect stay_behind([upper(), screen_on(line(16, 4, 18, 4))]) == 4.4
+  expect stay_behind([upper(), shield(line(14, 2, 14, 7), 50, 5, 2), lower()]) == 22.0
+  expect stay_behind([shield(point(15, 4), 10, 5, 2), shield(point(16, 4), 10, 5, 2)]) == 4.4
+  expect stay_behind([upper(), shield(line(16, 4, 18, 4), 10, 5, 2)]) == 4.4
 }

@@ -1,4 +1,4 @@
-import ./layered { by_the_valve, upper }
+import ./rooms { by_the_valve, upper }
 
 // What the field holds after this answer, or none if it's refused.
 fn value_after(field: Field, answer: Str) -> Text? {

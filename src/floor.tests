@@ -1,18 +1,14 @@
+import ./builders { at, line, shield }
 import ./radiation { Pipe }
 import ./runs { Run }
-import ./shapes { at, line }
 
 fn with_walls(walls: [Run]) -> Plan { Plan { ..Plan.empty(), walls } }
-
-fn shield_on(run: Run) -> Shield {
-  Shield { run, passes_percent: 50, install_minutes: 1, removal_minutes: 1 }
-}
 
 test "walls may cross, but nothing else may share a square" {
   plan = with_walls([line(2, 2, 6, 2), line(4, 0, 4, 4)])
   expect Floor.of(plan).at(at(2, 2)) == :wall(0) and Floor.of(plan).at(at(1, 2)) is none
   expect Floor.of(Plan { ..plan, door: at(4, 4) }) fails :overlap
-  expect Floor.of(Plan { ..plan, shields: [shield_on(line(0, 2, 2, 2))] }) fails :overlap
+  expect Floor.of(Plan { ..plan, shields: [shield(line(0, 2, 2, 2), 50, 1, 1)] }) fails :overlap
   expect Floor.of(Plan {
     ..plan,
     pipes: [Pipe { run: line(0, 2, 2, 2), strength: 1 }],
@@ -27,7 +23,7 @@ test "a walk goes around a wall, and isn't turned aside by a shield" {
   around = Floor.of(with_walls([line(1, 0, 1, 0)])).walk(at(0, 0), at(2, 0))
   expect around == some([at(0, 1), at(1, 1), at(2, 1), at(2, 0)])
 
-  shielded = Plan { ..Plan.empty(), shields: [shield_on(line(1, 0, 1, 0))] }
+  shielded = Plan { ..Plan.empty(), shields: [shield(line(1, 0, 1, 0), 50, 1, 1)] }
   expect Floor.of(shielded).walk(at(0, 0), at(2, 0)) == some([at(1, 0), at(2, 0)])
 }
 

@@ -1,6 +1,6 @@
+import ./builders { at, line, shield }
 import ./layout { Impossible }
 import ./plan { Shield, Stop }
-import ./shapes { at, line }
 
 fn job_of(plan: Plan) -> Job { Job.of(Layout.of(plan)) }
 
@@ -17,12 +17,7 @@ fn ana_plan() -> Plan {
   Plan { ..Plan.empty(), workers: [Worker { name: "Ana", stops }, Worker { name: "Ben" }] }
 }
 
-const screen = Shield {
-  run: line(6, 9, 6, 11),
-  passes_percent: 50,
-  install_minutes: 4,
-  removal_minutes: 3,
-}
+const screen = shield(line(6, 9, 6, 11), 50, 4, 3)
 
 test "a route goes from the door, by each stop, and back to the door" {
   job = job_of(ana_plan())

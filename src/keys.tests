@@ -1,18 +1,18 @@
-import ./corridor { corridor, shield_at }
+import ./builders { at, line, point, shield }
+import ./corridor { corridor }
 import ./driver { Driver, last_number, panel_rows }
 import ./example
 import ./plan { Name, Plan, Shield, Worker }
 import ./radiation
-import ./shapes { at, line }
 import ./survey
 
-fn shielded_corridor() -> Driver { Driver.new(corridor(10, [shield_at(2, 10)])) }
+fn shielded_corridor() -> Driver { Driver.new(corridor(10, [shield(point(2, 0), 10)])) }
 
 test "a shield's values are edited, and an empty answer keeps one" {
   var driver = shielded_corridor()
   expect driver.press("ge").contains("Percent of the radiation that S1 lets through [10]:")
   _ = driver.press("20\r\r0\r")
-  expect driver.app.plan() == corridor(10, [shield_at(2, 20, 2, 0)])
+  expect driver.app.plan() == corridor(10, [shield(point(2, 0), 20, 2, 0)])
   expect driver.app.mode is :browsing
 }
 
@@ -25,7 +25,7 @@ test "a number that's out of range is asked for again" {
   var driver = shielded_corridor()
   answer = each("101", "-1", "1.5", "q", "99999999999999999999")
   expect driver.press("ge{answer}\r").contains("That has to be a whole number from 0 to 100.")
-  expect driver.app.plan() == corridor(10, [shield_at(2, 10)])
+  expect driver.app.plan() == corridor(10, [shield(point(2, 0), 10)])
   expect driver.press("7\r\r\r").contains("S1 passes 7%")
 }
 
@@ -208,7 +208,7 @@ test "a shield can be carried past something, but not dropped on it" {
   expect driver.press("gm←←\r").contains("two things are on one square")
   expect driver.press("→→→→→→\r").contains("two things are on one square")
   expect driver.words_after("→→\r").contains("S1 saves 0.0")
-  expect driver.app.settled.plan == corridor(10, [shield_at(8, 10)])
+  expect driver.app.settled.plan == corridor(10, [shield(point(8, 0), 10)])
 }
 
 test "a run can't be moved off either edge of the room" {

@@ -1,17 +1,15 @@
 import unicode
-import ./corridor { corridor, shield_at }
+import ./builders { at, line, point, shield, worker }
+import ./corridor { corridor }
 import ./driver { Driver, last_number, panel_rows }
 import ./example
 import ./grid { Room }
-import ./layered {
-  by_the_pipe, by_the_valve, lower, near, shield, two_layers, two_pipes, upper, worker,
-}
 import ./plan { Allowance, Minutes, Name, Plan, Shield, Stop, Worker }
 import ./radiation { Percent, Pipe, Strength }
-import ./shapes { at, line }
+import ./rooms { by_the_pipe, by_the_valve, lower, near, two_layers, two_pipes, upper }
 
 test "the crew's totals and a worker's steps are listed" {
-  var driver = Driver.new(corridor(10, [shield_at(2, 10)]))
+  var driver = Driver.new(corridor(10, [shield(point(2, 0), 10)]))
   screen = driver.words_after("")
   for row in [
     "Ana 15.2",
@@ -27,7 +25,7 @@ test "the crew's totals and a worker's steps are listed" {
 }
 
 test "Tab shows the fitter's steps, and Shift-Tab goes back" {
-  var driver = Driver.new(corridor(10, [shield_at(2, 10)]))
+  var driver = Driver.new(corridor(10, [shield(point(2, 0), 10)]))
   screen = driver.words_after("\t")
   expect screen.contains("Install S1 2 min 120.0") and screen.contains("Remove S1 1 min 60.0")
   expect driver.press("\x1b[Z").contains("Ana's steps")
@@ -39,7 +37,7 @@ test "each shield has its advice" {
     (20, 2, "S1 saves 270.6 costs 185.8 recommended"),
     (20, 5, "in Ana's way"),
   )
-  var driver = Driver.new(corridor(minutes, [shield_at(x, 10)]))
+  var driver = Driver.new(corridor(minutes, [shield(point(x, 0), 10)]))
   expect driver.words_after("").contains(advice)
 }
 
@@ -47,7 +45,7 @@ test "a shield that's in the way names the first worker who crosses it" {
   (x, name) = each((5, "Ben"), (3, "Cy"), (1, "Di"))
   workers =
     [("Ana", 8), ("Ben", 4), ("Cy", 2), ("Di", 1)].map(((who, stop)) => worker(who, at(stop, 0), 5))
-  var driver = Driver.new(Plan { ..corridor(5, [shield_at(x, 10)]), workers })
+  var driver = Driver.new(Plan { ..corridor(5, [shield(point(x, 0), 10)]), workers })
   expect driver.press("").contains("in {name}'s way")
 }
 
@@ -280,7 +278,7 @@ test "the largest figures are whole beside the longest advice" {
 }
 
 test "the cursor follows the selected step, and g visits each shield" {
-  var driver = Driver.new(corridor(10, [shield_at(1, 50), shield_at(2, 10)]))
+  var driver = Driver.new(corridor(10, [shield(point(1, 0), 50), shield(point(2, 0), 10)]))
   expect driver.press("[").contains("Ana works 10 min")
   expect driver.press("]").contains("· Door")
   expect driver.press("g").contains("S1 passes 50%")
@@ -321,7 +319,7 @@ fn crew_of(count: Size) -> Plan {
     stops: [4, 3].map(x => Stop { square: at(x, 0), purpose: :work(i + 1) }),
   })
 
-  Plan { ..corridor(1, [shield_at(2, 10)]), workers }
+  Plan { ..corridor(1, [shield(point(2, 0), 10)]), workers }
 }
 
 test "the listed steps add up to each person's row, and those rows to the crew's" {

@@ -1,9 +1,9 @@
 // Choosing who fits a shield.
+import ./builders { at }
 import ./driver { Driver }
 import ./example
 import ./job { Task }
-import ./layered { valve_room }
-import ./shapes { at }
+import ./rooms { valve_room }
 
 fn Driver.listed_doses(self) -> Text {
   @app.sheet_of(@app.person).steps.map(step => "{step.dose}").join(" ")

@@ -1,5 +1,5 @@
+import ./builders { at, line }
 import ./grid
-import ./shapes { at, line }
 
 pub fn rate_at(square: Square, sources: [Source], barriers: [Barrier]) -> Rate {
   rates_at([square], sources, barriers)[0]

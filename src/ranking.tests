@@ -1,9 +1,9 @@
-import ./corridor { corridor, shield_at }
+import ./builders { at, point, shield, worker }
+import ./corridor { corridor }
 import ./driver { Driver, last_number, panel_rows }
 import ./example
-import ./layered { valve_room, worker }
 import ./plan { Plan, Stop }
-import ./shapes { at }
+import ./rooms { valve_room }
 import ./survey { Survey }
 
 fn first_sheet(plan: Plan) -> Sheet { Survey.of(plan).tally.sheets[0] }
@@ -193,7 +193,7 @@ test "someone who's over has exactly one ! in either list, and anyone else has n
   visits: List<(Place, Stay)>,
   fits_shield: Bool,
 ) {
-  var plan = corridor(1, [shield_at(2, 10)])
+  var plan = corridor(1, [shield(point(2, 0), 10)])
   plan.workers[0].stops =
     visits.first_items(8).map(((x, minutes)) => Stop { square: at(x, 0), purpose: :work(minutes) })
   if fits_shield {

@@ -1,4 +1,4 @@
-import ./shapes { at, line }
+import ./builders { at, line }
 
 test "a run snaps to the nearer direction, whichever end is drawn first" {
   expect line(5, 5, 3, 6).squares() == [at(3, 5), at(4, 5), at(5, 5)]

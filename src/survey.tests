@@ -1,45 +1,48 @@
 import random
-import ./corridor { corridor, shield_at }
+import ./builders { at, line, point, shield }
+import ./corridor { corridor }
 import ./doses { Step }
 import ./grid { Room, Square }
 import ./job { Activity, Task, tasks_of }
 import ./plan { Minutes, Purpose, Shield, Stop, Worker }
 import ./radiation { Percent, Pipe, Strength, rate_at }
 import ./runs { Run }
-import ./shapes { at, line }
 
 test "a shield pays for a long job, and not for a short one" {
-  short = Survey.of(corridor(10, [shield_at(2, 10)]))
+  short = Survey.of(corridor(10, [shield(point(2, 0), 10)]))
   expect short.verdicts == [Verdict { saves: 135.6, costs: 185.8, outcome: :not_worth_it }]
   expect short.unshielded_total == 150.8
 
-  long = Survey.of(corridor(20, [shield_at(2, 10)]))
+  long = Survey.of(corridor(20, [shield(point(2, 0), 10)]))
   expect long.verdicts == [Verdict { saves: 270.6, costs: 185.8, outcome: :recommended }]
 }
 
 test "removal alone can tip the balance" {
-  expect Survey.of(corridor(10, [shield_at(2, 10, 2, 0)])).verdicts[0].outcome is :recommended
-  expect Survey.of(corridor(10, [shield_at(2, 10, 0, 2)])).verdicts[0].outcome is :recommended
-  expect Survey.of(corridor(10, [shield_at(2, 10, 2, 2)])).verdicts[0].outcome is :not_worth_it
+  expect Survey.of(corridor(10, [shield(point(2, 0), 10, 2, 0)])).verdicts[0].outcome
+    is :recommended
+  expect Survey.of(corridor(10, [shield(point(2, 0), 10, 0, 2)])).verdicts[0].outcome
+    is :recommended
+  expect Survey.of(corridor(10, [shield(point(2, 0), 10, 2, 2)])).verdicts[0].outcome
+    is :not_worth_it
 }
 
 test "a tie isn't recommended" {
-  verdict = Survey.of(Plan { ..corridor(10, [shield_at(2, 10)]), pipes: [] }).verdicts[0]
+  verdict = Survey.of(Plan { ..corridor(10, [shield(point(2, 0), 10)]), pipes: [] }).verdicts[0]
   expect verdict == Verdict { saves: 0, costs: 0, outcome: :not_worth_it }
 }
 
 test "a shield behind the worker saves nothing" {
-  verdict = Survey.of(corridor(600, [shield_at(8, 0)])).verdicts[0]
+  verdict = Survey.of(corridor(600, [shield(point(8, 0), 0)])).verdicts[0]
   expect verdict.saves == 0 and verdict.outcome is :not_worth_it
 }
 
 test "a shield that stands on a route isn't recommended, whatever it saves" {
-  verdict = Survey.of(corridor(600, [shield_at(5, 0, 0, 0)])).verdicts[0]
+  verdict = Survey.of(corridor(600, [shield(point(5, 0), 0, 0, 0)])).verdicts[0]
   expect verdict.outcome == :in_the_way(0)
 }
 
 test "a second shield gets no credit for what the first one stops" {
-  verdicts = Survey.of(corridor(600, [shield_at(1, 0), shield_at(2, 50)])).verdicts
+  verdicts = Survey.of(corridor(600, [shield(point(1, 0), 0), shield(point(2, 0), 50)])).verdicts
   expect verdicts[0].outcome is :recommended
   expect verdicts[1] == Verdict { saves: 0, costs: 0, outcome: :not_worth_it }
 }

@@ -1,4 +1,5 @@
-import ./corridor { corridor, shield_at }
+import ./builders { point, shield }
+import ./corridor { corridor }
 import ./driver { Driver, panel_rows }
 import ./example
 import ./grid { Room, Square }
@@ -21,7 +22,7 @@ test "a large room scrolls with the cursor" {
 }
 
 test "the room is shaded by dose rate, with the shields or without" {
-  var driver = Driver.new(corridor(10, [shield_at(2, 10)]))
+  var driver = Driver.new(corridor(10, [shield(point(2, 0), 10)]))
   shielded = driver.press("←←")
   expect shielded.contains("══▓▓S1::W1••Dr .") and shielded.contains("2.0, 0.0 m · 90.0 µSv/h")
 
@@ -39,7 +40,7 @@ test "the shading and the rate at the cursor follow each change, and its undoing
     ("g←←m→\r→→→", "▓▓══S1░░W1••Dr..", "160.0"),    // the pipe's place
     ("gm→→→→→\r←←←", "══▓▓▓▓▒▒W1••DrS1", "900.0"),  // the shield's place
   )
-  var driver = Driver.new(corridor(10, [shield_at(2, 10)]))
+  var driver = Driver.new(corridor(10, [shield(point(2, 0), 10)]))
   changed = driver.press(keys)
   expect changed.contains(squares) and changed.contains("2.0, 0.0 m · {rate} µSv/h")
 
@@ -67,7 +68,7 @@ test "every square shows its own rate, at the cursor and in its shade" {
 }
 
 test "the line below the room says what the cursor is on" {
-  var driver = Driver.new(corridor(10, [shield_at(2, 10)]))
+  var driver = Driver.new(corridor(10, [shield(point(2, 0), 10)]))
   expect driver.press("←←←←").contains("S1 passes 10%, 2 min to install, 1 to remove")
   expect driver.press("←←").contains("Pipe, each square 3,600 µSv/h at 1 m")
 }

@@ -1,25 +1,10 @@
-// Plans in the empty room with a pipe at its right, and shields that affect each other.
-import ./plan { Minutes, Name, Plan, Shield, Stop, Worker }
-import ./grid { Square }
+// Plans that several files of tests share. Each is the empty room with a pipe at its right.
+import ./builders { at, line, point, shield, worker }
+import ./plan { Minutes, Plan, Shield, Worker }
 import ./radiation { Percent, Pipe }
-import ./runs { Run }
-import ./shapes { at, line }
-
-pub fn shield(
-  run: Run,
-  passes_percent: Percent,
-  install_minutes: Minutes,
-  removal_minutes: Minutes,
-) -> Shield {
-  Shield { run, passes_percent, install_minutes, removal_minutes }
-}
 
 pub fn near() -> Shield { shield(line(17, 2, 17, 6), 10, 5, 5) }
 pub fn far() -> Shield { shield(line(16, 3, 16, 5), 25, 20, 5) }
-
-pub fn worker(name: Name, square: Square, minutes: Minutes) -> Worker {
-  Worker { name, stops: [Stop { square, purpose: :work(minutes) }] }
-}
 
 pub fn by_the_pipe(shields: [Shield], only_worker: Worker) -> Plan {
   pipe = Pipe { run: line(19, 3, 19, 5), strength: 500 }
@@ -41,7 +26,7 @@ pub fn two_layers(work_minutes: Minutes) -> Plan {
 
 // The pipe is one square at (19, 3), and Ana works at (11, 6).
 pub fn by_the_valve(shields: [Shield], work_minutes: Minutes = 240) -> Plan {
-  pipe = Pipe { run: line(19, 3, 19, 3), strength: 2000 }
+  pipe = Pipe { run: point(19, 3), strength: 2000 }
   Plan { ..by_the_pipe(shields, worker("Ana", at(11, 6), work_minutes)), pipes: [pipe] }
 }
 
@@ -52,15 +37,11 @@ pub fn valve_room() -> Plan {
   plan
 }
 
-pub fn screen_on(run: Run, passes_percent: Percent = 10) -> Shield {
-  shield(run, passes_percent, 5, 2)
-}
-
 // These meet end to end, and the line from the valve to Ana goes through the joint.
 pub fn upper(passes_percent: Percent = 10) -> Shield {
-  screen_on(line(15, 2, 15, 4), passes_percent)
+  shield(line(15, 2, 15, 4), passes_percent, 5, 2)
 }
 
 pub fn lower(passes_percent: Percent = 10) -> Shield {
-  screen_on(line(15, 5, 15, 7), passes_percent)
+  shield(line(15, 5, 15, 7), passes_percent, 5, 2)
 }
