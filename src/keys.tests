@@ -258,17 +258,23 @@ test "deleting a shared stop takes it from one worker only" {
   expect driver.press("x").contains("Ben's steps")
 }
 
-const other_keys = [
+const other_keys: List<Text> = [
   "←", "→", "↑", "↓", "→→→", "↑↑↑", "\r", "\r", "\r", "\r\r\r\r", "\t", "\x1b", "3\r", "40\r",
   "gfAna\r", "Ben\r",
 ]
+
+// What a random test may press: every command but q, and the keys that carry a change through.
+fn any_presses() -> List<Text> {
+  Command.all.filter(command => command is not :quit).map(command => "{command.key}") + other_keys
+}
 
 test "whatever is pressed, the doses are those of the plan, and undo leads back" (
   choices: List<u8>,
 ) {
   var driver = Driver.new(example.pump_room())
-  commands = Command.all.filter(command => command is not :quit).map(command => "{command.key}")
-  presses = commands + other_keys.map(key => "{key}") + other_keys.map(key => "{key}")
+
+  // The other keys are twice as likely, so that more changes are finished.
+  presses = any_presses() + other_keys
   var history: List<Plan> = [example.pump_room()], place = 0
   for choice in choices.first_items(60) {
     keys = presses[choice % presses.size]
@@ -292,7 +298,7 @@ test "whatever is pressed, the doses are those of the plan, and undo leads back"
     expect app.step == 0 or app.step < app.sheet_of(app.person).steps.size
     barriers = if app.shades_without_shields { [] } else { app.survey.job.barriers }
     expect app.shading.at(app.cursor)
-      == radiation.rate_at(app.cursor, app.survey.job.sources, barriers)
+      == radiation.rates_at([app.cursor], app.survey.job.sources, barriers)[0]
     if app.mode is :browsing { expect app.plan() == app.settled.plan }
   }
 
@@ -310,8 +316,7 @@ test "keys that come ahead of the figures do what they would have done after the
   choices: List<(u8, Bool)>,
 ) {
   var slow = Driver.new(example.pump_room()), fast = Driver.new(example.pump_room())
-  commands = Command.all.filter(command => command is not :quit).map(command => "{command.key}")
-  presses = commands + other_keys.map(key => "{key}") + ["r30\r9\r", "gs↓"]
+  presses = any_presses() + ["r30\r9\r", "gs↓"]
   for (choice, waits) in choices.first_items(40) {
     keys = presses[choice % presses.size]
     expected = slow.press(keys)
@@ -328,8 +333,7 @@ test "after o, every key does what it would have, and only [, ], w, a and t go b
 ) {
   // Both get the same keys, but only `ranked` gets an o, whenever it's in the order of the job.
   var plain = Driver.new(example.pump_room()), ranked = Driver.new(example.pump_room())
-  commands = Command.all.filter(command => command is not :quit | :toggle_largest)
-  presses = commands.map(command => "{command.key}") + other_keys.map(key => "{key}")
+  presses = any_presses().filter(keys => keys != "o")
   var is_on = false
   for choice in choices.first_items(40) {
     keys = presses[choice % presses.size]

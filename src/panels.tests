@@ -10,8 +10,7 @@ import ./rooms { by_the_pipe, by_the_valve, lower, near, two_layers, two_pipes, 
 
 test "the crew's totals and a worker's steps are listed" {
   var driver = Driver.new(corridor(10, [shield(point(2, 0), 10)]))
-  screen = driver.words_after("")
-  for row in [
+  driver.expect_rows("", [
     "Ana 15.2",
     "Fitter 185.8",
     "Whole crew 201.0",
@@ -19,9 +18,7 @@ test "the crew's totals and a worker's steps are listed" {
     "Work at W1 10 min 15.0",
     "Walk out 2 s 0.1",
     "Total 15.2",
-  ] {
-    expect screen.contains("│{row}│")
-  }
+  ])
 }
 
 test "Tab shows the fitter's steps, and Shift-Tab goes back" {
@@ -49,14 +46,9 @@ test "a shield that's in the way names the first worker who crosses it" {
   expect driver.press("").contains("in {name}'s way")
 }
 
-fn expect_rows(plan: Plan, rows: [Str]) {
-  var driver = Driver.new(plan)
-  screen = driver.words_after("")
-  for row in rows { expect screen.contains("│{row}│") }
-}
-
 test "a shield that only pays by protecting the fitting of a rejected one is no net gain" {
-  expect_rows(two_layers(30), [
+  var driver = Driver.new(two_layers(30))
+  driver.expect_rows("", [
     "S1 saves 234.5 costs 177.6 no net gain",
     "S2 saves 3.5 costs 25.2 not worth it",
     "Whole crew 204.2",
@@ -65,7 +57,8 @@ test "a shield that only pays by protecting the fitting of a rejected one is no 
 }
 
 test "shields that each pay beside the other, but are worse than none, are no net gain" {
-  expect_rows(two_pipes(240), [
+  var driver = Driver.new(two_pipes(240))
+  driver.expect_rows("", [
     "S1 saves 217.6 costs 141.5 no net gain",
     "S2 saves 204.5 costs 175.3 no net gain",
     "Whole crew 1,362.8",
@@ -74,7 +67,8 @@ test "shields that each pay beside the other, but are worse than none, are no ne
 }
 
 test "two layers are both recommended for a long job" {
-  expect_rows(two_layers(240), [
+  var driver = Driver.new(two_layers(240))
+  driver.expect_rows("", [
     "S1 saves 307.6 costs 177.6 recommended",
     "S2 saves 27.9 costs 25.2 recommended",
     "Whole crew 212.3",
@@ -87,13 +81,13 @@ test "a shield that pays stays recommended when others are dropped" {
   plan.pipes.push(Pipe { run: line(2, 0, 4, 0), strength: 500 })
   plan.shields.push(shield(line(1, 3, 5, 3), 10, 3, 2))
   plan.workers.push(worker("Ben", at(3, 5), 120))
-  expect_rows(plan, [
+  var driver = Driver.new(plan)
+  driver.expect_rows("", [
     "S1 saves 245.5 costs 184.0 no net gain",
     "S2 saves 7.2 costs 40.4 not worth it",
     "S3 saves 421.9 costs 47.6 recommended",
   ])
 
-  var driver = Driver.new(plan)
   expect driver.words_after("ggx").contains("│S1 saves 86.0 costs 184.0 not worth it│")
   screen = driver.words_after("gx")
   expect screen.contains("│Whole crew 228.8│") and screen.contains("no shields 600.9│")
@@ -104,17 +98,14 @@ const warning = "Delete one at a time: all at once is worse."
 
 test "two shields that cover for each other come with a warning, until one is deleted" {
   var driver = Driver.new(by_the_valve([upper(), lower()]))
-  both = driver.words_after("")
-  for row in [
+  driver.expect_rows("", [
     "S1 saves 0.0 costs 58.8 not worth it",
     "S2 saves 0.0 costs 39.6 not worth it",
     "Whole crew 142.5",
     "Whole crew with no shields 438.9",
-  ] {
-    expect both.contains("│{row}│")
-  }
+  ])
 
-  expect both.contains(warning)
+  expect driver.words_after("").contains(warning)
 
   one = driver.words_after("gx")
   expect one.contains("│Whole crew 83.7│") and one.contains(" recommended│")
@@ -137,7 +128,8 @@ test "only a recommended shield is green" {
 }
 
 test "the example has one shield that's worth installing, and one that isn't" {
-  expect_rows(example.pump_room(), [
+  var driver = Driver.new(example.pump_room())
+  driver.expect_rows("", [
     "S1 saves 497.6 costs 319.4 recommended",
     "S2 saves 45.7 costs 220.8 not worth it",
   ])
@@ -146,13 +138,15 @@ test "the example has one shield that's worth installing, and one that isn't" {
 test "a shield's cost isn't cut short by a worker's name" {
   name = each("Worker 1", "Maria")
   plan = by_the_pipe([shield(line(11, 2, 11, 6), 10, 5, 5)], worker(name, at(11, 4), 30))
-  expect_rows(plan, ["S1 saves 0.2 costs 16.0 in {name}'s way"])
+  var driver = Driver.new(plan)
+  driver.expect_rows("", ["S1 saves 0.2 costs 16.0 in {name}'s way"])
 }
 
 test "a shield with large figures takes a second row" {
   var plan = by_the_pipe([near()], worker("Ana", at(14, 4), 1440))
   plan.pipes[0].strength = 100_000
-  expect_rows(plan, ["S1 saves 1,010,340.9 costs 35,490.2 ", " recommended"])
+  var driver = Driver.new(plan)
+  driver.expect_rows("", ["S1 saves 1,010,340.9 costs 35,490.2 ", " recommended"])
 }
 
 // Returns what's in the list of shields, as one line with single spaces.
@@ -244,34 +238,27 @@ test "every listed shield shows both figures whole, with its advice" (
   expect_whole_shields(plan, (80, 24))
 }
 
-test "the largest figures take a row each" {
-  // The fitter works beside three pipes, and Ana stays 999 days behind the shield.
+// The shield is fitted beside three pipes, and Ana stays 999 days behind it.
+fn largest_figures() -> Plan {
   stay = Stop { square: at(11, 4), purpose: :work(1440) }
-  plan = Plan {
+  Plan {
     ..Plan.empty(),
     pipes: [0, 1, 2].map(y => Pipe { run: line(0, y, 21, y), strength: 100_000 }),
     shields: [shield(line(0, 3, 21, 3), 0, 1440, 1440)],
     workers: [Worker { name: "Ana", stops: List.filled(999, stay) }],
   }
+}
 
-  expect_whole_shields(plan, (80, 24))
-  var driver = Driver.new(plan)
+test "the largest figures take a row each" {
+  expect_whole_shields(largest_figures(), (80, 24))
+  var driver = Driver.new(largest_figures())
   expect driver.press("").contains("│costs ")
 }
 
 test "the largest figures are whole beside the longest advice" {
-  // Bartholomew works beside three pipes, and Ana stays 999 days behind the shield.
-  stay = Stop { square: at(11, 4), purpose: :work(1440) }
-  plan = Plan {
-    ..Plan.empty(),
-    pipes: [0, 1, 2].map(y => Pipe { run: line(0, y, 21, y), strength: 100_000 }),
-    shields: [Shield { ..shield(line(0, 3, 21, 3), 0, 1440, 1440), installer: 1, remover: 1 }],
-    workers: [
-      Worker { name: "Ana", stops: List.filled(999, stay) },
-      Worker { name: "Bartholomew Okonkwo", allowance: 100_000 },
-    ],
-  }
-
+  var plan = largest_figures()
+  plan.workers.push(Worker { name: "Bartholomew Okonkwo", allowance: 100_000 })
+  (plan.shields[0].installer, plan.shields[0].remover) = (1, 1)
   expect_whole_shields(plan, (80, 24))
   var driver = Driver.new(plan)
   expect driver.press("").contains(" too much for Bartholo…kwo│")

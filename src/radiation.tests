@@ -1,7 +1,7 @@
 import ./builders { at, line }
 import ./grid
 
-pub fn rate_at(square: Square, sources: [Source], barriers: [Barrier]) -> Rate {
+fn rate_at(square: Square, sources: [Source], barriers: [Barrier]) -> Rate {
   rates_at([square], sources, barriers)[0]
 }
 

@@ -5,7 +5,7 @@ import ./doses { Step }
 import ./grid { Room, Square }
 import ./job { Activity, Task, tasks_of }
 import ./plan { Minutes, Purpose, Shield, Stop, Worker }
-import ./radiation { Percent, Pipe, Strength, rate_at }
+import ./radiation { Percent, Pipe, Strength, rates_at }
 import ./runs { Run }
 
 test "a shield pays for a long job, and not for a short one" {
@@ -162,6 +162,19 @@ fn model_rate(plan: Plan, here: Square) -> F64 {
   total
 }
 
+// The most nSv/h that rounding adds to a rate. Each source is rounded up by under 1, and again at
+// each layer, of which there are no more than shields.
+fn rate_rounding(plan: Plan) -> F64 {
+  F64(plan.pipes.sum(pipe => pipe.run.squares().size) * (1 + plan.shields.size))
+}
+
+// A dose is never less than this many µSv/h for this long, and is only more by its rounding.
+fn expect_dose(dose: Dose, plan: Plan, rate: F64, seconds: Int) {
+  hours = F64(seconds) / 3600.0
+  excess = F64(dose.units) / 10.0 - rate * hours
+  expect -0.000001 <= excess <= 0.1 + hours * 0.001 * rate_rounding(plan)
+}
+
 // A room that's crowded with short shields, so that many lines go through a joint or a corner.
 fn crowded_room(edit rng: random.Rng) -> Survey {
   var additions = List<Addition>()
@@ -174,7 +187,9 @@ fn crowded_room(edit rng: random.Rng) -> Survey {
   survey_of(additions)
 }
 
-fn Survey.rate_on(self, square: Square) -> Int { rate_at(square, @job.sources, @job.barriers) }
+fn Survey.rate_on(self, square: Square) -> Int {
+  rates_at([square], @job.sources, @job.barriers)[0]
+}
 
 fn Survey.open_squares(self) -> List<Square> {
   List
@@ -187,12 +202,9 @@ test "on every square, each layer counts once, and the rate is never less than t
 ) {
   var rng = random.new(seed)
   survey = crowded_room(edit rng)
-
-  // Each source is rounded up by under 1 nSv/h, and again at each layer.
-  rounding = F64(survey.job.sources.size * (1 + survey.plan.shields.size))
   for square in survey.open_squares() {
     excess = F64(survey.rate_on(square)) - model_rate(survey.plan, square) * 1000.0
-    expect -0.000001 <= excess <= rounding
+    expect -0.000001 <= excess <= rate_rounding(survey.plan)
   }
 }
 
@@ -222,7 +234,6 @@ test "each stop is listed, at its rate times its minutes, and never less" (
   additions: List<Addition>,
 ) {
   survey = survey_of(additions)
-  source_count = survey.job.sources.size
   for w, worker in survey.plan.workers {
     for i, stop in worker.stops {
       steps = survey.tally.sheets[w].steps
@@ -231,12 +242,7 @@ test "each stop is listed, at its rate times its minutes, and never less" (
       listed =
         steps.filter(step => step.activity.task == :work(i) or step.activity.task == :wait(i))
       expect listed.size == 1
-
-      // Each source is rounded up by under 1 nSv/h, and again at each shield.
-      hours = F64(minutes) / 60.0
-      rounding = 0.1 + hours * 0.001 * F64(source_count * (1 + survey.plan.shields.size))
-      excess = F64(listed[0].dose.units) / 10.0 - model_rate(survey.plan, stop.square) * hours
-      expect -0.000001 <= excess <= rounding
+      expect_dose(listed[0].dose, survey.plan, model_rate(survey.plan, stop.square), minutes * 60)
     }
   }
 }
@@ -300,13 +306,7 @@ fn expect_step(step: Step, plan: Plan, task: Task, squares: [Square], seconds: I
 
   var rates = 0.0
   for square in squares { rates += model_rate(plan, square) }
-
-  // Each source is rounded up by under 1 nSv/h, and again at each shield.
-  hours = F64(seconds) / 3600.0
-  source_count = plan.pipes.sum(pipe => pipe.run.squares().size)
-  rounding = 0.1 + hours * 0.001 * F64(source_count * (1 + plan.shields.size))
-  excess = F64(step.dose.units) / 10.0 - rates / F64(max(squares.size, 1)) * hours
-  expect -0.000001 <= excess <= rounding
+  expect_dose(step.dose, plan, rates / F64(max(squares.size, 1)), seconds)
 }
 
 // Any of the shortest ways will do.

@@ -4,7 +4,7 @@ import ./driver { Driver, panel_rows }
 import ./example
 import ./grid { Room, Square }
 import ./plan { Plan }
-import ./radiation { rate_at }
+import ./radiation { rates_at }
 
 test "the cursor starts at the door, and stops at the room's edge" {
   var driver = Driver.new(Plan.empty())
@@ -57,7 +57,7 @@ test "every square shows its own rate, at the cursor and in its shade" {
   for i in 0..survey.plan.room.area() {
     square = survey.plan.room.square_at(i)
     if survey.floor.at(square) is not none { continue }
-    rate = rate_at(square, survey.job.sources, [])
+    rate = rates_at([square], survey.job.sources, [])[0]
     band = bands.first_where(((from, _)) => rate >= from * 1000) else panic("no rate is below 0")
     drawn = rows[1 + square.y][1 + 2 * square.x..]
     expect "{drawn[0]}{drawn[1]}" == band.1
