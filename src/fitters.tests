@@ -1,8 +1,10 @@
-// Choosing who fits a shield.
+// Choosing who fits a shield, with the f key.
 import ./builders { at }
 import ./driver { Driver }
 import ./example
+import ./grid { Square }
 import ./job { Task }
+import ./plan { Name, Plan, Worker }
 import ./rooms { valve_room }
 
 fn Driver.listed_doses(self) -> Text {
