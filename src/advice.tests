@@ -245,6 +245,18 @@ test "shields are dropped all at once, even if one of them would pay alone" {
   expect outcomes(plan) == [:not_worth_it, :no_net_gain, :no_net_gain]
 }
 
+test "a shield that another seals off can be recommended, since people walk through shields" {
+  var plan =
+    by_the_valve([shield(line(15, 0, 15, 11), 10, 1, 1), shield(line(17, 2, 17, 4), 10, 1, 1)])
+  plan.workers = [worker("Ana", at(11, 3), 600)]
+  var driver = Driver.new(plan)
+  driver.expect_rows("", [
+    "S1 saves 114.3 costs 12.6 recommended",
+    "S2 saves 112.5 costs 61.8 recommended",
+    "Whole crew 87.1",
+  ])
+}
+
 test "a shield that takes the fitter over is too much, until someone else removes it" {
   var driver = Driver.new(valve_room())
   driver.expect_rows("\t\tl97\r", ["S1 saves 430.8 costs 96.4 recommended"])

@@ -1,8 +1,10 @@
-import ./builders { at, line, point, shield }
+import ./builders { at, line, point, shield, worker }
 import ./corridor { corridor }
+import ./grid { Square }
 import ./job { Task }
 import ./layout { Layout }
 import ./plan { Plan, Shield }
+import ./radiation { Pipe }
 import ./rooms { by_the_valve, lower, upper }
 
 fn tally_of(plan: Plan) -> Tally { Tally.of(Job.of(Layout.of(plan))) }
@@ -77,4 +79,21 @@ test "different layers multiply, the arms of a corner included" {
   expect stay_behind([upper(), shield(line(14, 2, 14, 7), 50, 5, 2), lower()]) == 22.0
   expect stay_behind([shield(point(15, 4), 10, 5, 2), shield(point(16, 4), 10, 5, 2)]) == 4.4
   expect stay_behind([upper(), shield(line(16, 4, 18, 4), 10, 5, 2)]) == 4.4
+}
+
+// The dose of an hour's work on this square, with a pipe of one square at (10, 2).
+fn hour_at(square: Square, shields: [Shield]) -> Dose {
+  pipe = Pipe { run: point(10, 2), strength: 2000 }
+  stay_of(Plan { ..Plan.empty(), pipes: [pipe], shields, workers: [worker("Ana", square, 60)] })
+}
+
+test "pieces of one square can count three times" {
+  expect hour_at(at(8, 10), []) == 117.7
+  expect hour_at(at(8, 10), [shield(line(9, 4, 9, 6), 10)]) == 11.8
+  expect hour_at(at(8, 10), [4, 5, 6].map(y => shield(point(9, y), 10))) == 0.2
+}
+
+test "shields that meet only at their corners leak" {
+  expect hour_at(at(4, 8), []) == 111.2
+  expect hour_at(at(4, 8), [shield(line(7, 1, 7, 4), 10), shield(line(8, 5, 12, 5), 10)]) == 111.2
 }

@@ -226,6 +226,19 @@ test "a work spot moves for everyone who uses it" {
   expect workers[1].stops.map(stop => stop.square) == [at(16, 9), at(14, 5)]
 }
 
+test "stops that are moved onto one square join, and undo parts them" {
+  var driver = Driver.new(example.pump_room())
+  _ = driver.press("\t")
+  _ = driver.go_to(at(16, 9))
+  _ = driver.press("m←←←↑↑↑↑\rm→→→↓↓↓↓\r")
+  workers = driver.app.plan().workers
+  expect workers[0].stops.map(stop => stop.square) == [at(16, 9), at(9, 3)]
+  expect workers[1].stops.map(stop => stop.square) == [at(16, 9), at(16, 9)]
+
+  driver.expect_rows("uu", ["Whole crew 948.6"])
+  expect driver.app.plan() == example.pump_room()
+}
+
 test "the door and a pipe can be moved" {
   var driver = Driver.new(corridor(10, []))
   _ = driver.press("m→\r←←←←←←←m→\r")

@@ -60,6 +60,16 @@ test "a file that's damaged or impossible is refused, and left alone" {
   expect Fs.files["plan.json"] == text
 }
 
+test "an empty file or a folder is refused, and nothing is written" {
+  run_as_written()
+  is_folder = each(false, true)
+  if is_folder { Fs.folders["plan.json"] = true } else { write_plan("") }
+  before = copy Fs.files
+  reason = if is_folder { "can't read the plan" } else { "that file doesn't hold a plan" }
+  expect main() == 1 and Log.lines.any(line => line.contains(reason))
+  expect Fs.files == before and Disk.write_at.calls.is_empty()
+}
+
 test "a file that can't be read isn't taken for a missing one" {
   run_as_written()
   write_plan("private")

@@ -116,11 +116,27 @@ fn ana_alone() -> Plan {
   plan
 }
 
-test "of seven steps, the two walks of no time are left out" {
+// Ana works 240 minutes, waits 20 and works 60, all on one square.
+fn three_visits() -> Plan {
   var plan = ana_alone()
   plan.workers[0].stops.push(Stop { square: at(11, 6), purpose: :wait(20) })
   plan.workers[0].stops.push(Stop { square: at(11, 6), purpose: :work(60) })
+  plan
+}
+
+test "x reaches the selected step's visit, or else the last, and the largest steps stay listed" {
+  (selecting, deleted) = each(("", 2), ("]]", 0))
+  var plan = Plan { ..three_visits(), shields: [] }
   var driver = Driver.new(plan)
+  _ = driver.press("{selecting}o")
+  _ = driver.go_to(at(11, 6))
+  expect driver.press("x").contains("Ana's largest steps")
+  plan.workers[0].stops.remove(deleted)
+  expect driver.app.plan() == plan
+}
+
+test "of seven steps, the two walks of no time are left out" {
+  var driver = Driver.new(three_visits())
   expect driver.largest_after("o", "Ana") == [
     "Work at W1 240 min 43.9",
     "Work at W3 60 min 11.0",

@@ -148,11 +148,11 @@ test "of two editors that save at once, one is refused, and the other's plan is 
 }
 
 // Opens the example from a file and types the keys. Then something else puts `theirs` in the file,
-// or deletes it, and q is pressed. Returns the exit code.
-fn quit_after_interference(keys: Str, theirs: Str?) -> u8 {
+// or deletes it, and the last key is pressed. Returns the exit code.
+fn quit_after_interference(keys: Str, theirs: Str?, last_key: Str = "q") -> u8 {
   write_plan(plan_file.encode(example.pump_room()))
   Stdin.after(1s, keys)
-  Stdin.after(3s, "q")
+  Stdin.after(3s, last_key)
   (exit_code, _) = tasks.all(
     () => run_editor(),
     () => {
@@ -170,13 +170,15 @@ fn interfere(theirs: Str?) {
 
 test "a file that was deleted after my change is written again at the end" {
   run_as_written()
-  expect quit_after_interference("n\r", none) == 0
+  (last_key, exit_code) = each(("q", u8(0)), ("\x03", u8(130)))
+  expect quit_after_interference("n\r", none, last_key) == exit_code
+  expect not Stdout.out.contains(`"name"`)
   expect saved_names() == ["Ana", "Ben", "Worker 3"] and Fs.files.keys() == ["plan.json"]
 }
 
 test "a file that was replaced after my change is left alone, and my plan is printed" {
   run_as_written()
-  expect quit_after_interference("n\r", "other") == 1
+  expect quit_after_interference("n\r", "other", each("q", "\x03")) == 1
   expect Fs.files["plan.json"] == "other" and Fs.files.size == 1
   expect Stdout.out.contains(`"name": "Worker 3"`)
   expect Log.lines.any(line => line.contains("something else has changed the file"))
