@@ -145,7 +145,7 @@ fn random_job(edit rng: random.Rng) -> Plan {
 
 // Really changes the step's minutes in the plan.
 fn is_over_after(survey: Survey, person: Size, step: Size, minutes: Minutes) -> Bool {
-  var plan = copy survey.plan
+  var plan = copy survey.plan()
   match survey.tally.sheets[person].steps[step].activity.task {
     :work(i) | :wait(i) => plan.workers[person].stops[i].purpose = :wait(minutes)
     :install(i) => plan.shields[i].install_minutes = minutes
@@ -160,7 +160,7 @@ test "staying for the stay time is never over, and a minute more always is" (see
   var rng = random.new(seed)
   survey = Survey.of(random_job(edit rng))
   for person, sheet in survey.tally.sheets {
-    allowance = survey.plan.allowance_of(person) else panic("everyone has one")
+    allowance = survey.plan().allowance_of(person) else panic("everyone has one")
     for i, step in sheet.steps {
       if not step.activity.task.is_stay() { continue }
       minutes = stay_time(sheet, i, allowance) else {

@@ -23,7 +23,6 @@ pub type App {
   // The figures that were last worked out, and what they're of.
   pub readonly survey: Frozen<Survey>,
   pub readonly shading: Frozen<Shading>,
-  surveyed: Frozen<Layout>,
   shaded_without_shields: Bool = false,
   // The last figures of a plan that was settled, so that Esc needn't work them out again.
   settled_survey: Frozen<Survey>,
@@ -42,10 +41,9 @@ pub type App {
   // Whether just the person's largest steps are listed. `step` is kept meanwhile, as at any time.
   pub readonly lists_largest_steps: Bool = false,
 }
-  claim @survey.plan == @surveyed.plan
   // The shading is never stale beside the other figures.
   claim @shading.shows(
-    @survey.plan.room,
+    @survey.plan().room,
     @survey.job.sources,
     if @shaded_without_shields { [] } else { @survey.job.barriers },
   )
@@ -57,16 +55,15 @@ pub type App {
   }
 
 pub fn App.new(survey: Survey) -> App {
-  shading = Shading.of(survey.plan.room, survey.job.sources, survey.job.barriers)
-  (layout, figures) = (restored(survey.plan), Frozen.of(survey))
+  shading = Shading.of(survey.plan().room, survey.job.sources, survey.job.barriers)
+  (layout, figures) = (Frozen.of(survey.layout), Frozen.of(survey))
   var app = App {
     layout,
     settled: layout,
     survey: figures,
     shading: Frozen.of(shading),
-    surveyed: layout,
     settled_survey: figures,
-    cursor: survey.plan.door,
+    cursor: survey.plan().door,
   }
 
   app.select_person(0)
@@ -151,12 +148,12 @@ pub fn App.is_working(self) -> Bool {
   claim result or @has_current_figures()
 
   @mode is :dragging(_, :untried)
-    or @survey.plan != @plan()
+    or @survey.plan() != @plan()
     or @shaded_without_shields != @shades_without_shields
 }
 
 spec fn App.has_current_figures(self) -> Bool {
-  @survey.plan == @plan()
+  @survey.plan() == @plan()
     and @shading.shows(
       @plan().room,
       @survey.job.sources,
@@ -169,14 +166,14 @@ pub fn App.work_out_figures(edit self) {
   claim not @is_working() and @settled.plan == old @settled.plan
 
   @follow_cursor()
-  if @survey.plan == @settled.plan { @settled_survey = @survey }
-  if @plan() == @settled_survey.plan {
+  if @survey.plan() == @settled.plan { @settled_survey = @survey }
+  if @plan() == @settled_survey.plan() {
     @survey = @settled_survey
-  } else if @plan() != @survey.plan {
-    @survey = Frozen.of(Survey.of(@plan()) catch _ { panic("the plan has a layout") })
+  } else if @plan() != @survey.plan() {
+    @survey = Frozen.of(Survey.of_layout(@layout))
   }
 
-  (@surveyed, @shaded_without_shields) = (@layout, @shades_without_shields)
+  @shaded_without_shields = @shades_without_shields
   refresh(edit @shading, @survey, @shades_without_shields)
 }
 
@@ -187,12 +184,12 @@ pub fn App.as_shown(self) -> App {
 
   if not @is_working() { return self }
   var shown = App { ..self, mode: :browsing, shades_without_shields: @shaded_without_shields }
-  shown.set_layout(@surveyed)
+  shown.set_layout(Frozen.of(@survey.layout))
   shown
 }
 
 fn refresh(edit shading: Frozen<Shading>, survey: Survey, is_without_shields: Bool) {
-  (room, sources) = (survey.plan.room, survey.job.sources)
+  (room, sources) = (survey.plan().room, survey.job.sources)
   barriers = if is_without_shields { [] } else { survey.job.barriers }
   if not shading.is_of(room, sources, barriers) {
     shading = Frozen.of(Shading.of(room, sources, barriers))

@@ -13,7 +13,7 @@ import ./survey { Survey }
 
 // The total that's shown for no shields is the crew's dose once they're all deleted.
 pub proof fn deleting_every_shield(drawn: Survey, bare: Survey) {
-  require bare.plan == Plan { ..drawn.plan, shields: [] }
+  require bare.plan() == Plan { ..drawn.plan(), shields: [] }
 
   claim bare.tally.total == drawn.unshielded_total
 
@@ -23,14 +23,14 @@ pub proof fn deleting_every_shield(drawn: Survey, bare: Survey) {
 
 // So is each person's.
 pub proof fn deleting_every_shield_for(drawn: Survey, bare: Survey, person: Size) {
-  require bare.plan == Plan { ..drawn.plan, shields: [] }, person < drawn.tally.sheets.size
+  require bare.plan() == Plan { ..drawn.plan(), shields: [] }, person < drawn.tally.sheets.size
 
   claim bare.tally.sheets[person].total.units == own_work_dose(drawn.job, person)
 
   route = own_route(bare.job, person)
   prove stated_duties(bare.job, person) == route
   sheet_total(bare.tally.sheets[person], route, bare.job)
-  prove ground_of(drawn.plan) == ground_of(bare.plan)
+  prove ground_of(drawn.plan()) == ground_of(bare.plan())
   prove every i, activity in own_route(drawn.job, person) {
     activity.squares == route[i].squares and activity.seconds == route[i].seconds
   }
@@ -56,8 +56,8 @@ pub proof fn deleting_one_shield(drawn: Survey, shield: Size, rest: Survey) {
 }
 
 spec fn is_without(rest: Survey, drawn: Survey, shield: Size) -> Bool {
-  shield < drawn.plan.shields.size
-    and rest.plan == Plan { ..drawn.plan, shields: drawn.plan.shields.without(shield) }
+  shield < drawn.plan().shields.size
+    and rest.plan() == Plan { ..drawn.plan(), shields: drawn.plan().shields.without(shield) }
 }
 
 spec fn differ_only_in_shields(a: Plan, b: Plan) -> Bool { b == Plan { ..a, shields: b.shields } }
@@ -74,8 +74,8 @@ spec fn route_dose(route: [Activity], job: Job) -> Int {
 // Someone who fits no shield takes no more than they would with none.
 pub proof fn only_fitting_adds_dose(survey: Survey, person: Size) {
   require person < survey.tally.sheets.size
-  require every i in 0..survey.plan.shields.size {
-    survey.plan.installer_of(i) != person and survey.plan.remover_of(i) != person
+  require every i in 0..survey.plan().shields.size {
+    survey.plan().installer_of(i) != person and survey.plan().remover_of(i) != person
   }
 
   spec (job, route) = (survey.job, own_route(survey.job, person))
@@ -181,12 +181,12 @@ proof fn sheet_total(sheet: Sheet, route: [Activity], job: Job) {
 
 // Shields don't change where the workers go, or for how long.
 proof fn same_work(a: Survey, b: Survey, standing: [Barrier]) {
-  require differ_only_in_shields(a.plan, b.plan)
+  require differ_only_in_shields(a.plan(), b.plan())
 
   claim work_dose(a.job, standing) == work_dose(b.job, standing)
 
   // A walk depends only on the ground.
-  prove ground_of(a.plan) == ground_of(b.plan)
+  prove ground_of(a.plan()) == ground_of(b.plan())
 
   sources = a.job.sources
   prove every w, route in a.job.routes {
@@ -205,7 +205,7 @@ spec fn route_dose_without(route: [Activity], job: Job, shield: Size) -> Int {
 }
 
 proof fn total_without_by_role(survey: Survey, shield: Size) {
-  require shield < survey.plan.shields.size
+  require shield < survey.plan().shields.size
 
   spec job = survey.job
   claim total_without(job, survey.tally.sheets, shield)
@@ -234,7 +234,7 @@ proof fn same_fitting(drawn: Survey, shield: Size, rest: Survey) {
   claim route_dose_without(a.installations, a, shield) == route_dose(b.installations, b)
   claim route_dose_without(a.removals, a, shield) == route_dose(b.removals, b)
 
-  count = drawn.plan.shields.size
+  count = drawn.plan().shields.size
   same_installations(drawn, shield, rest, count, a.installations, b.installations)
   same_removals(drawn, shield, rest, count, a.removals, b.removals)
 }
@@ -252,16 +252,16 @@ proof fn same_installations(
   a: [Activity],
   b: [Activity],
 ) {
-  require is_without(rest, drawn, shield), count <= drawn.plan.shields.size
-  require follows(a, installations(drawn.plan, count), drawn.plan)
-  require follows(b, installations(rest.plan, left_of(count, shield)), rest.plan)
+  require is_without(rest, drawn, shield), count <= drawn.plan().shields.size
+  require follows(a, installations(drawn.plan(), count), drawn.plan())
+  require follows(b, installations(rest.plan(), left_of(count, shield)), rest.plan())
 
   claim route_dose_without(a, drawn.job, shield) == route_dose(b, rest.job)
 
   if count == 0 { return }
   (i, j) = (count - 1, left_of(count - 1, shield))
-  minutes = drawn.plan.shields[i].install_minutes
-  (a_done, b_done) = (installations(drawn.plan, i), installations(rest.plan, j))
+  minutes = drawn.plan().shields[i].install_minutes
+  (a_done, b_done) = (installations(drawn.plan(), i), installations(rest.plan(), j))
   if i == shield {
     same_installations(drawn, shield, rest, i, a[..a_done.size], b)
     trip_is_left_out(drawn, shield, :install(i), minutes, a[a_done.size..])
@@ -288,15 +288,15 @@ proof fn same_removals(
   a: [Activity],
   b: [Activity],
 ) {
-  require is_without(rest, drawn, shield), count <= drawn.plan.shields.size
-  require follows(a, removals(drawn.plan, count), drawn.plan)
-  require follows(b, removals(rest.plan, left_of(count, shield)), rest.plan)
+  require is_without(rest, drawn, shield), count <= drawn.plan().shields.size
+  require follows(a, removals(drawn.plan(), count), drawn.plan())
+  require follows(b, removals(rest.plan(), left_of(count, shield)), rest.plan())
 
   claim route_dose_without(a, drawn.job, shield) == route_dose(b, rest.job)
 
   if count == 0 { return }
   (i, j) = (count - 1, left_of(count - 1, shield))
-  minutes = drawn.plan.shields[i].removal_minutes
+  minutes = drawn.plan().shields[i].removal_minutes
   if i == shield {
     same_removals(drawn, shield, rest, i, a[3..], b)
     trip_is_left_out(drawn, shield, :remove(i), minutes, a[..3])
@@ -313,8 +313,8 @@ proof fn trip_is_left_out(
   minutes: Minutes,
   a: [Activity],
 ) {
-  require shield < drawn.plan.shields.size
-  require follows(a, trip_legs(drawn.plan, shield, task, minutes), drawn.plan)
+  require shield < drawn.plan().shields.size
+  require follows(a, trip_legs(drawn.plan(), shield, task, minutes), drawn.plan())
 
   claim route_dose_without(a, drawn.job, shield) == 0
 }
@@ -329,14 +329,14 @@ proof fn same_trip(
   a: [Activity],
   b: [Activity],
 ) {
-  require is_without(rest, drawn, shield), other < drawn.plan.shields.size, other != shield
-  require follows(a, trip_legs(drawn.plan, other, tasks.0, minutes), drawn.plan)
-  require follows(b, trip_legs(rest.plan, left_of(other, shield), tasks.1, minutes), rest.plan)
+  require is_without(rest, drawn, shield), other < drawn.plan().shields.size, other != shield
+  require follows(a, trip_legs(drawn.plan(), other, tasks.0, minutes), drawn.plan())
+  require follows(b, trip_legs(rest.plan(), left_of(other, shield), tasks.1, minutes), rest.plan())
 
   claim route_dose_without(a, drawn.job, shield) == route_dose(b, rest.job)
 
   standing = rest.job.barriers.first_items(left_of(other, shield))
-  prove ground_of(drawn.plan) == ground_of(rest.plan)
+  prove ground_of(drawn.plan()) == ground_of(rest.plan())
   prove rest.job.barriers == drawn.job.barriers.without(shield)
 
   prove every activity in a {
@@ -350,7 +350,7 @@ proof fn same_trip(
 
 // Who fits a shield changes no step's dose, no saving or cost, and not the crew's dose.
 pub proof fn who_fits_changes_no_dose(a: Survey, b: Survey) {
-  require differ_only_in_fitters(a.plan, b.plan)
+  require differ_only_in_fitters(a.plan(), b.plan())
 
   claim a.job.routes.size == b.job.routes.size
     and every w, route in a.job.routes { have_same_doses(route, a.job, b.job.routes[w], b.job) }
@@ -401,16 +401,16 @@ spec fn are_alike_legs(a: [Leg], b: [Leg]) -> Bool {
 }
 
 proof fn same_activities(a: Survey, b: Survey) {
-  require differ_only_in_fitters(a.plan, b.plan)
+  require differ_only_in_fitters(a.plan(), b.plan())
 
   claim a.job.sources == b.job.sources and a.job.barriers == b.job.barriers
   claim every w, route in a.job.routes { are_alike(route, b.job.routes[w]) }
   claim are_alike(a.job.installations, b.job.installations)
   claim are_alike(a.job.removals, b.job.removals)
 
-  prove ground_of(a.plan) == ground_of(b.plan)
+  prove ground_of(a.plan()) == ground_of(b.plan())
 
-  same_legs(a.plan, b.plan, a.plan.shields.size)
+  same_legs(a.plan(), b.plan(), a.plan().shields.size)
 }
 
 proof fn same_legs(a: Plan, b: Plan, count: Size) {
@@ -423,7 +423,7 @@ proof fn same_legs(a: Plan, b: Plan, count: Size) {
 }
 
 proof fn same_total_without(a: Survey, b: Survey, shield: Size) {
-  require differ_only_in_fitters(a.plan, b.plan), shield < a.plan.shields.size
+  require differ_only_in_fitters(a.plan(), b.plan()), shield < a.plan().shields.size
 
   claim total_without(a.job, a.tally.sheets, shield) == total_without(b.job, b.tally.sheets, shield)
 
@@ -442,7 +442,7 @@ spec fn cost_of(activity: Activity, job: Job, shield: Size) -> Int {
 }
 
 proof fn same_cost(a: Survey, b: Survey, shield: Size) {
-  require differ_only_in_fitters(a.plan, b.plan)
+  require differ_only_in_fitters(a.plan(), b.plan())
 
   claim fitting_dose(a.tally.sheets, shield) == fitting_dose(b.tally.sheets, shield)
 

@@ -16,7 +16,7 @@ with Env = FakeEnv { vars: Map(), arguments: ["plan.json"] },
 
 pub fn run_editor() -> u8 { main() }
 
-pub fn saved_plan() -> Plan { plan_file.open("plan.json").1.plan }
+pub fn saved_plan() -> Plan { plan_file.open("plan.json").1.plan() }
 
 pub fn saved_names() -> List<Text> { saved_plan().workers.map(worker => "{worker.name}") }
 

@@ -14,7 +14,7 @@ import ./walks { leads }
 // Everyone gets from the door to each stay and back, a square at a time, and is never in a wall or
 // a pipe.
 pub proof fn every_route_can_be_walked(survey: Survey, person: Size) {
-  spec plan = survey.plan
+  spec plan = survey.plan()
   claim every route in survey.job.routes { goes(route, plan.door, plan.door, plan) }
   claim goes(stated_duties(survey.job, person), plan.door, plan.door, plan)
 
@@ -35,7 +35,7 @@ pub proof fn every_route_can_be_walked(survey: Survey, person: Size) {
 // No route has a task twice. There are three steps for each installation and removal, and neither
 // is done twice.
 pub proof fn nothing_is_counted_twice(survey: Survey, task: Task) {
-  spec plan = survey.plan
+  spec plan = survey.plan()
   claim every route in survey.job.routes { times(route, task) <= 1 }
   spec trips = survey.job.installations + survey.job.removals
   claim trips.size == 6 * plan.shields.size

@@ -26,8 +26,8 @@ test "an allowance and who fits a shield are there when the plan is opened again
   expect run_editor() == 0
   survey = plan_file.open("plan.json").1
   expect saved_names() == ["Ana", "Bo"] and survey.tally.sheets[1].total == 100.6
-  expect survey.is_over(1) and [1, 2].map(i => survey.plan.allowance_of(i)) == [80, 7]
-  expect survey.plan.installer_of(0) == 1 and survey.plan.remover_of(0) == 1
+  expect survey.is_over(1) and [1, 2].map(i => survey.plan().allowance_of(i)) == [80, 7]
+  expect survey.plan().installer_of(0) == 1 and survey.plan().remover_of(0) == 1
 }
 
 test "after SIGTERM, what was settled is saved, and what was half done isn't" {

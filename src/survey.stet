@@ -3,14 +3,12 @@ import ./advice { Outcome, Verdict, fitting_dose, judge }
 import ./allowances
 import ./comparisons { deleting_every_shield, deleting_every_shield_for, only_fitting_adds_dose }
 import ./doses { Dose, Tally, own_work_dose, unshielded_dose, work_dose }
-import ./floor { Floor, stand_clear }
 import ./job { Job }
 import ./layout { Impossible, Layout }
 import ./plan { Plan }
 
 pub type Survey {
-  pub readonly plan: Plan,
-  pub readonly floor: Floor,
+  pub readonly layout: Layout,
   pub readonly job: Job,
   pub readonly tally: Tally,
   // One for each shield.
@@ -20,26 +18,31 @@ pub type Survey {
   // Whether deleting every shield that's not worth it, all at once, would raise the crew's dose.
   pub readonly deleting_all_is_worse: Bool = false,
 }
-  claim @floor.is_of(@plan) and stand_clear(@plan.shields, @plan)
-  claim @job.is_of(@plan) and @plan.is_fitted_by_its_crew()
+  claim @job.is_of(@layout.plan)
   claim @tally.is_of(@job)
   claim @unshielded_total.units == work_dose(@job, [])
-  claim @verdicts.size == @plan.shields.size
+  claim @verdicts.size == @layout.plan.shields.size
   // A shield is recommended only if the crew's dose falls, with installation and removal counted.
   claim every shield, verdict in @verdicts { verdict.is_sound(@job, @tally, shield) }
   claim every shield, verdict in @verdicts {
     verdict.costs.units == fitting_dose(@tally.sheets, shield)
   }
   claim every shield, verdict in @verdicts {
-    verdict.says_whose_way(@job.routes, @plan.shields[shield].run)
+    verdict.says_whose_way(@job.routes, @layout.plan.shields[shield].run)
   }
 
+// This fails if the plan isn't possible.
 pub fn Survey.of(plan: Plan) -> Survey {
-  claim if succeeds { result.plan == plan }
+  claim if succeeds { result.plan() == plan }
+
+  Survey.of_layout(Layout.of(plan))
+}
+
+pub fn Survey.of_layout(layout: Layout) -> Survey {
+  claim result.layout == layout
 
   // Shields that pay, one by one and together, are never turned down if they overload nobody.
-  claim if succeeds
-      and result.tally.total < result.unshielded_total
+  claim if result.tally.total < result.unshielded_total
       and result.overloads_nobody()
       and every verdict in result.verdicts {
         verdict.saves > verdict.costs and verdict.outcome is not :in_the_way(_)
@@ -47,14 +50,16 @@ pub fn Survey.of(plan: Plan) -> Survey {
     every verdict in result.verdicts { verdict.outcome is :recommended }
   }
 
-  var survey = judged_singly(plan)
+  var survey = judged_singly(layout)
   survey.verdicts = survey.settled_verdicts()
   survey.deleting_all_is_worse = survey.total_after_deleting() > survey.tally.total
   survey
 }
 
+pub fn Survey.plan(self) -> read Plan { @layout.plan }
+
 pub fn Survey.is_over(self, person: Size) -> Bool {
-  allowances.is_over(@tally.sheets[person], @plan.allowance_of(person))
+  allowances.is_over(@tally.sheets[person], @plan().allowance_of(person))
 }
 
 // Someone who's over, but no worse off for the shields, isn't overloaded.
@@ -66,7 +71,7 @@ fn Survey.is_overloaded(self, person: Size) -> Bool {
 
 spec fn Survey.overloads(self, person: Size) -> Bool {
   total = @tally.sheets[person].total.units
-  @plan.allowance_of(person) is some(allowance)
+  @plan().allowance_of(person) is some(allowance)
     and total > allowance * 10
     and total > own_work_dose(@job, person)
 }
@@ -78,8 +83,8 @@ spec fn Survey.overloads_nobody(self) -> Bool {
 // The crew's dose once every shield that's not worth it is deleted. Each of those was judged with
 // the others in place, and they may cover for each other.
 fn Survey.total_after_deleting(self) -> Dose {
-  rest = @plan.with_only(left_after_deleting(@verdicts))
-  if rest == @plan { return @tally.total }
+  rest = @plan().with_only(left_after_deleting(@verdicts))
+  if rest == @plan() { return @tally.total }
   job = Job.of(Layout.of(rest)) catch _ { panic("deleting a shield cuts nothing off") }
   Tally.of(job).total
 }
@@ -90,11 +95,11 @@ fn Survey.settled_verdicts(self) -> List<Verdict> {
   claim only_withdraws(@verdicts, result)
   claim if @is_advisable() { result == @verdicts }
   claim if not recommended(result).is_empty()
-      and @plan.with_only(recommended(result)) returns left {
-    if left == @plan {
+      and @plan().with_only(recommended(result)) returns left {
+    if left == @plan() {
       @is_advisable()
     } else {
-      judged_singly(left) returns trial and trial.is_advisable()
+      Layout.of(left) returns layout and judged_singly(layout).is_advisable()
     }
   }
 
@@ -104,11 +109,14 @@ fn Survey.settled_verdicts(self) -> List<Verdict> {
     if kept.is_empty() { return verdicts }
 
     // If every shield is kept, there's no need to work the doses out again.
-    advised = @plan.with_only(kept)
-    dropped = if advised == @plan {
+    advised = @plan().with_only(kept)
+    dropped = if advised == @plan() {
       @shields_to_drop()
     } else {
-      trial = judged_singly(advised) catch _ { panic("deleting a shield cuts nothing off") }
+      trial = judged_singly(Layout.of(advised)) catch _ {
+        panic("deleting a shield cuts nothing off")
+      }
+
       trial.shields_to_drop()
     }
 
@@ -147,17 +155,17 @@ fn Survey.overloading_shields(self) -> List<(Size, Outcome)> {
   claim every (i, outcome) in result {
     outcome is :too_much_for(person)
       and @overloads(person)
-      and (person == @plan.installer_of(i) or person == @plan.remover_of(i))
+      and (person == @plan().installer_of(i) or person == @plan().remover_of(i))
   }
 
   is_overloaded = List.filled_by(@tally.sheets.size, person => @is_overloaded(person))
   var found = List<(Size, Outcome)>()
-  for i in 0..@plan.shields.size {
+  for i in 0..@plan().shields.size {
     invariant found.is_empty() == every done in 0..i {
-      not is_overloaded[@plan.installer_of(done)] and not is_overloaded[@plan.remover_of(done)]
+      not is_overloaded[@plan().installer_of(done)] and not is_overloaded[@plan().remover_of(done)]
     }
 
-    (installer, remover) = (@plan.installer_of(i), @plan.remover_of(i))
+    (installer, remover) = (@plan().installer_of(i), @plan().remover_of(i))
     person = if is_overloaded[installer] { installer } else { remover }
     if is_overloaded[person] { found.push((i, :too_much_for(person))) }
   }
@@ -191,13 +199,11 @@ spec fn Survey.pays(self) -> Bool {
 }
 
 // Each verdict here takes all the other shields as installed.
-fn judged_singly(plan: Plan) -> Survey {
-  layout = Layout.of(plan)
+fn judged_singly(layout: Layout) -> Survey {
   job = Job.of(layout)
   tally = Tally.of(job)
   Survey {
-    plan,
-    floor: layout.floor,
+    layout,
     job,
     tally,
     verdicts: List.filled_by(job.barriers.size, shield => judge(job, tally, shield)),
@@ -248,7 +254,7 @@ pub proof fn advice_is_safe_to_follow(plan: Plan) {
   }
 
   prove every followed: Survey, bare: Survey {
-    if bare.plan == Plan { ..followed.plan, shields: [] } {
+    if bare.plan() == Plan { ..followed.plan(), shields: [] } {
       bare.tally.total == followed.unshielded_total
     }
   } by {
@@ -270,7 +276,8 @@ pub proof fn advice_overloads_nobody(plan: Plan, person: Size) {
   }
 
   prove every followed: Survey, bare: Survey {
-    if bare.plan == Plan { ..followed.plan, shields: [] } and person < followed.tally.sheets.size {
+    if bare.plan() == Plan { ..followed.plan(), shields: [] }
+        and person < followed.tally.sheets.size {
       bare.tally.sheets[person].total.units == own_work_dose(followed.job, person)
     }
   } by {

@@ -86,7 +86,7 @@ fn survey_of(additions: [Addition]) -> Survey {
   })
 
   for addition in additions.first_items(16) {
-    survey = Survey.of(with_addition(survey.plan, addition)) catch _ { continue }
+    survey = Survey.of(with_addition(survey.plan(), addition)) catch _ { continue }
   }
 
   survey
@@ -96,9 +96,9 @@ test "deleting a shield changes the crew's dose by just what its verdict said" (
   additions: List<Addition>,
 ) {
   survey = survey_of(additions)
-  expect survey.verdicts.size == survey.plan.shields.size
+  expect survey.verdicts.size == survey.plan().shields.size
   for i, verdict in survey.verdicts {
-    var plan = copy survey.plan
+    var plan = copy survey.plan()
     plan.shields.remove(i)
     rise = Survey.of(plan).tally.total - survey.tally.total
     expect rise == verdict.saves - verdict.costs
@@ -107,17 +107,17 @@ test "deleting a shield changes the crew's dose by just what its verdict said" (
       expect (verdict.outcome is :recommended | :no_net_gain) == (rise > 0)
     }
 
-    if survey.plan.shields[i].passes_percent == 100 { expect verdict.saves == 0 }
+    if survey.plan().shields[i].passes_percent == 100 { expect verdict.saves == 0 }
   }
 
-  expect survey.unshielded_total == Survey.of(Plan { ..survey.plan, shields: [] }).tally.total
+  expect survey.unshielded_total == Survey.of(Plan { ..survey.plan(), shields: [] }).tally.total
 }
 
 test "the tasks that the keys select among are those of the listed steps" (
   additions: List<Addition>,
   fitters: List<(Small, Small)>,
 ) {
-  var plan = survey_of(additions).plan
+  var plan = copy survey_of(additions).plan()
   for i, (installer, remover) in fitters.first_items(plan.shields.size) {
     if installer < 4 { plan.shields[i].installer = installer % 2 }
     if remover < 4 { plan.shields[i].remover = remover % 2 }
@@ -193,8 +193,8 @@ fn Survey.rate_on(self, square: Square) -> Int {
 
 fn Survey.open_squares(self) -> List<Square> {
   List
-    .filled_by(@plan.room.area(), i => @plan.room.square_at(i))
-    .filter(square => not is_solid(@plan, square))
+    .filled_by(@plan().room.area(), i => @plan().room.square_at(i))
+    .filter(square => not is_solid(@plan(), square))
 }
 
 test "on every square, each layer counts once, and the rate is never less than the model's" (
@@ -203,17 +203,17 @@ test "on every square, each layer counts once, and the rate is never less than t
   var rng = random.new(seed)
   survey = crowded_room(edit rng)
   for square in survey.open_squares() {
-    excess = F64(survey.rate_on(square)) - model_rate(survey.plan, square) * 1000.0
-    expect -0.000001 <= excess <= rate_rounding(survey.plan)
+    excess = F64(survey.rate_on(square)) - model_rate(survey.plan(), square) * 1000.0
+    expect -0.000001 <= excess <= rate_rounding(survey.plan())
   }
 }
 
 test "cutting a shield into pieces changes the rate on no square outside it" (seed: u64) {
   var rng = random.new(seed)
   survey = crowded_room(edit rng)
-  for i, whole in survey.plan.shields {
+  for i, whole in survey.plan().shields {
     squares = whole.run.squares()
-    var plan = copy survey.plan, start = 0
+    var plan = copy survey.plan(), start = 0
     plan.shields.remove(i)
     while start < squares.size {
       next = start + 2 + rng.below(2)
@@ -234,7 +234,7 @@ test "each stop is listed, at its rate times its minutes, and never less" (
   additions: List<Addition>,
 ) {
   survey = survey_of(additions)
-  for w, worker in survey.plan.workers {
+  for w, worker in survey.plan().workers {
     for i, stop in worker.stops {
       steps = survey.tally.sheets[w].steps
       expect steps.count(step => step.activity.task == :walk_to(i)) == 1
@@ -242,7 +242,12 @@ test "each stop is listed, at its rate times its minutes, and never less" (
       listed =
         steps.filter(step => step.activity.task == :work(i) or step.activity.task == :wait(i))
       expect listed.size == 1
-      expect_dose(listed[0].dose, survey.plan, model_rate(survey.plan, stop.square), minutes * 60)
+      expect_dose(
+        listed[0].dose,
+        survey.plan(),
+        model_rate(survey.plan(), stop.square),
+        minutes * 60,
+      )
     }
   }
 }
@@ -292,7 +297,7 @@ test "a plan is refused exactly when something is outside, overlaps or can't be 
   for addition in additions.first_items(16) {
     changed = with_addition(plan, addition)
     if is_possible(changed) {
-      plan = Survey.of(changed).plan
+      plan = Survey.of(changed).plan()
     } else {
       expect Survey.of(changed) fails Impossible { .. }
     }
@@ -327,7 +332,7 @@ test "a worker's steps are just their walks and stays, each at the dose that the
   additions: List<Addition>,
 ) {
   survey = survey_of(additions)
-  plan = survey.plan
+  plan = survey.plan()
   for w, worker in plan.workers {
     var steps = Deque.of(copy survey.tally.sheets[w].steps), here = plan.door
     for i, stop in worker.stops {
@@ -354,14 +359,14 @@ test "the fitter's steps are at the doses that the plan gives, behind only the e
   additions: List<Addition>,
 ) {
   survey = survey_of(additions)
-  shields = survey.plan.shields
+  shields = survey.plan().shields
   var trips = List<(Size, Task, Minutes)>()
   for i, shield in shields { trips.push((i, :install(i), shield.install_minutes)) }
   for i, shield in reverse shields { trips.push((i, :remove(i), shield.removal_minutes)) }
 
-  var steps = Deque.of(copy survey.tally.sheets[survey.plan.workers.size].steps)
+  var steps = Deque.of(copy survey.tally.sheets[survey.plan().workers.size].steps)
   for (i, task, minutes) in trips {
-    plan = Plan { ..survey.plan, shields: shields[..i] }
+    plan = Plan { ..survey.plan(), shields: shields[..i] }
     squares = shields[i].run.squares()
     middle = squares[(squares.size - 1) / 2]
     expect_walk(next_step(edit steps), plan, :walk_to_shield(i), plan.door, middle)
@@ -380,7 +385,7 @@ test "who fits a shield only moves its steps from one person's list to another's
   fitters: [(Person, Person); 16],
 ) {
   before = survey_of(additions)
-  var plan = copy before.plan
+  var plan = copy before.plan()
   for i, edit shield in plan.shields {
     shield.installer = if fitters[i].0 == 2 { none } else { fitters[i].0 }
     shield.remover = if fitters[i].1 == 2 { none } else { fitters[i].1 }

@@ -54,9 +54,9 @@ test "every square shows its own rate, at the cursor and in its shade" {
   survey = copy driver.app.survey
   rows = driver.press("").lines().map(row => row.char_list())
   bands = [(3000, "▓▓"), (1000, "▒▒"), (300, "░░"), (100, "::"), (30, ".."), (10, " ."), (0, "  ")]
-  for i in 0..survey.plan.room.area() {
-    square = survey.plan.room.square_at(i)
-    if survey.floor.at(square) is not none { continue }
+  for i in 0..survey.plan().room.area() {
+    square = survey.plan().room.square_at(i)
+    if survey.layout.floor.at(square) is not none { continue }
     rate = rates_at([square], survey.job.sources, [])[0]
     band = bands.first_where(((from, _)) => rate >= from * 1000) else panic("no rate is below 0")
     drawn = rows[1 + square.y][1 + 2 * square.x..]

@@ -65,7 +65,10 @@ pub fn cursor_line(app: App) -> Text {
     "{meters(cursor.x)}, {meters(cursor.y)} m",
     rate_text(app.shading.at(cursor)),
   ]
-  if app.survey.floor.at(cursor) is some(fixture) { parts.push(fixture_text(app.plan(), fixture)) }
+  if app.survey.layout.floor.at(cursor) is some(fixture) {
+    parts.push(fixture_text(app.plan(), fixture))
+  }
+
   for worker in app.plan().workers {
     for stop in worker.stops {
       if stop.square == cursor { parts.push("{worker.name} {purpose_text(stop.purpose)}") }
