@@ -80,18 +80,10 @@ pub fn App.move_cursor(edit self, right: Int, down: Int) {
   if @mode is :dragging(drag, _) { @mode = :dragging(drag, :untried) }
 }
 
-pub fn App.person_count(self) -> Size { @plan().workers.size + 1 }
-
-pub fn App.is_fitter(self, person: Size) -> Bool { person == @plan().workers.size }
-
-pub fn App.name_of(self, person: Size) -> Text { @plan().name_of(person) }
-
 pub fn App.sheet_of(self, person: Size) -> read Sheet { @survey.tally.sheets[person] }
 
 // The selected person's stops.
-pub fn App.stops(self) -> [Stop] {
-  if @is_fitter(@person) { [] } else { @plan().workers[@person].stops }
-}
+pub fn App.stops(self) -> [Stop] { @plan().stops_of(@person) }
 
 // The selected person's tasks, one for each of their steps.
 fn App.tasks(self) -> List<Task> { tasks_of(@plan(), @person) }
@@ -100,7 +92,7 @@ fn App.selected_task(self) -> Task? { @tasks().get(@step) }
 
 // How many of the selected worker's steps are installations, which come before their route.
 fn App.steps_before_route(self) -> Size {
-  if @is_fitter(@person) { return 0 }
+  if @plan().is_fitter(@person) { return 0 }
   steps_per_trip * @plan().shields.count(shield => shield.installer == some(@person))
 }
 
@@ -114,7 +106,7 @@ pub fn App.select_person(edit self, person: Size) {
 }
 
 pub fn App.cycle_person(edit self, offset: Int) {
-  @select_person((@person + offset).floor_mod(@person_count()))
+  @select_person((@person + offset).floor_mod(@plan().person_count()))
 }
 
 // The cursor goes to where the step ends.

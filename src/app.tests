@@ -105,8 +105,8 @@ test "a deleted worker's shields go back to the fitter, and nobody else's change
   app = driver.app
   names = [0, 1, 2].map(i => if i == deleted { "Fitter" } else { "Worker {i + 1}" })
   for i in 0..3 {
-    expect app.name_of(app.plan().installer_of(i)) == names[i]
-    expect app.name_of(app.plan().remover_of(i)) == names[(i + 1) % 3]
+    expect app.plan().name_of(app.plan().installer_of(i)) == names[i]
+    expect app.plan().name_of(app.plan().remover_of(i)) == names[(i + 1) % 3]
   }
 }
 

@@ -141,7 +141,7 @@ pub fn unshielded_total(job: Job) -> Dose {
 pub fn unshielded_dose(job: Job, person: Size) -> Dose {
   claim result.units == own_work_dose(job, person)
 
-  if person < job.routes.size { unshielded_route(job.routes[person], job.sources) } else { 0 }
+  unshielded_route(job.route_of(person), job.sources)
 }
 
 fn unshielded_route(route: [Activity], sources: [Source]) -> Dose {

@@ -28,7 +28,7 @@ fn App.refuse(edit self, reason: Str) -> Bool {
 fn App.set_layout(edit self, layout: Frozen<Layout>) {
   place_in_route = @step - @steps_before_route()
   @layout = layout
-  @person = min(@person, @person_count() - 1)
+  @person = min(@person, @plan().person_count() - 1)
 
   // A step of a route stays selected as installations come and go before it.
   if place_in_route >= 0 { @step = @steps_before_route() + place_in_route }
@@ -214,9 +214,9 @@ pub fn App.add_worker(edit self) {
 
 // The fitter's route follows from the shields, so only a worker's can be changed.
 fn App.worker_to_change(edit self) -> Size? {
-  if not @is_fitter(@person) { return @person }
-  @notice = "Select a worker with Tab, or add one with n."
-  none
+  worker = @plan().as_worker(@person)
+  if worker is none { @notice = "Select a worker with Tab, or add one with n." }
+  worker
 }
 
 pub fn App.rename_worker(edit self) {

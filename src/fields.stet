@@ -1,7 +1,7 @@
 // The values in a plan that the user types in.
 import ./grid { Side, max_side, meters, squares_per_meter }
 import ./plan {
-  Allowance, Minutes, Name, Plan, fitter_name, max_allowance, max_minutes, shield_label, stop_label,
+  Allowance, Minutes, Name, Plan, max_allowance, max_minutes, shield_label, stop_label,
 }
 import ./radiation { Percent, Strength, max_strength }
 
@@ -63,8 +63,8 @@ pub fn Field.set(self, edit plan: Plan, answer: Str) {
     :passes(i) => plan.shields[i].passes_percent = whole_number(answer, 0, 100)
     :install_time(i) => plan.shields[i].install_minutes = whole_number(answer, 0, max_minutes)
     :removal_time(i) => plan.shields[i].removal_minutes = whole_number(answer, 0, max_minutes)
-    :installer(i) => plan.shields[i].installer = worker_named(plan, answer)
-    :remover(i) => plan.shields[i].remover = worker_named(plan, answer)
+    :installer(i) => plan.set_installer(i, person_named(plan, answer))
+    :remover(i) => plan.set_remover(i, person_named(plan, answer))
     :stop_time(worker, i) => match edit plan.workers[worker].stops[i].purpose {
       :work(minutes) | :wait(minutes) => minutes = whole_number(answer, 0, max_minutes)
       :turn => panic("nobody is asked how long a turn takes")
@@ -85,11 +85,8 @@ fn name_for(worker: Size, plan: Plan, answer: Str) -> Name {
   Name.of(answer) else fail BadAnswer { message: "That has to be a name." }
 }
 
-// Returns none for the fitter, even if a saved plan gave their name to a worker.
-fn worker_named(plan: Plan, answer: Str) -> Size? {
-  if answer == fitter_name { return none }
-  plan.workers.find_where(worker => worker.name == answer)
-    else fail BadAnswer { message: "Nobody has that name." }
+fn person_named(plan: Plan, answer: Str) -> Size {
+  plan.person_named(answer) else fail BadAnswer { message: "Nobody has that name." }
 }
 
 fn allowance(answer: Str) -> Allowance? {

@@ -87,12 +87,17 @@ pub fn Job.of(layout: Layout) -> Job {
   }
 }
 
-// All that one person does, in order. The fitter comes after the workers, and has no route.
+// The fitter comes after the workers, and has no route.
+pub fn Job.route_of(self, person: Size) -> [Activity] {
+  if person < @routes.size { @routes[person] } else { [] }
+}
+
+// All that one person does, in order.
 pub fn Job.duties_of(self, person: Size) -> List<Activity> {
   claim result == stated_duties(self, person)
 
   var duties = @installations.filter(activity => activity.fitted_by == some(person))
-  if person < @routes.size { duties.extend(@routes[person]) }
+  duties.extend(@route_of(person))
   duties + @removals.filter(activity => activity.fitted_by == some(person))
 }
 

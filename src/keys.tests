@@ -168,7 +168,7 @@ test "whatever is done to the crew, no two rows of its list have one name" (
     _ = driver.press(match change {
       :add_suggested => "n"
       :add(i) => "n{tempting_names[i]}\r"
-      :rename(i) => if driver.app.is_fitter(driver.app.person) {
+      :rename(i) => if driver.app.plan().is_fitter(driver.app.person) {
         ""
       } else {
         "N {tempting_names[i]} \r"
@@ -181,7 +181,8 @@ test "whatever is done to the crew, no two rows of its list have one name" (
 
     // This takes the name in brackets.
     if driver.app.mode is :asking(_) { _ = driver.press("\r") }
-    rows = List.filled_by(driver.app.person_count(), i => driver.app.name_of(i)) + ["Whole crew"]
+    rows = List.filled_by(driver.app.plan().person_count(), i => driver.app.plan().name_of(i))
+      + ["Whole crew"]
     expect driver.app.mode is :browsing and Set.of(rows).size == rows.size
   }
 }

@@ -31,7 +31,7 @@ type Entry = List<Line>
 
 // `width` includes the border, here and in the other lists.
 pub fn crew(app: App, width: Int, max_entries: Size) {
-  people: List<Size> = List.filled_by(app.person_count(), person => person)
+  people: List<Size> = List.filled_by(app.plan().person_count(), person => person)
   entries: List<Entry> = people.map(person => [person_line(app, person, width - border_columns)])
   over_count = people.count(person => app.survey.is_over(person))
   title = if over_count == 0 { "Crew, µSv" } else { "Crew, µSv · {over_count} over" }
@@ -47,7 +47,8 @@ fn person_line(app: App, person: Size, columns: Int) -> Line {
     line.style = Style { color: :red }
   }
 
-  line.left = with_name("", app.name_of(person), "", columns - tui.display_width(line.right) - 1)
+  line.left =
+    with_name("", app.plan().name_of(person), "", columns - tui.display_width(line.right) - 1)
   line
 }
 
@@ -80,7 +81,7 @@ pub fn largest_steps(app: App, width: Int) {
 
 // Only the ending says which list this is, so it's the name that gives way.
 fn title_of(app: App, ending: Str, width: Int) -> Text {
-  with_name("", app.name_of(app.person), ending, width - title_margin)
+  with_name("", app.plan().name_of(app.person), ending, width - title_margin)
 }
 
 // The selected person's steps, in the order of the job.

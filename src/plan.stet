@@ -1,4 +1,6 @@
 // What the planner has drawn.
+part crew
+
 import json { Json }
 import ./grid { Room, Square }
 import ./radiation { Barrier, Percent, Pipe }
@@ -18,7 +20,8 @@ pub data Shield {
   passes_percent: Percent,
   install_minutes: Minutes,
   removal_minutes: Minutes,
-  // The positions of the workers who do these, or none for the fitter.
+  // The positions of the workers who do these, or none for the fitter, as the file has them. Other
+  // code goes through crew.stet, which deals in people.
   installer: Size? = none,
   remover: Size? = none,
 }
@@ -67,80 +70,6 @@ pub fn Plan.with_only(self, shields: [Size]) -> Plan {
   claim every i, kept in shields { result.shields[i] == @shields[kept] }
 
   Plan { ..self, shields: shields.map(i => @shields[i]) }
-}
-
-// The crew's list has a row for each of these, below the workers.
-pub const fitter_name = "Fitter"
-pub const crew_name = "Whole crew"
-
-// A person is a row of that list: one of the workers, or after them the fitter.
-pub fn Plan.name_of(self, person: Size) -> Text {
-  if person == @workers.size { fitter_name } else { @workers[person].name }
-}
-
-pub fn Plan.allowance_of(self, person: Size) -> Allowance? {
-  if person == @workers.size { @fitter_allowance } else { @workers[person].allowance }
-}
-
-pub fn Plan.installer_of(self, shield: Size) -> Size {
-  @shields[shield].installer else @workers.size
-}
-
-pub fn Plan.remover_of(self, shield: Size) -> Size { @shields[shield].remover else @workers.size }
-
-// Only a damaged file could give a shield to anyone else.
-pub fn Plan.is_fitted_by_its_crew(self) -> Bool {
-  @shields.all(
-    shield => (shield.installer is not some(worker) or worker < @workers.size)
-      and (shield.remover is not some(other) or other < @workers.size)
-  )
-}
-
-pub fn Plan.set_allowance(edit self, person: Size, allowance: Allowance?) {
-  if person == @workers.size {
-    @fitter_allowance = allowance
-  } else {
-    @workers[person].allowance = allowance
-  }
-}
-
-// The worker's shields go back to the fitter, and the others stay with whoever has them.
-pub fn Plan.remove_worker(edit self, worker: Size) {
-  require worker < @workers.size
-
-  claim @workers == (old @workers).without(worker) and @shields.size == old @shields.size
-  claim every i, before in old @shields {
-    is_handed_on(before.installer, @shields[i].installer, worker)
-      and is_handed_on(before.remover, @shields[i].remover, worker)
-  }
-
-  @workers.remove(worker)
-  for edit shield in @shields {
-    shield.installer = position_without(worker, shield.installer)
-    shield.remover = position_without(worker, shield.remover)
-  }
-}
-
-// Whether a job stays with the same worker as the others move up, or else goes to the fitter.
-spec fn is_handed_on(before: Size?, after: Size?, removed: Size) -> Bool {
-  position = after else return before is none or before == some(removed)
-  before is some(earlier) and earlier == if position < removed { position } else { position + 1 }
-}
-
-fn position_without(removed: Size, worker: Size?) -> Size? {
-  position = try worker
-  if position < removed { position } else if position > removed { position - 1 } else { none }
-}
-
-// This isn't a rule of the plan itself, since a saved one may have a name twice.
-pub fn Plan.uses_name(self, name: Str) -> Bool {
-  name == fitter_name or name == crew_name or @workers.any(worker => worker.name == name)
-}
-
-pub fn Plan.suggested_name(self) -> Name {
-  var number = @workers.size + 1
-  while @uses_name("Worker {number}") { number += 1 }
-  "Worker {number}"
 }
 
 // Stops are numbered from 1 along their route, after a letter for their purpose.
