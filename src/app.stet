@@ -2,12 +2,12 @@
 part editing
 
 import unicode
+import ./agenda { Agenda }
 import ./doses { Sheet }
 import ./drags { Drag, Material, Motion }
 import ./fields { Field }
 import ./floor { Fixture, LayoutProblem }
 import ./grid { Square }
-import ./job { Task, steps_per_trip, tasks_of }
 import ./layout { Impossible, Layout }
 import ./plan { Plan, Purpose, Stop, Worker }
 import ./shading { Shading }
@@ -85,16 +85,7 @@ pub fn App.sheet_of(self, person: Size) -> read Sheet { @survey.tally.sheets[per
 // The selected person's stops.
 pub fn App.stops(self) -> [Stop] { @plan().stops_of(@person) }
 
-// The selected person's tasks, one for each of their steps.
-fn App.tasks(self) -> List<Task> { tasks_of(@plan(), @person) }
-
-fn App.selected_task(self) -> Task? { @tasks().get(@step) }
-
-// How many of the selected worker's steps are installations, which come before their route.
-fn App.steps_before_route(self) -> Size {
-  if @plan().is_fitter(@person) { return 0 }
-  steps_per_trip * @plan().shields.count(shield => shield.installer == some(@person))
-}
+fn App.agenda(self) -> Agenda { Agenda.of(@plan(), @person) }
 
 pub fn App.shield_at_cursor(self) -> Size? {
   if @layout.floor.at(@cursor) is some(:shield(i)) { i } else { none }
@@ -102,7 +93,7 @@ pub fn App.shield_at_cursor(self) -> Size? {
 
 pub fn App.select_person(edit self, person: Size) {
   @person = person
-  @step = max(@tasks().size - 1, 0)
+  @step = @agenda().last_step()
 }
 
 pub fn App.cycle_person(edit self, offset: Int) {
@@ -112,14 +103,10 @@ pub fn App.cycle_person(edit self, offset: Int) {
 // The cursor goes to where the step ends.
 pub fn App.cycle_step(edit self, offset: Int) {
   @lists_largest_steps = false
-  tasks = @tasks()
-  if tasks.is_empty() { return }
-  @step = (@step + offset).floor_mod(tasks.size)
-  @cursor = match tasks[@step] {
-    :walk_to(i) | :work(i) | :wait(i) => @stops()[i].square
-    :walk_to_shield(i) | :install(i) | :remove(i) => @plan().shields[i].run.middle()
-    :walk_out => @plan().door
-  }
+  errands = @agenda().errands
+  if errands.is_empty() { return }
+  @step = (@step + offset).floor_mod(errands.size)
+  @cursor = errands[@step].action.end()
 }
 
 pub fn App.toggle_largest_steps(edit self) { @lists_largest_steps = not @lists_largest_steps }

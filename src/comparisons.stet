@@ -1,12 +1,13 @@
 // A survey works out what the crew's dose would be with fewer shields, without changing the plan.
 // This proves that those figures are what the planner gets by really deleting the shields.
 import ./advice { dose_without, fitting_dose, fitting_steps, total_without }
+import ./agenda { Task }
 import ./doses { Sheet, own_work_dose, standing_without, stated_dose, work_dose }
 import ./floor { ground_of }
 import ./itinerary {
   Leg, follows, installations, own_route, removals, share_of, stated_duties, trip_legs,
 }
-import ./job { Activity, Job, Task }
+import ./job { Activity, Job }
 import ./plan { Minutes, Plan, Shield }
 import ./radiation { Barrier, Source, never_above_unshielded, stated_rate }
 import ./survey { Survey }

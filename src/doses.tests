@@ -1,7 +1,7 @@
+import ./agenda { Task }
 import ./builders { at, line, point, shield, worker }
 import ./corridor { corridor }
 import ./grid { Square }
-import ./job { Task }
 import ./layout { Layout }
 import ./plan { Plan, Shield }
 import ./radiation { Pipe }

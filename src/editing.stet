@@ -26,13 +26,14 @@ fn App.refuse(edit self, reason: Str) -> Bool {
 }
 
 fn App.set_layout(edit self, layout: Frozen<Layout>) {
-  place_in_route = @step - @steps_before_route()
+  place_in_route = @step - @agenda().route_start
   @layout = layout
   @person = min(@person, @plan().person_count() - 1)
 
   // A step of a route stays selected as installations come and go before it.
-  if place_in_route >= 0 { @step = @steps_before_route() + place_in_route }
-  @step = min(@step, max(@tasks().size - 1, 0))
+  agenda = @agenda()
+  if place_in_route >= 0 { @step = agenda.route_start + place_in_route }
+  @step = min(@step, agenda.last_step())
   @cursor = @plan().room.nearest_square(@cursor.x, @cursor.y)
 }
 
@@ -143,7 +144,9 @@ pub type Target = fixture(Fixture) | stop(worker: Size, index: Size)
 // the selected step.
 fn App.target(self) -> Target? {
   stops = @stops()
-  if @selected_task() is some(:walk_to(i) | :work(i) | :wait(i)) and stops[i].square == @cursor {
+  if @agenda().errands.get(@step) is some(errand)
+      and errand.task.stop() is some(i)
+      and stops[i].square == @cursor {
     return :stop(@person, i)
   }
 
@@ -240,16 +243,10 @@ pub fn App.remove_worker(edit self) {
 pub fn App.add_stop(edit self, purpose: Purpose) {
   @lists_largest_steps = false
   worker = @worker_to_change() else return
-  index = match @selected_task() {
-    some(:walk_to(i)) => i
-    some(:work(i) | :wait(i)) => i + 1
-    else => if @step < @steps_before_route() { 0 } else { @stops().size }
-  }
-
+  index = @agenda().stops_before(@step)
   var plan = copy @plan()
   plan.workers[worker].stops.insert(index, Stop { square: @cursor, purpose })
   if not @propose(plan) { return }
-  arrival = @tasks().find(:walk_to(index)) else panic("there's a walk to every stop")
-  @step = arrival + if purpose is :turn { 1 } else { 2 }
+  @step = @agenda().step_leaving(index)
   @ask(@fields_of(:stop(worker, index)))
 }

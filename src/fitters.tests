@@ -1,9 +1,9 @@
 // Choosing who fits a shield, with the f key.
+import ./agenda { Task }
 import ./builders { at }
 import ./driver { Driver }
 import ./example
 import ./grid { Square }
-import ./job { Task }
 import ./plan { Name, Plan, Worker }
 import ./rooms { valve_room }
 

@@ -1,8 +1,9 @@
 // What a plan asks of each person, step by step. This is the rule that a job is proved against, so
 // none of it runs.
+import ./agenda { Task }
 import ./floor { is_way, stated_walk }
 import ./grid { Square }
-import ./job { Activity, Job, Task }
+import ./job { Activity, Job }
 import ./plan { Minutes, Plan, Shield, Worker }
 
 pub spec type Course = walk(from: Square, to: Square) | stay(squares: List<Square>, Minutes)

@@ -1,32 +1,16 @@
-// Turns a plan into where each person is, and for how long.
-import ./floor { Floor }
+// Turns the errands of a plan into where each person is, and for how long.
+import ./agenda { Agenda, Errand, Task, installation_errands, removal_errands, route_errands }
 import ./grid { Square }
 import ./itinerary {
-  Leg, follows, installations, removals, stated_duties, trip_legs, visits, worker_legs,
+  carries_out, follows, installations, removals, share_of, stated_duties, worker_legs,
 }
 import ./layout { Layout }
-import ./plan { Minutes, Plan, Stop, Worker, stated_barriers }
+import ./plan { Plan, Stop, Worker, stated_barriers }
 import ./radiation { Barrier, Source, sources_of, stated_sources }
 import ./runs { Run }
 
 // Half a meter a second, as in protective clothing.
 const seconds_per_square = 1
-
-// A trip to a shield is a walk in, the work and a walk out.
-pub const steps_per_trip = 3
-
-// A stop or a shield is named by its position in its list.
-pub type Task =
-  | walk_to(stop: Size)
-  | work(stop: Size)
-  | wait(stop: Size)
-  | walk_to_shield(Size)
-  | install(shield: Size)
-  | remove(shield: Size)
-  | walk_out
-
-// Whether the task lasts for minutes that the planner states.
-pub fn Task.is_stay(self) -> Bool { self is :work(_) | :wait(_) | :install(_) | :remove(_) }
 
 // The time is spread evenly over the squares.
 pub data Activity {
@@ -65,7 +49,7 @@ pub fn Job.of(layout: Layout) -> Job {
       and has_stay(result.removals, :remove(i), shield.removal_minutes, some(i))
   }
 
-  (plan, floor) = (layout.plan, layout.floor)
+  plan = layout.plan
   var routes = List<List<Activity>>()
   for w, worker in plan.workers {
     invariant routes.size == w
@@ -74,16 +58,15 @@ pub fn Job.of(layout: Layout) -> Job {
       every i, stop in plan.workers[done].stops { has_stop(route, i, stop) }
     }
 
-    route = route_of(worker, plan, floor)
-    routes.push(route.map(activity => Activity { ..activity, shields_up: plan.shields.size }))
+    routes.push(worker_route(worker, layout))
   }
 
   Job {
     sources: sources_of(plan.pipes),
     barriers: plan.shields.map(shield => shield.barrier()),
     routes,
-    installations: installations_of(plan, floor),
-    removals: removals_of(plan, floor),
+    installations: carry_out_all(installation_errands(plan), layout),
+    removals: carry_out_all(removal_errands(plan), layout),
   }
 }
 
@@ -99,30 +82,6 @@ pub fn Job.duties_of(self, person: Size) -> List<Activity> {
   var duties = @installations.filter(activity => activity.fitted_by == some(person))
   duties.extend(@route_of(person))
   duties + @removals.filter(activity => activity.fitted_by == some(person))
-}
-
-// The tasks of those duties. They're known at once, with no walk worked out.
-pub fn tasks_of(plan: Plan, person: Size) -> List<Task> {
-  var tasks = List<Task>()
-  for i in 0..plan.shields.size {
-    if plan.installer_of(i) == person { tasks.append([:walk_to_shield(i), :install(i), :walk_out]) }
-  }
-
-  if plan.workers.get(person) is some(worker) and not worker.stops.is_empty() {
-    for i, stop in worker.stops {
-      tasks.push(:walk_to(i))
-      if stop.purpose is :work(_) { tasks.push(:work(i)) }
-      if stop.purpose is :wait(_) { tasks.push(:wait(i)) }
-    }
-
-    tasks.push(:walk_out)
-  }
-
-  for i in reverse 0..plan.shields.size {
-    if plan.remover_of(i) == person { tasks.append([:walk_to_shield(i), :remove(i), :walk_out]) }
-  }
-
-  tasks
 }
 
 pub spec fn Job.is_of(self, plan: Plan) -> Bool {
@@ -157,124 +116,43 @@ spec fn has_stop(route: [Activity], index: Size, stop: Stop) -> Bool {
   }
 }
 
-fn route_of(worker: Worker, plan: Plan, floor: Floor) -> List<Activity> {
-  proved require floor.is_of(plan)
-
-  claim follows(result, worker_legs(worker, plan.door), plan)
+fn worker_route(worker: Worker, layout: Layout) -> List<Activity> {
+  claim is_route_of(result, worker, layout.plan)
 
   // No work or wait is left out.
   claim every i, stop in worker.stops { has_stop(result, i, stop) }
 
-  var route = List<Activity>(), here = plan.door
-  for i, stop in worker.stops {
-    invariant follows(route, visits(worker, plan.door, i), plan)
-    invariant here == if i == 0 { plan.door } else { worker.stops[i - 1].square }
+  carry_out_all(route_errands(worker, layout.plan.door), layout)
+}
 
-    path = floor.walk(here, stop.square) else panic("a layout has a way to every stop")
-    route.push(walking(:walk_to(i), path))
-    match stop.purpose {
-      :work(minutes) => route.push(staying(:work(i), [stop.square], minutes))
-      :wait(minutes) => route.push(staying(:wait(i), [stop.square], minutes))
-      :turn => {}
+fn carry_out_all(errands: [Errand], layout: Layout) -> List<Activity> {
+  claim result.size == errands.size
+  claim every i, errand in errands { result[i].is_of(errand, layout.plan) }
+
+  errands.map(errand => carry_out(errand, layout))
+}
+
+// Only the earlier shields protect whoever fits one.
+fn carry_out(errand: Errand, layout: Layout) -> Activity {
+  claim result.is_of(errand, layout.plan)
+
+  Errand { task, action, for_shield, fitted_by } = errand
+  (squares, seconds): (List<Square>, Size) = match action {
+    :walk(from, to) => {
+      path = layout.floor.walk(from, to) else panic("a layout has a way to every stop and shield")
+      (path, path.size * seconds_per_square)
     }
-
-    here = stop.square
+    :stay(square, minutes) => ([square], minutes * 60)
+    :work_along(run, minutes) => (run.squares(), minutes * 60)
   }
 
-  if not worker.stops.is_empty() { route.push(walk_out(here, plan.door, floor)) }
-  route
+  shields_up = for_shield else layout.plan.shields.size
+  Activity { task, squares, seconds, shields_up, for_shield, fitted_by }
 }
 
-// The shields go up in order, before the work.
-fn installations_of(plan: Plan, floor: Floor) -> List<Activity> {
-  proved require floor.is_of(plan)
-
-  claim follows(result, installations(plan, plan.shields.size), plan)
-
-  claim every i, shield in plan.shields {
-    has_stay(result, :install(i), shield.install_minutes, some(i))
-  }
-
-  var route = List<Activity>()
-  for i, shield in plan.shields {
-    invariant follows(route, installations(plan, i), plan)
-    invariant every up in 0..i {
-      has_stay(route, :install(up), plan.shields[up].install_minutes, some(up))
-    }
-
-    route.append(fitting_trip(plan, floor, i, :install(i), shield.install_minutes))
-  }
-
-  route
-}
-
-// They come down in reverse order, after it.
-fn removals_of(plan: Plan, floor: Floor) -> List<Activity> {
-  proved require floor.is_of(plan)
-
-  claim follows(result, removals(plan, plan.shields.size), plan)
-  claim every i, shield in plan.shields {
-    has_stay(result, :remove(i), shield.removal_minutes, some(i))
-  }
-
-  var route = List<Activity>()
-  spec var done: [Leg] = []
-  for i, shield in reverse plan.shields {
-    invariant follows(route, done, plan)
-      and done + removals(plan, i) == removals(plan, plan.shields.size)
-    invariant every down in i..plan.shields.size {
-      has_stay(route, :remove(down), plan.shields[down].removal_minutes, some(down))
-    }
-
-    route.append(fitting_trip(plan, floor, i, :remove(i), shield.removal_minutes))
-    spec done = done + trip_legs(plan, i, :remove(i), shield.removal_minutes)
-  }
-
-  route
-}
-
-// Whoever fits the shield walks to its middle, works along its whole length and walks out. Only the
-// earlier shields protect them.
-fn fitting_trip(
-  plan: Plan,
-  floor: Floor,
-  shield: Size,
-  task: Task,
-  minutes: Minutes,
-) -> List<Activity> {
-  require shield < plan.shields.size
-  proved require floor.is_of(plan)
-
-  claim follows(result, trip_legs(plan, shield, task, minutes), plan)
-
-  claim has_stay(result, task, minutes, some(shield))
-
-  run = plan.shields[shield].run
-  path = floor.walk(plan.door, run.middle()) else panic("a layout has a way to every shield")
-  trip = [
-    walking(:walk_to_shield(shield), path),
-    staying(task, run.squares(), minutes),
-    walk_out(run.middle(), plan.door, floor),
-  ]
-  person = if task is :install(_) { plan.installer_of(shield) } else { plan.remover_of(shield) }
-  trip.map(activity => Activity {
-    ..activity,
-    shields_up: shield,
-    for_shield: shield,
-    fitted_by: person,
-  })
-}
-
-fn walk_out(here: Square, door: Square, floor: Floor) -> Activity {
-  walking(:walk_out, floor.walk(here, door) else panic("whoever got in can get out"))
-}
-
-fn walking(task: Task, path: [Square]) -> Activity {
-  Activity { task, squares: path, seconds: path.size * seconds_per_square }
-}
-
-fn staying(task: Task, squares: [Square], minutes: Minutes) -> Activity {
-  Activity { task, squares, seconds: minutes * 60 }
+spec fn Activity.is_of(self, errand: Errand, plan: Plan) -> Bool {
+  carries_out(self, errand.leg(), plan)
+    and @shields_up == (errand.for_shield else plan.shields.size)
 }
 
 // Returns the first worker whose route goes through this run. Their trips to shields don't count.
@@ -282,4 +160,34 @@ pub fn Job.worker_crossing(self, run: Run) -> Size? {
   @routes.find_where(
     route => route.any(activity => activity.squares.any(square => run.has(square)))
   )
+}
+
+// The steps that the keys select among are the person's duties, in the same order.
+pub proof fn agenda_has_the_duties(job: Job, plan: Plan, person: Size) {
+  require job.is_of(plan), person <= plan.workers.size
+
+  claim if Agenda.of(plan, person) returns agenda {
+    have_same_tasks(agenda.errands, stated_duties(job, person))
+  }
+
+  same_share(installation_errands(plan), job.installations, person)
+  same_share(removal_errands(plan), job.removals, person)
+}
+
+spec fn have_same_tasks(errands: [Errand], route: [Activity]) -> Bool {
+  errands.size == route.size and every i, errand in errands { errand.task == route[i].task }
+}
+
+proof fn same_share(errands: [Errand], trips: [Activity], person: Size) {
+  require have_same_tasks(errands, trips)
+  require every i, errand in errands { errand.fitted_by == trips[i].fitted_by }
+
+  claim have_same_tasks(
+    errands.filter(errand => errand.fitted_by == some(person)),
+    share_of(trips, person),
+  )
+
+  if trips.size > 0 {
+    same_share(errands[..trips.size - 1], trips[..trips.size - 1], person)
+  }
 }

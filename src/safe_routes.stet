@@ -1,12 +1,13 @@
 // What must never happen on anyone's route. The claims are worded without the itinerary, so that a
 // slip in both it and the code would still be found.
+import ./agenda { Task }
 import ./floor { is_clear, stand_clear }
 import ./grid { Square }
 import ./itinerary {
   Leg, follows, installations, own_route, removals, share_of, stated_duties, trip_legs, visits,
   worker_legs,
 }
-import ./job { Activity, Task }
+import ./job { Activity }
 import ./plan { Minutes, Plan, Worker }
 import ./survey { Survey }
 import ./walks { leads }

@@ -1,9 +1,10 @@
 import random
+import ./agenda { Agenda, Task }
 import ./builders { at, line, point, shield }
 import ./corridor { corridor }
 import ./doses { Step }
 import ./grid { Room, Square }
-import ./job { Activity, Task, tasks_of }
+import ./job { Activity }
 import ./plan { Minutes, Purpose, Shield, Stop, Worker }
 import ./radiation { Percent, Pipe, Strength, rates_at }
 import ./runs { Run }
@@ -124,7 +125,8 @@ test "the tasks that the keys select among are those of the listed steps" (
   }
 
   for person, sheet in Survey.of(plan).tally.sheets {
-    expect tasks_of(plan, person) == sheet.steps.map(step => step.activity.task)
+    expect Agenda.of(plan, person).errands.map(errand => errand.task)
+      == sheet.steps.map(step => step.activity.task)
   }
 }
 

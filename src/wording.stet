@@ -1,11 +1,12 @@
 // How the screen words numbers and the things in a plan.
 import unicode
 import extra/tui
+import ./agenda { Task }
 import ./app { App }
 import ./doses { Dose }
 import ./floor { Fixture }
 import ./grid { meters }
-import ./job { Activity, Task }
+import ./job { Activity }
 import ./plan { Plan, Purpose, shield_label, stop_label }
 import ./radiation { Rate, nano_per_micro }
 
