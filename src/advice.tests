@@ -185,7 +185,7 @@ fn spare_layers(edit rng: random.Rng) -> Plan {
 // Reads the screen, and then really deletes the shields.
 fn expect_warning_just_if_worse(plan: Plan) {
   var driver = Driver.new(plan)
-  drawn = copy driver.app.survey
+  drawn = copy driver.app.figures.survey
 
   // It has to show wherever the list is scrolled to.
   screens = plan.shields.map(_ => driver.press("g"))
@@ -195,7 +195,7 @@ fn expect_warning_just_if_worse(plan: Plan) {
     _ = driver.press("x")
   }
 
-  is_worse = driver.app.survey.tally.total > drawn.tally.total
+  is_worse = driver.app.figures.survey.tally.total > drawn.tally.total
   for screen in screens {
     expect screen.contains("│Delete one at a time: all at once is worse.") == is_worse
   }

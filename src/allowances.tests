@@ -40,7 +40,7 @@ test "an allowance goes to the selected person alone, and none removes it" {
   expect driver.press("l").contains("[1000]:")
   expect driver.press("\r").contains(" of 1,000│")
   _ = driver.press("l none \r")
-  expect driver.app.settled.plan == valve_room()
+  expect driver.app.finished.plan == valve_room()
 }
 
 test "an allowance that's out of range is asked for again" {

@@ -24,7 +24,7 @@ fn plan_after(square: Square, keys: Str) -> Plan {
   var driver = Driver.new(three_of_each())
   _ = driver.go_to(square)
   _ = driver.press(keys)
-  driver.app.settled.plan
+  driver.app.finished.plan
 }
 
 test "only the values at the cursor are changed" {

@@ -1,4 +1,4 @@
-// Changes to the plan. A change is shown as it's made, and is settled by the last Enter. Until
+// Changes to the plan. A change is shown as it's made, and is finished by the last Enter. Until
 // then, Esc takes all of it back.
 part of app
 
@@ -16,7 +16,7 @@ fn App.propose(edit self, plan: Plan) -> Bool {
   claim if result { @plan() == plan } else { identical(self, App { ..old self, notice: @notice }) }
 
   layout = Layout.of(plan) catch e { return @refuse(e.reason) }
-  @set_layout(Frozen.of(layout))
+  @set_draft(Frozen.of(layout))
   true
 }
 
@@ -25,9 +25,9 @@ fn App.refuse(edit self, reason: Str) -> Bool {
   false
 }
 
-fn App.set_layout(edit self, layout: Frozen<Layout>) {
+fn App.set_draft(edit self, layout: Frozen<Layout>) {
   place_in_route = @step - @agenda().route_start
-  @layout = layout
+  @draft = layout
   @person = min(@person, @plan().person_count() - 1)
 
   // A step of a route stays selected as installations come and go before it.
@@ -37,27 +37,27 @@ fn App.set_layout(edit self, layout: Frozen<Layout>) {
   @cursor = @plan().room.nearest_square(@cursor.x, @cursor.y)
 }
 
-// Asks these questions, and settles the change when there are none left.
+// Asks these questions, and finishes the change when there are none left.
 fn App.ask(edit self, fields: [Field]) {
-  if fields.is_empty() { @settle() } else { @mode = :asking(Form { fields }) }
+  if fields.is_empty() { @finish_change() } else { @mode = :asking(Form { fields }) }
 }
 
-fn App.settle(edit self) {
+fn App.finish_change(edit self) {
   @mode = :browsing
-  if @plan() == @settled.plan { return }
-  @past.push(Frozen.of(@settled.plan))
+  if @plan() == @finished.plan { return }
+  @past.push(Frozen.of(@finished.plan))
   @future.clear()
-  @settled = @layout
+  @finished = @draft
 }
 
 pub fn App.remember_selection(edit self) { @earlier_selection = (@person, @step) }
 
 pub fn App.cancel(edit self) {
-  claim @plan() == old @settled.plan and @settled.plan == old @settled.plan
+  claim @plan() == old @finished.plan and @finished.plan == old @finished.plan
 
   @mode = :browsing
   @notice.clear()
-  @set_layout(@settled)
+  @set_draft(@finished)
   (@person, @step) = @earlier_selection
 }
 
@@ -82,20 +82,21 @@ pub fn App.answer(edit self) {
 
 pub fn App.undo(edit self) {
   plan = @past.pop() else return @notice.add("There's nothing to undo.")
-  @future.push(Frozen.of(@settled.plan))
-  @settled = restored(plan)
-  @set_layout(@settled)
+  @future.push(Frozen.of(@finished.plan))
+  @finished = restored(plan)
+  @set_draft(@finished)
 }
 
 pub fn App.redo(edit self) {
   plan = @future.pop() else return @notice.add("There's nothing to redo.")
-  @past.push(Frozen.of(@settled.plan))
-  @settled = restored(plan)
-  @set_layout(@settled)
+  @past.push(Frozen.of(@finished.plan))
+  @finished = restored(plan)
+  @set_draft(@finished)
 }
 
+// Only plans are kept for undo, since a layout is as large as its room.
 fn restored(plan: Plan) -> Frozen<Layout> {
-  Frozen.of(Layout.of(plan) catch _ { panic("a plan that was settled is possible") })
+  Frozen.of(Layout.of(plan) catch _ { panic("a plan that was finished is possible") })
 }
 
 pub fn App.start_drawing(edit self, material: Material) { @start_drag(:draw(material)) }
@@ -115,13 +116,13 @@ fn App.start_drag(edit self, motion: Motion) {
 // Shows the plan as it would be if the drag ended at the cursor.
 pub fn App.follow_cursor(edit self) {
   :dragging(drag, :untried) = @mode else return
-  is_possible = match drag.applied(@settled.plan, @cursor) {
+  is_possible = match drag.applied(@finished.plan, @cursor) {
     some(plan) => @propose(plan)
     none => @refuse(LayoutProblem.outside_room.message)
   }
 
   // Otherwise the doses on the screen would be those of where the cursor was before.
-  if not is_possible { @set_layout(@settled) }
+  if not is_possible { @set_draft(@finished) }
   @mode = :dragging(drag, if is_possible { :possible } else { :impossible })
 }
 
@@ -151,7 +152,7 @@ fn App.target(self) -> Target? {
   }
 
   if stops.find_last_where(stop => stop.square == @cursor) is some(i) { return :stop(@person, i) }
-  if @layout.floor.at(@cursor) is some(fixture) { return :fixture(fixture) }
+  if @draft.floor.at(@cursor) is some(fixture) { return :fixture(fixture) }
   for person, worker in reverse @plan().workers {
     if worker.stops.find_last_where(stop => stop.square == @cursor) is some(i) {
       return :stop(person, i)
@@ -203,7 +204,7 @@ pub fn App.delete(edit self) {
     none => return @notice.add("There's nothing here to delete.")
   }
 
-  if @propose(plan) { @settle() }
+  if @propose(plan) { @finish_change() }
 }
 
 pub fn App.add_worker(edit self) {
@@ -234,7 +235,7 @@ pub fn App.remove_worker(edit self) {
   plan.remove_worker(worker)
   if not @propose(plan) { return }
   @select_person(max(worker - 1, 0))
-  @settle()
+  @finish_change()
 }
 
 // The new stop goes in the middle of the selected walk, or after the selected stay. From a trip to

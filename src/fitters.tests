@@ -28,7 +28,7 @@ test "a worker takes over a removal, and the crew's dose, the saving and the cos
   expect driver.listed_doses() == "0.1 4.0 0.1 0.7 26.8 0.6"
   expect driver.press("f\r").contains("Who removes S1 [Ben]:")
   _ = driver.press("Fitter\r")
-  expect driver.app.settled.plan == valve_room()
+  expect driver.app.finished.plan == valve_room()
 }
 
 test "a worker who fits a shield has a stay time for each job" {

@@ -106,8 +106,8 @@ fn perform(edit app: App, command: Command) {
   // Switching the list leaves the plan, its doses, the advice and the selection alone.
   claim if command is :toggle_largest {
     app.plan() == old app.plan()
-      and identical(app.survey, old app.survey)
-      and identical(app.settled, old app.settled)
+      and identical(app.figures, old app.figures)
+      and identical(app.finished, old app.finished)
       and identical(app.past, old app.past)
       and (app.person, app.step) == old (app.person, app.step)
   }

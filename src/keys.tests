@@ -139,7 +139,7 @@ test "the suggested name is the next that's free" {
   var driver = Driver.new(crew_named(["Ana", "Worker 3"]))
   expect driver.press("n").contains("Worker's name [Worker 4]:")
   _ = driver.press("\r")
-  expect driver.app.settled.plan == crew_named(["Ana", "Worker 3", "Worker 4"])
+  expect driver.app.finished.plan == crew_named(["Ana", "Worker 3", "Worker 4"])
 }
 
 test "a name that's taken is asked for again, and a worker may keep their own" {
@@ -209,7 +209,7 @@ test "a shield can be carried past something, but not dropped on it" {
   expect driver.press("gm←←\r").contains("two things are on one square")
   expect driver.press("→→→→→→\r").contains("two things are on one square")
   expect driver.words_after("→→\r").contains("S1 saves 0.0")
-  expect driver.app.settled.plan == corridor(10, [shield(point(8, 0), 10)])
+  expect driver.app.finished.plan == corridor(10, [shield(point(8, 0), 10)])
 }
 
 test "a run can't be moved off either edge of the room" {
@@ -252,7 +252,7 @@ test "a wall is moved, but not to where it would cut a route" {
   expect driver.press("→→m←←←\r").contains("there's no way to walk to Ana's stop 1")
   expect driver.app.plan() == plan and driver.app.past.is_empty()
   _ = driver.press("←←\r")
-  expect driver.app.settled.plan == Plan { ..plan, walls: [line(3, 0, 3, 0)] }
+  expect driver.app.finished.plan == Plan { ..plan, walls: [line(3, 0, 3, 0)] }
 }
 
 test "everything but the door can be deleted" {
@@ -299,21 +299,21 @@ test "whatever is pressed, the doses are those of the plan, and undo leads back"
       place = max(place - 1, 0)
     } else if was_browsing and keys == "U" {
       place = min(place + 1, history.size - 1)
-    } else if app.settled.plan != history[place] {
+    } else if app.finished.plan != history[place] {
       // So it wasn't refused. The only notice is for an Enter that was left over.
       expect app.notice.is_empty() or app.notice.starts_with("Put the cursor")
       place += 1
       history.truncate(place)
-      history.push(app.settled.plan)
+      history.push(app.finished.plan)
     }
 
-    expect app.settled.plan == history[place]
-    expect app.survey.tally.total == survey.Survey.of(app.plan()).tally.total
+    expect app.finished.plan == history[place]
+    expect app.figures.survey.tally.total == survey.Survey.of(app.plan()).tally.total
     expect app.step == 0 or app.step < app.sheet_of(app.person).steps.size
-    barriers = if app.shades_without_shields { [] } else { app.survey.job.barriers }
-    expect app.shading.at(app.cursor)
-      == radiation.rates_at([app.cursor], app.survey.job.sources, barriers)[0]
-    if app.mode is :browsing { expect app.plan() == app.settled.plan }
+    barriers = if app.wants_unshielded_shading { [] } else { app.figures.survey.job.barriers }
+    expect app.figures.shading.at(app.cursor)
+      == radiation.rates_at([app.cursor], app.figures.survey.job.sources, barriers)[0]
+    if app.mode is :browsing { expect app.plan() == app.finished.plan }
   }
 
   _ = driver.press("\x1b")
@@ -335,7 +335,7 @@ test "keys that come ahead of the figures do what they would have done after the
     keys = presses[choice % presses.size]
     expected = slow.press(keys)
     if waits { expect fast.press(keys) == expected } else { _ = fast.first_screen_after(keys) }
-    expect fast.app.settled.plan == slow.app.settled.plan
+    expect fast.app.finished.plan == slow.app.finished.plan
 
     // A drag only follows the cursor once the keys stop, or at Enter.
     expect fast.app.mode is :dragging(_, :untried) or fast.app.plan() == slow.app.plan()

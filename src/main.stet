@@ -44,13 +44,13 @@ fn open(options: Options) -> State {
 fn autosave(edit state: State) {
   // No finished change is left out of the file without a warning.
   claim if state.file is some(kept) {
-    kept.holds(state.app.settled.plan) or state.save_problem is not none
+    kept.holds(state.app.finished.plan) or state.save_problem is not none
   }
 
   edit file = state.file else return
   if state.save_problem is none or ui.every("retry", retry_interval) {
     state.save_problem = none
-    file.save(state.app.settled.plan) catch e { state.save_problem = "Not saved: {e.message}" }
+    file.save(state.app.finished.plan) catch e { state.save_problem = "Not saved: {e.message}" }
   }
 
   if state.save_problem is some(problem) {
@@ -93,8 +93,8 @@ fn main() -> u8 {
   // The work is kept however the editor ended.
   if state.app.has_changed_plan() and edit state.file is some(file) {
     file.look_again()
-    file.save(state.app.settled.plan) catch e {
-      Console.print(plan_file.encode(state.app.settled.plan))
+    file.save(state.app.finished.plan) catch e {
+      Console.print(plan_file.encode(state.app.finished.plan))
       return io.report(1, "lowdose: can't save the plan, so it's printed above: {e.message}")
     }
   }

@@ -33,16 +33,16 @@ type Entry = List<Line>
 pub fn crew(app: App, width: Int, max_entries: Size) {
   people: List<Size> = List.filled_by(app.plan().person_count(), person => person)
   entries: List<Entry> = people.map(person => [person_line(app, person, width - border_columns)])
-  over_count = people.count(person => app.survey.is_over(person))
+  over_count = people.count(person => app.figures.survey.is_over(person))
   title = if over_count == 0 { "Crew, µSv" } else { "Crew, µSv · {over_count} over" }
-  total = Line { left: crew_name, right: dose_text(app.survey.tally.total) }
+  total = Line { left: crew_name, right: dose_text(app.figures.survey.tally.total) }
   listing(title, height_for(entries, max_entries), entries, app.person, total)
 }
 
 fn person_line(app: App, person: Size, columns: Int) -> Line {
   var line = Line { left: "", right: dose_text(app.sheet_of(person).total) }
   if app.plan().allowance_of(person) is some(limit) { line.right.add(" of {limit.with_commas()}") }
-  if app.survey.is_over(person) {
+  if app.figures.survey.is_over(person) {
     line.right.add(" over")
     line.style = Style { color: :red }
   }
@@ -121,13 +121,17 @@ fn stay_line(app: App) -> Line? {
 }
 
 pub fn shields(app: App, width: Int, max_entries: Size) {
-  verdicts = app.survey.verdicts
+  verdicts = app.figures.survey.verdicts
   entries = List.filled_by(
     verdicts.size,
     i => verdict_entry(app.plan(), i, verdicts[i], width - border_columns),
   )
-  total = Line { left: "Whole crew with no shields", right: dose_text(app.survey.unshielded_total) }
-  warning: Line? = if app.survey.deleting_all_is_worse { all_at_once_warning } else { none }
+  total = Line {
+    left: "Whole crew with no shields",
+    right: dose_text(app.figures.survey.unshielded_total),
+  }
+
+  warning: Line? = if app.figures.survey.deleting_all_is_worse { all_at_once_warning } else { none }
   height = height_for(entries, max_entries, warning)
   listing("Shields, µSv", height, entries, app.shield_at_cursor(), total, warning)
 }

@@ -189,7 +189,7 @@ fn in_full(plan: Plan, index: Size, verdict: Verdict, columns: Int) -> Text {
 // Goes to each shield in turn. It has to be listed, and every listed shield has to be whole.
 fn expect_whole_shields(plan: Plan, size: (Int, Int)) {
   var driver = Driver.new(plan, size)
-  verdicts = copy driver.app.survey.verdicts
+  verdicts = copy driver.app.figures.survey.verdicts
 
   // A shield is listed for every seven rows above the status line and the two of hints.
   room_for = (size.1 - 3) / 7
@@ -346,14 +346,14 @@ test "while a change is being made, every figure is that of the plan as it would
   expect panel_rows(screen, "Crew, µSv") != panel_rows(before, "Crew, µSv")
 
   var fresh = Driver.new(driver.app.plan(), (100, 40))
-  settled = fresh.press("")
+  finished = fresh.press("")
   for title in ["Crew, µSv", "Ana's steps"] {
-    expect panel_rows(screen, title) == panel_rows(settled, title)
+    expect panel_rows(screen, title) == panel_rows(finished, title)
   }
 
-  expect listed_shields(screen) == listed_shields(settled)
+  expect listed_shields(screen) == listed_shields(finished)
   expect driver.words_after("")
-    .contains("no shields {dose_text(fresh.app.survey.unshielded_total)}│")
+    .contains("no shields {dose_text(fresh.app.figures.survey.unshielded_total)}│")
 }
 
 test "a drag ends up the same whether the arrows come together or one at a time" {
@@ -362,7 +362,7 @@ test "a drag ends up the same whether the arrows come together or one at a time"
   var together = Driver.new(example.pump_room()), singly = Driver.new(example.pump_room())
   for key in "gm{arrows}".chars { _ = singly.press("{key}") }
   expect together.press("gm{arrows}{last}") == singly.press(last)
-  expect together.app.settled.plan == singly.app.settled.plan
+  expect together.app.finished.plan == singly.app.finished.plan
 }
 
 test "a walk of over a minute is listed in seconds" {
@@ -422,7 +422,7 @@ test "any name is shortened only as far as its row needs, and keeps its end if i
   var driver = Driver.new(plan)
   var figures = dose_text(driver.app.sheet_of(0).total)
   if allowance is some(limit) { figures.add(" of {limit.with_commas()}") }
-  if driver.app.survey.is_over(0) { figures.add(" over") }
+  if driver.app.figures.survey.is_over(0) { figures.add(" over") }
   driver.expect_rows("", ["{model_name(name, 31 - figures.size)} {figures}"])
   expect driver.press("").contains("╭ {model_name(name, 17)}'s steps, µSv ")
   expect driver.press("o").contains("╭ {model_name(name, 9)}'s largest steps, µSv ")

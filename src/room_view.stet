@@ -97,9 +97,9 @@ fn mark_tile(app: App, mark: Mark, shade: Color) -> Tile {
 }
 
 fn tile_at(app: App, marks: Map<Square, Mark>, square: Square, palette: ColorSupport) -> Tile {
-  shade = band_of(app.shading.at(square)).tile(palette)
+  shade = band_of(app.figures.shading.at(square)).tile(palette)
   top_mark = marks.get(square)
-  tile = if app.survey.layout.floor.at(square) is some(fixture)
+  tile = if app.figures.survey.layout.floor.at(square) is some(fixture)
       and top_mark is not some(:stop(_) | :refused) {
     fixture_tile(app.plan(), fixture, square)
   } else if top_mark is some(mark) {

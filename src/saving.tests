@@ -30,7 +30,7 @@ test "an allowance and who fits a shield are there when the plan is opened again
   expect survey.plan().installer_of(0) == 1 and survey.plan().remover_of(0) == 1
 }
 
-test "after SIGTERM, what was settled is saved, and what was half done isn't" {
+test "after SIGTERM, what was finished is saved, and what was half done isn't" {
   run_as_written()
   Stdin.after(1s, "nCy\rnD")
   Signals.after(1100ms, :term)

@@ -112,7 +112,7 @@ fn question(edit app: App) {
 
 fn room_panel(app: App, palette: ColorSupport, is_practice: Bool) {
   room = app.plan().room
-  note = if app.shades_without_shields {
+  note = if app.wants_unshielded_shading {
     ", shaded with no shields"
   } else if is_practice {
     ", example, not saved"

@@ -51,7 +51,7 @@ test "the shading and the rate at the cursor follow each change, and its undoing
 test "every square shows its own rate, at the cursor and in its shade" {
   // With nobody in the room, only the fixtures cover the shading.
   var driver = Driver.new(Plan { ..example.pump_room(), workers: [], shields: [] })
-  survey = copy driver.app.survey
+  survey = copy driver.app.figures.survey
   rows = driver.press("").lines().map(row => row.char_list())
   bands = [(3000, "▓▓"), (1000, "▒▒"), (300, "░░"), (100, "::"), (30, ".."), (10, " ."), (0, "  ")]
   for i in 0..survey.plan().room.area() {

@@ -64,9 +64,9 @@ pub fn cursor_line(app: App) -> Text {
   cursor = app.cursor
   var parts: List<Text> = [
     "{meters(cursor.x)}, {meters(cursor.y)} m",
-    rate_text(app.shading.at(cursor)),
+    rate_text(app.figures.shading.at(cursor)),
   ]
-  if app.survey.layout.floor.at(cursor) is some(fixture) {
+  if app.figures.survey.layout.floor.at(cursor) is some(fixture) {
     parts.push(fixture_text(app.plan(), fixture))
   }
 
