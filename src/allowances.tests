@@ -74,7 +74,7 @@ test "a total below a million, its allowance and over are whole, whatever the na
   var plan = by_the_pipe([], worker(long_names[each(0..3)], at(14, 4), 1280))
   plan.pipes[0].strength = 100_000
   var driver = Driver.new(plan)
-  total = driver.app.sheet_of(0).total
+  total = driver.sheet_of(0).total
   expect 990_000 < total < 1_000_000
   expect driver.press("l100000\r").contains(" {total.text().with_commas()} of 100,000 over│")
 }
@@ -103,7 +103,7 @@ test "the fitter has stay times for installing and for removing" {
   var driver = Driver.new(valve_room())
   rows = driver.words_after("\t\tl96\r")
   expect rows.contains("│Walk out 22 s ! 0.6│ ") and rows.count("!") == 1
-  expect first_step_over(driver.app.sheet_of(2), 96) == 5
+  expect first_step_over(driver.sheet_of(2), 96) == 5
   driver.expect_rows("[", ["Stay time 3 min "])
   driver.expect_rows("[[[", ["Stay time 9 min "])
   driver.expect_rows("l28\r", ["No stay time "])

@@ -3,7 +3,6 @@ part editing
 
 import unicode
 import ./agenda { Agenda }
-import ./doses { Sheet }
 import ./drags { Drag, Material, Motion }
 import ./fields { Field }
 import ./figures { Figures }
@@ -11,6 +10,7 @@ import ./floor { Fixture, LayoutProblem }
 import ./grid { Square }
 import ./layout { Impossible, Layout }
 import ./plan { Plan, Purpose, Stop, Worker }
+import ./selection { Selection }
 import ./survey { Survey }
 
 // The keys change the plan at once. Its figures can take many seconds, so they follow in
@@ -27,14 +27,12 @@ pub type App {
   pub mode: Mode = :browsing,
   pub notice: Text = "",
   pub readonly cursor: Square,
-  // The selected row of the crew's list, which has the workers and then the fitter.
-  pub readonly person: Size = 0,
-  // The selected row of that person's steps, or 0 if they have none.
-  pub readonly step: Size = 0,
-  // The person and step that were selected when the last command was given, for Esc to go back to.
-  earlier_selection: (Size, Size) = (0, 0),
+  // This and the cursor are places in the draft.
+  pub readonly selection: Selection,
+  // What was selected when the last command was given, for Esc to go back to.
+  earlier_selection: Selection,
   pub readonly wants_unshielded_shading: Bool = false,
-  // Whether just the person's largest steps are listed. `step` is kept meanwhile, as at any time.
+  // Whether just the person's largest steps are listed. A step is selected meanwhile too.
   pub readonly lists_largest_steps: Bool = false,
 }
   // Whatever replaces the plan, the one before it is a single undo or redo away.
@@ -46,15 +44,15 @@ pub type App {
 
 pub fn App.new(take survey: Survey) -> App {
   layout = Frozen.of(survey.layout)
-  var app = App {
+  selection = Selection.of(layout.plan, 0)
+  App {
     draft: layout,
     finished: layout,
     figures: Figures.new(survey),
     cursor: layout.plan.door,
+    selection,
+    earlier_selection: selection,
   }
-
-  app.select_person(0)
-  app
 }
 
 pub fn App.plan(self) -> read Plan { @draft.plan }
@@ -67,24 +65,17 @@ pub fn App.move_cursor(edit self, right: Int, down: Int) {
   if @mode is :dragging(drag, _) { @mode = :dragging(drag, :untried) }
 }
 
-pub fn App.sheet_of(self, person: Size) -> read Sheet { @figures.survey.tally.sheets[person] }
-
 // The selected person's stops.
-pub fn App.stops(self) -> [Stop] { @plan().stops_of(@person) }
+pub fn App.stops(self) -> [Stop] { @plan().stops_of(@selection.person) }
 
-fn App.agenda(self) -> Agenda { Agenda.of(@plan(), @person) }
+fn App.agenda(self) -> Agenda { Agenda.of(@plan(), @selection.person) }
 
-pub fn App.shield_at_cursor(self) -> Size? {
-  if @draft.floor.at(@cursor) is some(:shield(i)) { i } else { none }
-}
+fn App.shield_at_cursor(self) -> Size? { @draft.floor.shield_at(@cursor) }
 
-pub fn App.select_person(edit self, person: Size) {
-  @person = person
-  @step = @agenda().last_step()
-}
+pub fn App.select_person(edit self, person: Size) { @selection = Selection.of(@plan(), person) }
 
 pub fn App.cycle_person(edit self, offset: Int) {
-  @select_person((@person + offset).floor_mod(@plan().person_count()))
+  @select_person((@selection.person + offset).floor_mod(@plan().person_count()))
 }
 
 // The cursor goes to where the step ends.
@@ -92,8 +83,8 @@ pub fn App.cycle_step(edit self, offset: Int) {
   @lists_largest_steps = false
   errands = @agenda().errands
   if errands.is_empty() { return }
-  @step = (@step + offset).floor_mod(errands.size)
-  @cursor = errands[@step].action.end()
+  @selection.step = (@selection.step + offset).floor_mod(errands.size)
+  @cursor = errands[@selection.step].action.end()
 }
 
 pub fn App.toggle_largest_steps(edit self) { @lists_largest_steps = not @lists_largest_steps }
@@ -122,20 +113,4 @@ pub fn App.work_out_figures(edit self) {
 
   @follow_cursor()
   @figures = @figures.updated(@draft, @finished.plan, @wants_unshielded_shading)
-}
-
-// What's drawn. Until the figures catch up, it's the plan that they're of.
-pub fn App.as_shown(self) -> App {
-  claim result.figures.are_of(result.plan(), result.wants_unshielded_shading)
-  claim @is_working() or identical(result, self)
-
-  if not @is_working() { return self }
-  var shown = App {
-    ..self,
-    mode: :browsing,
-    wants_unshielded_shading: @figures.has_unshielded_shading,
-  }
-
-  shown.set_draft(Frozen.of(@figures.survey.layout))
-  shown
 }

@@ -2,6 +2,7 @@
 import extra/term_ui as ui
 import extra/tui { Frame }
 import ./app { App }
+import ./doses { Sheet }
 import ./grid { Square }
 import ./plan { Plan }
 import ./survey { Survey }
@@ -11,6 +12,10 @@ pub data Driver { app: App, session: ui.Session }
 
 pub fn Driver.new(plan: Plan, size: (Int, Int) = (80, 24)) -> Driver {
   Driver { app: App.new(Survey.of(plan)), session: ui.Session.new(size) }
+}
+
+pub fn Driver.sheet_of(self, person: Size) -> read Sheet {
+  @app.figures.survey.tally.sheets[person]
 }
 
 pub fn Driver.frame(edit self) -> Frame {

@@ -26,14 +26,8 @@ fn App.refuse(edit self, reason: Str) -> Bool {
 }
 
 fn App.set_draft(edit self, layout: Frozen<Layout>) {
-  place_in_route = @step - @agenda().route_start
+  @selection = @selection.carried(@plan(), layout.plan)
   @draft = layout
-  @person = min(@person, @plan().person_count() - 1)
-
-  // A step of a route stays selected as installations come and go before it.
-  agenda = @agenda()
-  if place_in_route >= 0 { @step = agenda.route_start + place_in_route }
-  @step = min(@step, agenda.last_step())
   @cursor = @plan().room.nearest_square(@cursor.x, @cursor.y)
 }
 
@@ -50,7 +44,7 @@ fn App.finish_change(edit self) {
   @finished = @draft
 }
 
-pub fn App.remember_selection(edit self) { @earlier_selection = (@person, @step) }
+pub fn App.remember_selection(edit self) { @earlier_selection = @selection }
 
 pub fn App.cancel(edit self) {
   claim @plan() == old @finished.plan and @finished.plan == old @finished.plan
@@ -58,7 +52,7 @@ pub fn App.cancel(edit self) {
   @mode = :browsing
   @notice.clear()
   @set_draft(@finished)
-  (@person, @step) = @earlier_selection
+  @selection = @earlier_selection
 }
 
 // An empty answer keeps the value that's there.
@@ -145,13 +139,16 @@ pub type Target = fixture(Fixture) | stop(worker: Size, index: Size)
 // the selected step.
 fn App.target(self) -> Target? {
   stops = @stops()
-  if @agenda().errands.get(@step) is some(errand)
+  if @agenda().errands.get(@selection.step) is some(errand)
       and errand.task.stop() is some(i)
       and stops[i].square == @cursor {
-    return :stop(@person, i)
+    return :stop(@selection.person, i)
   }
 
-  if stops.find_last_where(stop => stop.square == @cursor) is some(i) { return :stop(@person, i) }
+  if stops.find_last_where(stop => stop.square == @cursor) is some(i) {
+    return :stop(@selection.person, i)
+  }
+
   if @draft.floor.at(@cursor) is some(fixture) { return :fixture(fixture) }
   for person, worker in reverse @plan().workers {
     if worker.stops.find_last_where(stop => stop.square == @cursor) is some(i) {
@@ -175,7 +172,7 @@ fn App.fields_of(self, target: Target) -> List<Field> {
 // Whoever owns a stop is selected, so that it's plain whose route is being changed.
 fn App.pick_target(edit self) -> Target? {
   target = @target()
-  if target is some(:stop(worker, _)) and worker != @person { @select_person(worker) }
+  if target is some(:stop(worker, _)) and worker != @selection.person { @select_person(worker) }
   target
 }
 
@@ -218,7 +215,7 @@ pub fn App.add_worker(edit self) {
 
 // The fitter's route follows from the shields, so only a worker's can be changed.
 fn App.worker_to_change(edit self) -> Size? {
-  worker = @plan().as_worker(@person)
+  worker = @plan().as_worker(@selection.person)
   if worker is none { @notice = "Select a worker with Tab, or add one with n." }
   worker
 }
@@ -227,7 +224,7 @@ pub fn App.rename_worker(edit self) {
   if @worker_to_change() is some(worker) { @ask([:worker_name(worker)]) }
 }
 
-pub fn App.edit_allowance(edit self) { @ask([:allowance(@person)]) }
+pub fn App.edit_allowance(edit self) { @ask([:allowance(@selection.person)]) }
 
 pub fn App.remove_worker(edit self) {
   worker = @worker_to_change() else return
@@ -244,10 +241,10 @@ pub fn App.remove_worker(edit self) {
 pub fn App.add_stop(edit self, purpose: Purpose) {
   @lists_largest_steps = false
   worker = @worker_to_change() else return
-  index = @agenda().stops_before(@step)
+  index = @agenda().stops_before(@selection.step)
   var plan = copy @plan()
   plan.workers[worker].stops.insert(index, Stop { square: @cursor, purpose })
   if not @propose(plan) { return }
-  @step = @agenda().step_leaving(index)
+  @selection.step = @agenda().step_leaving(index)
   @ask(@fields_of(:stop(worker, index)))
 }

@@ -8,10 +8,12 @@ import ./plan { Name, Plan, Worker }
 import ./rooms { valve_room }
 
 fn Driver.listed_doses(self) -> Text {
-  @app.sheet_of(@app.person).steps.map(step => "{step.dose}").join(" ")
+  @sheet_of(@app.selection.person).steps.map(step => "{step.dose}").join(" ")
 }
 
-fn Driver.selected_task(self) -> Task { @app.sheet_of(@app.person).steps[@app.step].activity.task }
+fn Driver.selected_task(self) -> Task {
+  @sheet_of(@app.selection.person).steps[@app.selection.step].activity.task
+}
 
 test "a worker takes over a removal, and the crew's dose, the saving and the cost stay" {
   var driver = Driver.new(valve_room())
@@ -50,7 +52,7 @@ test "a stop that's added from a trip to a shield goes at the nearer end of the 
   step = each(0, 1, 2, 6, 7, 8)
   var driver = Driver.new(valve_room())
   _ = driver.press("gfAna\rAna\r")
-  while driver.app.step != step { _ = driver.press("]") }
+  while driver.app.selection.step != step { _ = driver.press("]") }
   _ = driver.go_to(at(2, 2))
   _ = driver.press("t→t")
   added: List<Square> = [at(2, 2), at(3, 2)]
@@ -64,7 +66,7 @@ test "a worker who only fits shields gets a route between their trips" {
   _ = driver.go_to(at(2, 2))
   _ = driver.press("t→t")
   expect driver.app.stops().map(stop => stop.square) == [at(2, 2), at(3, 2)]
-  expect driver.app.step == 5 and driver.app.sheet_of(2).steps.size == 9
+  expect driver.app.selection.step == 5 and driver.sheet_of(2).steps.size == 9
 }
 
 test "a step of a route stays selected as an installation comes and goes" {
@@ -79,7 +81,7 @@ test "a step of a route stays selected as an installation comes and goes" {
 test "in the example, Ben's trips are in the order that the shields go up and come down" {
   var driver = Driver.new(example.pump_room())
   driver.expect_rows("gfBen\rAna\rgfBen\rBen\r", ["Ana 241.4", "Ben 707.2", "Fitter 0.0"])
-  tasks = driver.app.sheet_of(1).steps.map(step => step.activity.task)
+  tasks = driver.sheet_of(1).steps.map(step => step.activity.task)
   expect tasks.filter(task => task.is_stay())
     == [:install(0), :install(1), :wait(0), :work(1), :remove(1)]
 }

@@ -97,6 +97,10 @@ spec fn Floor.has_placed(self, before: Floor, fixture: Fixture, squares: [Square
 
 pub fn Floor.at(self, square: Square) -> Fixture? { @fixtures[@room.index_of(square)] }
 
+pub fn Floor.shield_at(self, square: Square) -> Size? {
+  if @at(square) is some(:shield(i)) { i } else { none }
+}
+
 // A shield doesn't turn a walk aside. If it did, it could change someone's dose without lying
 // between them and a source.
 fn is_open(fixture: Fixture?) -> Bool { fixture is not some(:wall(_) | :pipe(_)) }

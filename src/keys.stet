@@ -109,7 +109,7 @@ fn perform(edit app: App, command: Command) {
       and identical(app.figures, old app.figures)
       and identical(app.finished, old app.finished)
       and identical(app.past, old app.past)
-      and (app.person, app.step) == old (app.person, app.step)
+      and app.selection == old app.selection
   }
 
   app.remember_selection()

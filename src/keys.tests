@@ -168,7 +168,7 @@ test "whatever is done to the crew, no two rows of its list have one name" (
     _ = driver.press(match change {
       :add_suggested => "n"
       :add(i) => "n{tempting_names[i]}\r"
-      :rename(i) => if driver.app.plan().is_fitter(driver.app.person) {
+      :rename(i) => if driver.app.plan().is_fitter(driver.app.selection.person) {
         ""
       } else {
         "N {tempting_names[i]} \r"
@@ -309,7 +309,8 @@ test "whatever is pressed, the doses are those of the plan, and undo leads back"
 
     expect app.finished.plan == history[place]
     expect app.figures.survey.tally.total == survey.Survey.of(app.plan()).tally.total
-    expect app.step == 0 or app.step < app.sheet_of(app.person).steps.size
+    expect app.selection.step == 0
+      or app.selection.step < driver.sheet_of(app.selection.person).steps.size
     barriers = if app.wants_unshielded_shading { [] } else { app.figures.survey.job.barriers }
     expect app.figures.shading.at(app.cursor)
       == radiation.rates_at([app.cursor], app.figures.survey.job.sources, barriers)[0]
@@ -358,11 +359,11 @@ test "after o, every key does what it would have, and only [, ], w, a and t go b
 
     (expected, screen) = (plain.press(keys), ranked.press(keys))
     expect ranked.app.plan() == plain.app.plan() and ranked.app.past == plain.app.past
-    expect (ranked.app.person, ranked.app.step) == (plain.app.person, plain.app.step)
+    expect ranked.app.selection == plain.app.selection
     expect ranked.app.cursor == plain.app.cursor and ranked.app.lists_largest_steps == is_on
     if is_on and ranked.app.mode is not :reading_help {
       doses = panel_rows(screen, "largest steps, µSv").map(row => last_number(row))
-      sheet = plain.app.sheet_of(plain.app.person)
+      sheet = plain.sheet_of(plain.app.selection.person)
       largest = sheet.steps.map(step => step.dose.units).sorted().last_items(5).reversed()
       expect doses[..largest.size] == largest
       expect doses[..doses.size - 1].sum() == sheet.total.units
@@ -391,7 +392,7 @@ test "Esc puts the selection back, whatever was begun and whatever was selected"
     _ = tried.press("{key}")
     if tried.app.mode is :browsing { continue }
     expect tried.press("\x1b") == before
-    expect (tried.app.person, tried.app.step) == (driver.app.person, driver.app.step)
+    expect tried.app.selection == driver.app.selection
   }
 }
 

@@ -3,11 +3,11 @@ import extra/term_ui as ui
 import extra/tui { Color, Frame, Style }
 import ./advice { Outcome, Verdict }
 import ./allowances { first_step_over, stay_time }
-import ./app { App }
 import ./doses { Dose }
 import ./plan { Plan, crew_name, shield_label }
 import ./ranking
 import ./room_view { first_visible }
+import ./scene { Scene }
 import ./wording { dose_text, with_name }
 
 const time_end_column = 19
@@ -30,43 +30,53 @@ data Line { left: Text, right: Text = "", style: Style = Style {} }
 type Entry = List<Line>
 
 // `width` includes the border, here and in the other lists.
-pub fn crew(app: App, width: Int, max_entries: Size) {
-  people: List<Size> = List.filled_by(app.plan().person_count(), person => person)
-  entries: List<Entry> = people.map(person => [person_line(app, person, width - border_columns)])
-  over_count = people.count(person => app.figures.survey.is_over(person))
+pub fn crew(scene: Scene, width: Int, max_entries: Size) {
+  people: List<Size> = List.filled_by(scene.plan().person_count(), person => person)
+  entries: List<Entry> = people.map(person => [person_line(scene, person, width - border_columns)])
+  over_count = people.count(person => scene.survey().is_over(person))
   title = if over_count == 0 { "Crew, µSv" } else { "Crew, µSv · {over_count} over" }
-  total = Line { left: crew_name, right: dose_text(app.figures.survey.tally.total) }
-  listing(title, height_for(entries, max_entries), entries, app.person, total)
+  total = Line { left: crew_name, right: dose_text(scene.survey().tally.total) }
+  listing(title, height_for(entries, max_entries), entries, scene.selection.person, total)
 }
 
-fn person_line(app: App, person: Size, columns: Int) -> Line {
-  var line = Line { left: "", right: dose_text(app.sheet_of(person).total) }
-  if app.plan().allowance_of(person) is some(limit) { line.right.add(" of {limit.with_commas()}") }
-  if app.figures.survey.is_over(person) {
+fn person_line(scene: Scene, person: Size, columns: Int) -> Line {
+  var line = Line { left: "", right: dose_text(scene.survey().tally.sheets[person].total) }
+  if scene.plan().allowance_of(person) is some(limit) {
+    line.right.add(" of {limit.with_commas()}")
+  }
+
+  if scene.survey().is_over(person) {
     line.right.add(" over")
     line.style = Style { color: :red }
   }
 
   line.left =
-    with_name("", app.plan().name_of(person), "", columns - tui.display_width(line.right) - 1)
+    with_name("", scene.plan().name_of(person), "", columns - tui.display_width(line.right) - 1)
   line
 }
 
-pub fn steps(app: App, width: Int) {
-  title = title_of(app, "'s steps, µSv", width)
-  listing(title, :fill, step_entries(app), app.step, total_line(app), stay_line(app))
+pub fn steps(scene: Scene, width: Int) {
+  title = title_of(scene, "'s steps, µSv", width)
+  listing(
+    title,
+    :fill,
+    step_entries(scene),
+    scene.selection.step,
+    total_line(scene),
+    stay_line(scene),
+  )
 }
 
-pub fn largest_steps(app: App, width: Int) {
-  all = step_entries(app)
-  largest = ranking.largest_steps(app.sheet_of(app.person))
+pub fn largest_steps(scene: Scene, width: Int) {
+  all = step_entries(scene)
+  largest = ranking.largest_steps(scene.sheet())
   var entries: List<Entry> = largest.listed.map(i => all[i])
 
   // With this row, the list adds up to its total. The step that takes someone over has a dose, so
   // if that's left out, the row is there to carry its mark.
   if largest.rest > 0 {
     others = (all.size - largest.listed.size).with_noun("other step")
-    is_marked = marked_step(app) is some(i) and not largest.listed.has(i)
+    is_marked = marked_step(scene) is some(i) and not largest.listed.has(i)
     entries.push([
       Line {
         left: others,
@@ -76,20 +86,20 @@ pub fn largest_steps(app: App, width: Int) {
     ])
   }
 
-  listing(title_of(app, "'s largest steps, µSv", width), :fill, entries, none, total_line(app))
+  listing(title_of(scene, "'s largest steps, µSv", width), :fill, entries, none, total_line(scene))
 }
 
 // Only the ending says which list this is, so it's the name that gives way.
-fn title_of(app: App, ending: Str, width: Int) -> Text {
-  with_name("", app.plan().name_of(app.person), ending, width - title_margin)
+fn title_of(scene: Scene, ending: Str, width: Int) -> Text {
+  with_name("", scene.plan().name_of(scene.selection.person), ending, width - title_margin)
 }
 
 // The selected person's steps, in the order of the job.
-fn step_entries(app: App) -> List<Entry> {
-  (sheet, marked) = (app.sheet_of(app.person), marked_step(app))
+fn step_entries(scene: Scene) -> List<Entry> {
+  (sheet, marked) = (scene.sheet(), marked_step(scene))
   List.filled_by(sheet.steps.size, i => {
     step = sheet.steps[i]
-    (task, time) = (wording.task_text(app, step.activity.task), wording.time_text(step.activity))
+    (task, time) = (wording.task_text(scene, step.activity.task), wording.time_text(step.activity))
     [
       Line {
         left: "{task} ".pad_end(time_end_column - time.size) + time,
@@ -99,41 +109,40 @@ fn step_entries(app: App) -> List<Entry> {
   })
 }
 
-fn marked_step(app: App) -> Size? {
-  first_step_over(app.sheet_of(app.person), app.plan().allowance_of(app.person))
-}
+fn marked_step(scene: Scene) -> Size? { first_step_over(scene.sheet(), scene.allowance()) }
 
 fn marked_dose(dose: Dose, is_marked: Bool) -> Text {
   if is_marked { "! {dose_text(dose)}" } else { dose_text(dose) }
 }
 
-fn total_line(app: App) -> Line {
-  Line { left: "Total", right: dose_text(app.sheet_of(app.person).total) }
+fn total_line(scene: Scene) -> Line {
+  Line { left: "Total", right: dose_text(scene.sheet().total) }
 }
 
-fn stay_line(app: App) -> Line? {
-  (sheet, allowance) = (app.sheet_of(app.person), try app.plan().allowance_of(app.person))
-  if not (try sheet.steps.get(app.step)).activity.task.is_stay() { return none }
-  match stay_time(sheet, app.step, allowance) {
+fn stay_line(scene: Scene) -> Line? {
+  (sheet, allowance) = (scene.sheet(), try scene.allowance())
+  if not (try sheet.steps.get(scene.selection.step)).activity.task.is_stay() { return none }
+  match stay_time(sheet, scene.selection.step, allowance) {
     some(minutes) => Line { left: "Stay time {minutes.with_commas()} min" }
     none => Line { left: "No stay time", style: Style { color: :red } }
   }
 }
 
-pub fn shields(app: App, width: Int, max_entries: Size) {
-  verdicts = app.figures.survey.verdicts
+pub fn shields(scene: Scene, width: Int, max_entries: Size) {
+  verdicts = scene.survey().verdicts
   entries = List.filled_by(
     verdicts.size,
-    i => verdict_entry(app.plan(), i, verdicts[i], width - border_columns),
+    i => verdict_entry(scene.plan(), i, verdicts[i], width - border_columns),
   )
   total = Line {
     left: "Whole crew with no shields",
-    right: dose_text(app.figures.survey.unshielded_total),
+    right: dose_text(scene.survey().unshielded_total),
   }
 
-  warning: Line? = if app.figures.survey.deleting_all_is_worse { all_at_once_warning } else { none }
+  warning: Line? = if scene.survey().deleting_all_is_worse { all_at_once_warning } else { none }
   height = height_for(entries, max_entries, warning)
-  listing("Shields, µSv", height, entries, app.shield_at_cursor(), total, warning)
+  selected = scene.survey().layout.floor.shield_at(scene.cursor)
+  listing("Shields, µSv", height, entries, selected, total, warning)
 }
 
 // Uses the first layout in which no figure is cut short. A name is only shortened on a second row.

@@ -420,7 +420,7 @@ test "any name is shortened only as far as its row needs, and keeps its end if i
   expect_whole_shields(plan, (80, 24))
 
   var driver = Driver.new(plan)
-  var figures = dose_text(driver.app.sheet_of(0).total)
+  var figures = dose_text(driver.sheet_of(0).total)
   if allowance is some(limit) { figures.add(" of {limit.with_commas()}") }
   if driver.app.figures.survey.is_over(0) { figures.add(" over") }
   driver.expect_rows("", ["{model_name(name, 31 - figures.size)} {figures}"])

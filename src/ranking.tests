@@ -189,7 +189,7 @@ test "at 80 by 24, all five are in sight below the longest crew, and a long name
   }
 
   expect rows[5].starts_with("36 other steps ")
-  expect rows[6] == "Total {driver.app.sheet_of(0).total}"
+  expect rows[6] == "Total {driver.sheet_of(0).total}"
 }
 
 test "the row for the other steps has the ! if one of them does, and otherwise not" {

@@ -1,11 +1,11 @@
 // Draws the room from above.
 import colors { ColorSupport }
 import extra/tui { Color, Frame, Style }
-import ./app { App }
 import ./floor { Fixture }
 import ./grid { Square }
 import ./plan { Plan, Purpose, shield_label, stop_label }
 import ./radiation { Rate, nano_per_micro }
+import ./scene { Scene }
 
 // Two columns of a terminal are about as wide as one row is high.
 const columns_per_square = 2
@@ -30,15 +30,15 @@ data Tile { glyph: Text, style: Style, is_background: Bool = false }
 
 type Mark = path | selected_path | other_stop(Purpose) | stop(Size) | refused
 
-pub fn draw(edit frame: Frame, app: App, palette: ColorSupport) {
-  room = app.plan().room
+pub fn draw(edit frame: Frame, scene: Scene, palette: ColorSupport) {
+  room = scene.plan().room
   across = frame.columns / columns_per_square
-  left = first_visible(app.cursor.x, across, room.width)
-  top = first_visible(app.cursor.y, frame.rows, room.height)
-  marks = route_marks(app)
+  left = first_visible(scene.cursor.x, across, room.width)
+  top = first_visible(scene.cursor.y, frame.rows, room.height)
+  marks = route_marks(scene)
   for y in top..min(top + frame.rows, room.height) {
     for x in left..min(left + across, room.width) {
-      tile = tile_at(app, marks, Square { x, y }, palette)
+      tile = tile_at(scene, marks, Square { x, y }, palette)
       frame.put((x - left) * columns_per_square, y - top, tile.glyph, tile.style)
     }
   }
@@ -52,30 +52,30 @@ pub fn first_visible(cursor: Size, visible: Size, total: Size) -> Size {
 }
 
 // Marks the selected person's walks and everyone's stops. A later mark covers an earlier one.
-fn route_marks(app: App) -> Map<Square, Mark> {
+fn route_marks(scene: Scene) -> Map<Square, Mark> {
   var marks = Map<Square, Mark>()
-  steps = app.sheet_of(app.person).steps
+  steps = scene.sheet().steps
   for step in steps {
     for square in step.activity.squares { marks[square] = :path }
   }
 
-  if steps.get(app.step) is some(selected) {
+  if steps.get(scene.selection.step) is some(selected) {
     for square in selected.activity.squares { marks[square] = :selected_path }
   }
 
-  for worker in app.plan().workers {
+  for worker in scene.plan().workers {
     for stop in worker.stops { marks[stop.square] = :other_stop(stop.purpose) }
   }
 
-  for i, stop in app.stops() { marks[stop.square] = :stop(i) }
-  if app.mode is :dragging(drag, :impossible) {
-    for square in drag.outline(app.plan(), app.cursor) { marks[square] = :refused }
+  for i, stop in scene.stops() { marks[stop.square] = :stop(i) }
+  if scene.refused_drag is some(drag) {
+    for square in drag.outline(scene.plan(), scene.cursor) { marks[square] = :refused }
   }
 
   marks
 }
 
-fn mark_tile(app: App, mark: Mark, shade: Color) -> Tile {
+fn mark_tile(scene: Scene, mark: Mark, shade: Color) -> Tile {
   style = Style { color: white, background: shade }
   match mark {
     :path => Tile { glyph: "• ", style, is_background: true }
@@ -90,25 +90,25 @@ fn mark_tile(app: App, mark: Mark, shade: Color) -> Tile {
       style: Style { color: white, background: :numbered(238) },
     }
     :stop(i) => Tile {
-      glyph: fit_tag(stop_label(app.stops(), i)),
+      glyph: fit_tag(stop_label(scene.stops(), i)),
       style: Style { color: black, background: :numbered(229), bold: true },
     }
   }
 }
 
-fn tile_at(app: App, marks: Map<Square, Mark>, square: Square, palette: ColorSupport) -> Tile {
-  shade = band_of(app.figures.shading.at(square)).tile(palette)
+fn tile_at(scene: Scene, marks: Map<Square, Mark>, square: Square, palette: ColorSupport) -> Tile {
+  shade = band_of(scene.figures.shading.at(square)).tile(palette)
   top_mark = marks.get(square)
-  tile = if app.figures.survey.layout.floor.at(square) is some(fixture)
+  tile = if scene.survey().layout.floor.at(square) is some(fixture)
       and top_mark is not some(:stop(_) | :refused) {
-    fixture_tile(app.plan(), fixture, square)
+    fixture_tile(scene.plan(), fixture, square)
   } else if top_mark is some(mark) {
-    mark_tile(app, mark, shade.style.background)
+    mark_tile(scene, mark, shade.style.background)
   } else {
     shade
   }
 
-  if square != app.cursor { return tile }
+  if square != scene.cursor { return tile }
   Tile { glyph: if tile.is_background { "[]" } else { tile.glyph }, style: cursor_style }
 }
 

@@ -12,6 +12,7 @@ import ./job { Job }
 import ./keys
 import ./panels
 import ./room_view
+import ./scene { Scene }
 import ./shading { Shading }
 import ./wording
 
@@ -22,24 +23,24 @@ pub fn show(edit app: App, palette: ColorSupport, is_practice: Bool = false) {
   // No key works out walks, doses or rates, so what it did can be saved and drawn before any wait.
   claim Tally.of never called, Job.of never called, Shading.of never called
 
-  shown = app.as_shown()
+  scene = Scene.of(app)
   ui.with_size((columns, rows) => ui.row(height: :fill, () => {
     ui.column(width: :fill, () => {
-      room_panel(shown, palette, is_practice)
-      panels.shields(shown, columns - side_columns, max(rows / 7, 1))
+      room_panel(scene, palette, is_practice)
+      panels.shields(scene, columns - side_columns, max(rows / 7, 1))
     })
 
     ui.column(width: :fixed(side_columns), () => {
-      panels.crew(shown, side_columns, max(rows / 4, 1))
-      if shown.lists_largest_steps {
-        panels.largest_steps(shown, side_columns)
+      panels.crew(scene, side_columns, max(rows / 4, 1))
+      if app.lists_largest_steps {
+        panels.largest_steps(scene, side_columns)
       } else {
-        panels.steps(shown, side_columns)
+        panels.steps(scene, side_columns)
       }
     })
   }))
 
-  status_line(app)
+  status_line(app, scene)
   match app.mode {
     :browsing => hints(
       "b wall  p pipe  s shield  n new worker  w work spot  a waiting area  t turn",
@@ -73,9 +74,9 @@ pub fn catch_up(edit app: App) {
   }) else return
 }
 
-fn status_line(app: App) {
+fn status_line(app: App, scene: Scene) {
   if app.is_working() { return ui.label("Working…", style: Style { bold: true }) }
-  if app.notice.is_empty() { return ui.label(wording.cursor_line(app)) }
+  if app.notice.is_empty() { return ui.label(wording.cursor_line(scene)) }
   ui.label(app.notice, style: Style { color: :red, bold: true })
 }
 
@@ -110,9 +111,9 @@ fn question(edit app: App) {
   if is_answered { app.answer() }
 }
 
-fn room_panel(app: App, palette: ColorSupport, is_practice: Bool) {
-  room = app.plan().room
-  note = if app.wants_unshielded_shading {
+fn room_panel(scene: Scene, palette: ColorSupport, is_practice: Bool) {
+  room = scene.plan().room
+  note = if scene.figures.has_unshielded_shading {
     ", shaded with no shields"
   } else if is_practice {
     ", example, not saved"
@@ -121,7 +122,7 @@ fn room_panel(app: App, palette: ColorSupport, is_practice: Bool) {
   }
 
   ui.panel("Room {meters(room.width)} × {meters(room.height)} m{note}", height: :fill, () => {
-    ui.canvas((edit frame) => room_view.draw(edit frame, app, palette))
+    ui.canvas((edit frame) => room_view.draw(edit frame, scene, palette))
   })
 
   ui.styled_text(room_view.legend(palette), wraps: false)

@@ -2,13 +2,13 @@
 import unicode
 import extra/tui
 import ./agenda { Task }
-import ./app { App }
 import ./doses { Dose }
 import ./floor { Fixture }
 import ./grid { meters }
 import ./job { Activity }
 import ./plan { Plan, Purpose, shield_label, stop_label }
 import ./radiation { Rate, nano_per_micro }
+import ./scene { Scene }
 
 pub fn dose_text(dose: Dose) -> Text { dose.text().with_commas() }
 
@@ -39,11 +39,11 @@ pub fn time_text(activity: Activity) -> Text {
 }
 
 // Words one of the selected person's tasks.
-pub fn task_text(app: App, task: Task) -> Text {
+pub fn task_text(scene: Scene, task: Task) -> Text {
   match task {
-    :walk_to(i) => "Walk to {stop_label(app.stops(), i)}"
-    :work(i) => "Work at {stop_label(app.stops(), i)}"
-    :wait(i) => "Wait at {stop_label(app.stops(), i)}"
+    :walk_to(i) => "Walk to {stop_label(scene.stops(), i)}"
+    :work(i) => "Work at {stop_label(scene.stops(), i)}"
+    :wait(i) => "Wait at {stop_label(scene.stops(), i)}"
     :walk_to_shield(i) => "Walk to {shield_label(i)}"
     :install(i) => "Install {shield_label(i)}"
     :remove(i) => "Remove {shield_label(i)}"
@@ -60,17 +60,17 @@ fn rate_text(rate: Rate) -> Text {
 expect rate_text(1_234_401) == "1,234.5 µSv/h" and rate_text(0) == "0.0 µSv/h"
 
 // Says where the cursor is, and what's there.
-pub fn cursor_line(app: App) -> Text {
-  cursor = app.cursor
+pub fn cursor_line(scene: Scene) -> Text {
+  cursor = scene.cursor
   var parts: List<Text> = [
     "{meters(cursor.x)}, {meters(cursor.y)} m",
-    rate_text(app.figures.shading.at(cursor)),
+    rate_text(scene.figures.shading.at(cursor)),
   ]
-  if app.figures.survey.layout.floor.at(cursor) is some(fixture) {
-    parts.push(fixture_text(app.plan(), fixture))
+  if scene.survey().layout.floor.at(cursor) is some(fixture) {
+    parts.push(fixture_text(scene.plan(), fixture))
   }
 
-  for worker in app.plan().workers {
+  for worker in scene.plan().workers {
     for stop in worker.stops {
       if stop.square == cursor { parts.push("{worker.name} {purpose_text(stop.purpose)}") }
     }
