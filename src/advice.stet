@@ -1,120 +1,164 @@
-// Whether each shield is worth installing.
-import ./doses { Dose, Sheet, Step, Tally, standing_without, stated_dose }
-import ./job { Activity, Job }
-import ./runs { Run }
+// Which shields to recommend, and whether to warn against deleting the rest all at once. This
+// starts from each shield's own verdict, in verdicts.stet.
+part of survey
 
-// `no_net_gain` is for a shield that saves more than it costs in the plan as drawn, but isn't
-// recommended once the shields are considered together. So is `too_much_for`, if that's because it
-// overloads someone who fits it.
-pub type Outcome =
-  | recommended
-  | no_net_gain
-  | too_much_for(person: Size)
-  | not_worth_it
-  | in_the_way(worker: Size)
-
-pub spec fn Outcome.is_withdrawn(self) -> Bool { self is :no_net_gain | :too_much_for(_) }
-
-// `costs` is the dose of the shield's own installation and removal, walks included. `saves` is how
-// much it takes off every other step.
-pub data Verdict { saves: Dose, costs: Dose, outcome: Outcome }
-
-// Compares the job with the same job less this one shield. That takes every other shield for
-// granted, so `Survey.of` may still withdraw a recommendation.
-pub fn judge(job: Job, tally: Tally, shield: Size) -> Verdict {
-  require shield < job.barriers.size
-  proved require tally.is_of(job)
-
-  claim result.is_sound(job, tally, shield)
-  claim not result.outcome.is_withdrawn()
-  claim result.costs.units == fitting_dose(tally.sheets, shield)
-  claim result.says_whose_way(job.routes, job.barriers[shield].run)
-
-  var saves: Dose = 0, costs: Dose = 0
-  for i, sheet in tally.sheets {
-    invariant saves.units - costs.units
-      == total_without(job, tally.sheets[..i], shield)
-        - tally.sheets[..i].sum(done => done.total).units
-
-    (saved, cost) = weigh(job, sheet, shield)
-    saves += saved
-    costs += cost
+// A shield may pay only because of another that won't be installed. So this drops shields until
+// the ones that are left pay with no others, and overload nobody.
+fn Survey.settled_verdicts(self) -> List<Verdict> {
+  claim only_withdraws(@verdicts, result)
+  claim if @is_advisable() { result == @verdicts }
+  claim if not recommended(result).is_empty()
+      and @plan().with_only(recommended(result)) returns left {
+    if left == @plan() {
+      @is_advisable()
+    } else {
+      Layout.of(left) returns layout and judged_singly(layout).is_advisable()
+    }
   }
 
-  outcome: Outcome = if job.worker_crossing(job.barriers[shield].run) is some(worker) {
-    :in_the_way(worker)
-  } else if saves > costs {
-    :recommended
+  var verdicts = copy @verdicts
+  loop {
+    kept = recommended(verdicts)
+    if kept.is_empty() { return verdicts }
+
+    // If every shield is kept, there's no need to work the doses out again.
+    advised = @plan().with_only(kept)
+    dropped = if advised == @plan() {
+      @shields_to_drop()
+    } else {
+      judged_singly(layout_after_deleting(advised)).shields_to_drop()
+    }
+
+    if dropped.is_empty() { return verdicts }
+    for (i, outcome) in dropped {
+      invariant only_withdraws(@verdicts, verdicts)
+
+      verdicts[kept[i]].outcome = outcome
+    }
+  }
+}
+
+// Returns the shields that one round of settling drops, each with what it then reads. Allowances
+// only count once the shields pay.
+fn Survey.shields_to_drop(self) -> List<(Size, Outcome)> {
+  claim @verdicts.is_empty() or result.is_empty() == @is_advisable()
+  claim every (_, outcome) in result { outcome.is_withdrawn() }
+
+  unpaid = @unpaid_shields()
+  if unpaid.is_empty() { @overloading_shields() } else { unpaid.map(i => (i, :no_net_gain)) }
+}
+
+// Returns the shields that don't pay in this plan. If each pays, but together they're no better
+// than having none, it returns them all.
+fn Survey.unpaid_shields(self) -> List<Size> {
+  claim result.is_empty() == (@verdicts.is_empty() or @pays())
+
+  unpaid = shields_where(@verdicts, outcome => outcome is not :recommended)
+  if unpaid.is_empty() and @tally.total >= @unshielded_total {
+    recommended(@verdicts)
   } else {
-    :not_worth_it
-  }
-
-  Verdict { saves, costs, outcome }
-}
-
-// Returns what the shield saves one person, and what it costs them.
-fn weigh(job: Job, sheet: Sheet, shield: Size) -> (Dose, Dose) {
-  proved require every step in sheet.steps { step.is_right(job.sources, job.barriers) }
-
-  claim result.0.units - result.1.units
-    == steps_without(job, sheet.steps, shield) - sheet.total.units
-  claim result.1.units == fitting_steps(sheet.steps, shield)
-
-  var saves: Dose = 0, costs: Dose = 0
-  for i, step in sheet.steps {
-    invariant saves.units - costs.units
-      == steps_without(job, sheet.steps[..i], shield)
-        - sheet.steps[..i].sum(done => done.dose).units
-
-    saves += step.saved_by(shield, job.sources, job.barriers)
-    if step.activity.for_shield == some(shield) { costs += step.dose }
-  }
-
-  (saves, costs)
-}
-
-// The saving less the cost is exactly how far the shield lowers the crew's dose, and the advice
-// follows from whether it does.
-pub spec fn Verdict.is_sound(self, job: Job, tally: Tally, shield: Size) -> Bool {
-  fall = total_without(job, tally.sheets, shield) - tally.total.units
-  @saves.units - @costs.units == fall
-    and (@outcome is not (:recommended | :no_net_gain | :too_much_for(_)) or fall > 0)
-    and (@outcome is not :not_worth_it or fall <= 0)
-}
-
-// The dose of the listed steps that are only taken to install or remove the shield.
-pub spec fn fitting_dose(sheets: [Sheet], shield: Size) -> Int {
-  sheets.sum(sheet => fitting_steps(sheet.steps, shield))
-}
-
-pub spec fn fitting_steps(steps: [Step], shield: Size) -> Int {
-  steps.sum(step => if step.activity.for_shield == some(shield) { step.dose.units } else { 0 })
-}
-
-// A shield is in the way exactly when a route crosses it, and the first such worker is named.
-pub spec fn Verdict.says_whose_way(self, routes: [List<Activity>], run: Run) -> Bool {
-  :in_the_way(worker) = @outcome else return every route in routes { not crosses(route, run) }
-  worker < routes.size
-    and crosses(routes[worker], run)
-    and every earlier in 0..worker { not crosses(routes[earlier], run) }
-}
-
-spec fn crosses(route: [Activity], run: Run) -> Bool {
-  any activity in route {
-    any square in activity.squares { run.has(square) }
+    unpaid
   }
 }
 
-// The crew's dose if the shield were never there, and nobody had to install or remove it.
-pub spec fn total_without(job: Job, sheets: [Sheet], shield: Size) -> Int {
-  sheets.sum(sheet => steps_without(job, sheet.steps, shield))
+// Returns the shields that an overloaded person installs or removes. The installer is named first.
+fn Survey.overloading_shields(self) -> List<(Size, Outcome)> {
+  claim result.is_empty() == @overloads_nobody()
+  claim every (i, outcome) in result {
+    outcome is :too_much_for(person)
+      and @overloads(person)
+      and (person == @plan().installer_of(i) or person == @plan().remover_of(i))
+  }
+
+  is_overloaded = List.filled_by(@tally.sheets.size, person => @is_overloaded(person))
+  var found = List<(Size, Outcome)>()
+  for i in 0..@plan().shields.size {
+    invariant found.is_empty() == every done in 0..i {
+      not is_overloaded[@plan().installer_of(done)] and not is_overloaded[@plan().remover_of(done)]
+    }
+
+    (installer, remover) = (@plan().installer_of(i), @plan().remover_of(i))
+    person = if is_overloaded[installer] { installer } else { remover }
+    if is_overloaded[person] { found.push((i, :too_much_for(person))) }
+  }
+
+  // Anyone who's overloaded fits a shield, so there's always one to drop.
+  prove every person in 0..@tally.sheets.size {
+    if found.is_empty() { not is_overloaded[person] }
+  } by {
+    if found.is_empty() and is_overloaded[person] { only_fitting_adds_dose(self, person) }
+  }
+
+  found
 }
 
-pub spec fn steps_without(job: Job, steps: [Step], shield: Size) -> Int {
-  steps.sum(step => dose_without(job, step.activity, shield))
+// Someone who's over, but no worse off for the shields, isn't overloaded.
+fn Survey.is_overloaded(self, person: Size) -> Bool {
+  claim result == @overloads(person)
+
+  @is_over(person) and @tally.sheets[person].total > unshielded_dose(@job, person)
 }
 
-pub spec fn dose_without(job: Job, activity: Activity, shield: Size) -> Int {
-  if activity.for_shield == some(shield) { return 0 }
-  stated_dose(activity, job.sources, standing_without(activity, job.barriers, shield))
+// The crew's dose once every shield that's not worth it is deleted. Each of those was judged with
+// the others in place, and they may cover for each other.
+fn Survey.total_after_deleting(self) -> Dose {
+  rest = @plan().with_only(left_after_deleting(@verdicts))
+  if rest == @plan() { return @tally.total }
+  Tally.of(Job.of(layout_after_deleting(rest))).total
+}
+
+// The plan has to be a possible one, less some of its shields.
+fn layout_after_deleting(plan: Plan) -> Layout {
+  Layout.of(plan) catch _ { panic("deleting a shield cuts nothing off") }
+}
+
+// The positions of the recommended shields.
+fn recommended(verdicts: [Verdict]) -> List<Size> {
+  claim every i, verdict in verdicts { result.has(i) == (verdict.outcome is :recommended) }
+  claim every i in 1..result.size { result[i - 1] < result[i] }
+
+  shields_where(verdicts, outcome => outcome is :recommended)
+}
+
+// The positions of all the shields but those that are not worth it.
+fn left_after_deleting(verdicts: [Verdict]) -> List<Size> {
+  claim every i, verdict in verdicts { result.has(i) == (verdict.outcome is not :not_worth_it) }
+  claim every i in 1..result.size { result[i - 1] < result[i] }
+
+  shields_where(verdicts, outcome => outcome is not :not_worth_it)
+}
+
+// The positions of the shields that have such an outcome, in order.
+fn shields_where(verdicts: [Verdict], is_wanted: pure fn(Outcome) -> Bool) -> List<Size> {
+  shields: List<Size> = List.filled_by(verdicts.size, i => i)
+  shields.filter(i => is_wanted(verdicts[i].outcome))
+}
+
+// The only change is from "recommended" to "no net gain" or "too much for" someone.
+spec fn only_withdraws(before: [Verdict], after: [Verdict]) -> Bool {
+  after.size == before.size and every i, verdict in before {
+    after[i] == verdict
+      or (verdict.outcome is :recommended
+        and after[i].outcome.is_withdrawn()
+        and after[i] == Verdict { ..verdict, outcome: after[i].outcome })
+  }
+}
+
+spec fn Survey.is_advisable(self) -> Bool { @pays() and @overloads_nobody() }
+
+// Whether the shields pay, both together and one by one.
+spec fn Survey.pays(self) -> Bool {
+  @tally.total < @unshielded_total
+    and every verdict in @verdicts { verdict.outcome is :recommended }
+}
+
+spec fn Survey.overloads(self, person: Size) -> Bool {
+  total = @tally.sheets[person].total.units
+  @plan().allowance_of(person) is some(allowance)
+    and total > allowance * 10
+    and total > own_work_dose(@job, person)
+}
+
+spec fn Survey.overloads_nobody(self) -> Bool {
+  every person in 0..@tally.sheets.size { not @overloads(person) }
 }

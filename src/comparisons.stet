@@ -1,6 +1,5 @@
 // A survey works out what the crew's dose would be with fewer shields, without changing the plan.
 // This proves that those figures are what the planner gets by really deleting the shields.
-import ./advice { dose_without, fitting_dose, fitting_steps, total_without }
 import ./agenda { Task }
 import ./doses { Sheet, own_work_dose, standing_without, stated_dose, work_dose }
 import ./floor { ground_of }
@@ -11,6 +10,7 @@ import ./job { Activity, Job }
 import ./plan { Minutes, Plan, Shield }
 import ./radiation { Barrier, Source, never_above_unshielded, stated_rate }
 import ./survey { Survey }
+import ./verdicts { dose_without, fitting_dose, fitting_steps, total_without }
 
 // The total that's shown for no shields is the crew's dose once they're all deleted.
 pub proof fn deleting_every_shield(drawn: Survey, bare: Survey) {

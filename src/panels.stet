@@ -1,13 +1,13 @@
 // The lists beside the room: the crew's totals, one person's steps, and the advice on shields.
 import extra/term_ui as ui
 import extra/tui { Color, Frame, Style }
-import ./advice { Outcome, Verdict }
 import ./allowances { first_step_over, stay_time }
 import ./doses { Dose }
 import ./plan { Plan, crew_name, shield_label }
 import ./ranking
 import ./room_view { first_visible }
 import ./scene { Scene }
+import ./verdicts { Outcome, Verdict }
 import ./wording { dose_text, with_name }
 
 const time_end_column = 19
