@@ -2,7 +2,6 @@
 import extra/term_ui as ui
 import extra/tui { Key }
 import ./app { App }
-import ./survey { Survey }
 
 const arrows: [(Key, Int, Int); 4] = [(:left, -1, 0), (:right, 1, 0), (:up, 0, -1), (:down, 0, 1)]
 const long_stride = 5
@@ -142,9 +141,6 @@ fn perform(edit app: App, command: Command) {
 }
 
 fn steer(edit app: App) {
-  // An arrow that's held down repeats faster than a large room's doses can be worked out.
-  claim Survey.of never called
-
   for (key, right, down) in arrows {
     if is_pressed(edit app, key) { app.move_cursor(right, down) }
     if is_pressed(edit app, key, :shift) {
