@@ -1,7 +1,6 @@
 // Esc, and the keys that arrive together with it, typed into the real main.
 import json
 import tasks
-import extra/tui
 import ./example
 import ./main { run_editor, saved_plan, terminal_text, write_plan }
 import ./plan { Plan }

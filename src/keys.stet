@@ -1,7 +1,8 @@
-// What each key does.
+// What each key does, apart from Esc, which is in escape.stet.
 import extra/term_ui as ui
 import extra/tui { Key }
 import ./app { App }
+import ./escape
 
 const arrows: [(Key, Int, Int); 4] = [(:left, -1, 0), (:right, 1, 0), (:up, 0, -1), (:down, 0, 1)]
 const long_stride = 5
@@ -47,39 +48,7 @@ pub fn handle(edit app: App) {
   }
 
   // This is last, because each key that's offered to `on_event` costs a pass of the view.
-  handle_escape(edit app)
-}
-
-// Keys that arrive together with Esc can be read as one sequence, and Esc still has to count.
-fn handle_escape(edit app: App) {
-  if ui.is_pressed(:escape) or ui.is_pressed(:char('O'), mods: :alt) { escape(edit app) }
-  if is_pressed(edit app, :char('['), :alt) {
-    escape(edit app)
-    perform(edit app, :earlier_step)
-  }
-
-  ui.on_event(event => {
-    if not swallowed_escape(event) { return false }
-    escape(edit app)
-    true
-  })
-}
-
-// Whether the input began with Esc, and is neither a key nor a paste.
-fn swallowed_escape(event: tui.Event) -> Bool {
-  match event {
-    :key(_, _) | :paste(_) => false
-    :unknown(bytes) => bytes.starts_with("\x1b")
-    :mouse(_) | :focus_gained | :focus_lost | :answer(_, _) => true
-  }
-}
-
-fn escape(edit app: App) {
-  match app.mode {
-    :browsing => {}
-    :dragging(_, _) | :asking(_) => app.cancel()
-    :reading_help => app.mode = :browsing
-  }
+  escape.handle(edit app)
 }
 
 // While a dialog is open, only the keys that are handled inside it count.
@@ -88,7 +57,7 @@ pub fn handle_in_help(edit app: App) {
     if ui.is_pressed(key) { app.mode = :browsing }
   }
 
-  handle_escape(edit app)
+  escape.handle(edit app)
 }
 
 fn browse(edit app: App) {
@@ -99,6 +68,13 @@ fn browse(edit app: App) {
   for command in Command.all {
     if is_pressed(edit app, :char(command.key)) { perform(edit app, command) }
   }
+}
+
+// Does what this character does when no change is half made, if anything.
+pub fn perform_key(edit app: App, key: Char) {
+  command = Command.all.first_where(command => command.key == key) else return
+  app.notice.clear()
+  perform(edit app, command)
 }
 
 fn perform(edit app: App, command: Command) {

@@ -8,8 +8,8 @@ import terminal
 import extra/term_ui as ui
 import extra/tui { Style }
 import ./app { App }
+import ./escape { EscapeDoubler }
 import ./example
-import ./keyboard { Keyboard }
 import ./plan_file { PlanFile }
 import ./survey { Survey }
 import ./view
@@ -60,11 +60,10 @@ fn autosave(edit state: State) {
 
 // Takes over the terminal, runs the view until it ends, and then puts the terminal back.
 fn run_on_screen(edit state: State) -> ui.Ending {
-  // There's no use for the mouse or for Alt, and a key just after Esc mustn't swallow it.
-  options = ui.Options { uses_mouse: false, uses_alt: false }
+  options = escape.ui_options()
   (ending, received) = terminal.full_screen(time_to_stop, screen => with ScreenIo = screen.io() {
     palette = ScreenIo.palette()
-    with ScreenIo = Keyboard {} {
+    with ScreenIo = EscapeDoubler {} {
       ui.run(edit state, options, (edit draft, edit provider) => with ui.View = edit provider {
         view.show(edit draft.app, palette, is_practice: draft.file is none)
         autosave(edit draft)
