@@ -1,33 +1,20 @@
-// The lists beside the room: the crew's totals, one person's steps, and the advice on shields.
-import extra/term_ui as ui
-import extra/tui { Color, Frame, Style }
+// What each list says: the crew's totals, one person's steps, and the advice on shields.
+import extra/tui { Color, Style }
 import ./allowances { first_step_over, stay_time }
 import ./doses { Dose }
+import ./listing { Entry, Line, border_columns, height_for, title_margin }
 import ./plan { Plan, crew_name, shield_label }
-import ./ranking
-import ./room_view { first_visible }
+import ./ranking { largest_steps }
 import ./scene { Scene }
 import ./verdicts { Outcome, Verdict }
 import ./wording { dose_text, with_name }
 
 const time_end_column = 19
 
-// The columns that a panel's border takes from each row.
-const border_columns = 2
-
-// The columns of a panel's top border that its title can't use.
-const title_margin = 4
-
 const all_at_once_warning = Line {
   left: "Delete one at a time: all at once is worse.",
   style: Style { color: :yellow, bold: true },
 }
-
-// If there isn't room for both sides, the left is cut short.
-data Line { left: Text, right: Text = "", style: Style = Style {} }
-
-// One item of a list. Its lines are selected and scrolled together.
-type Entry = List<Line>
 
 // `width` includes the border, here and in the other lists.
 pub fn crew(scene: Scene, width: Int, max_entries: Size) {
@@ -36,7 +23,7 @@ pub fn crew(scene: Scene, width: Int, max_entries: Size) {
   over_count = people.count(person => scene.survey().is_over(person))
   title = if over_count == 0 { "Crew, µSv" } else { "Crew, µSv · {over_count} over" }
   total = Line { left: crew_name, right: dose_text(scene.survey().tally.total) }
-  listing(title, height_for(entries, max_entries), entries, scene.selection.person, total)
+  listing.show(title, height_for(entries, max_entries), entries, scene.selection.person, total)
 }
 
 fn person_line(scene: Scene, person: Size, columns: Int) -> Line {
@@ -55,9 +42,9 @@ fn person_line(scene: Scene, person: Size, columns: Int) -> Line {
   line
 }
 
-pub fn steps(scene: Scene, width: Int) {
+pub fn steps_in_order(scene: Scene, width: Int) {
   title = title_of(scene, "'s steps, µSv", width)
-  listing(
+  listing.show(
     title,
     :fill,
     step_entries(scene),
@@ -67,9 +54,9 @@ pub fn steps(scene: Scene, width: Int) {
   )
 }
 
-pub fn largest_steps(scene: Scene, width: Int) {
+pub fn steps_by_dose(scene: Scene, width: Int) {
   all = step_entries(scene)
-  largest = ranking.largest_steps(scene.sheet())
+  largest = largest_steps(scene.sheet())
   var entries: List<Entry> = largest.listed.map(i => all[i])
 
   // With this row, the list adds up to its total. The step that takes someone over has a dose, so
@@ -86,7 +73,13 @@ pub fn largest_steps(scene: Scene, width: Int) {
     ])
   }
 
-  listing(title_of(scene, "'s largest steps, µSv", width), :fill, entries, none, total_line(scene))
+  listing.show(
+    title_of(scene, "'s largest steps, µSv", width),
+    :fill,
+    entries,
+    none,
+    total_line(scene),
+  )
 }
 
 // Only the ending says which list this is, so it's the name that gives way.
@@ -142,7 +135,7 @@ pub fn shields(scene: Scene, width: Int, max_entries: Size) {
   warning: Line? = if scene.survey().deleting_all_is_worse { all_at_once_warning } else { none }
   height = height_for(entries, max_entries, warning)
   selected = scene.survey().layout.floor.shield_at(scene.cursor)
-  listing("Shields, µSv", height, entries, selected, total, warning)
+  listing.show("Shields, µSv", height, entries, selected, total, warning)
 }
 
 // Uses the first layout in which no figure is cut short. A name is only shortened on a second row.
@@ -173,65 +166,4 @@ fn advice_line(plan: Plan, outcome: Outcome, columns: Int) -> Line {
   }
 
   Line { left: "", right, style: Style { color } }
-}
-
-// Leaves room for the tallest entries, so that the height doesn't change as the list scrolls. The
-// border and the total take three rows.
-fn height_for(entries: [Entry], max_entries: Size, note: Line? = none) -> ui.Length {
-  :fixed(
-    entries.map(entry => entry.size).sorted().last_items(max_entries).sum() + rows_of(note) + 3
-  )
-}
-
-fn rows_of(note: Line?) -> Size {
-  if note is none { 0 } else { 1 }
-}
-
-// The total says so when some entries are scrolled out of sight, since it still includes them.
-// A note goes below it, and never scrolls.
-fn listing(
-  title: Str,
-  height: ui.Length,
-  entries: [Entry],
-  selected: Size?,
-  total: Line,
-  note: Line? = none,
-) {
-  ui.panel(title, height: height, () => ui.canvas((edit frame) => {
-    (first, shown) =
-      visible_entries(entries, selected else 0, max(frame.rows - 1 - rows_of(note), 0))
-    var row = 0
-    for i in first..first + shown {
-      for line in entries[i] {
-        put_line(edit frame, row, line, Style { ..line.style, reverse: selected == some(i) })
-        row += 1
-      }
-    }
-
-    more = if shown < entries.size { " ({entries.size - shown} more)" } else { "" }
-    put_line(edit frame, row, Line { ..total, left: total.left + more }, Style { bold: true })
-    if note is some(line) { put_line(edit frame, row + 1, line, line.style) }
-  }))
-}
-
-// Returns the first and the number of the entries around the selected one that fit whole.
-fn visible_entries(entries: [Entry], selected: Size, rows: Size) -> (Size, Size) {
-  for count in reverse 1..=min(entries.size, rows) {
-    first = first_visible(selected, count, entries.size)
-    if entries[first..first + count].sum(entry => entry.size) <= rows { return (first, count) }
-  }
-
-  (0, 0)
-}
-
-fn Line.fits(self, columns: Int) -> Bool {
-  tui.display_width(@left) + 1 + tui.display_width(@right) <= columns
-}
-
-fn put_line(edit frame: Frame, row: Size, line: Line, style: Style) {
-  right = tui.truncate(line.right, frame.columns)
-  right_column = frame.columns - tui.display_width(right)
-  frame.put(0, row, " ".repeat(frame.columns), style)
-  frame.put(0, row, tui.truncate(line.left, max(right_column - 1, 0)), style)
-  frame.put(right_column, row, right, style)
 }

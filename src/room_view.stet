@@ -6,6 +6,7 @@ import ./grid { Square }
 import ./plan { Plan, Purpose, shield_label, stop_label }
 import ./radiation { Rate, nano_per_micro }
 import ./scene { Scene }
+import ./scrolling { first_visible }
 
 // Two columns of a terminal are about as wide as one row is high.
 const columns_per_square = 2
@@ -42,13 +43,6 @@ pub fn draw(edit frame: Frame, scene: Scene, palette: ColorSupport) {
       frame.put((x - left) * columns_per_square, y - top, tile.glyph, tile.style)
     }
   }
-}
-
-// Scrolls a room or a list that doesn't fit, so that the cursor stays near the middle.
-pub fn first_visible(cursor: Size, visible: Size, total: Size) -> Size {
-  claim if visible > 0 and cursor < total { result <= cursor < result + visible }
-
-  (cursor - visible / 2).clamp(0, max(total - visible, 0))
 }
 
 // Marks the selected person's walks and everyone's stops. A later mark covers an earlier one.

@@ -33,9 +33,9 @@ pub fn show(edit app: App, palette: ColorSupport, is_practice: Bool = false) {
     ui.column(width: :fixed(side_columns), () => {
       panels.crew(scene, side_columns, max(rows / 4, 1))
       if app.lists_largest_steps {
-        panels.largest_steps(scene, side_columns)
+        panels.steps_by_dose(scene, side_columns)
       } else {
-        panels.steps(scene, side_columns)
+        panels.steps_in_order(scene, side_columns)
       }
     })
   }))
