@@ -40,18 +40,17 @@
 **The room**
 - A square holds one wall, pipe, shield or door, though walls may cross. Each is a straight run, across or down.
 - A change that would put something outside the room, or cut off a stop or a shield from the door, is refused with its reason. So is a file like that, or one that gives a shield to a worker who isn't in its crew.
-- A room is up to 50 m a side, a strength is 1 to 100,000 µSv/h, and a time is 0 to 1,440 whole minutes. These keep the shading small and the arithmetic exact.
 - On a terminal with fewer than 256 colors, each band of the shading has a texture too.
 
 **Doses**
 - A rate is rounded up to 1 nSv/h, and a step to 0.1 µSv. The advice and the largest steps compare those listed doses.
 - Each source's rate is rounded up again after each layer: first the columns from left to right, and then the rows from top to bottom. So the order that shields were drawn in doesn't change it.
 - A shield passes the same fraction at any angle. A line that only touches its corner isn't shielded.
-- Shields don't turn a walk aside, so that a shield can't change a dose without lying between. People walk through a shield, even one that seals them off, and one that's in a worker's way counts in the totals.
+- Shields don't turn a walk aside, so that a shield can't change a dose without lying between. One that's in a worker's way counts in the totals.
 - Shields go up in the order that they were drawn, with a trip from the door for each.
 
 **Stops and steps**
-- Stops on the same square are one place, and move together for everyone. Editing or deleting one changes only one worker's route.
+- Editing or deleting a stop changes only one worker's route, even if others stop on that square.
 - The selected step decides which walk the room shows, and which visit to a square `e` and `x` reach, even while the largest steps are listed.
 - A stop that's added at a step of an installation becomes the worker's first, and at a step of a removal their last.
 - The selected step of a worker's route stays selected when they gain or lose an installation.
@@ -75,5 +74,5 @@
 - "Working…" shows after Esc and `v` too, and comes before any notice. Meanwhile the room and the lists are those that were last worked out.
 
 **Saving**
-- A missing file opens as an empty room, and is created at the first change. Undo doesn't last from one run to the next.
+- A missing file is only created at the first change. Undo doesn't last from one run to the next.
 - If the plan can't be saved, the screen says so, and no second file is written. However the editor ends, as by Ctrl-C, a run that changed the plan looks at the file again, even if every change was undone. If the plan still can't be saved, it's printed and the exit code is 1.
