@@ -31,6 +31,7 @@ fn Survey.settled_verdicts(self) -> List<Verdict> {
 
     if dropped.is_empty() { return verdicts }
     for (i, outcome) in dropped {
+      // Only shields that were still recommended are dropped.
       invariant only_withdraws(@verdicts, verdicts)
 
       verdicts[kept[i]].outcome = outcome

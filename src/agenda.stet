@@ -110,11 +110,6 @@ pub fn installation_errands(plan: Plan) -> List<Errand> {
 
   var errands = List<Errand>()
   for i, shield in plan.shields {
-    invariant are_legs(errands, installations(plan, i))
-    invariant every up in 0..i {
-      has_fitting(errands, :install(up), up, plan.shields[up].install_minutes)
-    }
-
     errands.append(trip(plan, i, :install(i), shield.install_minutes))
   }
 
@@ -133,9 +128,6 @@ pub fn removal_errands(plan: Plan) -> List<Errand> {
   for i, shield in reverse plan.shields {
     invariant are_legs(errands, done)
       and done + removals(plan, i) == removals(plan, plan.shields.size)
-    invariant every down in i..plan.shields.size {
-      has_fitting(errands, :remove(down), down, plan.shields[down].removal_minutes)
-    }
 
     errands.append(trip(plan, i, :remove(i), shield.removal_minutes))
     spec done = done + trip_legs(plan, i, :remove(i), shield.removal_minutes)

@@ -157,6 +157,8 @@ proof fn same_removals(
   minutes = drawn.plan().shields[i].removal_minutes
   if i == shield {
     same_removals(drawn, shield, rest, i, a[3..], b)
+
+    // The deleted shield's own trip isn't counted.
     trip_is_left_out(drawn, shield, :remove(i), minutes, a[..3])
   } else {
     same_removals(drawn, shield, rest, i, a[3..], b[3..])
